@@ -1,0 +1,178 @@
+// Package joiner regroups the interleaved lines of many logs into whole events.
+//
+// It only carries values to and from the Stet library, which makes every decision.
+package joiner
+
+// #cgo LDFLAGS: ${SRCDIR}/built/libjoiner.a
+// #include <stdlib.h>
+// #include "built/joiner.h"
+//
+// // The library keeps pointers to its heap, so this has to be in C's memory.
+// typedef struct { joiner_Heap heap; joiner_Joiner handle; } State;
+import "C"
+
+import (
+	_ "embed"
+	"errors"
+	"fmt"
+	"runtime"
+	"slices"
+	"sync"
+	"time"
+	"unsafe"
+)
+
+// Go's cache doesn't look at an archive in LDFLAGS. Embedding it makes Go notice each new build.
+//
+//go:embed built/libjoiner.a
+var _ string
+
+// Ending says why an event ends where it does.
+type Ending string
+
+const (
+	NextEntry Ending = "next_entry" // The source started another entry.
+	Closed    Ending = "closed"     // The source was closed.
+)
+
+var endings = [...]Ending{
+	C.joiner_Ending_next_entry: NextEntry,
+	C.joiner_Ending_closed:     Closed,
+}
+
+// Event is a log entry, with the lines that continue it.
+type Event struct {
+	Source  string
+	ID      int64     // No two events of a Joiner have the same ID. The first is 1.
+	Arrived time.Time // When the event's first byte arrived, to the microsecond.
+	Bytes   []byte    // The lines exactly as they were pushed, with their line endings.
+	Ending  Ending
+}
+
+var (
+	// ErrClosed is returned by every call after Close.
+	ErrClosed = errors.New("joiner: closed")
+	// ErrTime refuses a call, and leaves the Joiner as it was.
+	ErrTime = errors.New("joiner: the time is outside the years 0 to 9999")
+	// ErrStopped means that the library ran out of memory or met a bug of its own. The lines that
+	// it held are lost, and every later call returns the same error.
+	ErrStopped = errors.New("joiner: the library stopped")
+)
+
+// Joiner holds the lines of each open source until their event is complete. Any number of
+// goroutines may call it. Call Close to get the last events and free its memory.
+type Joiner struct {
+	mutex sync.Mutex
+	state *C.State
+	err   error // Why state is nil.
+}
+
+// New returns a Joiner that has no sources yet.
+func New() (*Joiner, error) {
+	j := &Joiner{state: (*C.State)(C.calloc(1, C.sizeof_State))}
+	if j.state == nil {
+		return nil, fmt.Errorf("%w: out of memory", ErrStopped)
+	}
+	err := j.call(func(s *C.State) C.joiner_TryStatus {
+		return C.joiner_try_Joiner_new(&s.heap, &s.handle)
+	})
+	if err != nil {
+		return nil, err
+	}
+	return j, nil
+}
+
+// Push takes the next bytes of a source, which may begin or end anywhere in a line, and returns the
+// events of that source that they complete. It doesn't keep data.
+func (j *Joiner) Push(source string, data []byte, arrived time.Time) ([]Event, error) {
+	moment, err := toMoment(arrived)
+	if err != nil {
+		return nil, err
+	}
+	j.mutex.Lock()
+	defer j.mutex.Unlock()
+	return j.collect(func(s *C.State, out *C.joiner_EventList) C.joiner_TryStatus {
+		return C.joiner_try_Joiner_push(&s.heap, &s.handle, lend([]byte(source)), lend(data), moment, out)
+	})
+}
+
+// CloseSource returns all that's held for a source, and forgets the source.
+func (j *Joiner) CloseSource(source string) ([]Event, error) {
+	j.mutex.Lock()
+	defer j.mutex.Unlock()
+	return j.collect(func(s *C.State, out *C.joiner_EventList) C.joiner_TryStatus {
+		return C.joiner_try_Joiner_close(&s.heap, &s.handle, lend([]byte(source)), out)
+	})
+}
+
+// Close returns all that's held for every source, and frees the Joiner.
+func (j *Joiner) Close() ([]Event, error) {
+	j.mutex.Lock()
+	defer j.mutex.Unlock()
+	events, err := j.collect(func(s *C.State, out *C.joiner_EventList) C.joiner_TryStatus {
+		return C.joiner_try_Joiner_close_all(&s.heap, &s.handle, out)
+	})
+	if err == nil {
+		j.free(ErrClosed)
+	}
+	return events, err
+}
+
+// collect makes a call that returns events, and moves them to Go's memory. The mutex must be held.
+func (j *Joiner) collect(export func(*C.State, *C.joiner_EventList) C.joiner_TryStatus) ([]Event, error) {
+	var list C.joiner_EventList
+	if err := j.call(func(s *C.State) C.joiner_TryStatus { return export(s, &list) }); err != nil {
+		return nil, err
+	}
+
+	events := slices.Grow([]Event(nil), int(list.size))
+	for _, event := range unsafe.Slice(list.data, list.size) {
+		events = append(events, Event{
+			Source:  string(view(event.source)),
+			ID:      int64(event.id),
+			Arrived: time.UnixMicro(int64(event.arrived)),
+			Bytes:   slices.Clone(view(event.bytes)),
+			Ending:  endings[event.ending],
+		})
+	}
+	return events, j.call(func(s *C.State) C.joiner_TryStatus {
+		return C.joiner_try_drop_EventList(&s.heap, &list)
+	})
+}
+
+// call runs one function of the library, and turns a stop into an error. The mutex must be held.
+func (j *Joiner) call(export func(*C.State) C.joiner_TryStatus) error {
+	if j.err != nil {
+		return j.err
+	}
+
+	// The reason for a stop belongs to the thread, so stay on one.
+	runtime.LockOSThread()
+	defer runtime.UnlockOSThread()
+	if export(j.state) != C.joiner_RETURNED {
+		j.free(fmt.Errorf("%w: %s", ErrStopped, C.GoString(C.joiner_stopped())))
+	}
+	return j.err
+}
+
+func (j *Joiner) free(reason error) {
+	C.joiner_free_heap(&j.state.heap)
+	C.free(unsafe.Pointer(j.state))
+	j.state, j.err = nil, reason
+}
+
+// toMoment checks the time here, since one that the library refused would stop it.
+func toMoment(t time.Time) (C.joiner_Moment, error) {
+	if year := t.UTC().Year(); year < 0 || year > 9999 {
+		return 0, ErrTime
+	}
+	return C.joiner_Moment(t.UnixMicro()), nil
+}
+
+func lend(data []byte) C.joiner_Bytes {
+	return C.joiner_Bytes{data: (*C.uint8_t)(unsafe.SliceData(data)), size: C.size_t(len(data))}
+}
+
+func view(list C.joiner_U8List) []byte {
+	return unsafe.Slice((*byte)(list.data), list.size)
+}

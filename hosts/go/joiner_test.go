@@ -1,0 +1,100 @@
+package joiner
+
+import (
+	"errors"
+	"fmt"
+	"reflect"
+	"slices"
+	"sync"
+	"testing"
+	"time"
+)
+
+var start = time.UnixMicro(1_800_000_000_000_001)
+
+func must[T any](value T, err error) T {
+	if err != nil {
+		panic(err)
+	}
+	return value
+}
+
+func expectEvents(t *testing.T, got []Event, want ...Event) {
+	t.Helper()
+	if !reflect.DeepEqual(got, want) {
+		t.Fatalf("got %+v\nwant %+v", got, want)
+	}
+}
+
+func TestEventsReachGoUnchanged(t *testing.T) {
+	j := must(New())
+	const name = "not\xffUTF-8"
+	buffer := []byte("failed \x00\xff\r\n\tdetail\r\n")
+	first := slices.Clone(buffer)
+	expectEvents(t, must(j.Push(name, buffer, start)))
+	clear(buffer) // A collector reuses its buffer.
+
+	expectEvents(t, must(j.Push("", nil, start)))
+	expectEvents(t, must(j.Push("", []byte("other"), start)))
+	expectEvents(t, must(j.Push(name, []byte("next\n"), start)),
+		Event{Source: name, ID: 1, Arrived: start, Bytes: first, Ending: NextEntry})
+	expectEvents(t, must(j.CloseSource(name)),
+		Event{Source: name, ID: 2, Arrived: start, Bytes: []byte("next\n"), Ending: Closed})
+	expectEvents(t, must(j.Close()),
+		Event{ID: 3, Arrived: start, Bytes: []byte("other"), Ending: Closed})
+
+	if _, err := j.Push(name, first, start); !errors.Is(err, ErrClosed) {
+		t.Fatalf("Push after Close: %v", err)
+	}
+	if _, err := j.Close(); !errors.Is(err, ErrClosed) {
+		t.Fatalf("Close after Close: %v", err)
+	}
+}
+
+func TestAnImpossibleTimeLosesNothing(t *testing.T) {
+	j := must(New())
+	must(j.Push("app", []byte("kept\n"), time.Time{}))
+	for _, seconds := range []int64{1 << 40, -1 << 40, 1 << 62} {
+		if _, err := j.Push("app", []byte("refused\n"), time.Unix(seconds, 0)); !errors.Is(err, ErrTime) {
+			t.Fatalf("at %d: %v", seconds, err)
+		}
+	}
+	if events := must(j.Close()); len(events) != 1 || string(events[0].Bytes) != "kept\n" {
+		t.Fatalf("got %+v", events)
+	}
+}
+
+func TestGoroutinesShareAJoiner(t *testing.T) {
+	const sources, entries = 8, 500
+	j := must(New())
+	defer j.Close()
+	entry := func(source string, n int) string { return fmt.Sprintf("failed %d\n\tin %s\n", n, source) }
+
+	var group sync.WaitGroup
+	var ids sync.Map
+	for number := range sources {
+		group.Add(1)
+		go func() {
+			defer group.Done()
+			source := fmt.Sprint("source ", number)
+			var events []Event
+			for n := range entries {
+				for chunk := range slices.Chunk([]byte(entry(source, n)), number+1) {
+					events = append(events, must(j.Push(source, chunk, start))...)
+				}
+			}
+			events = append(events, must(j.CloseSource(source))...)
+
+			if len(events) != entries {
+				t.Errorf("%s has %d events", source, len(events))
+			}
+			for n, event := range events {
+				_, repeated := ids.Swap(event.ID, true)
+				if repeated || event.Source != source || string(event.Bytes) != entry(source, n) {
+					t.Errorf("event %d of %s is %+v", n, source, event)
+				}
+			}
+		}()
+	}
+	group.Wait()
+}
