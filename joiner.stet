@@ -3,17 +3,18 @@
 // A panic would cost the collector every line that's being held.
 must only panic explicitly
 
-import ./src/event { Event, Outbox }
+import ./src/event { Event, Outbox, SizeLimit }
 import ./src/source { Source }
 
 // Holds the lines of each open source until their event is complete.
 pub type Joiner {
+  size_limit: SizeLimit,
   // A name is bytes, since a file's path needn't be UTF-8.
   sources: Map<List<u8>, Source> = Map(),
   last_id: Int = 0,
 }
 
-export fn Joiner.new() -> Joiner { Joiner {} }
+export fn Joiner.new(size_limit: SizeLimit) -> Joiner { Joiner { size_limit } }
 
 // Takes the next bytes of a source, which may begin or end anywhere in a line, and returns the
 // events of that source that they complete. A source is opened by its first bytes.
@@ -21,7 +22,7 @@ export fn Joiner.push(edit self, name: [u8], bytes: [u8], arrived: Moment) -> Li
   if bytes.is_empty() { return [] }
 
   var outbox = Outbox { last_id: @last_id }
-  edit source = @sources.get_or_insert_by(name, () => Source.new(name, arrived))
+  edit source = @sources.get_or_insert_by(name, () => Source.new(name, @size_limit))
   source.push(bytes, arrived, edit outbox)
   @last_id = outbox.last_id
   outbox.events

@@ -1,9 +1,11 @@
 fn at(ms: Int) -> Moment { Moment.from_ms(ms) }
 
+fn new_joiner(size_limit: SizeLimit = 10_000) -> Joiner { Joiner.new(size_limit) }
+
 fn texts(events: [Event]) -> List<Text> { events.map(event => event.bytes.utf8_lossy()) }
 
 test "an event comes out when the next one starts" {
-  var joiner = Joiner.new()
+  var joiner = new_joiner()
   expect joiner.push("app", "failed\n  detail\n\n", at(0)) == []
 
   [event] = joiner.push("app", "next\n", at(1)) else panic("expected one event")
@@ -12,7 +14,7 @@ test "an event comes out when the next one starts" {
 }
 
 test "a line may arrive in parts, and is dated by its first byte" {
-  var joiner = Joiner.new()
+  var joiner = new_joiner()
   expect joiner.push("app", "fai", at(1)) == []
   expect joiner.push("app", "led\r", at(2)) == []
   expect joiner.push("app", "\n  detail\r\nne", at(3)) == []
@@ -25,7 +27,7 @@ test "a line may arrive in parts, and is dated by its first byte" {
 }
 
 test "interleaved sources are kept apart" {
-  var joiner = Joiner.new()
+  var joiner = new_joiner()
   for (name, text) in [("a", "one\n"), ("b", "two\n  of"), ("a", "  of a\n"), ("b", " b\n")] {
     expect joiner.push(name, text, at(0)) == []
   }
@@ -37,7 +39,7 @@ test "interleaved sources are kept apart" {
 }
 
 test "a source that's opened again starts afresh, with new ids" {
-  var joiner = Joiner.new()
+  var joiner = new_joiner()
   expect joiner.close("app") == []
   _ = joiner.push("app", "old\n", at(0))
   expect joiner.close("app").map(event => event.id) == [1]
@@ -49,7 +51,37 @@ test "a source that's opened again starts afresh, with new ids" {
 }
 
 test "indentation is measured from the entry's first line" {
-  var joiner = Joiner.new()
+  var joiner = new_joiner()
   events = joiner.push("app", "  one\n    detail\n  two\n", at(0)) + joiner.close("app")
   expect texts(events) == ["  one\n    detail\n", "  two\n"]
+}
+
+fn pieces(size_limit: SizeLimit, text: Str) -> List<Event> {
+  var joiner = new_joiner(size_limit)
+  joiner.push("app", text, at(0)) + joiner.close("app")
+}
+
+test "a large event comes out as numbered pieces of whole lines" {
+  events = pieces(10, "fail\n one\n two\n three\nnext\n")
+  expect texts(events) == ["fail\n one\n", " two\n", " three\n", "next\n"]
+  expect events.map(event => (event.id, event.piece)) == [(1, 1), (1, 2), (1, 3), (2, 1)]
+  expect events.map(event => event.ending) == [:size_limit, :size_limit, :next_entry, :closed]
+}
+
+expect texts(pieces(10, "fail\n one\n")) == ["fail\n one\n"]
+expect texts(pieces(9, "fail\n one\n")) == ["fail\n", " one\n"]
+
+test "a line over the limit is cut between characters, if the limit has room for one" {
+  expect texts(pieces(4, "aé€😀\n")) == ["aé", "€", "😀", "\n"]
+  expect pieces(1, "é").map(event => event.bytes) == [[0xC3], [0xA9]]
+}
+
+test "a line that never ends isn't held, and stays in one event" {
+  var joiner = new_joiner(100), events = List<Event>()
+  for _ in 0..100 { events += joiner.push("app", "x".repeat(50), at(0)) }
+  expect events.size == 49
+
+  events += joiner.push("app", "x\n detail\nnext\n", at(1))
+  expect events.all(event => event.id == 1 and event.arrived == at(0))
+  expect texts(events).join("") == "x".repeat(5001) + "\n detail\n"
 }

@@ -1,13 +1,19 @@
 // What the collector gets back.
 
-// Why an event ends where it does.
-pub type Ending = next_entry | closed
+// The most bytes that one Event may hold.
+pub type SizeLimit = Int where it >= 1
 
-// A log entry, with the lines that continue it.
+// Why an Event ends where it does. After size_limit the event has another piece, and after any
+// other ending it's complete.
+pub type Ending = next_entry | closed | size_limit
+
+// A log entry, with the lines that continue it, or one piece of an entry that's too large.
 pub data Event {
   source: List<u8>,
-  // No two events of a joiner have the same id. The first is 1.
+  // The pieces of an event share an id, which no other event of the joiner has. The first is 1.
   id: Int,
+  // Pieces are numbered from 1. An event that fits the size limit is its own piece 1.
+  piece: Int,
   // When the event's first byte arrived.
   arrived: Moment,
   // The lines exactly as they were pushed, with their line endings.

@@ -1,22 +1,19 @@
 // Turns one source's bytes into lines, and its lines into events.
 
-import ./event { Ending, Event, Outbox }
-import ./reader { Reader }
+import ./draft { Draft }
+import ./event { Outbox, SizeLimit }
+import ./reader { Reader, examined_size }
 
 pub type Source {
-  name: List<u8>,
   reader: Reader = Reader.new(),
-  // The event that lines are being added to. There's none while its bytes are empty.
   draft: Draft,
-  // The start of a line whose newline hasn't come yet, and when it began to arrive.
+  // The start of a line that the reader hasn't seen yet, and when it began to arrive.
   partial: List<u8> = [],
-  line_arrived: Moment,
+  line_arrived: Moment = Moment.epoch(),
 }
 
-type Draft { id: Int = 0, arrived: Moment, bytes: List<u8> = [] }
-
-pub fn Source.new(name: [u8], now: Moment) -> Source {
-  Source { name, draft: Draft { arrived: now }, line_arrived: now }
+pub fn Source.new(name: [u8], size_limit: SizeLimit) -> Source {
+  Source { draft: Draft.new(name, size_limit) }
 }
 
 pub fn Source.push(edit self, bytes: [u8], arrived: Moment, edit outbox: Outbox) {
@@ -31,34 +28,32 @@ pub fn Source.push(edit self, bytes: [u8], arrived: Moment, edit outbox: Outbox)
 // Returns everything, including a last line that has no newline.
 pub fn Source.close(edit self, edit outbox: Outbox) {
   if not @partial.is_empty() { @add_line(replace(edit @partial, []), edit outbox) }
-  @finish(:closed, edit outbox)
+  @draft.finish(:closed, edit outbox)
 }
 
 // Takes a whole line or a part of one.
 fn Source.add_fragment(edit self, fragment: [u8], arrived: Moment, edit outbox: Outbox) {
-  if @partial.is_empty() { @line_arrived = arrived }
+  if @draft.ends_mid_line() {
+    @draft.add(fragment, @line_arrived, edit outbox)
+    return
+  }
 
-  if fragment.last() != '\n' {
-    @partial.extend(fragment)
-  } else if @partial.is_empty() {
-    @add_line(fragment, edit outbox)
-  } else {
-    @partial.extend(fragment)
+  ends_line = fragment.last() == '\n'
+  if @partial.is_empty() { @line_arrived = arrived }
+  if @partial.is_empty() and ends_line {
+    @add_line(fragment, edit outbox)  // This usual case saves a copy.
+    return
+  }
+
+  // A line that's too long for one piece goes ahead without its end, so that a source with no
+  // newlines can't fill the memory. It still waits for all that the reader looks at.
+  @partial.extend(fragment)
+  if ends_line or @partial.size > max(@draft.size_limit, examined_size) {
     @add_line(replace(edit @partial, []), edit outbox)
   }
 }
 
 fn Source.add_line(edit self, line: [u8], edit outbox: Outbox) {
-  if @reader.read(line) is :starts { @finish(:next_entry, edit outbox) }
-  if @draft.bytes.is_empty() {
-    @draft = Draft { id: outbox.new_id(), arrived: @line_arrived }
-  }
-
-  @draft.bytes.extend(line)
-}
-
-fn Source.finish(edit self, ending: Ending, edit outbox: Outbox) {
-  if @draft.bytes.is_empty() { return }
-  bytes = replace(edit @draft.bytes, [])
-  outbox.events.push(Event { source: @name, id: @draft.id, arrived: @draft.arrived, bytes, ending })
+  if @reader.read(line) is :starts { @draft.finish(:next_entry, edit outbox) }
+  @draft.add(line, @line_arrived, edit outbox)
 }

@@ -12,6 +12,7 @@ package joiner
 import "C"
 
 import (
+	"cmp"
 	_ "embed"
 	"errors"
 	"fmt"
@@ -27,29 +28,40 @@ import (
 //go:embed built/libjoiner.a
 var _ string
 
-// Ending says why an event ends where it does.
+// Options are a Joiner's settings. A field that's zero gets its default.
+type Options struct {
+	// SizeLimit is the most bytes that one Event may hold. The default is 256 KiB.
+	SizeLimit int
+}
+
+// Ending says why an Event ends where it does. After any but SizeLimit, the event is complete.
 type Ending string
 
 const (
 	NextEntry Ending = "next_entry" // The source started another entry.
 	Closed    Ending = "closed"     // The source was closed.
+	SizeLimit Ending = "size_limit" // The event has another piece.
 )
 
 var endings = [...]Ending{
 	C.joiner_Ending_next_entry: NextEntry,
 	C.joiner_Ending_closed:     Closed,
+	C.joiner_Ending_size_limit: SizeLimit,
 }
 
-// Event is a log entry, with the lines that continue it.
+// Event is a log entry, with the lines that continue it, or one piece of an entry that's too large.
 type Event struct {
 	Source  string
-	ID      int64     // No two events of a Joiner have the same ID. The first is 1.
+	ID      int64     // The pieces of an event share an ID, which no other event has. The first is 1.
+	Piece   int64     // Pieces are numbered from 1. An event that fits the size limit is its own piece 1.
 	Arrived time.Time // When the event's first byte arrived, to the microsecond.
 	Bytes   []byte    // The lines exactly as they were pushed, with their line endings.
 	Ending  Ending
 }
 
 var (
+	// ErrOptions is returned by New.
+	ErrOptions = errors.New("joiner: an option is negative")
 	// ErrClosed is returned by every call after Close.
 	ErrClosed = errors.New("joiner: closed")
 	// ErrTime refuses a call, and leaves the Joiner as it was.
@@ -68,13 +80,18 @@ type Joiner struct {
 }
 
 // New returns a Joiner that has no sources yet.
-func New() (*Joiner, error) {
+func New(options Options) (*Joiner, error) {
+	sizeLimit := cmp.Or(options.SizeLimit, 256<<10)
+	if sizeLimit < 0 {
+		return nil, ErrOptions
+	}
+
 	j := &Joiner{state: (*C.State)(C.calloc(1, C.sizeof_State))}
 	if j.state == nil {
 		return nil, fmt.Errorf("%w: out of memory", ErrStopped)
 	}
 	err := j.call(func(s *C.State) C.joiner_TryStatus {
-		return C.joiner_try_Joiner_new(&s.heap, &s.handle)
+		return C.joiner_try_Joiner_new(&s.heap, C.int64_t(sizeLimit), &s.handle)
 	})
 	if err != nil {
 		return nil, err
@@ -130,6 +147,7 @@ func (j *Joiner) collect(export func(*C.State, *C.joiner_EventList) C.joiner_Try
 		events = append(events, Event{
 			Source:  string(view(event.source)),
 			ID:      int64(event.id),
+			Piece:   int64(event.piece),
 			Arrived: time.UnixMicro(int64(event.arrived)),
 			Bytes:   slices.Clone(view(event.bytes)),
 			Ending:  endings[event.ending],

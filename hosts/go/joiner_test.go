@@ -27,7 +27,7 @@ func expectEvents(t *testing.T, got []Event, want ...Event) {
 }
 
 func TestEventsReachGoUnchanged(t *testing.T) {
-	j := must(New())
+	j := must(New(Options{}))
 	const name = "not\xffUTF-8"
 	buffer := []byte("failed \x00\xff\r\n\tdetail\r\n")
 	first := slices.Clone(buffer)
@@ -37,11 +37,11 @@ func TestEventsReachGoUnchanged(t *testing.T) {
 	expectEvents(t, must(j.Push("", nil, start)))
 	expectEvents(t, must(j.Push("", []byte("other"), start)))
 	expectEvents(t, must(j.Push(name, []byte("next\n"), start)),
-		Event{Source: name, ID: 1, Arrived: start, Bytes: first, Ending: NextEntry})
+		Event{Source: name, ID: 1, Piece: 1, Arrived: start, Bytes: first, Ending: NextEntry})
 	expectEvents(t, must(j.CloseSource(name)),
-		Event{Source: name, ID: 2, Arrived: start, Bytes: []byte("next\n"), Ending: Closed})
+		Event{Source: name, ID: 2, Piece: 1, Arrived: start, Bytes: []byte("next\n"), Ending: Closed})
 	expectEvents(t, must(j.Close()),
-		Event{ID: 3, Arrived: start, Bytes: []byte("other"), Ending: Closed})
+		Event{ID: 3, Piece: 1, Arrived: start, Bytes: []byte("other"), Ending: Closed})
 
 	if _, err := j.Push(name, first, start); !errors.Is(err, ErrClosed) {
 		t.Fatalf("Push after Close: %v", err)
@@ -51,8 +51,24 @@ func TestEventsReachGoUnchanged(t *testing.T) {
 	}
 }
 
+func TestPieces(t *testing.T) {
+	j := must(New(Options{SizeLimit: 8}))
+	expectEvents(t, must(j.Push("", []byte("failed\n\tdetail\n"), start)),
+		Event{ID: 1, Piece: 1, Arrived: start, Bytes: []byte("failed\n"), Ending: SizeLimit})
+	expectEvents(t, must(j.Close()),
+		Event{ID: 1, Piece: 2, Arrived: start, Bytes: []byte("\tdetail\n"), Ending: Closed})
+}
+
+func TestNegativeOptionsAreRefused(t *testing.T) {
+	for _, options := range []Options{{SizeLimit: -1}} {
+		if _, err := New(options); !errors.Is(err, ErrOptions) {
+			t.Errorf("%+v: %v", options, err)
+		}
+	}
+}
+
 func TestAnImpossibleTimeLosesNothing(t *testing.T) {
-	j := must(New())
+	j := must(New(Options{}))
 	must(j.Push("app", []byte("kept\n"), time.Time{}))
 	for _, seconds := range []int64{1 << 40, -1 << 40, 1 << 62} {
 		if _, err := j.Push("app", []byte("refused\n"), time.Unix(seconds, 0)); !errors.Is(err, ErrTime) {
@@ -66,7 +82,7 @@ func TestAnImpossibleTimeLosesNothing(t *testing.T) {
 
 func TestGoroutinesShareAJoiner(t *testing.T) {
 	const sources, entries = 8, 500
-	j := must(New())
+	j := must(New(Options{}))
 	defer j.Close()
 	entry := func(source string, n int) string { return fmt.Sprintf("failed %d\n\tin %s\n", n, source) }
 

@@ -1,0 +1,61 @@
+// The event that a source is building, which is cut into pieces if it grows too large.
+
+import ./event { Ending, Event, Outbox, SizeLimit }
+
+pub type Draft {
+  source: List<u8>,
+  pub readonly size_limit: SizeLimit,
+  id: Int = 0,
+  piece: Int = 1,
+  arrived: Moment = Moment.epoch(),
+  // What hasn't been returned yet. It's empty only between events.
+  pub readonly bytes: List<u8> = [],
+}
+
+pub fn Draft.new(source: [u8], size_limit: SizeLimit) -> Draft { Draft { source, size_limit } }
+
+pub fn Draft.ends_mid_line(self) -> Bool { @bytes.last() is some(last) and last != '\n' }
+
+// Adds to the event, or begins one if there's none. A piece is only returned once more bytes
+// follow it, so an event's last piece is never empty.
+pub fn Draft.add(edit self, bytes: [u8], arrived: Moment, edit outbox: Outbox) {
+  if @bytes.is_empty() {
+    @id = outbox.new_id()
+    @piece = 1
+    @arrived = arrived
+  }
+
+  @bytes.extend(bytes)
+  var sent = 0
+  while @bytes.size - sent > @size_limit {
+    end = sent + piece_size(@bytes[sent..sent + @size_limit])
+    outbox.events.push(@event(@bytes[sent..end], :size_limit))
+    @piece += 1
+    sent = end
+  }
+
+  // A new list gives back the memory that a huge line took.
+  if sent > 0 { @bytes = @bytes[sent..] }
+}
+
+// Returns the event, or its last piece.
+pub fn Draft.finish(edit self, ending: Ending, edit outbox: Outbox) {
+  if @bytes.is_empty() { return }
+  bytes = replace(edit @bytes, [])
+  outbox.events.push(@event(bytes, ending))
+}
+
+fn Draft.event(self, take bytes: List<u8>, ending: Ending) -> Event {
+  Event { source: @source, id: @id, piece: @piece, arrived: @arrived, bytes, ending }
+}
+
+// Chooses how many of the bytes that fit go in a piece. It ends after a line if it can, and
+// otherwise after a character.
+fn piece_size(fitting: [u8]) -> Int {
+  require not fitting.is_empty()
+  claim 1 <= result <= fitting.size
+
+  if fitting.find_last('\n') is some(newline) { return newline + 1 }
+  whole = fitting.trim_partial_char()
+  if whole.is_empty() { fitting.size } else { whole.size }
+}
