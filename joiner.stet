@@ -6,24 +6,43 @@ must only panic explicitly
 import ./src/event { Event, Outbox, SizeLimit }
 import ./src/source { Source }
 
+// How long a source has to push nothing for its event to be complete.
+pub type QuietPeriod = Duration where it > 0s
+
 // Holds the lines of each open source until their event is complete.
 pub type Joiner {
   size_limit: SizeLimit,
+  quiet_period: QuietPeriod,
   // A name is bytes, since a file's path needn't be UTF-8.
   sources: Map<List<u8>, Source> = Map(),
   last_id: Int = 0,
 }
 
-export fn Joiner.new(size_limit: SizeLimit) -> Joiner { Joiner { size_limit } }
+export fn Joiner.new(size_limit: SizeLimit, quiet_period: QuietPeriod) -> Joiner {
+  Joiner { size_limit, quiet_period }
+}
 
 // Takes the next bytes of a source, which may begin or end anywhere in a line, and returns the
 // events of that source that they complete. A source is opened by its first bytes.
 export fn Joiner.push(edit self, name: [u8], bytes: [u8], arrived: Moment) -> List<Event> {
+  // A poll that found nothing doesn't put off the quiet period.
   if bytes.is_empty() { return [] }
 
   var outbox = Outbox { last_id: @last_id }
   edit source = @sources.get_or_insert_by(name, () => Source.new(name, @size_limit))
+
+  // This makes the events the same whether or not the collector called tick during a pause.
+  source.tick(arrived, @quiet_period, edit outbox)
   source.push(bytes, arrived, edit outbox)
+  @last_id = outbox.last_id
+  outbox.events
+}
+
+// Returns the events of the sources that have been quiet for the quiet period. The joiner has no
+// clock, so the collector calls this now and then.
+export fn Joiner.tick(edit self, now: Moment) -> List<Event> {
+  var outbox = Outbox { last_id: @last_id }
+  for _, edit source in @sources { source.tick(now, @quiet_period, edit outbox) }
   @last_id = outbox.last_id
   outbox.events
 }

@@ -1,6 +1,6 @@
 fn at(ms: Int) -> Moment { Moment.from_ms(ms) }
 
-fn new_joiner(size_limit: SizeLimit = 10_000) -> Joiner { Joiner.new(size_limit) }
+fn new_joiner(size_limit: SizeLimit = 10_000) -> Joiner { Joiner.new(size_limit, 1s) }
 
 fn texts(events: [Event]) -> List<Text> { events.map(event => event.bytes.utf8_lossy()) }
 
@@ -84,4 +84,58 @@ test "a line that never ends isn't held, and stays in one event" {
   events += joiner.push("app", "x\n detail\nnext\n", at(1))
   expect events.all(event => event.id == 1 and event.arrived == at(0))
   expect texts(events).join("") == "x".repeat(5001) + "\n detail\n"
+}
+
+test "each source has its own quiet period, from its latest bytes" {
+  var joiner = new_joiner()
+  _ = joiner.push("a", "failed\n", at(0))
+  _ = joiner.push("b", "other\n", at(0))
+  expect joiner.push("a", "  detail\n", at(999)) == []
+  expect joiner.push("b", "", at(999)) == []
+  expect joiner.tick(at(999)) == []
+  expect texts(joiner.tick(at(1000))) == ["other\n"]
+  expect joiner.tick(at(1998)) == []
+
+  events = joiner.tick(at(1999))
+  expect texts(events) == ["failed\n  detail\n"] and events[0].ending == :quiet
+  expect joiner.tick(at(9000)) == [] and joiner.close_all() == []
+}
+
+test "late lines name the event that they continue, with or without a tick" {
+  ticks = each(true, false)
+  var joiner = new_joiner(), events = List<Event>()
+  for index, line in ["failed\n", "  late\n", "  later\n", "next\n"] {
+    if ticks { events += joiner.tick(at(index * 1000)) }
+    events += joiner.push("app", line, at(index * 1000))
+  }
+
+  events += joiner.close("app")
+  expect events.map(event => event.id) == [1, 2, 3, 4]
+  expect events.map(event => event.continues) == [none, 1, 1, none]
+  expect events.map(event => event.ending) == [:quiet, :quiet, :quiet, :closed]
+}
+
+test "a quiet period doesn't split a line" {
+  var joiner = new_joiner()
+  _ = joiner.push("app", "failed\n  de", at(0))
+  expect texts(joiner.tick(at(1000))) == ["failed\n"]
+  _ = joiner.push("app", "tail\n", at(5000))
+
+  events = joiner.close("app")
+  expect texts(events) == ["  detail\n"] and events[0].continues == 1
+}
+
+test "a quiet period doesn't end an event inside a line that's coming out in pieces" {
+  var joiner = new_joiner(1000)
+  expect joiner.push("app", "failed\n " + "x".repeat(1500), at(0)).size == 2
+  expect joiner.tick(at(1000)) == []
+  expect joiner.push("app", "\n", at(5000)) == []
+  expect joiner.tick(at(6000)).map(event => (event.id, event.piece)) == [(1, 3)]
+}
+
+test "one time far in the future doesn't hold later events back" {
+  var joiner = new_joiner()
+  _ = joiner.push("app", "failed\n", at(100_000_000_000_000))
+  expect joiner.push("app", "  detail\n", at(0)) == []
+  expect texts(joiner.tick(at(1000))) == ["failed\n  detail\n"]
 }

@@ -8,6 +8,8 @@ pub type Draft {
   id: Int = 0,
   piece: Int = 1,
   arrived: Moment = Moment.epoch(),
+  // The id of the current entry's first event. An entry has more only if it goes on after a pause.
+  entry_id: Int? = none,
   // What hasn't been returned yet. It's empty only between events.
   pub readonly bytes: List<u8> = [],
 }
@@ -21,6 +23,7 @@ pub fn Draft.ends_mid_line(self) -> Bool { @bytes.last() is some(last) and last 
 pub fn Draft.add(edit self, bytes: [u8], arrived: Moment, edit outbox: Outbox) {
   if @bytes.is_empty() {
     @id = outbox.new_id()
+    if @entry_id is none { @entry_id = @id }
     @piece = 1
     @arrived = arrived
   }
@@ -40,13 +43,17 @@ pub fn Draft.add(edit self, bytes: [u8], arrived: Moment, edit outbox: Outbox) {
 
 // Returns the event, or its last piece.
 pub fn Draft.finish(edit self, ending: Ending, edit outbox: Outbox) {
-  if @bytes.is_empty() { return }
-  bytes = replace(edit @bytes, [])
-  outbox.events.push(@event(bytes, ending))
+  if not @bytes.is_empty() {
+    bytes = replace(edit @bytes, [])
+    outbox.events.push(@event(bytes, ending))
+  }
+
+  if ending is not :quiet { @entry_id = none }
 }
 
 fn Draft.event(self, take bytes: List<u8>, ending: Ending) -> Event {
-  Event { source: @source, id: @id, piece: @piece, arrived: @arrived, bytes, ending }
+  continues = if @entry_id == @id { none } else { @entry_id }
+  Event { source: @source, id: @id, piece: @piece, arrived: @arrived, bytes, ending, continues }
 }
 
 // Chooses how many of the bytes that fit go in a piece. It ends after a line if it can, and

@@ -5,7 +5,7 @@ pub type SizeLimit = Int where it >= 1
 
 // Why an Event ends where it does. After size_limit the event has another piece, and after any
 // other ending it's complete.
-pub type Ending = next_entry | closed | size_limit
+pub type Ending = next_entry | quiet | closed | size_limit
 
 // A log entry, with the lines that continue it, or one piece of an entry that's too large.
 pub data Event {
@@ -19,6 +19,8 @@ pub data Event {
   // The lines exactly as they were pushed, with their line endings.
   bytes: List<u8>,
   ending: Ending,
+  // If these lines belong to an entry that a quiet period has already returned, that event's id.
+  continues: Int?,
 }
 
 // Collects the events that one call returns, and gives out their ids.

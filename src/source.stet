@@ -10,6 +10,7 @@ pub type Source {
   // The start of a line that the reader hasn't seen yet, and when it began to arrive.
   partial: List<u8> = [],
   line_arrived: Moment = Moment.epoch(),
+  last_arrived: Moment = Moment.epoch(),
 }
 
 pub fn Source.new(name: [u8], size_limit: SizeLimit) -> Source {
@@ -17,12 +18,20 @@ pub fn Source.new(name: [u8], size_limit: SizeLimit) -> Source {
 }
 
 pub fn Source.push(edit self, bytes: [u8], arrived: Moment, edit outbox: Outbox) {
+  @last_arrived = arrived
   var at = 0
   while at < bytes.size {
     end = if bytes[at..].find('\n') is some(offset) { at + offset + 1 } else { bytes.size }
     @add_fragment(bytes[at..end], arrived, edit outbox)
     at = end
   }
+}
+
+// Completes the event if the source has been quiet for long enough. An unfinished line stays,
+// since its rest would otherwise be in another event.
+pub fn Source.tick(edit self, now: Moment, quiet_period: Duration, edit outbox: Outbox) {
+  if now - @last_arrived < quiet_period or @draft.ends_mid_line() { return }
+  @draft.finish(:quiet, edit outbox)
 }
 
 // Returns everything, including a last line that has no newline.

@@ -32,6 +32,9 @@ var _ string
 type Options struct {
 	// SizeLimit is the most bytes that one Event may hold. The default is 256 KiB.
 	SizeLimit int
+	// QuietPeriod is how long a source has to push nothing for its event to be complete. It's rounded
+	// up to a microsecond. The default is one second.
+	QuietPeriod time.Duration
 }
 
 // Ending says why an Event ends where it does. After any but SizeLimit, the event is complete.
@@ -39,12 +42,14 @@ type Ending string
 
 const (
 	NextEntry Ending = "next_entry" // The source started another entry.
+	Quiet     Ending = "quiet"      // The source was quiet for the quiet period.
 	Closed    Ending = "closed"     // The source was closed.
 	SizeLimit Ending = "size_limit" // The event has another piece.
 )
 
 var endings = [...]Ending{
 	C.joiner_Ending_next_entry: NextEntry,
+	C.joiner_Ending_quiet:      Quiet,
 	C.joiner_Ending_closed:     Closed,
 	C.joiner_Ending_size_limit: SizeLimit,
 }
@@ -57,6 +62,9 @@ type Event struct {
 	Arrived time.Time // When the event's first byte arrived, to the microsecond.
 	Bytes   []byte    // The lines exactly as they were pushed, with their line endings.
 	Ending  Ending
+	// If these lines belong to an entry that a quiet period has already returned, Continues is that
+	// event's ID. Otherwise it's 0.
+	Continues int64
 }
 
 var (
@@ -82,16 +90,18 @@ type Joiner struct {
 // New returns a Joiner that has no sources yet.
 func New(options Options) (*Joiner, error) {
 	sizeLimit := cmp.Or(options.SizeLimit, 256<<10)
-	if sizeLimit < 0 {
+	quietPeriod := cmp.Or(options.QuietPeriod, time.Second)
+	if sizeLimit < 0 || quietPeriod < 0 {
 		return nil, ErrOptions
 	}
+	quietMicros := (quietPeriod - 1).Microseconds() + 1
 
 	j := &Joiner{state: (*C.State)(C.calloc(1, C.sizeof_State))}
 	if j.state == nil {
 		return nil, fmt.Errorf("%w: out of memory", ErrStopped)
 	}
 	err := j.call(func(s *C.State) C.joiner_TryStatus {
-		return C.joiner_try_Joiner_new(&s.heap, C.int64_t(sizeLimit), &s.handle)
+		return C.joiner_try_Joiner_new(&s.heap, C.int64_t(sizeLimit), C.joiner_Duration(quietMicros), &s.handle)
 	})
 	if err != nil {
 		return nil, err
@@ -110,6 +120,20 @@ func (j *Joiner) Push(source string, data []byte, arrived time.Time) ([]Event, e
 	defer j.mutex.Unlock()
 	return j.collect(func(s *C.State, out *C.joiner_EventList) C.joiner_TryStatus {
 		return C.joiner_try_Joiner_push(&s.heap, &s.handle, lend([]byte(source)), lend(data), moment, out)
+	})
+}
+
+// Tick returns the events of the sources that have been quiet for the quiet period. A Joiner has no
+// clock, so call this now and then, with a time from the clock that dates the pushes.
+func (j *Joiner) Tick(now time.Time) ([]Event, error) {
+	moment, err := toMoment(now)
+	if err != nil {
+		return nil, err
+	}
+	j.mutex.Lock()
+	defer j.mutex.Unlock()
+	return j.collect(func(s *C.State, out *C.joiner_EventList) C.joiner_TryStatus {
+		return C.joiner_try_Joiner_tick(&s.heap, &s.handle, moment, out)
 	})
 }
 
@@ -144,13 +168,18 @@ func (j *Joiner) collect(export func(*C.State, *C.joiner_EventList) C.joiner_Try
 
 	events := slices.Grow([]Event(nil), int(list.size))
 	for _, event := range unsafe.Slice(list.data, list.size) {
+		var continues int64
+		if event.continues.is_some {
+			continues = int64(event.continues.value)
+		}
 		events = append(events, Event{
-			Source:  string(view(event.source)),
-			ID:      int64(event.id),
-			Piece:   int64(event.piece),
-			Arrived: time.UnixMicro(int64(event.arrived)),
-			Bytes:   slices.Clone(view(event.bytes)),
-			Ending:  endings[event.ending],
+			Source:    string(view(event.source)),
+			ID:        int64(event.id),
+			Piece:     int64(event.piece),
+			Arrived:   time.UnixMicro(int64(event.arrived)),
+			Bytes:     slices.Clone(view(event.bytes)),
+			Ending:    endings[event.ending],
+			Continues: continues,
 		})
 	}
 	return events, j.call(func(s *C.State) C.joiner_TryStatus {

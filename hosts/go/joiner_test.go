@@ -59,8 +59,24 @@ func TestPieces(t *testing.T) {
 		Event{ID: 1, Piece: 2, Arrived: start, Bytes: []byte("\tdetail\n"), Ending: Closed})
 }
 
+func TestQuietPeriod(t *testing.T) {
+	for option, period := range map[time.Duration]time.Duration{
+		0: time.Second, time.Nanosecond: time.Microsecond, time.Hour: time.Hour,
+	} {
+		j := must(New(Options{QuietPeriod: option}))
+		later := start.Add(period)
+		must(j.Push("", []byte("failed\n"), start))
+		expectEvents(t, must(j.Tick(later.Add(-time.Microsecond))))
+		expectEvents(t, must(j.Tick(later)),
+			Event{ID: 1, Piece: 1, Arrived: start, Bytes: []byte("failed\n"), Ending: Quiet})
+		must(j.Push("", []byte("\tlate\n"), later))
+		expectEvents(t, must(j.Close()),
+			Event{ID: 2, Piece: 1, Arrived: later, Bytes: []byte("\tlate\n"), Ending: Closed, Continues: 1})
+	}
+}
+
 func TestNegativeOptionsAreRefused(t *testing.T) {
-	for _, options := range []Options{{SizeLimit: -1}} {
+	for _, options := range []Options{{SizeLimit: -1}, {QuietPeriod: -1}} {
 		if _, err := New(options); !errors.Is(err, ErrOptions) {
 			t.Errorf("%+v: %v", options, err)
 		}
@@ -73,6 +89,9 @@ func TestAnImpossibleTimeLosesNothing(t *testing.T) {
 	for _, seconds := range []int64{1 << 40, -1 << 40, 1 << 62} {
 		if _, err := j.Push("app", []byte("refused\n"), time.Unix(seconds, 0)); !errors.Is(err, ErrTime) {
 			t.Fatalf("at %d: %v", seconds, err)
+		}
+		if _, err := j.Tick(time.Unix(seconds, 0)); !errors.Is(err, ErrTime) {
+			t.Fatalf("Tick at %d: %v", seconds, err)
 		}
 	}
 	if events := must(j.Close()); len(events) != 1 || string(events[0].Bytes) != "kept\n" {
@@ -97,6 +116,7 @@ func TestGoroutinesShareAJoiner(t *testing.T) {
 			for n := range entries {
 				for chunk := range slices.Chunk([]byte(entry(source, n)), number+1) {
 					events = append(events, must(j.Push(source, chunk, start))...)
+					events = append(events, must(j.Tick(start))...)
 				}
 			}
 			events = append(events, must(j.CloseSource(source))...)
