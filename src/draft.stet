@@ -38,7 +38,7 @@ pub fn Draft.add(edit self, bytes: [u8], arrived: Moment, edit outbox: Outbox) {
   }
 
   // A new list gives back the memory that a huge line took.
-  if sent > 0 { @bytes = @bytes[sent..] }
+  if sent > 0 { @bytes = copy @bytes[sent..] }
 }
 
 // Returns the event, or its last piece.

@@ -1,5 +1,7 @@
 // Decides, line by line, where one source's entries start.
 
+import ./line { Line, examine }
+
 pub type Verdict = starts | continues
 
 pub type Reader {
@@ -7,19 +9,18 @@ pub type Reader {
   entry_indent: Int? = none,
 }
 
-// Only this much of a line is looked at, so that a long one can be placed before its end arrives.
-pub const examined_size = 1024
-
-const indentation = ascii_set(" \t")
-
 pub fn Reader.new() -> Reader { Reader {} }
 
-pub fn Reader.read(edit self, whole_line: [u8]) -> Verdict {
-  line = whole_line.first_items(examined_size)
-  if line.trim().is_empty() { return :continues }
-
-  indent = line.skip(0, indentation)
-  if @entry_indent is some(first) and indent > first { return :continues }
-  @entry_indent = indent
+pub fn Reader.read(edit self, bytes: [u8]) -> Verdict {
+  line = examine(bytes)
+  if line.kind is :filler or @is_indented(line) { return :continues }
+  @entry_indent = line.indent
   :starts
+}
+
+// Some loggers align their headers with one space, as in " INFO" above "ERROR".
+fn Reader.is_indented(self, line: Line) -> Bool {
+  first = @entry_indent else return false
+  padding = if line.kind is :header { 1 } else { 0 }
+  line.indent > first + padding
 }

@@ -2,7 +2,8 @@
 
 import ./draft { Draft }
 import ./event { Outbox, SizeLimit }
-import ./reader { Reader, examined_size }
+import ./line { examined_size }
+import ./reader { Reader }
 
 pub type Source {
   reader: Reader = Reader.new(),

@@ -1,0 +1,78 @@
+// Recognizes the headers that common loggers put at the start of an entry.
+
+const digits = ascii_set("0123456789")
+const alphanumerics = ascii_set_where(c => c is 'a'..='z' | 'A'..='Z' | '0'..='9' | '_')
+
+const levels: List<Text> = [
+  "INFO", "ERROR", "WARN", "WARNING", "DEBUG", "TRACE", "FATAL", "SEVERE", "CRITICAL", "NOTICE",
+]
+
+const months_and_days: List<Text> = [
+  "Jan", "Feb", "Mar", "Apr", "May", "Jun", "Jul", "Aug", "Sep", "Oct", "Nov", "Dec",
+  "Mon", "Tue", "Wed", "Thu", "Fri", "Sat", "Sun",
+]
+
+const record_fields: List<Text> = ["time", "timestamp", "@timestamp", "ts", "level", "severity"]
+const json_keys: List<Text> = record_fields.map(field => "\"{field}\":")
+
+// An access log's time comes after an address and a user.
+const timestamp_reach = 80
+
+pub fn is_header(text: [u8]) -> Bool { has_timestamp(text) or has_level(text) or is_record(text) }
+
+// A time that follows ordinary words is part of a message, and doesn't count.
+fn has_timestamp(text: [u8]) -> Bool {
+  first = text.first() else return false
+  word = first_word(text)
+  may_have_time = first.is_digit()
+    or first is '[' | '<'
+    or glog_level(text) is not none
+    or months_and_days.any(name => name.bytes == word)
+  if not may_have_time { return false }
+  if has_form(text, "9999-99-99") or has_form(text, "9999/99/99") { return true }
+
+  start = text.first_items(timestamp_reach)
+  for at in 0..start.size {
+    if has_form(start[at..], "9:99:99") { return true }
+  }
+
+  false
+}
+
+// Without brackets a level has to be in capitals, since "Error" and "Info" also begin sentences.
+fn has_level(text: [u8]) -> Bool {
+  if text.strip_prefix("[") is some(inside) {
+    word = first_word(inside)
+    return levels.any(level => word.equals_no_case_ascii(level))
+  }
+
+  word = first_word(text)
+  levels.any(level => level.bytes == word)
+}
+
+// Tells a structured log's record, in JSON or logfmt, from data that a message quotes.
+fn is_record(text: [u8]) -> Bool {
+  if text.starts_with("\{\"") { return json_keys.any(key => text.contains(key)) }
+
+  word = first_word(text)
+  text.get(word.size) == '=' and record_fields.any(field => field.bytes == word)
+}
+
+// Returns the letter that begins a header such as "E0106 10:00:00".
+pub fn glog_level(text: [u8]) -> u8? {
+  letter = try text.first()
+  if letter is 'I' | 'W' | 'E' | 'F' and has_form(text[1..], "9999 ") { letter } else { none }
+}
+
+fn first_word(text: [u8]) -> [u8] { text[..text.skip(0, alphanumerics)] }
+
+// Whether the text begins with a form, in which 9 stands for any digit.
+pub fn has_form(text: [u8], form: [u8]) -> Bool {
+  if text.size < form.size { return false }
+  for at, wanted in form {
+    matches = if wanted == '9' { digits.has(text[at]) } else { text[at] == wanted }
+    if not matches { return false }
+  }
+
+  true
+}
