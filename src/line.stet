@@ -1,11 +1,23 @@
 // Says what a line looks like on its own, whatever came before it.
 
 import ./header { is_header }
+import ./trace
 
 // Only this much of a line is looked at, so that a long one can be placed before its end arrives.
 pub const examined_size = 1024
 
-pub type Kind = filler | header | text
+pub type Kind =
+  | filler           // It's blank, or only closes brackets.
+  | header           // It has a timestamp or a level, or is a structured record.
+  | crash            // "Exception in thread …"
+  | exception(Name)  // "TypeError: …"
+  | cause(Name)      // "Caused by: …"
+  | frame            // "at …"
+  | possible_frame   // "#0 …"
+  | text
+
+// Whether a line names an exception's class with its package, as in java.io.IOException.
+pub type Name = qualified | bare
 
 pub data Line {
   // In columns.
@@ -27,7 +39,7 @@ pub fn examine(bytes: [u8]) -> Line {
   Line {
     indent: margin.size + margin.count(c => c == '\t') * (tab_width - 1),
     text,
-    kind: kind_of(text),
+    kind: kind_of(text, margin.size > 0),
   }
 }
 
@@ -42,9 +54,17 @@ fn without_leading_colors(bytes: [u8]) -> [u8] {
   bytes[at..]
 }
 
-fn kind_of(text: [u8]) -> Kind {
-  // A filler is blank, or only closes brackets.
+fn kind_of(text: [u8], is_indented: Bool) -> Kind {
+  if trace.cause(text) is some(error) { return :cause(name_in(error)) }
   if text.skip(0, closers) == text.size { return :filler }
   if is_header(text) { return :header }
+  if trace.is_frame(text, is_indented) { return :frame }
+  if trace.is_crash(text) { return :crash }
+  if trace.exception_name(text) is not none { return :exception(name_in(text)) }
+  if trace.is_possible_frame(text) { return :possible_frame }
   :text
+}
+
+fn name_in(text: [u8]) -> Name {
+  if trace.exception_name(text) is some(name) and name.has('.') { :qualified } else { :bare }
 }

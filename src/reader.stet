@@ -1,21 +1,62 @@
 // Decides, line by line, where one source's entries start.
 
-import ./line { Line, examine }
+import ./line { Kind, Line, examine }
+import ./trace
 
 pub type Verdict = starts | continues
 
+// How far the current entry has got through a trace:
+// - plain: it has no trace.
+// - message: an exception has been named, and its message may run on until the first frame.
+// - frames: it has a trace, and nothing in particular is due.
+type Stage = plain | message | frames
+
+// A guess that's wrong would otherwise swallow the rest of a busy log.
+const max_guesses = 64
+
 pub type Reader {
-  // The indentation of the current entry's first line, or none before the first entry.
+  // The current entry's first line. Its indentation is none before the first entry.
+  headline: List<u8> = [],
   entry_indent: Int? = none,
+  has_header: Bool = false,
+  stage: Stage = :plain,
+  // How many lines of plain text have joined the entry with nothing to mark them.
+  guesses: Size = 0,
+  // Whether a quiet period has passed since the last line that wasn't a filler.
+  is_after_pause: Bool = false,
 }
 
 pub fn Reader.new() -> Reader { Reader {} }
 
+// Notes a quiet period between two lines. A logger writes an entry all at once, so after that only
+// a line that's plainly marked can continue it.
+pub fn Reader.pause(edit self) { @is_after_pause = true }
+
 pub fn Reader.read(edit self, bytes: [u8]) -> Verdict {
   line = examine(bytes)
-  if line.kind is :filler or @is_indented(line) { return :continues }
-  @entry_indent = line.indent
-  :starts
+  if line.kind is :filler { return :continues }
+
+  verdict = @judge(line)
+  match verdict {
+    :starts => @start_entry(line)
+    :continues => @continue_entry(line)
+  }
+
+  @is_after_pause = false
+  verdict
+}
+
+fn Reader.judge(self, line: Line) -> Verdict {
+  continues = @is_indented(line) or match line.kind {
+    :filler | :cause(_) | :frame => true
+    :header | :crash => false
+    :exception(:qualified) => @awaits_trace() and (@has_header or trace.reports_trouble(@headline))
+    :exception(:bare) => @awaits_trace() and trace.reports_trouble(@headline)
+    :possible_frame => @stage is not :plain or @expects_text()
+    :text => @expects_text()
+  }
+
+  if continues { :continues } else { :starts }
 }
 
 // Some loggers align their headers with one space, as in " INFO" above "ERROR".
@@ -23,4 +64,36 @@ fn Reader.is_indented(self, line: Line) -> Bool {
   first = @entry_indent else return false
   padding = if line.kind is :header { 1 } else { 0 }
   line.indent > first + padding
+}
+
+// An entry has one trace at most, so a second that isn't chained to it is a new entry.
+fn Reader.awaits_trace(self) -> Bool { @stage is :plain and not @is_after_pause }
+
+fn Reader.expects_text(self) -> Bool {
+  not @is_after_pause and @guesses < max_guesses and @stage is :message
+}
+
+fn Reader.start_entry(edit self, line: Line) {
+  @headline.clear()
+  @headline.extend(line.text)
+  @entry_indent = line.indent
+  @has_header = line.kind is :header
+  @stage = stage_after(:plain, line.kind)
+  @guesses = 0
+}
+
+fn Reader.continue_entry(edit self, line: Line) {
+  // Indented text may quote anything, so only a frame or a cause there says how far a trace has
+  // got.
+  if @is_indented(line) and line.kind is not (:frame | :cause(_)) { return }
+
+  if line.kind is :text { @guesses += 1 }
+  @stage = stage_after(@stage, line.kind)
+}
+
+// Frames nearly always follow a qualified name, but "Error: no such file" is often all there is.
+table stage_after(stage: Stage, kind: Kind) -> Stage {
+  _ | :crash or :exception(:qualified) or :cause(:qualified) => :message
+  _ | :frame or :exception(:bare) or :cause(:bare)           => :frames
+  _ | :filler or :header or :possible_frame or :text         => stage
 }

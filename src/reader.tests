@@ -1,7 +1,14 @@
 // Checks a log in which each line that starts an entry is marked "> ", and any other "| ".
+// A line of "~" stands for a quiet period.
 fn expect_entries(marked_log: Str) {
   var reader = Reader.new(), judged = List<Text>()
   for marked in marked_log.lines() {
+    if marked == "~" {
+      reader.pause()
+      judged.push(marked)
+      continue
+    }
+
     line = marked[min(2, marked.size)..]
     mark = if reader.read("{line}\n") is :starts { ">" } else { "|" }
     judged.push("{mark} {line}".trim_end())
@@ -37,4 +44,107 @@ test "colors don't hide indentation or a header" {
     >  INFO retrying
     > \u{1B}[32m INFO ready
     """)
+}
+
+test "a Java trace and its causes join the line that they explain" {
+  expect_entries("""
+    > 2027-01-06 10:00:00 ERROR order 7 was not saved
+    |
+    | java.lang.IllegalStateException: could not execute
+    | \tat shop.Orders.save(Orders.java:41)
+    | \tSuppressed: java.io.IOException: closed
+    | \t\t... 1 more
+    | Caused by: org.postgresql.util.PSQLException: ERROR: duplicate key
+    |   Detail: id 7 exists.
+    | Hint: use another.
+    | \tat org.postgresql.Query.run(Query.java:2)
+    | \t... 12 common frames omitted
+    > shutting down
+    """)
+}
+
+test "a cause stays with its error after a pause, and whatever its indentation" {
+  expect_entries("""
+    >     Error: no config
+    ~
+    | Caused by: no such file
+    | caused by: no such folder
+    > retrying
+    """)
+}
+
+test "frames join even if they've lost their indentation, or the log begins among them" {
+  expect_entries("""
+    | \tat shop.Orders.save(Orders.java:41)
+    | at shop.Main.main(Main.java:3)
+    | ... 3 more
+    > at noon (or later)
+    > ... and more
+    """)
+}
+
+test "an exception that explains nothing before it is an entry of its own" {
+  expect_entries("""
+    > listening on port 80
+    > java.io.IOException: first
+    | \tat shop.Main.main(Main.java:3)
+    > java.io.IOException: second
+    | \tat shop.Main.main(Main.java:4)
+    > Error: third
+    > Error: fourth
+    > ERROR unrelated
+    > Exception in thread "main" java.lang.AssertionError: expected
+    | one but was two
+    | \tat shop.Main.main(Main.java:5)
+    > ERROR long ago
+    ~
+    > java.io.IOException: fifth
+    ~
+    > retrying
+    """)
+}
+
+test "an exception joins a line that has a header or reports trouble" {
+  (headline, exception) = each(
+    ("INFO retrying", "java.io.IOException: reset"),
+    ("could not save:", "TypeError: x is undefined"),
+    ("Upload Failed", "Error [ERR_CLOSED]: closed"),
+    ("[10:00:00 ERR] no order", "Error"),
+    ("W0106 10:00:00.1 1 a.go:1] no order", "Error: gone"),
+  )
+  expect_entries("> {headline}\n| {exception}")
+}
+
+test ".NET's inner exceptions stay with the outer one" {
+  expect_entries("""
+    > Unhandled exception. System.AggregateException: One or more errors occurred.
+    |  ---> System.Data.SqlException (0x80131904): timeout
+    |    at Shop.Orders.Save() in /app/Orders.cs:line 41
+    |    --- End of inner exception stack trace ---
+    | --- End of stack trace from previous location ---
+    |    at Shop.Program.Main()
+    > restarting
+    """)
+}
+
+test "PHP's numbered frames join, but only in a trace" {
+  expect_entries("""
+    > #1 building
+    > #2 building
+    > [06-Jan-2027 10:00:00 UTC] PHP Fatal error:  Uncaught PDOException: gone in /app/db.php:3
+    | Stack trace:
+    | #0 \{main}
+    |
+    | Next App\\OrderException: not saved in /app/order.php:9
+    | Stack trace:
+    | #0 /app/index.php(5): save()
+    |   thrown in /app/order.php on line 9
+    > Next order
+    """)
+}
+
+test "a message that no frame follows can't swallow the log" {
+  expect_entries(
+    "> java.io.IOException: reset\n" + "| working\n".repeat(64) + "> working\n> working"
+  )
 }

@@ -33,6 +33,9 @@ pub fn Source.push(edit self, bytes: [u8], arrived: Moment, edit outbox: Outbox)
 pub fn Source.tick(edit self, now: Moment, quiet_period: Duration, edit outbox: Outbox) {
   if now - @last_arrived < quiet_period or @draft.ends_mid_line() { return }
   @draft.finish(:quiet, edit outbox)
+
+  // A pause inside a line comes from the writer's buffer, and says nothing about its entries.
+  if @partial.is_empty() { @reader.pause() }
 }
 
 // Returns everything, including a last line that has no newline.

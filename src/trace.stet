@@ -1,0 +1,83 @@
+// Recognizes the lines of stack traces. Each function takes a line without its indentation.
+
+import ./header { glog_level }
+
+const digits = ascii_set("0123456789")
+
+const name_characters =
+  ascii_set_where(c => c is 'a'..='z' | 'A'..='Z' | '0'..='9' | '_' | '$' | '.' | '\\')
+
+const cause_prefixes: List<Text> = ["Caused by:", "caused by:", "Suppressed: ", "[cause]:", "---> "]
+const frame_prefixes: List<Text> = ["--- End of ", "Stack trace:"]
+
+const crash_prefixes: List<Text> = [
+  "Exception in thread ",
+  "Unhandled exception",
+  "Unhandled Exception",
+]
+
+const exception_suffixes: List<Text> = ["Exception", "Error", "Throwable"]
+
+const trouble_words: List<Text> = [
+  "error", "warn", "fatal", "severe", "critical", "fail", "exception", "panic",
+]
+
+fn starts_with_any(text: [u8], prefixes: [Text]) -> Bool {
+  prefixes.any(prefix => text.starts_with(prefix))
+}
+
+// If the line gives a cause of the error before it, returns what follows its prefix.
+pub fn cause(text: [u8]) -> [u8]? {
+  for prefix in cause_prefixes {
+    if text.strip_prefix(prefix) is some(rest) { return rest.trim_start() }
+  }
+
+  // PHP's prefix is an ordinary word, so it needs an exception after it.
+  rest = try text.strip_prefix("Next ")
+  if exception_name(rest) is not none { rest } else { none }
+}
+
+// Returns the class in a line such as "java.io.IOException: disk full".
+pub fn exception_name(text: [u8]) -> [u8]? {
+  name = text[..text.skip(0, name_characters)]
+  if not exception_suffixes.any(suffix => name.ends_with(suffix)) { return none }
+
+  // Node and .NET may put a code between the class and the colon.
+  rest = text[name.size..]
+  ends_name = rest.is_empty() or rest[0] == ':' or rest.starts_with(" [") or rest.starts_with(" (")
+  if ends_name { name } else { none }
+}
+
+// Whether a runtime is announcing an error that nothing caught.
+pub fn is_crash(text: [u8]) -> Bool { starts_with_any(text, crash_prefixes) }
+
+// Whether the line can only be from the body of a trace.
+pub fn is_frame(text: [u8], is_indented: Bool) -> Bool {
+  if text.strip_prefix("at ") is some(place) { return is_indented or is_call(place) }
+  if text.strip_prefix("... ") is some(rest) {
+    return starts_with_digit(rest) and (rest.ends_with(" more") or rest.ends_with(" omitted"))
+  }
+
+  starts_with_any(text, frame_prefixes)
+}
+
+// Whether the line is a frame if a trace is under way. Other programs print such lines too.
+pub fn is_possible_frame(text: [u8]) -> Bool {
+  text.strip_prefix("#") is some(rest) and starts_with_digit(rest)
+}
+
+// Matches "main.(*Server).run(0x1, 0x2)", and not "retrying (3 left)".
+fn is_call(text: [u8]) -> Bool {
+  open = text.find('(') else return false
+  open > 0 and text.ends_with(")") and not text[..open].has(' ')
+}
+
+fn starts_with_digit(text: [u8]) -> Bool { text.first() is some(first) and digits.has(first) }
+
+// Whether an entry's first line is one that a trace might explain.
+pub fn reports_trouble(text: [u8]) -> Bool {
+  if text.ends_with(":") or text.contains("ERR") or text.contains("WRN") { return true }
+  if glog_level(text) is some(level) and level != 'I' { return true }
+  lower = text.lower_ascii()
+  trouble_words.any(word => lower.contains(word))
+}
