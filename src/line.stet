@@ -10,6 +10,10 @@ pub type Kind =
   | filler           // It's blank, or only closes brackets.
   | header           // It has a timestamp or a level, or is a structured record.
   | crash            // "Exception in thread …"
+  | rust_panic       // "thread 'main' panicked at …:"
+  | script_place     // "/app/index.js:12"
+  | traceback        // "Traceback (most recent call last):"
+  | chain_link       // "During handling of the above exception, …"
   | exception(Name)  // "TypeError: …"
   | cause(Name)      // "Caused by: …"
   | frame            // "at …"
@@ -56,10 +60,17 @@ fn without_leading_colors(bytes: [u8]) -> [u8] {
 
 fn kind_of(text: [u8], is_indented: Bool) -> Kind {
   if trace.cause(text) is some(error) { return :cause(name_in(error)) }
+  if trace.is_chain_link(text) { return :chain_link }
   if text.skip(0, closers) == text.size { return :filler }
   if is_header(text) { return :header }
   if trace.is_frame(text, is_indented) { return :frame }
   if trace.is_crash(text) { return :crash }
+  if trace.is_rust_panic(text) {
+    return if text.ends_with(":") { :rust_panic } else { :crash }
+  }
+
+  if trace.is_script_place(text) { return :script_place }
+  if trace.is_traceback(text) { return :traceback }
   if trace.exception_name(text) is not none { return :exception(name_in(text)) }
   if trace.is_possible_frame(text) { return :possible_frame }
   :text

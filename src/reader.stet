@@ -1,6 +1,6 @@
 // Decides, line by line, where one source's entries start.
 
-import ./line { Kind, Line, examine }
+import ./line { Kind, Line, Name, examine }
 import ./trace
 
 pub type Verdict = starts | continues
@@ -8,8 +8,11 @@ pub type Verdict = starts | continues
 // How far the current entry has got through a trace:
 // - plain: it has no trace.
 // - message: an exception has been named, and its message may run on until the first frame.
+// - last_line: one unindented line is due, which is Python's exception or Rust's message.
+// - chained: Python has said that another exception follows.
+// - excerpt: Node is quoting the code that threw, and will then name the exception.
 // - frames: it has a trace, and nothing in particular is due.
-type Stage = plain | message | frames
+type Stage = plain | message | last_line | chained | excerpt | frames
 
 // A guess that's wrong would otherwise swallow the rest of a busy log.
 const max_guesses = 64
@@ -48,10 +51,10 @@ pub fn Reader.read(edit self, bytes: [u8]) -> Verdict {
 
 fn Reader.judge(self, line: Line) -> Verdict {
   continues = @is_indented(line) or match line.kind {
-    :filler | :cause(_) | :frame => true
-    :header | :crash => false
-    :exception(:qualified) => @awaits_trace() and (@has_header or trace.reports_trouble(@headline))
-    :exception(:bare) => @awaits_trace() and trace.reports_trouble(@headline)
+    :filler | :cause(_) | :chain_link | :frame => true
+    :header | :crash | :rust_panic | :script_place => false
+    :traceback => @expects_traceback()
+    :exception(name) => @expects_exception(name)
     :possible_frame => @stage is not :plain or @expects_text()
     :text => @expects_text()
   }
@@ -69,8 +72,21 @@ fn Reader.is_indented(self, line: Line) -> Bool {
 // An entry has one trace at most, so a second that isn't chained to it is a new entry.
 fn Reader.awaits_trace(self) -> Bool { @stage is :plain and not @is_after_pause }
 
+// Python gives no other sign of a crash, so a traceback only joins a line that reports trouble.
+fn Reader.expects_traceback(self) -> Bool {
+  if @stage is :chained { return true }
+  if @stage is :message { return @headline.starts_with("Exception in thread ") }
+  @awaits_trace() and trace.reports_trouble(@headline)
+}
+
+// Java and .NET announce a crash, so an exception of theirs below any header was logged with it.
+fn Reader.expects_exception(self, name: Name) -> Bool {
+  if @stage is :last_line | :chained | :excerpt { return true }
+  @awaits_trace() and ((@has_header and name is :qualified) or trace.reports_trouble(@headline))
+}
+
 fn Reader.expects_text(self) -> Bool {
-  not @is_after_pause and @guesses < max_guesses and @stage is :message
+  not @is_after_pause and @guesses < max_guesses and @stage is :message | :last_line | :excerpt
 }
 
 fn Reader.start_entry(edit self, line: Line) {
@@ -83,6 +99,9 @@ fn Reader.start_entry(edit self, line: Line) {
 }
 
 fn Reader.continue_entry(edit self, line: Line) {
+  // The log began in the middle of a trace, whose first line is taken to have been unindented.
+  if @entry_indent is none { @entry_indent = 0 }
+
   // Indented text may quote anything, so only a frame or a cause there says how far a trace has
   // got.
   if @is_indented(line) and line.kind is not (:frame | :cause(_)) { return }
@@ -91,9 +110,14 @@ fn Reader.continue_entry(edit self, line: Line) {
   @stage = stage_after(@stage, line.kind)
 }
 
-// Frames nearly always follow a qualified name, but "Error: no such file" is often all there is.
 table stage_after(stage: Stage, kind: Kind) -> Stage {
-  _ | :crash or :exception(:qualified) or :cause(:qualified) => :message
-  _ | :frame or :exception(:bare) or :cause(:bare)           => :frames
-  _ | :filler or :header or :possible_frame or :text         => stage
+  _          | :traceback or :rust_panic => :last_line
+  _          | :chain_link               => :chained
+  _          | :script_place             => :excerpt
+  :last_line | :frame                    => :last_line
+  :last_line | _                         => :frames
+  // Frames nearly always follow a qualified name, but "Error: no such file" is often all there is.
+  _          | :crash or :exception(:qualified) or :cause(:qualified) => :message
+  _          | :frame or :exception(:bare) or :cause(:bare) => :frames
+  _          | :filler or :header or :possible_frame or :text => stage
 }

@@ -148,3 +148,109 @@ test "a message that no frame follows can't swallow the log" {
     "> java.io.IOException: reset\n" + "| working\n".repeat(64) + "> working\n> working"
   )
 }
+
+test "a Python traceback keeps its last line, and the tracebacks that are chained to it" {
+  expect_entries("""
+    > ERROR:shop:order 7 was not saved
+    | Traceback (most recent call last):
+    |   File "shop.py", line 3, in save
+    |     raise TimeoutError
+    | socket.timeout: timed out
+    |
+    | During handling of the above exception, another exception occurred:
+    |
+    | Traceback (most recent call last):
+    |   File "shop.py", line 5, in save
+    |     prices[sku]
+    |     ~~~~~~^^^^^
+    ~
+    | KeyError: 'a'
+    |
+    | The above exception was the direct cause of the following exception:
+    |
+    | shop.OrderError: not saved
+    > INFO:shop:next order
+    """)
+}
+
+test "a Python crash doesn't hide in the calm line before it" {
+  expect_entries("""
+    > INFO:shop:listening
+    > Traceback (most recent call last):
+    |   File "shop.py", line 9, in <module>
+    | KeyboardInterrupt
+    > restarting
+    > Exception in thread Thread-1 (work):
+    | Traceback (most recent call last):
+    |   File "shop.py", line 2, in work
+    | json.decoder.JSONDecodeError: empty
+    > restarting
+    """)
+}
+
+test "a log that begins inside a traceback keeps the rest of it together" {
+  expect_entries("""
+    |   File "shop.py", line 3, in save
+    |     prices[sku]
+    |   File "shop.py", line 9, in price
+    """)
+}
+
+test "a Go panic keeps every goroutine" {
+  expect_entries("""
+    > 2027/01/06 10:00:00 listening
+    > panic: runtime error: invalid memory address or nil pointer dereference
+    | [signal SIGSEGV: segmentation violation code=0x1 addr=0x0 pc=0x47]
+    |
+    | goroutine 1 [running]:
+    | main.(*Shop).save(0x0, \{0x4b, 0x1})
+    | \t/app/main.go:12 +0x1d
+    |
+    | goroutine 6 [chan receive, 2 minutes]:
+    | main.work(...)
+    | \t/app/main.go:20
+    | created by main.main in goroutine 1
+    | \t/app/main.go:7 +0x25
+    | exit status 2
+    > restarting (1 of 3)
+    > main.main()
+    """)
+}
+
+test "a Rust panic keeps its message and backtrace" {
+  expect_entries("""
+    > thread 'main' panicked at src/main.rs:2:5:
+    | assertion `left == right` failed
+    |   left: 1
+    | stack backtrace:
+    |    0: rust_begin_unwind
+    |              at /rustc/library/std/src/panicking.rs:645:5
+    | note: Some details are omitted, run with `RUST_BACKTRACE=full` for a verbose backtrace.
+    > thread 'worker' panicked at src/main.rs:9:5:
+    | no order
+    > restarting
+    > Error: no config
+    |
+    | Caused by:
+    |     no such file
+    > restarting
+    """)
+}
+
+test "a Node crash keeps the code that it quotes" {
+  expect_entries("""
+    > /app/index.js:12
+    | throw new Error('not saved', \{ cause });
+    | ^
+    |
+    | Error: not saved
+    |     at save (/app/index.js:12:7) \{
+    |   [cause]: TypeError: x is undefined
+    |       at price (/app/index.js:3:1)
+    | }
+    |
+    | Node.js v22.1.0
+    > /app/notes.txt:12
+    > restarting
+    """)
+}

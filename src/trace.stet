@@ -8,14 +8,36 @@ const name_characters =
   ascii_set_where(c => c is 'a'..='z' | 'A'..='Z' | '0'..='9' | '_' | '$' | '.' | '\\')
 
 const cause_prefixes: List<Text> = ["Caused by:", "caused by:", "Suppressed: ", "[cause]:", "---> "]
-const frame_prefixes: List<Text> = ["--- End of ", "Stack trace:"]
+
+const frame_prefixes: List<Text> = [
+  "--- End of ",
+  "Stack trace:",
+  "runtime stack:",
+  "[signal ",
+  "stack backtrace:",
+  "Stack backtrace:",
+  "note: run with `RUST_BACKTRACE",
+  "note: Some details are omitted",
+  "Node.js v",
+]
+
+const possible_frame_prefixes: List<Text> = ["created by ", "exit status ", "...additional frames"]
 
 const crash_prefixes: List<Text> = [
   "Exception in thread ",
   "Unhandled exception",
   "Unhandled Exception",
+  "panic: ",
+  "fatal error: ",
 ]
 
+const chain_prefixes: List<Text> = [
+  "During handling of the above exception",
+  "The above exception was the direct cause",
+]
+
+const script_prefixes: List<Text> = ["/", "file://", "node:"]
+const script_suffixes: List<Text> = [".js", ".mjs", ".cjs", ".ts"]
 const exception_suffixes: List<Text> = ["Exception", "Error", "Throwable"]
 
 const trouble_words: List<Text> = [
@@ -37,6 +59,11 @@ pub fn cause(text: [u8]) -> [u8]? {
   if exception_name(rest) is not none { rest } else { none }
 }
 
+// Whether Python is about to print the exception that the one above led to.
+pub fn is_chain_link(text: [u8]) -> Bool { starts_with_any(text, chain_prefixes) }
+
+pub fn is_traceback(text: [u8]) -> Bool { text.starts_with("Traceback (most recent call last):") }
+
 // Returns the class in a line such as "java.io.IOException: disk full".
 pub fn exception_name(text: [u8]) -> [u8]? {
   name = text[..text.skip(0, name_characters)]
@@ -51,6 +78,19 @@ pub fn exception_name(text: [u8]) -> [u8]? {
 // Whether a runtime is announcing an error that nothing caught.
 pub fn is_crash(text: [u8]) -> Bool { starts_with_any(text, crash_prefixes) }
 
+// Rust gives a panic's place, and then its message on the next line.
+pub fn is_rust_panic(text: [u8]) -> Bool {
+  text.starts_with("thread '") and text.contains(" panicked at ")
+}
+
+// Node begins a crash with a place such as "/app/index.js:12", and then quotes that line.
+pub fn is_script_place(text: [u8]) -> Bool {
+  if not starts_with_any(text, script_prefixes) { return false }
+  (path, number) = text.cut_last(':')
+  is_script = path.starts_with("node:") or script_suffixes.any(suffix => path.ends_with(suffix))
+  is_script and number?.to_u64() is not none
+}
+
 // Whether the line can only be from the body of a trace.
 pub fn is_frame(text: [u8], is_indented: Bool) -> Bool {
   if text.strip_prefix("at ") is some(place) { return is_indented or is_call(place) }
@@ -58,12 +98,17 @@ pub fn is_frame(text: [u8], is_indented: Bool) -> Bool {
     return starts_with_digit(rest) and (rest.ends_with(" more") or rest.ends_with(" omitted"))
   }
 
-  starts_with_any(text, frame_prefixes)
+  if text.strip_prefix("goroutine ") is some(rest) {
+    return starts_with_digit(rest) and rest.ends_with("]:")
+  }
+
+  (is_indented and text.starts_with("File \"")) or starts_with_any(text, frame_prefixes)
 }
 
 // Whether the line is a frame if a trace is under way. Other programs print such lines too.
 pub fn is_possible_frame(text: [u8]) -> Bool {
-  text.strip_prefix("#") is some(rest) and starts_with_digit(rest)
+  if text.strip_prefix("#") is some(rest) { return starts_with_digit(rest) }
+  is_call(text) or starts_with_any(text, possible_frame_prefixes)
 }
 
 // Matches "main.(*Server).run(0x1, 0x2)", and not "retrying (3 left)".
