@@ -139,3 +139,21 @@ test "one time far in the future doesn't hold later events back" {
   expect joiner.push("app", "  detail\n", at(0)) == []
   expect texts(joiner.tick(at(1000))) == ["failed\n  detail\n"]
 }
+
+test "one source's habit isn't another's, and ends when it's closed" {
+  var joiner = new_joiner()
+  query = "10:00:00 ran\nSELECT *\n"
+  for name in ["taught", "reopened"] { _ = joiner.push(name, "10:00:00 ran\n".repeat(3), at(0)) }
+  _ = joiner.close("reopened")
+
+  for name in ["taught", "reopened", "other"] { _ = joiner.push(name, query, at(0)) }
+  expect texts(joiner.close_all()) == [query, "SELECT *\n", "SELECT *\n"]
+}
+
+test "a pause ends a guess, unless it falls inside the line" {
+  (before, after, continues) = each(("", "SELECT *\n", false), ("SEL", "ECT *\n", true))
+  var joiner = new_joiner()
+  _ = joiner.push("app", "10:00:00 ran\n".repeat(3) + before, at(0))
+  _ = joiner.push("app", after, at(1000))
+  expect joiner.close("app").map(event => event.continues == 3) == [continues]
+}

@@ -1,5 +1,7 @@
 // Recognizes the headers that common loggers put at the start of an entry.
 
+pub type Header = timestamp | level | record
+
 const digits = ascii_set("0123456789")
 const alphanumerics = ascii_set_where(c => c is 'a'..='z' | 'A'..='Z' | '0'..='9' | '_')
 
@@ -18,7 +20,12 @@ const json_keys: List<Text> = record_fields.map(field => "\"{field}\":")
 // An access log's time comes after an address and a user.
 const timestamp_reach = 80
 
-pub fn is_header(text: [u8]) -> Bool { has_timestamp(text) or has_level(text) or is_record(text) }
+pub fn header_of(text: [u8]) -> Header? {
+  if has_timestamp(text) { return :timestamp }
+  if has_level(text) { return :level }
+  if is_record(text) { return :record }
+  none
+}
 
 // A time that follows ordinary words is part of a message, and doesn't count.
 fn has_timestamp(text: [u8]) -> Bool {

@@ -1,5 +1,5 @@
 test "the headers of common loggers are recognized" {
-  expect is_header(
+  expect header_of(
     each(
       "2027-01-06T10:00:00.123Z started",
       "2027/01/06 started",
@@ -17,11 +17,11 @@ test "the headers of common loggers are recognized" {
       `{"msg":"started","level":"info"}`,
       "ts=1800000000 msg=started",
     )
-  )
+  ) is not none
 }
 
 test "the text of a message isn't a header" {
-  expect not is_header(
+  expect header_of(
     each(
       "",
       "[",
@@ -34,5 +34,5 @@ test "the text of a message isn't a header" {
       `{"name":"level"}`,
       "time is up",
     )
-  )
+  ) is none
 }

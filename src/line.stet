@@ -1,6 +1,6 @@
 // Says what a line looks like on its own, whatever came before it.
 
-import ./header { is_header }
+import ./header { Header, header_of }
 import ./trace
 
 // Only this much of a line is looked at, so that a long one can be placed before its end arrives.
@@ -8,7 +8,7 @@ pub const examined_size = 1024
 
 pub type Kind =
   | filler           // It's blank, or only closes brackets.
-  | header           // It has a timestamp or a level, or is a structured record.
+  | header(Header)   // It has a timestamp or a level, or is a structured record.
   | crash            // "Exception in thread …"
   | rust_panic       // "thread 'main' panicked at …:"
   | script_place     // "/app/index.js:12"
@@ -62,7 +62,7 @@ fn kind_of(text: [u8], is_indented: Bool) -> Kind {
   if trace.cause(text) is some(error) { return :cause(name_in(error)) }
   if trace.is_chain_link(text) { return :chain_link }
   if text.skip(0, closers) == text.size { return :filler }
-  if is_header(text) { return :header }
+  if header_of(text) is some(header) { return :header(header) }
   if trace.is_frame(text, is_indented) { return :frame }
   if trace.is_crash(text) { return :crash }
   if trace.is_rust_panic(text) {

@@ -1,5 +1,6 @@
 // Decides, line by line, where one source's entries start.
 
+import ./habits { Habits, Opening, opening_of }
 import ./line { Kind, Line, Name, examine }
 import ./trace
 
@@ -18,9 +19,11 @@ type Stage = plain | message | last_line | chained | excerpt | frames
 const max_guesses = 64
 
 pub type Reader {
+  habits: Habits = Habits.new(),
   // The current entry's first line. Its indentation is none before the first entry.
   headline: List<u8> = [],
   entry_indent: Int? = none,
+  // Whether it has a common logger's header, or the source's usual opening.
   has_header: Bool = false,
   stage: Stage = :plain,
   // How many lines of plain text have joined the entry with nothing to mark them.
@@ -52,11 +55,11 @@ pub fn Reader.read(edit self, bytes: [u8]) -> Verdict {
 fn Reader.judge(self, line: Line) -> Verdict {
   continues = @is_indented(line) or match line.kind {
     :filler | :cause(_) | :chain_link | :frame => true
-    :header | :crash | :rust_panic | :script_place => false
+    :header(_) | :crash | :rust_panic | :script_place => false
     :traceback => @expects_traceback()
     :exception(name) => @expects_exception(name)
-    :possible_frame => @stage is not :plain or @expects_text()
-    :text => @expects_text()
+    :possible_frame => @stage is not :plain or @expects_text(line)
+    :text => @expects_text(line)
   }
 
   if continues { :continues } else { :starts }
@@ -65,7 +68,7 @@ fn Reader.judge(self, line: Line) -> Verdict {
 // Some loggers align their headers with one space, as in " INFO" above "ERROR".
 fn Reader.is_indented(self, line: Line) -> Bool {
   first = @entry_indent else return false
-  padding = if line.kind is :header { 1 } else { 0 }
+  padding = if line.kind is :header(_) { 1 } else { 0 }
   line.indent > first + padding
 }
 
@@ -85,29 +88,48 @@ fn Reader.expects_exception(self, name: Name) -> Bool {
   @awaits_trace() and ((@has_header and name is :qualified) or trace.reports_trouble(@headline))
 }
 
-fn Reader.expects_text(self) -> Bool {
-  not @is_after_pause and @guesses < max_guesses and @stage is :message | :last_line | :excerpt
+// Guesses whether a line that nothing marks is more of the entry's message.
+fn Reader.expects_text(self, line: Line) -> Bool {
+  if @is_after_pause or @guesses >= max_guesses { return false }
+
+  opening = opening_of(line.text)
+  match @stage {
+    :last_line => true
+    :message | :excerpt => not @habits.is_usual(opening)
+    :plain | :chained | :frames => @habits.rules_out(opening)
+  }
 }
 
 fn Reader.start_entry(edit self, line: Line) {
+  // The source has gone so long without its usual opening that its format may have changed.
+  if @guesses >= max_guesses { @habits.forget() }
+
   @headline.clear()
   @headline.extend(line.text)
   @entry_indent = line.indent
-  @has_header = line.kind is :header
   @stage = stage_after(:plain, line.kind)
   @guesses = 0
+
+  // A crash isn't how a source normally starts an entry.
+  opening = normal_opening(line)
+  if opening is some(normal) { @habits.learn(normal, @is_after_pause) }
+  @has_header = line.kind is :header(_) or (opening is some(normal) and @habits.is_usual(normal))
 }
 
 fn Reader.continue_entry(edit self, line: Line) {
   // The log began in the middle of a trace, whose first line is taken to have been unindented.
   if @entry_indent is none { @entry_indent = 0 }
 
-  // Indented text may quote anything, so only a frame or a cause there says how far a trace has
-  // got.
+  // Indented text may quote anything, so only a frame or a cause there changes the stage.
   if @is_indented(line) and line.kind is not (:frame | :cause(_)) { return }
 
-  if line.kind is :text { @guesses += 1 }
+  if line.kind is :text or (line.kind is :possible_frame and @stage is :plain) { @guesses += 1 }
   @stage = stage_after(@stage, line.kind)
+}
+
+fn normal_opening(line: Line) -> Opening? {
+  if line.kind is :header(header) { return :header(header) }
+  if line.kind is :text | :possible_frame { opening_of(line.text) } else { none }
 }
 
 table stage_after(stage: Stage, kind: Kind) -> Stage {
@@ -119,5 +141,5 @@ table stage_after(stage: Stage, kind: Kind) -> Stage {
   // Frames nearly always follow a qualified name, but "Error: no such file" is often all there is.
   _          | :crash or :exception(:qualified) or :cause(:qualified) => :message
   _          | :frame or :exception(:bare) or :cause(:bare) => :frames
-  _          | :filler or :header or :possible_frame or :text => stage
+  _          | :filler or :header(_) or :possible_frame or :text => stage
 }

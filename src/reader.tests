@@ -254,3 +254,68 @@ test "a Node crash keeps the code that it quotes" {
     > restarting
     """)
 }
+
+test "once a source has a habit, a line without it is more of the message" {
+  (prefix, needed) = each(
+    ("2027-01-06 10:00:00", 3),
+    ("ts=1", 3),
+    ("INFO", 3),
+    ("shop 10:00:00", 3),
+    ("shop:", 4),
+    ("web_1 |", 4),
+    ("[shop]", 4),
+    ("1800000000.25", 4),
+  )
+  entry = "> {prefix} ran\n"
+  expect_entries(entry.repeat(needed - 1) + "> SELECT *")
+  expect_entries(entry.repeat(needed) + "| SELECT *\n| FROM orders\n" + entry)
+}
+
+test "repeated words aren't a habit, and nor are a few warnings among them" {
+  expect_entries("> Copying a file\n".repeat(20) + "> Done")
+  expect_entries("> Copying\n> Copying\n> WARNING: slow\n".repeat(8) + "> Done")
+}
+
+test "timestamps are learned even if every message has several lines" {
+  expect_entries(
+    "> 10:00:00 ran\n> SELECT *\n> FROM orders\n".repeat(2)
+      + "> 10:00:00 ran\n| SELECT *\n| FROM orders\n".repeat(20)
+  )
+}
+
+test "a header starts an entry whatever the habit" {
+  expect_entries("> shop: ran\n".repeat(8) + "> 10:00:00 ran\n> WARNING: slow")
+}
+
+test "a source's own opening ends an exception's message, and an exception joins it" {
+  expect_entries("> [shop] retrying\n".repeat(4) + "| java.io.IOException: reset\n> [shop] done")
+}
+
+test "a habit keeps an unmarked trace together" {
+  expect_entries(
+    "> 10:00:00 ran\n".repeat(3) + """
+      | main.save
+      | \t/app/main.go:12
+      | app/models/order.rb:3:in 'save'
+      > 10:00:01 ran
+      """
+  )
+}
+
+test "a second way of starting an entry is learned from pauses" {
+  habit = "> 10:00:00 ran\n".repeat(3)
+  expect_entries(habit + "~\n> printed\n" + habit + "| printed")
+  expect_entries(habit + "~\n> printed\n~\n|\n> printed\n" + habit + "> printed\n| [1, 2]")
+}
+
+test "a busy source that changes its format is learned again" {
+  line = each("shop: ran", "#1 ran")
+  expect_entries(
+    "> 10:00:00 ran\n".repeat(16) + "| {line}\n".repeat(64) + "> {line}\n".repeat(4) + "| SELECT *"
+  )
+}
+
+test "an old habit fades" {
+  expect_entries("> shop: ran\n".repeat(4) + "~\n> one\n~\n> two\n> [1, 2]")
+  expect_entries("> 10:00:00 ran\n".repeat(3) + "~\n> printed\n".repeat(14) + "> [1, 2]")
+}
