@@ -1,0 +1,159 @@
+// Checks the rules in NOTES.md on generated runs, using only what a collector can see.
+
+import /joiner { Joiner }
+import /src/event { Event }
+import /src/line { examined_size }
+
+const quiet_period = 1s
+const names: List<Text> = ["a", "b"]
+
+table Phrase | text: Str {
+  entry      | "10:00:00 ERROR failed\n"
+  prose      | "SELECT é\r\n"
+  exception  | "java.io.IOException: reset\n"
+  frame      | "\tat a.B.c(B.java:1)\n"
+  cause      | "Caused by: gone\n"
+  cause_head | "Caused"
+  cause_tail | " by: gone\n"
+  traceback  | "Traceback (most recent call last):\n"
+  newline    | "\n"
+}
+
+type Who = Int where 0 <= it < 2
+type Small = Int where 1 <= it <= 60
+
+type Step =
+  | say(Who, Phrase)
+  | noise(Who, List<u8>)
+  | long_run(Who)  // More than the reader examines, with no newline.
+  | wait(Bool)     // A whole quiet period, or half of one.
+  | close(Who)
+
+fn Step.who(self) -> Who? {
+  match self {
+    :say(who, _) | :noise(who, _) | :long_run(who) | :close(who) => who
+    :wait(_) => none
+  }
+}
+
+fn Step.bytes(self) -> List<u8> {
+  match self {
+    :say(_, phrase) => copy phrase.text.bytes
+    :noise(_, bytes) => bytes
+    :long_run(_) => List.filled(1030, u8('x'))
+    :wait(_) | :close(_) => []
+  }
+}
+
+data Run { size_limit: Int, chunk_size: Int = 10_000, ticks: Bool = true }
+
+// Plays the steps and closes everything. On the way, it checks that no line is lost or held back.
+fn Run.events(self, steps: [Step]) -> List<Event> {
+  var joiner = Joiner.new(@size_limit, quiet_period), now = Moment.epoch(), events = List<Event>()
+  var pushed = names.map(_ => List<u8>())
+  for step in steps {
+    if step is :wait(is_long) {
+      now += if is_long { quiet_period } else { quiet_period / 2 }
+      if @ticks { events += joiner.tick(now) }
+      if @ticks and is_long {
+        for who, name in names {
+          expect not pushed[who][bytes_of(events, name).size..].has('\n')
+        }
+      }
+    }
+
+    who = step.who() else continue
+    bytes = step.bytes()
+    pushed[who].extend(bytes)
+    for chunk in bytes.chunks(@chunk_size) { events += joiner.push(names[who], chunk, now) }
+    if step is :close(_) {
+      events += joiner.tick(now)  // A close has no time of its own, so it can't notice a pause.
+      events += joiner.close(names[who])
+      expect bytes_of(events, names[who]) == pushed[who]
+    }
+  }
+
+  events += joiner.tick(now) + joiner.close_all()
+  for who, name in names { expect bytes_of(events, name) == pushed[who] }
+  events
+}
+
+fn of_source(events: [Event], name: Str) -> List<Event> {
+  events.filter(event => event.source == name.bytes)
+}
+
+fn bytes_of(events: [Event], name: Str) -> List<u8> {
+  of_source(events, name).flat_map(event => event.bytes)
+}
+
+// Puts pieces back together, and leaves out the ids, which depend on the other sources.
+fn whole_events(events: [Event], name: Str) -> List<(List<u8>, Moment, Bool)> {
+  of_source(events, name).chunks_by(event => event.id).map(pieces => {
+    (pieces.flat_map(piece => piece.bytes), pieces[0].arrived, pieces[0].continues is not none)
+  })
+}
+
+test "pieces fit, are numbered in order, and add up to whole lines" (
+  steps: List<Step>,
+  size_limit: Small,
+) {
+  events = Run { size_limit }.events(steps)
+  var ids = Set<Int>()
+  for name in names {
+    for pieces in of_source(events, name).chunks_by(event => event.id) {
+      expect not ids.has(pieces[0].id)
+      ids.add(pieces[0].id)
+      expect (pieces.size > 1) == (pieces.sum(piece => piece.bytes.size) > size_limit)
+      for index, piece in pieces {
+        expect piece.piece == index + 1 and 1 <= piece.bytes.size <= size_limit
+        expect (piece.ending is :size_limit) == (index < pieces.size - 1)
+        expect piece.bytes.last() == '\n' or piece.ending is :size_limit | :closed
+      }
+    }
+  }
+}
+
+test "a cause is with the line before it, or names that line's entry" (steps: List<Step>) {
+  events = of_source(Run { size_limit: 1_000_000 }.events(steps), "a")
+  for index in 1..events.size {
+    (before, event) = (events[index - 1], events[index])
+    if event.continues is some(id) {
+      expect before.ending == :quiet and id == (before.continues else before.id)
+    } else if event.bytes.starts_with("Caused by:") {
+      expect steps.has(:close(0)) and before.ending is not :next_entry
+    }
+  }
+}
+
+test "the cuts between pushes change nothing" (
+  steps: List<Step>,
+  size_limit: Small,
+  chunk_size: Small,
+) {
+  whole = Run { size_limit }.events(steps)
+  chunked = Run { size_limit, chunk_size }.events(steps)
+  for name in names {
+    expect of_source(whole, name)
+        .map(event => (event.bytes, event.piece, event.arrived, event.ending))
+      == of_source(chunked, name)
+        .map(event => (event.bytes, event.piece, event.arrived, event.ending))
+  }
+}
+
+test "a source's events don't depend on the others, or on ticks" (
+  steps: List<Step>,
+  size_limit: Small,
+) {
+  alone = Run { size_limit, ticks: false }.events(steps.filter(step => step.who() != 1))
+  expect whole_events(Run { size_limit }.events(steps), "a") == whole_events(alone, "a")
+}
+
+test "the size limit doesn't change which lines are joined" (steps: List<Step>, size_limit: Small) {
+  // A pause can't end an event inside a line that's already coming out in pieces. Such lines are
+  // the same for every limit up to the size that's examined, so a larger limit is tried without
+  // pauses.
+  (larger, kept) =
+    each((examined_size, steps), (1_000_000, steps.filter(step => step is not :wait(_))))
+  expected = whole_events(Run { size_limit: larger }.events(kept), "a")
+  expect whole_events(Run { size_limit }.events(kept), "a") == expected
+}
