@@ -3,7 +3,7 @@
 // A panic would cost the collector every line that's being held.
 must only panic explicitly
 
-import ./src/event { Event, Outbox, SizeLimit }
+import ./src/event { Event, Outbox, SizeLimit, bytes_from }
 import ./src/source { Source }
 
 // How long a source has to push nothing for its event to be complete.
@@ -17,6 +17,21 @@ pub type Joiner {
   sources: Map<List<u8>, Source> = Map(),
   last_id: Int = 0,
 }
+  claim every name, source in @sources { source.name() == name }
+
+// The bytes of a source that have been pushed and not yet returned.
+spec fn Joiner.held(self, name: [u8]) -> [u8] {
+  if @sources.get(name) is some(source) { source.held() } else { [] }
+}
+
+// Whether every source but one is as it was, and has nothing among the events.
+spec fn Joiner.leaves_others_alone(self, before: Joiner, name: [u8], events: [Event]) -> Bool {
+  every other: [u8] {
+    other == name
+      or (bytes_from(events, other).is_empty()
+        and identical(@sources.get(other), before.sources.get(other)))
+  }
+}
 
 export fn Joiner.new(size_limit: SizeLimit, quiet_period: QuietPeriod) -> Joiner {
   Joiner { size_limit, quiet_period }
@@ -25,6 +40,9 @@ export fn Joiner.new(size_limit: SizeLimit, quiet_period: QuietPeriod) -> Joiner
 // Takes the next bytes of a source, which may begin or end anywhere in a line, and returns the
 // events of that source that they complete. A source is opened by its first bytes.
 export fn Joiner.push(edit self, name: [u8], bytes: [u8], arrived: Moment) -> List<Event> {
+  claim bytes_from(result, name) + @held(name) == (old self).held(name) + bytes
+  claim @leaves_others_alone(old self, name, result)
+
   // A poll that found nothing doesn't put off the quiet period.
   if bytes.is_empty() { return [] }
 
@@ -41,6 +59,10 @@ export fn Joiner.push(edit self, name: [u8], bytes: [u8], arrived: Moment) -> Li
 // Returns the events of the sources that have been quiet for the quiet period. The joiner has no
 // clock, so the collector calls this now and then.
 export fn Joiner.tick(edit self, now: Moment) -> List<Event> {
+  claim every name: [u8] {
+    bytes_from(result, name) + @held(name) == (old self).held(name)
+  }
+
   var outbox = Outbox { last_id: @last_id }
   for _, edit source in @sources { source.tick(now, @quiet_period, edit outbox) }
   @last_id = outbox.last_id
@@ -49,6 +71,9 @@ export fn Joiner.tick(edit self, now: Moment) -> List<Event> {
 
 // Returns all that's held for a source, and forgets the source.
 export fn Joiner.close(edit self, name: [u8]) -> List<Event> {
+  claim bytes_from(result, name) == (old self).held(name) and @held(name).is_empty()
+  claim @leaves_others_alone(old self, name, result)
+
   var source = @sources.swap_remove(name) else return []
   var outbox = Outbox { last_id: @last_id }
   source.close(edit outbox)
@@ -58,8 +83,19 @@ export fn Joiner.close(edit self, name: [u8]) -> List<Event> {
 
 // Closes every source.
 export fn Joiner.close_all(edit self) -> List<Event> {
+  claim every name: [u8] {
+    bytes_from(result, name) == (old self).held(name) and @held(name).is_empty()
+  }
+
   var outbox = Outbox { last_id: @last_id }
-  for _, edit source in @sources { source.close(edit outbox) }
+  for _, edit source in @sources {
+    invariant every name: [u8] {
+      bytes_from(outbox.events, name) == if _rest.has(name) { [] } else { (old self).held(name) }
+    }
+
+    source.close(edit outbox)
+  }
+
   @sources.clear()
   @last_id = outbox.last_id
   outbox.events

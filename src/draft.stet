@@ -1,9 +1,9 @@
 // The event that a source is building, which is cut into pieces if it grows too large.
 
-import ./event { Ending, Event, Outbox, SizeLimit }
+import ./event { Ending, Event, Outbox, SizeLimit, bytes_from, only_adds_to }
 
 pub type Draft {
-  source: List<u8>,
+  pub readonly source: List<u8>,
   pub readonly size_limit: SizeLimit,
   id: Int = 0,
   piece: Int = 1,
@@ -21,6 +21,10 @@ pub fn Draft.ends_mid_line(self) -> Bool { @bytes.last() is some(last) and last 
 // Adds to the event, or begins one if there's none. A piece is only returned once more bytes
 // follow it, so an event's last piece is never empty.
 pub fn Draft.add(edit self, bytes: [u8], arrived: Moment, edit outbox: Outbox) {
+  claim @source == old @source and only_adds_to(@source, old outbox.events, outbox.events)
+  claim bytes_from(outbox.events, @source) + @bytes
+    == bytes_from(old outbox.events, @source) + old @bytes + bytes
+
   if @bytes.is_empty() {
     @id = outbox.new_id()
     if @entry_id is none { @entry_id = @id }
@@ -31,6 +35,10 @@ pub fn Draft.add(edit self, bytes: [u8], arrived: Moment, edit outbox: Outbox) {
   @bytes.extend(bytes)
   var sent = 0
   while @bytes.size - sent > @size_limit {
+    invariant only_adds_to(@source, old outbox.events, outbox.events)
+    invariant bytes_from(outbox.events, @source)
+      == bytes_from(old outbox.events, @source) + @bytes[..sent]
+
     end = sent + piece_size(@bytes[sent..sent + @size_limit])
     outbox.events.push(@event(@bytes[sent..end], :size_limit))
     @piece += 1
@@ -43,6 +51,11 @@ pub fn Draft.add(edit self, bytes: [u8], arrived: Moment, edit outbox: Outbox) {
 
 // Returns the event, or its last piece.
 pub fn Draft.finish(edit self, ending: Ending, edit outbox: Outbox) {
+  claim @source == old @source and only_adds_to(@source, old outbox.events, outbox.events)
+  claim bytes_from(outbox.events, @source) + @bytes
+    == bytes_from(old outbox.events, @source) + old @bytes
+  claim @bytes.is_empty()
+
   if not @bytes.is_empty() {
     bytes = replace(edit @bytes, [])
     outbox.events.push(@event(bytes, ending))

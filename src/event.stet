@@ -30,3 +30,17 @@ pub fn Outbox.new_id(edit self) -> Int {
   @last_id += 1
   @last_id
 }
+
+// All that some events hold of one source, end to end.
+pub spec fn bytes_from(events: [Event], source: [u8]) -> [u8] {
+  last = events.last() else return []
+  bytes_from(events[..events.size - 1], source)
+    + if last.source == source { last.bytes } else { [] }
+}
+
+// Whether the events that were added, if any, hold nothing of another source.
+pub spec fn only_adds_to(source: [u8], before: [Event], after: [Event]) -> Bool {
+  every other: [u8] {
+    other == source or bytes_from(after, other) == bytes_from(before, other)
+  }
+}

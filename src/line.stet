@@ -25,7 +25,7 @@ pub type Name = qualified | bare
 
 pub data Line {
   // In columns.
-  indent: Int,
+  indent: Size,
   // The line without its leading colors, or the space around it.
   text: [u8],
   kind: Kind,

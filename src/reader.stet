@@ -22,7 +22,7 @@ pub type Reader {
   habits: Habits = Habits.new(),
   // The current entry's first line. Its indentation is none before the first entry.
   headline: List<u8> = [],
-  entry_indent: Int? = none,
+  entry_indent: Size? = none,
   // Whether it has a common logger's header, or the source's usual opening.
   has_header: Bool = false,
   stage: Stage = :plain,

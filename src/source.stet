@@ -1,7 +1,7 @@
 // Turns one source's bytes into lines, and its lines into events.
 
 import ./draft { Draft }
-import ./event { Outbox, SizeLimit }
+import ./event { Outbox, SizeLimit, bytes_from, only_adds_to }
 import ./line { examined_size }
 import ./reader { Reader }
 
@@ -13,15 +13,40 @@ pub type Source {
   line_arrived: Moment = Moment.epoch(),
   last_arrived: Moment = Moment.epoch(),
 }
+  claim @partial.is_empty() or not @draft.ends_mid_line()
+
+pub spec fn Source.name(self) -> [u8] { @draft.source }
+
+// The bytes that have been pushed and not yet returned.
+pub spec fn Source.held(self) -> [u8] { @draft.bytes + @partial }
+
+// Whether what was held and what was added are now, in order, in the outbox or still held.
+spec fn moves_on(
+  before: Source,
+  old_outbox: Outbox,
+  added: [u8],
+  after: Source,
+  outbox: Outbox,
+) -> Bool {
+  name = before.name()
+  after.name() == name
+    and only_adds_to(name, old_outbox.events, outbox.events)
+    and bytes_from(outbox.events, name) + after.held()
+      == bytes_from(old_outbox.events, name) + before.held() + added
+}
 
 pub fn Source.new(name: [u8], size_limit: SizeLimit) -> Source {
   Source { draft: Draft.new(name, size_limit) }
 }
 
 pub fn Source.push(edit self, bytes: [u8], arrived: Moment, edit outbox: Outbox) {
+  claim moves_on(old self, old outbox, bytes, self, outbox)
+
   @last_arrived = arrived
   var at = 0
   while at < bytes.size {
+    invariant moves_on(old self, old outbox, bytes[..at], self, outbox)
+
     end = if bytes[at..].find('\n') is some(offset) { at + offset + 1 } else { bytes.size }
     @add_fragment(bytes[at..end], arrived, edit outbox)
     at = end
@@ -31,6 +56,8 @@ pub fn Source.push(edit self, bytes: [u8], arrived: Moment, edit outbox: Outbox)
 // Completes the event if the source has been quiet for long enough. An unfinished line stays,
 // since its rest would otherwise be in another event.
 pub fn Source.tick(edit self, now: Moment, quiet_period: Duration, edit outbox: Outbox) {
+  claim moves_on(old self, old outbox, [], self, outbox)
+
   if now - @last_arrived < quiet_period or @draft.ends_mid_line() { return }
   @draft.finish(:quiet, edit outbox)
 
@@ -40,12 +67,17 @@ pub fn Source.tick(edit self, now: Moment, quiet_period: Duration, edit outbox: 
 
 // Returns everything, including a last line that has no newline.
 pub fn Source.close(edit self, edit outbox: Outbox) {
+  claim moves_on(old self, old outbox, [], self, outbox)
+  claim @held().is_empty()
+
   if not @partial.is_empty() { @add_line(replace(edit @partial, []), edit outbox) }
   @draft.finish(:closed, edit outbox)
 }
 
 // Takes a whole line or a part of one.
 fn Source.add_fragment(edit self, fragment: [u8], arrived: Moment, edit outbox: Outbox) {
+  claim moves_on(old self, old outbox, fragment, self, outbox)
+
   if @draft.ends_mid_line() {
     @draft.add(fragment, @line_arrived, edit outbox)
     return
@@ -67,6 +99,9 @@ fn Source.add_fragment(edit self, fragment: [u8], arrived: Moment, edit outbox: 
 }
 
 fn Source.add_line(edit self, line: [u8], edit outbox: Outbox) {
+  proved require @partial.is_empty()
+  claim moves_on(old self, old outbox, line, self, outbox)
+
   if @reader.read(line) is :starts { @draft.finish(:next_entry, edit outbox) }
   @draft.add(line, @line_arrived, edit outbox)
 }
