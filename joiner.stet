@@ -3,7 +3,7 @@
 // A panic would cost the collector every line that's being held.
 must only panic explicitly
 
-import ./src/event { Event, Outbox, SizeLimit, bytes_from }
+import ./src/event { Event, Outbox, SizeLimit, are_well_cut, bytes_from }
 import ./src/source { Source }
 
 // How long a source has to push nothing for its event to be complete.
@@ -17,7 +17,12 @@ pub type Joiner {
   sources: Map<List<u8>, Source> = Map(),
   last_id: Int = 0,
 }
-  claim every name, source in @sources { source.name() == name }
+  claim every name, source in @sources {
+    source.name() == name and source.size_limit() == @size_limit
+  }
+  claim every method {
+    @size_limit == old @size_limit and @quiet_period == old @quiet_period
+  }
 
 // The bytes of a source that have been pushed and not yet returned.
 spec fn Joiner.held(self, name: [u8]) -> [u8] {
@@ -42,6 +47,8 @@ export fn Joiner.new(size_limit: SizeLimit, quiet_period: QuietPeriod) -> Joiner
 export fn Joiner.push(edit self, name: [u8], bytes: [u8], arrived: Moment) -> List<Event> {
   claim bytes_from(result, name) + @held(name) == (old self).held(name) + bytes
   claim @leaves_others_alone(old self, name, result)
+  claim are_well_cut(result, @size_limit)
+  claim bytes.is_empty() or (@sources.get(name) is some(source) and source.last_arrived == arrived)
 
   // A poll that found nothing doesn't put off the quiet period.
   if bytes.is_empty() { return [] }
@@ -63,6 +70,17 @@ export fn Joiner.tick(edit self, now: Moment) -> List<Event> {
     bytes_from(result, name) + @held(name) == (old self).held(name)
   }
 
+  claim are_well_cut(result, @size_limit)
+
+  // A quiet source has no finished line left, and any other gives up nothing.
+  claim every name, source in old @sources {
+    if now - source.last_arrived >= @quiet_period {
+      not @held(name).has('\n')
+    } else {
+      @held(name) == source.held()
+    }
+  }
+
   var outbox = Outbox { last_id: @last_id }
   for _, edit source in @sources { source.tick(now, @quiet_period, edit outbox) }
   @last_id = outbox.last_id
@@ -73,6 +91,7 @@ export fn Joiner.tick(edit self, now: Moment) -> List<Event> {
 export fn Joiner.close(edit self, name: [u8]) -> List<Event> {
   claim bytes_from(result, name) == (old self).held(name) and @held(name).is_empty()
   claim @leaves_others_alone(old self, name, result)
+  claim are_well_cut(result, @size_limit)
 
   var source = @sources.swap_remove(name) else return []
   var outbox = Outbox { last_id: @last_id }
@@ -86,6 +105,8 @@ export fn Joiner.close_all(edit self) -> List<Event> {
   claim every name: [u8] {
     bytes_from(result, name) == (old self).held(name) and @held(name).is_empty()
   }
+
+  claim are_well_cut(result, @size_limit)
 
   var outbox = Outbox { last_id: @last_id }
   for _, edit source in @sources {

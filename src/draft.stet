@@ -1,6 +1,6 @@
 // The event that a source is building, which is cut into pieces if it grows too large.
 
-import ./event { Ending, Event, Outbox, SizeLimit, bytes_from, only_adds_to }
+import ./event { Ending, Event, Outbox, SizeLimit, are_well_cut, bytes_from, only_adds_to }
 
 pub type Draft {
   pub readonly source: List<u8>,
@@ -13,6 +13,7 @@ pub type Draft {
   // What hasn't been returned yet. It's empty only between events.
   pub readonly bytes: List<u8> = [],
 }
+  claim @bytes.size <= @size_limit
 
 pub fn Draft.new(source: [u8], size_limit: SizeLimit) -> Draft { Draft { source, size_limit } }
 
@@ -21,9 +22,18 @@ pub fn Draft.ends_mid_line(self) -> Bool { @bytes.last() is some(last) and last 
 // Adds to the event, or begins one if there's none. A piece is only returned once more bytes
 // follow it, so an event's last piece is never empty.
 pub fn Draft.add(edit self, bytes: [u8], arrived: Moment, edit outbox: Outbox) {
+  proved require not bytes.is_empty()
   claim @source == old @source and only_adds_to(@source, old outbox.events, outbox.events)
   claim bytes_from(outbox.events, @source) + @bytes
     == bytes_from(old outbox.events, @source) + old @bytes + bytes
+  claim @size_limit == old @size_limit
+  claim if are_well_cut(old outbox.events, @size_limit) { are_well_cut(outbox.events, @size_limit) }
+  claim @bytes.last() == bytes.last()
+
+  // Finished lines are never held behind a part of a line that's over the limit.
+  claim if not bytes.has('\n') and (bytes.size > @size_limit or not (old @bytes).has('\n')) {
+    not @bytes.has('\n')
+  }
 
   if @bytes.is_empty() {
     @id = outbox.new_id()
@@ -32,28 +42,36 @@ pub fn Draft.add(edit self, bytes: [u8], arrived: Moment, edit outbox: Outbox) {
     @arrived = arrived
   }
 
-  @bytes.extend(bytes)
+  var pending = replace(edit @bytes, [])
+  pending.extend(bytes)
   var sent = 0
-  while @bytes.size - sent > @size_limit {
+  while pending.size - sent > @size_limit {
+    invariant if are_well_cut(old outbox.events, @size_limit) {
+      are_well_cut(outbox.events, @size_limit)
+    }
+
     invariant only_adds_to(@source, old outbox.events, outbox.events)
     invariant bytes_from(outbox.events, @source)
-      == bytes_from(old outbox.events, @source) + @bytes[..sent]
+      == bytes_from(old outbox.events, @source) + pending[..sent]
 
-    end = sent + piece_size(@bytes[sent..sent + @size_limit])
-    outbox.events.push(@event(@bytes[sent..end], :size_limit))
+    end = sent + piece_size(pending[sent..sent + @size_limit])
+    outbox.events.push(@event(pending[sent..end], :size_limit))
     @piece += 1
     sent = end
   }
 
   // A new list gives back the memory that a huge line took.
-  if sent > 0 { @bytes = copy @bytes[sent..] }
+  @bytes = if sent > 0 { copy pending[sent..] } else { pending }
 }
 
 // Returns the event, or its last piece.
 pub fn Draft.finish(edit self, ending: Ending, edit outbox: Outbox) {
+  proved require ending is :closed or not @ends_mid_line()
   claim @source == old @source and only_adds_to(@source, old outbox.events, outbox.events)
   claim bytes_from(outbox.events, @source) + @bytes
     == bytes_from(old outbox.events, @source) + old @bytes
+  claim @size_limit == old @size_limit
+  claim if are_well_cut(old outbox.events, @size_limit) { are_well_cut(outbox.events, @size_limit) }
   claim @bytes.is_empty()
 
   if not @bytes.is_empty() {

@@ -44,3 +44,11 @@ pub spec fn only_adds_to(source: [u8], before: [Event], after: [Event]) -> Bool 
     other == source or bytes_from(after, other) == bytes_from(before, other)
   }
 }
+
+// Whether each event fits the limit, and none but a source's last is completed inside a line.
+pub spec fn are_well_cut(events: [Event], size_limit: Int) -> Bool {
+  every event in events {
+    1 <= event.bytes.size <= size_limit
+      and (event.bytes.last() == '\n' or event.ending is :size_limit | :closed)
+  }
+}

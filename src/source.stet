@@ -1,7 +1,7 @@
 // Turns one source's bytes into lines, and its lines into events.
 
 import ./draft { Draft }
-import ./event { Outbox, SizeLimit, bytes_from, only_adds_to }
+import ./event { Outbox, SizeLimit, are_well_cut, bytes_from, only_adds_to }
 import ./line { examined_size }
 import ./reader { Reader }
 
@@ -11,16 +11,20 @@ pub type Source {
   // The start of a line that the reader hasn't seen yet, and when it began to arrive.
   partial: List<u8> = [],
   line_arrived: Moment = Moment.epoch(),
-  last_arrived: Moment = Moment.epoch(),
+  pub readonly last_arrived: Moment = Moment.epoch(),
 }
-  claim @partial.is_empty() or not @draft.ends_mid_line()
+  claim not @partial.has('\n')
+  claim if @draft.ends_mid_line() { @partial.is_empty() and not @draft.bytes.has('\n') }
 
 pub spec fn Source.name(self) -> [u8] { @draft.source }
+
+pub spec fn Source.size_limit(self) -> Int { @draft.size_limit }
 
 // The bytes that have been pushed and not yet returned.
 pub spec fn Source.held(self) -> [u8] { @draft.bytes + @partial }
 
-// Whether what was held and what was added are now, in order, in the outbox or still held.
+// Whether what was held and what was added are now, in order, in the outbox or still held, and
+// the outbox is still well cut.
 spec fn moves_on(
   before: Source,
   old_outbox: Outbox,
@@ -29,7 +33,10 @@ spec fn moves_on(
   outbox: Outbox,
 ) -> Bool {
   name = before.name()
-  after.name() == name
+  limit = before.size_limit()
+  after.size_limit() == limit
+    and (are_well_cut(outbox.events, limit) or not are_well_cut(old_outbox.events, limit))
+    and after.name() == name
     and only_adds_to(name, old_outbox.events, outbox.events)
     and bytes_from(outbox.events, name) + after.held()
       == bytes_from(old_outbox.events, name) + before.held() + added
@@ -41,6 +48,7 @@ pub fn Source.new(name: [u8], size_limit: SizeLimit) -> Source {
 
 pub fn Source.push(edit self, bytes: [u8], arrived: Moment, edit outbox: Outbox) {
   claim moves_on(old self, old outbox, bytes, self, outbox)
+  claim @last_arrived == arrived
 
   @last_arrived = arrived
   var at = 0
@@ -57,6 +65,11 @@ pub fn Source.push(edit self, bytes: [u8], arrived: Moment, edit outbox: Outbox)
 // since its rest would otherwise be in another event.
 pub fn Source.tick(edit self, now: Moment, quiet_period: Duration, edit outbox: Outbox) {
   claim moves_on(old self, old outbox, [], self, outbox)
+  claim if now - old @last_arrived >= quiet_period {
+    not @held().has('\n')
+  } else {
+    identical(self, old self) and identical(outbox, old outbox)
+  }
 
   if now - @last_arrived < quiet_period or @draft.ends_mid_line() { return }
   @draft.finish(:quiet, edit outbox)
@@ -70,12 +83,17 @@ pub fn Source.close(edit self, edit outbox: Outbox) {
   claim moves_on(old self, old outbox, [], self, outbox)
   claim @held().is_empty()
 
-  if not @partial.is_empty() { @add_line(replace(edit @partial, []), edit outbox) }
+  if not @partial.is_empty() {
+    line = replace(edit @partial, [])
+    add_line(edit @draft, edit @reader, line, @line_arrived, edit outbox)
+  }
+
   @draft.finish(:closed, edit outbox)
 }
 
 // Takes a whole line or a part of one.
 fn Source.add_fragment(edit self, fragment: [u8], arrived: Moment, edit outbox: Outbox) {
+  proved require not fragment.is_empty() and not fragment[..fragment.size - 1].has('\n')
   claim moves_on(old self, old outbox, fragment, self, outbox)
 
   if @draft.ends_mid_line() {
@@ -86,7 +104,8 @@ fn Source.add_fragment(edit self, fragment: [u8], arrived: Moment, edit outbox: 
   ends_line = fragment.last() == '\n'
   if @partial.is_empty() { @line_arrived = arrived }
   if @partial.is_empty() and ends_line {
-    @add_line(fragment, edit outbox)  // This usual case saves a copy.
+    // This usual case saves a copy.
+    add_line(edit @draft, edit @reader, fragment, @line_arrived, edit outbox)
     return
   }
 
@@ -94,14 +113,20 @@ fn Source.add_fragment(edit self, fragment: [u8], arrived: Moment, edit outbox: 
   // newlines can't fill the memory. It still waits for all that the reader looks at.
   @partial.extend(fragment)
   if ends_line or @partial.size > max(@draft.size_limit, examined_size) {
-    @add_line(replace(edit @partial, []), edit outbox)
+    line = replace(edit @partial, [])
+    add_line(edit @draft, edit @reader, line, @line_arrived, edit outbox)
   }
 }
 
-fn Source.add_line(edit self, line: [u8], edit outbox: Outbox) {
-  proved require @partial.is_empty()
-  claim moves_on(old self, old outbox, line, self, outbox)
+fn add_line(
+  edit draft: Draft,
+  edit reader: Reader,
+  line: [u8],
+  arrived: Moment,
+  edit outbox: Outbox,
+) {
+  proved require not draft.ends_mid_line() and not line.is_empty()
 
-  if @reader.read(line) is :starts { @draft.finish(:next_entry, edit outbox) }
-  @draft.add(line, @line_arrived, edit outbox)
+  if reader.read(line) is :starts { draft.finish(:next_entry, edit outbox) }
+  draft.add(line, arrived, edit outbox)
 }
