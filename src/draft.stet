@@ -5,11 +5,11 @@ import ./event { Ending, Event, Outbox, SizeLimit, are_well_cut, bytes_from, onl
 pub type Draft {
   pub readonly source: List<u8>,
   pub readonly size_limit: SizeLimit,
-  id: Int = 0,
+  pub readonly id: Int = 0,
   piece: Int = 1,
   arrived: Moment = Moment.epoch(),
   // The id of the current entry's first event. An entry has more only if it goes on after a pause.
-  entry_id: Int? = none,
+  pub readonly entry_id: Int? = none,
   // What hasn't been returned yet. It's empty only between events.
   pub readonly bytes: List<u8> = [],
 }

@@ -36,6 +36,11 @@ const indentation = ascii_set(" \t")
 const color_parameters = ascii_set("0123456789;")
 const closers = ascii_set(")]};,")
 
+// The commonest cause is spelled out, so that a slip in recognizing it can't hide from the claims.
+pub spec fn is_cause(bytes: [u8]) -> Bool {
+  bytes.starts_with("Caused by:") or examine(bytes).kind is :cause(_) | :chain_link
+}
+
 pub fn examine(bytes: [u8]) -> Line {
   plain = without_leading_colors(bytes.first_items(examined_size))
   text = plain.trim()

@@ -1,7 +1,7 @@
 // Decides, line by line, where one source's entries start.
 
 import ./habits { Habits, Opening, opening_of }
-import ./line { Kind, Line, Name, examine }
+import ./line { Kind, Line, Name, examine, is_cause }
 import ./trace
 
 pub type Verdict = starts | continues
@@ -39,6 +39,8 @@ pub fn Reader.new() -> Reader { Reader {} }
 pub fn Reader.pause(edit self) { @is_after_pause = true }
 
 pub fn Reader.read(edit self, bytes: [u8]) -> Verdict {
+  claim if is_cause(bytes) { result is :continues }
+
   line = examine(bytes)
   if line.kind is :filler { return :continues }
 

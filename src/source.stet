@@ -2,7 +2,7 @@
 
 import ./draft { Draft }
 import ./event { Outbox, SizeLimit, are_well_cut, bytes_from, only_adds_to }
-import ./line { examined_size }
+import ./line { examined_size, is_cause }
 import ./reader { Reader }
 
 pub type Source {
@@ -126,6 +126,12 @@ fn add_line(
   edit outbox: Outbox,
 ) {
   proved require not draft.ends_mid_line() and not line.is_empty()
+
+  // A cause goes in the event before it, or if a pause has returned that, in one that continues it.
+  claim if is_cause(line) and not (old draft.bytes).is_empty() { draft.id == old draft.id }
+  claim if is_cause(line) and old draft.entry_id is not none {
+    draft.entry_id == old draft.entry_id
+  }
 
   if reader.read(line) is :starts { draft.finish(:next_entry, edit outbox) }
   draft.add(line, arrived, edit outbox)
