@@ -1,0 +1,132 @@
+// Joinlogs is a small collector. It reads log files side by side, and prints each event as a line of
+// JSON, in which bytes that aren't UTF-8 become U+FFFD. It doesn't notice that a file was rotated.
+package main
+
+import (
+	"bufio"
+	"context"
+	"encoding/json"
+	"errors"
+	"flag"
+	"fmt"
+	"io"
+	"os"
+	"os/signal"
+	"slices"
+	"syscall"
+	"time"
+
+	"joiner"
+)
+
+const pollInterval = 50 * time.Millisecond
+
+type record struct {
+	Source    string        `json:"source"`
+	ID        int64         `json:"id"`
+	Piece     int64         `json:"piece"`
+	Ending    joiner.Ending `json:"ending"`
+	Continues int64         `json:"continues,omitempty"`
+	Text      string        `json:"text"`
+}
+
+func main() {
+	var options joiner.Options
+	follow := flag.Bool("follow", false, "keep reading as the files grow, until interrupted")
+	flag.DurationVar(&options.QuietPeriod, "quiet", 0, "the quiet period (default 1s)")
+	flag.IntVar(&options.SizeLimit, "size-limit", 0, "the most bytes in one piece (default 262144)")
+	flag.Parse()
+	if flag.NArg() == 0 {
+		fmt.Fprintln(os.Stderr, "usage: joinlogs [flags] FILE...")
+		flag.PrintDefaults()
+		os.Exit(2)
+	}
+
+	ctx, stop := signal.NotifyContext(context.Background(), os.Interrupt, syscall.SIGTERM)
+	context.AfterFunc(ctx, stop) // A second signal ends the program at once.
+	if err := run(ctx, flag.Args(), options, *follow, os.Stdout); err != nil {
+		fmt.Fprintln(os.Stderr, "joinlogs:", err)
+		os.Exit(1)
+	}
+}
+
+func run(ctx context.Context, paths []string, options joiner.Options, follow bool, output io.Writer) error {
+	var files []*os.File
+	for index, path := range paths {
+		if slices.Contains(paths[:index], path) {
+			return fmt.Errorf("%s is named twice", path)
+		}
+		file, err := os.Open(path)
+		if err != nil {
+			return err
+		}
+		defer file.Close()
+		files = append(files, file)
+	}
+
+	j, err := joiner.New(options)
+	if err != nil {
+		return err
+	}
+	c := collector{joiner: j, output: bufio.NewWriter(output), follow: follow}
+	err = c.read(ctx, files)
+
+	// However the reading ended, what has been read is still printed.
+	return errors.Join(err, c.print(j.Close()))
+}
+
+type collector struct {
+	joiner *joiner.Joiner
+	output *bufio.Writer
+	follow bool
+}
+
+// read takes a chunk from each file in turn, until they've all ended or ctx is done.
+func (c collector) read(ctx context.Context, files []*os.File) error {
+	buffer := make([]byte, 64<<10)
+	now := time.Now()
+	for ctx.Err() == nil {
+		// Files that aren't followed have arrived already, however long they take to read.
+		if c.follow {
+			now = time.Now()
+		}
+
+		caughtUp := true
+		for _, file := range files {
+			size, err := file.Read(buffer)
+			if err != nil && err != io.EOF {
+				return err
+			}
+			caughtUp = caughtUp && size == 0
+			if err := c.print(c.joiner.Push(file.Name(), buffer[:size], now)); err != nil {
+				return err
+			}
+		}
+		if err := c.print(c.joiner.Tick(now)); err != nil {
+			return err
+		}
+
+		if caughtUp {
+			if !c.follow {
+				break
+			}
+			time.Sleep(pollInterval)
+		}
+	}
+	return nil
+}
+
+// print takes the results of a call to the joiner.
+func (c collector) print(events []joiner.Event, err error) error {
+	if err != nil {
+		return err
+	}
+	encoder := json.NewEncoder(c.output)
+	encoder.SetEscapeHTML(false)
+	for _, e := range events {
+		if err := encoder.Encode(record{e.Source, e.ID, e.Piece, e.Ending, e.Continues, string(e.Bytes)}); err != nil {
+			return err
+		}
+	}
+	return c.output.Flush()
+}

@@ -1,0 +1,82 @@
+package main
+
+import (
+	"bufio"
+	"context"
+	"io"
+	"os"
+	"strings"
+	"testing"
+	"time"
+
+	"joiner"
+)
+
+func appendTo(t *testing.T, path, text string) {
+	t.Helper()
+	file, err := os.OpenFile(path, os.O_APPEND|os.O_CREATE|os.O_WRONLY, 0o600)
+	if err != nil {
+		t.Fatal(err)
+	}
+	defer file.Close()
+	if _, err := file.WriteString(text); err != nil {
+		t.Fatal(err)
+	}
+}
+
+func TestFilesAreReadToTheirEnds(t *testing.T) {
+	t.Chdir(t.TempDir())
+	appendTo(t, "a", "failed\n\tat one\n\tat two\n")
+	appendTo(t, "b", "no newline")
+
+	var output strings.Builder
+	if err := run(t.Context(), []string{"a", "b"}, joiner.Options{SizeLimit: 16}, false, &output); err != nil {
+		t.Fatal(err)
+	}
+	want := `{"source":"a","id":1,"piece":1,"ending":"size_limit","text":"failed\n\tat one\n"}
+{"source":"a","id":1,"piece":2,"ending":"closed","text":"\tat two\n"}
+{"source":"b","id":2,"piece":1,"ending":"closed","text":"no newline"}
+`
+	if output.String() != want {
+		t.Fatalf("got\n%s", &output)
+	}
+}
+
+func TestFollowing(t *testing.T) {
+	t.Chdir(t.TempDir())
+	appendTo(t, "a", "failed\n")
+	ctx, interrupt := context.WithTimeout(t.Context(), time.Minute)
+	defer interrupt()
+	reader, writer := io.Pipe()
+	go func() {
+		writer.CloseWithError(run(ctx, []string{"a"}, joiner.Options{QuietPeriod: time.Millisecond}, true, writer))
+	}()
+	lines := bufio.NewScanner(reader)
+	expect := func(want string) {
+		t.Helper()
+		if !lines.Scan() || lines.Text() != want {
+			t.Fatalf("got %s (%v)\nwant %s", lines.Text(), lines.Err(), want)
+		}
+	}
+
+	expect(`{"source":"a","id":1,"piece":1,"ending":"quiet","text":"failed\n"}`)
+	appendTo(t, "a", "Caused by: late\nhalf")
+	expect(`{"source":"a","id":2,"piece":1,"ending":"quiet","continues":1,"text":"Caused by: late\n"}`)
+	interrupt()
+	expect(`{"source":"a","id":3,"piece":1,"ending":"closed","text":"half"}`)
+	if lines.Scan() || lines.Err() != nil {
+		t.Fatalf("then got %s (%v)", lines.Text(), lines.Err())
+	}
+}
+
+func TestBadFilesAreReported(t *testing.T) {
+	t.Chdir(t.TempDir())
+	appendTo(t, "a", "kept\n")
+	for second, printed := range map[string]int{"missing": 0, "a": 0, ".": 1} {
+		var output strings.Builder
+		err := run(t.Context(), []string{"a", second}, joiner.Options{}, false, &output)
+		if err == nil || strings.Count(output.String(), "kept") != printed {
+			t.Errorf("%s: printed %q, with error %v", second, &output, err)
+		}
+	}
+}
