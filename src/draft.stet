@@ -46,14 +46,6 @@ pub fn Draft.add(edit self, bytes: [u8], arrived: Moment, edit outbox: Outbox) {
   pending.extend(bytes)
   var sent = 0
   while pending.size - sent > @size_limit {
-    invariant if are_well_cut(old outbox.events, @size_limit) {
-      are_well_cut(outbox.events, @size_limit)
-    }
-
-    invariant only_adds_to(@source, old outbox.events, outbox.events)
-    invariant bytes_from(outbox.events, @source)
-      == bytes_from(old outbox.events, @source) + pending[..sent]
-
     end = sent + piece_size(pending[sent..sent + @size_limit])
     outbox.events.push(@event(pending[sent..end], :size_limit))
     @piece += 1

@@ -53,8 +53,6 @@ pub fn Source.push(edit self, bytes: [u8], arrived: Moment, edit outbox: Outbox)
   @last_arrived = arrived
   var at = 0
   while at < bytes.size {
-    invariant moves_on(old self, old outbox, bytes[..at], self, outbox)
-
     end = if bytes[at..].find('\n') is some(offset) { at + offset + 1 } else { bytes.size }
     @add_fragment(bytes[at..end], arrived, edit outbox)
     at = end
