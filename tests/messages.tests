@@ -1,7 +1,7 @@
 // Checks that an error's message of several lines stays with the error.
 
 import /joiner { Joiner }
-import ./helpers { events_of, expect_marked }
+import ./helpers { Small, events_of, expect_marked, whole_texts }
 
 fn at(ms: Int) -> Moment { Moment.from_ms(ms) }
 
@@ -94,4 +94,74 @@ test "a message may have 64 more lines, and no more" {
 
   pieces = events_of("Error: big\n" + "more\n".repeat(64) + "{frame}\n", 100, 10_000)
   expect pieces.map(piece => (piece.id, piece.piece)) == [(1, 1), (1, 2), (1, 3), (1, 4)]
+}
+
+// What a source wrote earlier, which may have taught it a habit.
+table Past   | text: Str        | entries: Size {
+  nothing    | ""               | 0
+  prose      | "working\n"      | 5
+  timestamps | "10:00:00 ran\n" | 3
+  brackets   | "(shop) ran\n"   | 5
+}
+
+// The start of an error, up to its error line.
+table ErrorHead | text: Str {
+  bare          | "Error: not saved\n"
+  coded         | "AssertionError [ERR_ASSERTION]: not equal\n"
+  qualified     | "java.io.IOException: closed\n"
+  after_words   | "request failed: TypeError: x is null\n"
+  logged        | "10:00:01 ERROR Uncaught PDOException: gone\n"
+  indented      | "no order\n  Error: not saved\n"
+  crash         | "Exception in thread \"main\" java.lang.AssertionError: expected\n"
+  node          | "/app/a.js:1\nthrow error;\n^\n\nError: not saved\n"
+  caused        | "Error: outer\n    at f (a.js:1:1)\nCaused by: gone\n"
+  python        | "Traceback (most recent call last):\n  File \"a.py\", line 5\nsocket.timeout: late\n"
+  rust          | "thread 'main' panicked at r.rs:1:63:\none\n"
+}
+
+table MessageLine  | text: Str {
+  prose            | "second line\r\n"
+  label            | "name: required\n"
+  item             | "- /app/server.js\n"
+  call             | "expect(total)\n"
+  trouble          | "the upload failed:\n"
+  blank            | "\n"
+  closer           | "}\n"
+  indented         | "  field required\n"
+  quoted_header    | "  10:00:00 INFO started\n"
+  quoted_exception | "  TypeError: quoted\n"
+}
+
+table Follower | text: Str {
+  frame        | "    at f (/app/a.js:1:1)\n"
+  flat_frame   | "at a.B.c(B.java:1)\n"
+  backtrace    | "stack backtrace:\n"
+  cause        | "Caused by: gone\n"
+  node_cause   | "  [cause]: TypeError: x is null\n"
+  chain_link   | "During handling of the above exception, another exception occurred:\n"
+}
+
+type MessageLines = List<MessageLine> where it.size <= 64
+
+// The rest of a message, and the frame or cause that follows it.
+data Rest { lines: MessageLines, follower: Follower }
+
+fn Rest.text(self) -> Text { @lines.map(line => line.text).join("") + @follower.text }
+
+test "an error is one event with its causes, whatever their messages" (
+  past: Past,
+  head: ErrorHead,
+  cause_messages: List<MessageLines>,
+  rest: Rest,
+  size_limit: Small,
+  chunk_size: Small,
+) {
+  var error = "{head.text}"
+  for lines in cause_messages { error += Rest { lines, follower: :cause }.text() }
+  error += rest.text()
+
+  // A habit may join the error to the entry before it too.
+  log = past.text.repeat(past.entries) + error + "10:00:02 next\n"
+  events = whole_texts(events_of(log, size_limit, chunk_size))
+  expect events[events.size - 2].ends_with(error)
 }
