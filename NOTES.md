@@ -1,20 +1,17 @@
 # Notes
 
 ## Open questions
-- **What if a cause arrives after the quiet period?** The spec says that a quiet period completes an
-  event, and also that a cause stays with its error. The error has been returned by then, so the late
-  lines come out as an event whose `continues` is the error's id.
-- **What if a source goes quiet in the middle of a line?** Returning half of it would put one line in
-  two events. So the finished lines come out, and the half waits for its newline or for the close.
-- **What if one line is over the size limit?** It's cut across pieces, which are all of one event.
-- **What if every line of a trace has its own header,** as syslog and container runtimes add? Each such
-  line starts an entry. The collector is taken to remove that wrapping before it pushes.
+- **Does an exception that's named inside a message end it?** An unindented line that names one, even
+  after other words, is taken as another exception, so a frame after it goes with that line. An
+  indented line is only quoted, whatever it says.
+- **Is a line such as `#0 …` or `save(order)` a frame that ends a message?** Other programs print such
+  lines too, so it counts as unmarked text. PHP and Go print a sure frame before theirs.
 
 ## Rules that must always hold
 1. Nothing is lost, repeated or reordered: a source's events, end to end, are the bytes it pushed.
 2. Every line is in exactly one event.
 3. Sources never mix: what one source pushes has no effect on another's lines.
-4. A recognized cause stays with the error before it.
+4. A recognized cause stays with the error before it, even if that error's message has several lines.
 5. Nothing over the size limit comes out. A larger event comes out as pieces numbered 1, 2, 3 and so on.
 6. No finished line is kept waiting once its source has been quiet for the quiet period, or has closed.
 7. How the collector happens to cut the bytes into pushes doesn't change the events.
@@ -22,9 +19,15 @@
 ## Other rules
 **Lines and times**
 - Only a newline ends a line. Bytes come back as they were pushed, whether or not they're UTF-8.
+- If a source goes quiet in the middle of a line, its finished lines come out, and the half waits for
+  its newline or for the close.
+- A line that's over the size limit is cut across pieces, which are all of one event.
 - A line is judged by its first 1,024 bytes, without any color codes at its start.
 - An event is complete once the first line of the next has ended, or has outgrown both the size limit
-  and 1,024 bytes. A quiet period can't end an event inside a line that has done so.
+  and 1,024 bytes, unless that line waits as a possible message. A quiet period can't end an event
+  inside a line that has outgrown them.
+- A cause or another line that continues an entry after its quiet period comes out as an event whose
+  `continues` is the id of the entry's first event.
 - A piece ends after a line if it can, and otherwise between characters.
 - Times are taken as given, even if they go backward. An empty push does nothing.
 - A push that comes a quiet period after the last acts as if there had been a tick. A close has no
@@ -35,7 +38,9 @@
 - Causes, frames, blank lines and lines that only close brackets always do. src/trace.stet lists them.
 - So does a line that's indented deeper than the entry's first. A header, which is a timestamp, a level
   or a JSON or logfmt record, has to be more than one space deeper.
-- Otherwise a header or a crash, such as `panic:` or `Exception in thread`, starts an entry.
+- Otherwise a header or a crash, such as `panic:` or `Exception in thread`, starts an entry. That holds
+  even if every line of a trace has its own header, as syslog and container runtimes add. The collector
+  removes that wrapping before it pushes.
 - An exception or a traceback joins an entry that has no trace yet, if its first line reports trouble,
   by a word such as "error" or "failed" or by ending with a colon. An exception that's named with its
   package also joins any line that has a header. Neither joins after a quiet period, unless the trace
@@ -43,12 +48,25 @@
 - Unmarked text joins between a crash, or an exception that's named with its package, and the first
   frame. It also joins as the last line of a Python traceback, or the message of a Rust panic.
 
+**A message of several lines**
+- An *error line* is a cause, a Python traceback's last line, the first line of a Rust panic's message,
+  or any line but a frame that names an exception, even after other words. A name ends with `Error`,
+  `Exception` or `Throwable`, and is followed by `:`, ` [`, ` (` or the end of the line.
+- Unmarked text that comes next after an error line joins it, with any blank, indented or closing lines
+  among it, if a frame, a cause or one of Python's chaining sentences follows. It teaches no habit.
+- That holds for up to 64 lines and 16 KiB, with their newlines, between the error line and what
+  follows, whatever the size limit.
+- It doesn't hold if a header, a crash, another exception or traceback, the source's usual opening, a
+  quiet period or the close comes first. The lines are then grouped by the other rules, and keep their
+  arrival times. Until it's known which, they wait, and so does the error's event.
+- A line that would join by the other rules still does. So after a message, indentation is measured from
+  the last of its lines that would have started an entry.
+
 **Learning**
 - A source's habits come from its last 16 entries. Timestamps and records need 3 of them. Levels, and
   names before a header, need 3 and over half. Other prefixes, such as `shop:`, `[shop]` or a number,
   need 4 and three quarters. Ordinary words are never a habit.
-- Once there's a habit, unmarked text without it joins the entry before. Until then it starts one, so
-  it can come between an error with a message of several lines and that error's frames and causes.
+- Once there's a habit, unmarked text without it joins the entry before. Until then it starts one.
 - Unmarked text after a quiet period starts an entry. An opening that has done so in 2 of the last 16
   such entries starts one at other times too.
 - At most 64 unmarked lines join one entry. The next starts an entry, and the habit is learned afresh.

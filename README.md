@@ -3,6 +3,8 @@ A library for log collectors written in Go. You push bytes, labeled with their s
 
 It joins indented lines, and the traces and chained causes of Java, .NET, Python, Go, Rust, Node and PHP. It also learns how each source starts an entry, and then joins the lines that don't start that way. An event comes out when the next one starts, when its source has been quiet, or when that closes. NOTES.md has the exact rules, and the cases that it can't join.
 
+An error's message of several lines stays with the error if a frame or a cause follows it, within 64 lines and 16 KiB. If nothing follows the text, the log can't tell more of the message from a new entry, so it may come out as separate events. That's usual for the last exception of a Python traceback, and for a Rust panic with no note or backtrace.
+
 ## Try it
 You need Stet, Go 1.24 and a C compiler. `joinlogs` is a small collector, and with `-follow` it keeps tailing its files.
 
@@ -54,7 +56,7 @@ func ship(events []joiner.Event, err error) {
 - **`Continues` marks lines that came too late.** It's the `ID` of the event that they belong with, which a quiet period had already returned.
 - **Any goroutine may call.** A source's events are returned in order, but if two goroutines receive them, as when one pushes and one ticks, keeping that order is up to you.
 
-A source holds at most about twice the size limit, plus a few kilobytes, however long its lines are.
+A source holds at most about twice the size limit, plus up to 64 lines and 16 KiB that may be an error's message, plus a few kilobytes, however long its lines are. Those lines, and the error before them, wait until a later line settles it, and no longer than the quiet period or the close.
 
 ## What's proved
 - A source's events, end to end, followed by what's still held, are exactly the bytes that it pushed. A close leaves nothing held.

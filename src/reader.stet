@@ -6,6 +6,14 @@ import ./trace
 
 pub type Verdict = starts | continues
 
+// What a line does for the lines that are waiting, if any, to learn if they're an error's message:
+// - waits: it waits with them.
+// - joins: it shows that they are, so they all continue the error's entry.
+// - parts: it shows that they aren't, so each goes by its own verdict.
+pub type Outcome = waits | joins | parts
+
+pub data Reading { verdict: Verdict, outcome: Outcome }
+
 // How far the current entry has got through a trace:
 // - plain: it has no trace.
 // - message: an exception has been named, and its message may run on until the first frame.
@@ -17,6 +25,23 @@ type Stage = plain | message | last_line | chained | excerpt | frames
 
 // A guess that's wrong would otherwise swallow the rest of a busy log.
 const max_guesses = 64
+
+// The most that may come between an error line and the frame or cause that shows it to be a
+// message.
+const max_message_lines = 64
+const max_message_size = 16 * 1024
+
+// The lines since an error line, while they could all be more of its message.
+type Message {
+  lines: Size = 0,
+  size: Size = 0,
+  // Lines wait from the first that would start an entry. They're judged and learned from as usual,
+  // so this keeps the habits from before them.
+  habits: Habits? = none,
+  // Whether it only counts if the headline names an exception. Most headlines are followed by
+  // another, so one isn't searched until it matters.
+  depends_on_headline: Bool = false,
+}
 
 pub type Reader {
   habits: Habits = Habits.new(),
@@ -30,6 +55,7 @@ pub type Reader {
   guesses: Size = 0,
   // Whether a quiet period has passed since the last line that wasn't a filler.
   is_after_pause: Bool = false,
+  message: Message? = none,
 }
 
 pub fn Reader.new() -> Reader { Reader {} }
@@ -38,20 +64,84 @@ pub fn Reader.new() -> Reader { Reader {} }
 // a line that's plainly marked can continue it.
 pub fn Reader.pause(edit self) { @is_after_pause = true }
 
-pub fn Reader.read(edit self, bytes: [u8]) -> Verdict {
-  claim if is_cause(bytes) { result is :continues }
+// Notes a quiet period anywhere, which ends a message unless it falls inside the error line itself.
+pub fn Reader.end_message(edit self, is_mid_line: Bool) {
+  if not (is_mid_line and @message?.lines == 0) { @message = none }
+}
+
+// Takes a line, or the start of a long one.
+pub fn Reader.read(edit self, bytes: [u8]) -> Reading {
+  claim if is_cause(bytes) { result.verdict is :continues and result.outcome is :joins }
 
   line = examine(bytes)
-  if line.kind is :filler { return :continues }
-
   verdict = @judge(line)
-  match verdict {
-    :starts => @start_entry(line)
-    :continues => @continue_entry(line)
+  outcome = @follow_message(line, bytes.size, verdict)
+  if line.kind is not :filler {
+    match verdict {
+      :starts => @start_entry(line)
+      :continues => @continue_entry(line)
+    }
+
+    @is_after_pause = false
   }
 
-  @is_after_pause = false
-  verdict
+  Reading { verdict, outcome }
+}
+
+// Takes more of a long line, which only matters for its size.
+pub fn Reader.read_rest(edit self, size: Size) -> Outcome {
+  edit message = @message else return :parts
+  if message.lines > 0 { message.size += size }
+  if not message.fits() { @message = none }
+  if @message?.habits is none { :parts } else { :waits }
+}
+
+fn Message.fits(self) -> Bool { @lines <= max_message_lines and @size <= max_message_size }
+
+fn Reader.follow_message(edit self, line: Line, size: Size, verdict: Verdict) -> Outcome {
+  is_trace = line.kind is :frame | :cause(_) | :chain_link
+  if not is_trace and @may_be_message(line) and edit @message is some(message) {
+    message.lines += 1
+    message.size += size
+    if message.fits() {
+      if verdict is :starts and message.habits is none { message.habits = @habits }
+      return if message.habits is none { :parts } else { :waits }
+    }
+  }
+
+  if is_trace and @message?.habits is some(earlier) { @habits = earlier }
+  @message = if verdict is :starts or @is_error_line(line) {
+    Message { depends_on_headline: verdict is :starts }
+  } else {
+    none
+  }
+
+  if is_trace { :joins } else { :parts }
+}
+
+fn Reader.may_be_message(self, line: Line) -> Bool {
+  message = @message else return false
+  is_marked = line.kind is :filler or @is_indented(line)
+
+  // A line that only might be a frame is no better a sign than any other text.
+  if not is_marked and (line.kind is not (:text | :possible_frame) or @stage is :last_line) {
+    return false
+  }
+
+  if message.lines == 0 and message.depends_on_headline and not trace.names_exception(@headline) {
+    return false
+  }
+
+  is_marked
+    or not (trace.names_exception(line.text)
+      or (message.habits else @habits).is_usual(opening_of(line.text)))
+}
+
+// Whether a line that continues the entry has the start of an error's message.
+fn Reader.is_error_line(self, line: Line) -> Bool {
+  if line.kind is :cause(_) { return true }
+  if line.kind is :filler | :frame { return false }
+  (@stage is :last_line and not @is_indented(line)) or trace.names_exception(line.text)
 }
 
 fn Reader.judge(self, line: Line) -> Verdict {

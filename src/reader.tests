@@ -1,16 +1,24 @@
 // Checks a log in which each line that starts an entry is marked "> ", and any other "| ".
 // A line of "~" stands for a quiet period.
 fn expect_entries(marked_log: Str) {
-  var reader = Reader.new(), judged = List<Text>()
+  var reader = Reader.new(), judged = List<Text>(), waiting = 0
   for marked in marked_log.lines() {
     if marked == "~" {
+      reader.end_message(false)
       reader.pause()
+      waiting = 0
       judged.push(marked)
       continue
     }
 
     line = marked[min(2, marked.size)..]
-    mark = if reader.read("{line}\n") is :starts { ">" } else { "|" }
+    Reading { verdict, outcome } = reader.read("{line}\n")
+    if outcome is :joins {
+      for at in judged.size - waiting..judged.size { judged[at] = "|" + judged[at][1..] }
+    }
+
+    waiting = if outcome is :waits { waiting + 1 } else { 0 }
+    mark = if verdict is :starts { ">" } else { "|" }
     judged.push("{mark} {line}".trim_end())
   }
 

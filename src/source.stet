@@ -1,13 +1,15 @@
 // Turns one source's bytes into lines, and its lines into events.
 
+import ./backlog { Backlog }
 import ./draft { Draft }
 import ./event { Outbox, SizeLimit, are_well_cut, bytes_from, only_adds_to }
 import ./line { examined_size, is_cause }
-import ./reader { Reader }
+import ./reader { Reader, Reading }
 
 pub type Source {
   reader: Reader = Reader.new(),
   draft: Draft,
+  backlog: Backlog = Backlog.new(),
   // The start of a line that the reader hasn't seen yet, and when it began to arrive.
   partial: List<u8> = [],
   line_arrived: Moment = Moment.epoch(),
@@ -69,7 +71,10 @@ pub fn Source.tick(edit self, now: Moment, quiet_period: Duration, edit outbox: 
     identical(self, old self) and identical(outbox, old outbox)
   }
 
-  if now - @last_arrived < quiet_period or @draft.ends_mid_line() { return }
+  if now - @last_arrived < quiet_period { return }
+  @backlog.release(false, edit @draft, edit outbox)
+  @reader.end_message(@draft.ends_mid_line())
+  if @draft.ends_mid_line() { return }
   @draft.finish(:quiet, edit outbox)
 
   // A pause inside a line comes from the writer's buffer, and says nothing about its entries.
@@ -83,9 +88,10 @@ pub fn Source.close(edit self, edit outbox: Outbox) {
 
   if not @partial.is_empty() {
     line = replace(edit @partial, [])
-    add_line(edit @draft, edit @reader, line, @line_arrived, edit outbox)
+    add_line(edit @draft, edit @backlog, edit @reader, line, @line_arrived, edit outbox)
   }
 
+  @backlog.release(false, edit @draft, edit outbox)
   @draft.finish(:closed, edit outbox)
 }
 
@@ -94,8 +100,14 @@ fn Source.add_fragment(edit self, fragment: [u8], arrived: Moment, edit outbox: 
   proved require not fragment.is_empty() and not fragment[..fragment.size - 1].has('\n')
   claim moves_on(old self, old outbox, fragment, self, outbox)
 
-  if @draft.ends_mid_line() {
-    @draft.add(fragment, @line_arrived, edit outbox)
+  if @draft.ends_mid_line() or @backlog.ends_mid_line() {
+    if @reader.read_rest(fragment.size) is :waits and @backlog.ends_mid_line() {
+      @backlog.add(fragment, @line_arrived, false)
+    } else {
+      @backlog.release(false, edit @draft, edit outbox)
+      @draft.add(fragment, @line_arrived, edit outbox)
+    }
+
     return
   }
 
@@ -103,7 +115,7 @@ fn Source.add_fragment(edit self, fragment: [u8], arrived: Moment, edit outbox: 
   if @partial.is_empty() { @line_arrived = arrived }
   if @partial.is_empty() and ends_line {
     // This usual case saves a copy.
-    add_line(edit @draft, edit @reader, fragment, @line_arrived, edit outbox)
+    add_line(edit @draft, edit @backlog, edit @reader, fragment, @line_arrived, edit outbox)
     return
   }
 
@@ -112,12 +124,13 @@ fn Source.add_fragment(edit self, fragment: [u8], arrived: Moment, edit outbox: 
   @partial.extend(fragment)
   if ends_line or @partial.size > max(@draft.size_limit, examined_size) {
     line = replace(edit @partial, [])
-    add_line(edit @draft, edit @reader, line, @line_arrived, edit outbox)
+    add_line(edit @draft, edit @backlog, edit @reader, line, @line_arrived, edit outbox)
   }
 }
 
 fn add_line(
   edit draft: Draft,
+  edit backlog: Backlog,
   edit reader: Reader,
   line: [u8],
   arrived: Moment,
@@ -131,6 +144,13 @@ fn add_line(
     draft.entry_id == old draft.entry_id
   }
 
-  if reader.read(line) is :starts { draft.finish(:next_entry, edit outbox) }
+  Reading { verdict, outcome } = reader.read(line)
+  if outcome is :waits {
+    backlog.add(line, arrived, verdict is :starts)
+    return
+  }
+
+  backlog.release(outcome is :joins, edit draft, edit outbox)
+  if verdict is :starts { draft.finish(:next_entry, edit outbox) }
   draft.add(line, arrived, edit outbox)
 }

@@ -39,6 +39,7 @@ const chain_prefixes: List<Text> = [
 const script_prefixes: List<Text> = ["/", "file://", "node:"]
 const script_suffixes: List<Text> = [".js", ".mjs", ".cjs", ".ts"]
 const exception_suffixes: List<Text> = ["Exception", "Error", "Throwable"]
+const suffix_initials = ascii_set_where(c => exception_suffixes.any(suffix => suffix[0] == c))
 
 const trouble_words: List<Text> = [
   "error", "warn", "fatal", "severe", "critical", "fail", "exception", "panic",
@@ -73,6 +74,20 @@ pub fn exception_name(text: [u8]) -> [u8]? {
   rest = text[name.size..]
   ends_name = rest.is_empty() or rest[0] == ':' or rest.starts_with(" [") or rest.starts_with(" (")
   if ends_name { name } else { none }
+}
+
+// Whether an exception is named anywhere in the line, as in "request failed: Error: not saved".
+pub fn names_exception(text: [u8]) -> Bool {
+  first = text.find_in(suffix_initials) else return false
+  for suffix in exception_suffixes {
+    var rest = text[first..]
+    while rest.find_bytes(suffix) is some(at) {
+      if exception_name(rest[at..]) is not none { return true }
+      rest = rest[at + suffix.size..]
+    }
+  }
+
+  false
 }
 
 // Whether a runtime is announcing an error that nothing caught.

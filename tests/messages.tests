@@ -1,7 +1,10 @@
 // Checks that an error's message of several lines stays with the error.
 
 import /joiner { Joiner }
-import ./helpers { Small, events_of, expect_marked, whole_texts }
+import /src/event { Event }
+import ./helpers { Small, events_of, expect_events, expect_marked, whole_texts }
+
+const frame = "    at f (/app/a.js:1:1)\n"
 
 fn at(ms: Int) -> Moment { Moment.from_ms(ms) }
 
@@ -88,12 +91,106 @@ test "text that only a quiet period follows keeps its own event and time" {
 }
 
 test "a message may have 64 more lines, and no more" {
-  frame = "    at f (/app/a.js:1:1)"
   expect_marked("> Error: big\n" + "| more\n".repeat(64) + "| {frame}")
   expect_marked("> Error: big\n" + "> more\n".repeat(65) + "| {frame}")
 
-  pieces = events_of("Error: big\n" + "more\n".repeat(64) + "{frame}\n", 100, 10_000)
+  pieces = events_of("Error: big\n" + "more\n".repeat(64) + frame, 100, 10_000)
   expect pieces.map(piece => (piece.id, piece.piece)) == [(1, 1), (1, 2), (1, 3), (1, 4)]
+}
+
+test "blank and indented lines count toward the 64, even before the text" {
+  line = each("|\n", "|   detail\n")
+  expect_marked("> Error: big\n" + line.repeat(63) + "| more\n| {frame}")
+  expect_marked("> Error: big\n" + line.repeat(64) + "> more\n| {frame}")
+  expect_marked("> Error: big\n> more\n" + line.repeat(64) + "| {frame}")
+}
+
+test "a message may have 16 KiB more, however long the error line and the frame are" {
+  // The lines of the message are padded to a total size, with their newlines.
+  (before, padded, after) = each(("", "x", ""), ("", " x", "more\n"), ("more\n", " x", ""))
+  error = "Error: " + "e".repeat(each(1, 20_000)) + "\n"
+  long_frame = "    at " + "f".repeat(20_000) + "\n"
+  padding = "x".repeat(16_384 - before.size - padded.size - after.size - 1)
+  expect_events([error + before + padded + padding + "\n" + after + long_frame])
+
+  over = padded + padding + "x\n"
+  if after.is_empty() {
+    expect_events([error, before + over + long_frame])
+  } else {
+    expect_events([error + over, after + long_frame])
+  }
+}
+
+test "a line of a message that never ends isn't held" {
+  var joiner = Joiner.new(100, 1s)
+  expect joiner.push("app", "Error: big\n" + "x".repeat(16_384), at(0)) == []
+  expect whole_texts(joiner.push("app", "x", at(1))) == ["Error: big\n", "x".repeat(16_300)]
+}
+
+test "a quiet period ends a message, even inside a line, unless that's the error line" {
+  long = "x".repeat(1500)
+  (before, after, expected) = each(
+    ("Error: a\n", "b\n", ["Error: a\n", "b\n{frame}"]),
+    ("Error: a\nb", "c\n", ["Error: a\n", "bc\n{frame}"]),
+    ("Error: a\n{long}", "\n", ["Error: a\n", "{long}\n{frame}"]),
+    ("Error: {long}", "\nb\n", ["Error: {long}\nb\n{frame}"]),
+  )
+  var joiner = Joiner.new(each(100, 10_000), 1s)
+  events = joiner.push("app", before, at(0))
+    + joiner.push("app", after + frame, at(1000))
+    + joiner.close("app")
+  expect whole_texts(events) == expected.map(text => "{text}")
+}
+
+test "text after a frame isn't the message, even if the frame seems to name an exception" {
+  expect_marked("""
+    > Error: not saved
+    |     at new NodeError (node:internal/errors:405:5)
+    > retrying
+    |     at f (/app/a.js:1:1)
+    """)
+}
+
+test "a word that isn't an exception's name opens no message" {
+  line = each("no Errors: all saved", "Error while saving", "an error: not saved")
+  expect_marked("> {line}\n> retrying\n| {frame}")
+}
+
+test "another entry ends a message, though it comes before the frame" {
+  other = each(
+    "10:00:00 ran",
+    " INFO ran",
+    "panic: gone",
+    "thread 'main' panicked at r.rs:1:63:",
+    "/app/a.js:1",
+    "TypeError: gone",
+    "request failed: Error: gone",
+    "Traceback (most recent call last):",
+  )
+  expect_marked("> Error: first\n> retrying\n> {other}\n| {frame}")
+}
+
+test "the source's usual opening ends a message" {
+  expect_marked("> shop: ran\n".repeat(4) + "| Caused by: x\n| more\n> shop: ran\n| {frame}")
+}
+
+test "a message teaches no habit, and the same lines do if they aren't one" {
+  fields = "| name: required\n".repeat(8)
+  expect_marked("> Error: invalid\n{fields}| {frame}> ready")
+  expect_marked("> Error: invalid\n" + fields.replace("|", ">") + "| ready")
+}
+
+test "a message that outlasts the guesses doesn't make the source forget its habit" {
+  query = "> 10:00:00 query failed\n" + "| SELECT *\n".repeat(60)
+  error = "| Error: refused\n" + "| more\n".repeat(10) + "| {frame}"
+  expect_marked("> 10:00:00 ran\n".repeat(3) + query + error + "| SELECT *")
+}
+
+test "what would join a line of the message still joins after it" {
+  expect_marked(">     Error: not saved\n| second line\n| {frame}|   detail\n> ready")
+  expect_marked(
+    "> Error: big\n" + "| more\n".repeat(64) + "| Caused by: java.io.IOException: a\n| b\n| c"
+  )
 }
 
 // What a source wrote earlier, which may have taught it a habit.
@@ -164,4 +261,34 @@ test "an error is one event with its causes, whatever their messages" (
   log = past.text.repeat(past.entries) + error + "10:00:02 next\n"
   events = whole_texts(events_of(log, size_limit, chunk_size))
   expect events[events.size - 2].ends_with(error)
+}
+
+type Interruption = header | crash | quiet | close
+
+// Pushes each line at its own time, and gives all that a collector sees but the bytes themselves.
+fn shapes(lines: [Text], interruption: Interruption, size_limit: Small) -> List<(Int, Event)> {
+  var joiner = Joiner.new(size_limit, 1s), events = List<Event>()
+  for index, line in lines { events += joiner.push("app", line, at(index)) }
+  events += match interruption {
+    :header => joiner.push("app", "10:00:00 ran\n", at(100))
+    :crash => joiner.push("app", "panic: gone\n", at(100))
+    :quiet => joiner.tick(at(2000))
+    :close => joiner.close("app")
+  }
+
+  events += joiner.push("app", frame, at(if interruption is :quiet { 2000 } else { 100 }))
+  (events + joiner.close("app")).map(event => (event.bytes.size, Event { ..event, bytes: [] }))
+}
+
+test "text that's cut off from the frame is grouped and dated as if no error came before it" (
+  past: Past,
+  message: MessageLines,
+  interruption: Interruption,
+  size_limit: Small,
+) {
+  lines = List.filled(past.entries, "{past.text}")
+    + ["request failed: Error: not saved\n"]
+    + message.map(line => "{line.text}")
+  calm = lines.map(line => line.replace("Error", "error"))
+  expect shapes(lines, interruption, size_limit) == shapes(calm, interruption, size_limit)
 }

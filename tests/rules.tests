@@ -11,6 +11,7 @@ table Phrase | text: Str {
   entry      | "10:00:00 ERROR failed\n"
   prose      | "SELECT é\r\n"
   exception  | "java.io.IOException: reset\n"
+  error      | "Error: not saved\n"
   frame      | "\tat a.B.c(B.java:1)\n"
   cause      | "Caused by: gone\n"
   cause_head | "Caused"
