@@ -63,10 +63,10 @@ A source holds at most about twice the size limit, plus up to 64 lines and 16 Ki
 - Pushing to a source or closing it returns nothing of another, and leaves the others as they were.
 - No event or piece is empty or over the size limit. An event that's completed by the next entry or by a quiet period ends with a newline.
 - A tick returns every finished line of each quiet source, and nothing of any other.
-- The step that places a line never lets a recognized cause start an entry. It goes in the open event, or after a quiet period stays in the same entry. A line that begins with `Caused by:` is always recognized. Recognizing other causes, handing that step the right lines, and filling in `Continues` are only tested.
+- The step that places a line never lets a recognized cause start an entry. It goes in the open event, with any lines that were waiting, or after a quiet period stays in the same entry. A line that begins with `Caused by:` is always recognized. Recognizing other causes, choosing which lines wait, handing that step the right lines, and filling in `Continues` are only tested.
 - No index or sum in the library's own code can fail, unless a count of events, pieces or lines overflows.
 
 ## What's only tested
-Which other lines are joined, the learning, ids, piece numbers, endings and times are tested. So is that the events don't depend on how the bytes were cut into pushes, and so is all the Go code. tests/rules.tests checks the rules on generated runs, and test/hosts.sh runs the Go tests, with the race detector.
+Which other lines are joined, the limits on a message, the learning, ids, piece numbers, endings and times are tested. So is that the events don't depend on how the bytes were cut into pushes, and so is all the Go code. tests/rules.tests checks the rules on generated runs, and test/hosts.sh runs the Go tests, with the race detector.
 
 The Go package checks options and times on every call that takes them. If the library runs out of memory, the call returns `ErrStopped`, and the lines that it held are lost. No test reaches that.

@@ -7,6 +7,23 @@ import ./event { Outbox, are_well_cut, bytes_from, only_adds_to }
 data Waiting { bytes: List<u8>, arrived: Moment, starts: Bool }
 
 pub type Backlog { lines: List<Waiting> = [] }
+  claim every line in @lines { not line.bytes.is_empty() }
+  claim every at in 0..@lines.size - 1 { @lines[at].bytes.last() == '\n' }
+
+spec fn bytes_of(lines: [Waiting]) -> [u8] {
+  last = lines.last() else return []
+  bytes_of(lines[..lines.size - 1]) + last.bytes
+}
+
+pub spec fn Backlog.bytes(self) -> [u8] { bytes_of(@lines) }
+
+pub spec fn Backlog.is_empty(self) -> Bool { @lines.is_empty() }
+
+// Whether a line that's unfinished, if there's one, is too long for one piece.
+pub spec fn Backlog.is_whole_or_over(self, size_limit: Int) -> Bool {
+  line = @lines.last() else return true
+  line.bytes.last() == '\n' or (not line.bytes.has('\n') and line.bytes.size > size_limit)
+}
 
 pub fn Backlog.new() -> Backlog { Backlog {} }
 
@@ -16,6 +33,9 @@ pub fn Backlog.ends_mid_line(self) -> Bool {
 
 // Takes a line, or the next part of an unfinished one.
 pub fn Backlog.add(edit self, bytes: [u8], arrived: Moment, starts: Bool) {
+  proved require not bytes.is_empty()
+  claim @bytes() == (old self).bytes() + bytes
+
   if @ends_mid_line() {
     @lines[@lines.size - 1].bytes.extend(bytes)
   } else {
@@ -25,9 +45,42 @@ pub fn Backlog.add(edit self, bytes: [u8], arrived: Moment, starts: Bool) {
 
 // Moves the lines on, either as more of the open event or as the entries that they'd otherwise be.
 pub fn Backlog.release(edit self, is_message: Bool, edit draft: Draft, edit outbox: Outbox) {
+  proved require @is_empty() or not draft.ends_mid_line()
+  claim @is_empty()
+  claim draft.source == old draft.source and draft.size_limit == old draft.size_limit
+  claim only_adds_to(draft.source, old outbox.events, outbox.events)
+  claim bytes_from(outbox.events, draft.source) + draft.bytes
+    == bytes_from(old outbox.events, draft.source) + old draft.bytes + (old self).bytes()
+  claim if are_well_cut(old outbox.events, draft.size_limit) {
+    are_well_cut(outbox.events, draft.size_limit)
+  }
+
+  claim if (old self).is_empty() {
+    identical(draft, old draft)
+  } else {
+    draft.ends_mid_line() == (old self).ends_mid_line()
+  }
+
+  claim if (old self).ends_mid_line() and (old self).is_whole_or_over(draft.size_limit) {
+    not draft.bytes.has('\n')
+  }
+
+  // A message stays in the event that's open.
+  claim if is_message and not (old draft.bytes).is_empty() {
+    draft.id == old draft.id and not draft.bytes.is_empty()
+  }
+
+  claim if is_message and old draft.entry_id is not none { draft.entry_id == old draft.entry_id }
+
   if @lines.is_empty() { return }
 
-  for line in replace(edit @lines, []) {
+  lines = replace(edit @lines, [])
+  for at, line in lines {
+    invariant bytes_from(outbox.events, draft.source) + draft.bytes
+      == bytes_from(old outbox.events, draft.source) + old draft.bytes + bytes_of(lines[..at])
+    invariant at == 0 or draft.bytes.last() == lines[at - 1].bytes.last()
+    invariant at > 0 or identical(draft, old draft)
+
     if line.starts and not is_message { draft.finish(:next_entry, edit outbox) }
     draft.add(line.bytes, line.arrived, edit outbox)
   }

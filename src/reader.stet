@@ -34,7 +34,8 @@ const max_message_size = 16 * 1024
 // The lines since an error line, while they could all be more of its message.
 type Message {
   lines: Size = 0,
-  size: Size = 0,
+  // How many more bytes it may have.
+  room: Size = max_message_size,
   // Lines wait from the first that would start an entry. They're judged and learned from as usual,
   // so this keeps the habits from before them.
   habits: Habits? = none,
@@ -74,6 +75,7 @@ pub fn Reader.read(edit self, bytes: [u8]) -> Reading {
   claim if is_cause(bytes) { result.verdict is :continues and result.outcome is :joins }
 
   line = examine(bytes)
+  prove if is_cause(bytes) { line.kind is :cause(_) | :chain_link }
   verdict = @judge(line)
   outcome = @follow_message(line, bytes.size, verdict)
   if line.kind is not :filler {
@@ -91,19 +93,24 @@ pub fn Reader.read(edit self, bytes: [u8]) -> Reading {
 // Takes more of a long line, which only matters for its size.
 pub fn Reader.read_rest(edit self, size: Size) -> Outcome {
   edit message = @message else return :parts
-  if message.lines > 0 { message.size += size }
-  if not message.fits() { @message = none }
+  if message.lines > 0 and not message.use_room(size) { @message = none }
   if @message?.habits is none { :parts } else { :waits }
 }
 
-fn Message.fits(self) -> Bool { @lines <= max_message_lines and @size <= max_message_size }
+// Returns false if the bytes don't fit.
+fn Message.use_room(edit self, size: Size) -> Bool {
+  if size > @room { return false }
+  @room -= size
+  true
+}
 
 fn Reader.follow_message(edit self, line: Line, size: Size, verdict: Verdict) -> Outcome {
+  claim (result is :joins) == (line.kind is :frame | :cause(_) | :chain_link)
+
   is_trace = line.kind is :frame | :cause(_) | :chain_link
   if not is_trace and @may_be_message(line) and edit @message is some(message) {
-    message.lines += 1
-    message.size += size
-    if message.fits() {
+    if message.lines < max_message_lines and message.use_room(size) {
+      message.lines += 1
       if verdict is :starts and message.habits is none { message.habits = @habits }
       return if message.habits is none { :parts } else { :waits }
     }

@@ -16,14 +16,18 @@ pub type Source {
   pub readonly last_arrived: Moment = Moment.epoch(),
 }
   claim not @partial.has('\n')
-  claim if @draft.ends_mid_line() { @partial.is_empty() and not @draft.bytes.has('\n') }
+  claim if @draft.ends_mid_line() {
+    @backlog.is_empty() and @partial.is_empty() and not @draft.bytes.has('\n')
+  }
+  claim if @backlog.ends_mid_line() { @partial.is_empty() }
+  claim @backlog.is_whole_or_over(@draft.size_limit)
 
 pub spec fn Source.name(self) -> [u8] { @draft.source }
 
 pub spec fn Source.size_limit(self) -> Int { @draft.size_limit }
 
 // The bytes that have been pushed and not yet returned.
-pub spec fn Source.held(self) -> [u8] { @draft.bytes + @partial }
+pub spec fn Source.held(self) -> [u8] { @draft.bytes + @backlog.bytes() + @partial }
 
 // Whether what was held and what was added are now, in order, in the outbox or still held, and
 // the outbox is still well cut.
@@ -136,9 +140,11 @@ fn add_line(
   arrived: Moment,
   edit outbox: Outbox,
 ) {
-  proved require not draft.ends_mid_line() and not line.is_empty()
+  proved require not draft.ends_mid_line() and not backlog.ends_mid_line() and not line.is_empty()
 
   // A cause goes in the event before it, or if a pause has returned that, in one that continues it.
+  // It takes along any lines that were waiting, so they can't come between it and its error.
+  claim if is_cause(line) { backlog.is_empty() }
   claim if is_cause(line) and not (old draft.bytes).is_empty() { draft.id == old draft.id }
   claim if is_cause(line) and old draft.entry_id is not none {
     draft.entry_id == old draft.entry_id
