@@ -38,6 +38,10 @@
 - Causes, frames, blank lines and lines that only close brackets always do. src/trace.stet lists them.
 - So does a line that's indented deeper than the entry's first. A header, which is a timestamp, a level
   or a JSON or logfmt record, has to be more than one space deeper.
+- A line that begins with `SEVERE: `, `WARNING: `, `INFO: `, `CONFIG: `, `FINE: `, `FINER: ` or `FINEST: `
+  joins the line directly before it, if that begins in the form `Jan 06, 2027 6:11:57 AM `, as Java's
+  built-in logger writes. Neither may be indented. It continues that entry even after a quiet period.
+  For a trace, both count as the entry's first line.
 - Otherwise a header or a crash, such as `panic:` or `Exception in thread`, starts an entry. That holds
   even if every line of a trace has its own header, as syslog and container runtimes add. The collector
   removes that wrapping before it pushes.

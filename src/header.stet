@@ -9,9 +9,17 @@ const levels: List<Text> = [
   "INFO", "ERROR", "WARN", "WARNING", "DEBUG", "TRACE", "FATAL", "SEVERE", "CRITICAL", "NOTICE",
 ]
 
-const months_and_days: List<Text> = [
+const months: List<Text> = [
   "Jan", "Feb", "Mar", "Apr", "May", "Jun", "Jul", "Aug", "Sep", "Oct", "Nov", "Dec",
-  "Mon", "Tue", "Wed", "Thu", "Fri", "Sat", "Sun",
+]
+
+const days: List<Text> = ["Mon", "Tue", "Wed", "Thu", "Fri", "Sat", "Sun"]
+const months_and_days: List<Text> = months + days
+
+const java_times: List<Text> = ["9:99:99 AM ", "9:99:99 PM ", "99:99:99 AM ", "99:99:99 PM "]
+
+const java_levels: List<Text> = [
+  "SEVERE: ", "WARNING: ", "INFO: ", "CONFIG: ", "FINE: ", "FINER: ", "FINEST: ",
 ]
 
 const record_fields: List<Text> = ["time", "timestamp", "@timestamp", "ts", "level", "severity"]
@@ -70,6 +78,17 @@ pub fn glog_level(text: [u8]) -> u8? {
   letter = try text.first()
   if letter is 'I' | 'W' | 'E' | 'F' and has_form(text[1..], "9999 ") { letter } else { none }
 }
+
+// Java's built-in logger begins a record with a line such as "Jan 06, 2027 6:11:57 AM shop.Orders".
+pub fn is_java_date_line(line: [u8]) -> Bool {
+  line.size >= 13
+    and has_form(line[3..], " 99, 9999 ")
+    and months.any(month => line.starts_with(month))
+    and java_times.any(time => has_form(line[13..], time))
+}
+
+// The record's next line has its level and its message.
+pub fn is_java_level_line(line: [u8]) -> Bool { java_levels.any(level => line.starts_with(level)) }
 
 fn first_word(text: [u8]) -> [u8] { text[..text.skip(0, alphanumerics)] }
 

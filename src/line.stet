@@ -26,7 +26,9 @@ pub type Name = qualified | bare
 pub data Line {
   // In columns.
   indent: Size,
-  // The line without its leading colors, or the space around it.
+  // The line without its leading colors.
+  plain: [u8],
+  // The same without the space around it.
   text: [u8],
   kind: Kind,
 }
@@ -47,6 +49,7 @@ pub fn examine(bytes: [u8]) -> Line {
   margin = plain[..plain.skip(0, indentation)]
   Line {
     indent: margin.size + margin.count(c => c == '\t') * (tab_width - 1),
+    plain,
     text,
     kind: kind_of(text, margin.size > 0),
   }

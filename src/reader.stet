@@ -1,6 +1,7 @@
 // Decides, line by line, where one source's entries start.
 
 import ./habits { Habits, Opening, opening_of }
+import ./header { is_java_date_line, is_java_level_line }
 import ./line { Kind, Line, Name, examine, is_cause }
 import ./trace
 
@@ -49,7 +50,10 @@ pub type Reader {
   // The current entry's first line. Its indentation is none before the first entry.
   headline: List<u8> = [],
   entry_indent: Size? = none,
-  // Whether it has a common logger's header, or the source's usual opening.
+  // In a record of Java's built-in logger, the headline is a date line, and this is the next.
+  level_line: List<u8> = [],
+  is_after_date_line: Bool = false,
+  // Whether the entry has a common logger's header, or the source's usual opening.
   has_header: Bool = false,
   stage: Stage = :plain,
   // How many lines of plain text have joined the entry with nothing to mark them.
@@ -87,6 +91,7 @@ pub fn Reader.read(edit self, bytes: [u8]) -> Reading {
     @is_after_pause = false
   }
 
+  @is_after_date_line = is_java_date_line(line.plain)
   Reading { verdict, outcome }
 }
 
@@ -152,7 +157,7 @@ fn Reader.is_error_line(self, line: Line) -> Bool {
 }
 
 fn Reader.judge(self, line: Line) -> Verdict {
-  continues = @is_indented(line) or match line.kind {
+  continues = @is_indented(line) or @is_level_line(line) or match line.kind {
     :filler | :cause(_) | :chain_link | :frame => true
     :header(_) | :crash | :rust_panic | :script_place => false
     :traceback => @expects_traceback()
@@ -171,6 +176,14 @@ fn Reader.is_indented(self, line: Line) -> Bool {
   line.indent > first + padding
 }
 
+fn Reader.is_level_line(self, line: Line) -> Bool {
+  @is_after_date_line and is_java_level_line(line.plain)
+}
+
+fn Reader.reports_trouble(self) -> Bool {
+  trace.reports_trouble(@headline) or trace.reports_trouble(@level_line)
+}
+
 // An entry has one trace at most, so a second that isn't chained to it is a new entry.
 fn Reader.awaits_trace(self) -> Bool { @stage is :plain and not @is_after_pause }
 
@@ -178,13 +191,13 @@ fn Reader.awaits_trace(self) -> Bool { @stage is :plain and not @is_after_pause 
 fn Reader.expects_traceback(self) -> Bool {
   if @stage is :chained { return true }
   if @stage is :message { return @headline.starts_with("Exception in thread ") }
-  @awaits_trace() and trace.reports_trouble(@headline)
+  @awaits_trace() and @reports_trouble()
 }
 
 // Java and .NET announce a crash, so an exception of theirs below any header was logged with it.
 fn Reader.expects_exception(self, name: Name) -> Bool {
   if @stage is :last_line | :chained | :excerpt { return true }
-  @awaits_trace() and ((@has_header and name is :qualified) or trace.reports_trouble(@headline))
+  @awaits_trace() and ((@has_header and name is :qualified) or @reports_trouble())
 }
 
 // Guesses whether a line that nothing marks is more of the entry's message.
@@ -205,6 +218,7 @@ fn Reader.start_entry(edit self, line: Line) {
 
   @headline.clear()
   @headline.extend(line.text)
+  @level_line.clear()
   @entry_indent = line.indent
   @stage = stage_after(:plain, line.kind)
   @guesses = 0
@@ -216,6 +230,11 @@ fn Reader.start_entry(edit self, line: Line) {
 }
 
 fn Reader.continue_entry(edit self, line: Line) {
+  if @is_level_line(line) {
+    @level_line.extend(line.text)
+    return
+  }
+
   // The log began in the middle of a trace, whose first line is taken to have been unindented.
   if @entry_indent is none { @entry_indent = 0 }
 

@@ -1,5 +1,6 @@
 // Checks the records of Java's built-in logger, which have a date line and then a level line.
 
+import /joiner { Joiner }
 import ./helpers { Small, events_of, expect_marked, whole_texts }
 
 test "a record of Java's built-in logger is one event" {
@@ -14,6 +15,51 @@ test "a record of Java's built-in logger is one event" {
     > 2027-01-06 10:00:00 started
     > WARNING: slow
     """)
+}
+
+const date_line = "Jan 06, 2027 6:11:57 AM shop.Orders save"
+
+test "a level line only joins a date line that's directly before it" {
+  expect_marked("> {date_line}\n|\n> INFO: next")
+  expect_marked("> {date_line}\n|   detail\n> INFO: next")
+
+  other = each(
+    "Mon 06, 2027 6:11:57 AM shop.Orders save",
+    "Jan 6, 2027 6:11:57 AM shop.Orders save",
+    "Jan 06, 2027 116:11:57 AM shop.Orders save",
+    "Jan 06, 2027 18:11:57 shop.Orders save",
+    "Jan 06, 2027 6:11:57 AM",
+    "Jan 06, 2027 ",
+    "on Jan 06, 2027 6:11:57 AM shop.Orders save",
+  )
+  expect_marked("> {other}\n> INFO: next")
+}
+
+test "only the logger's own levels join its date line" {
+  line = each("ERROR: next", "INFO next", "INFO:next", "INFO:", "Info: next", " INFO: next")
+  expect_marked("> {date_line}\n> {line}")
+}
+
+test "colors don't hide a record" {
+  expect_marked("> \u{1B}[31m{date_line}\n| \u{1B}[31mSEVERE: not saved")
+}
+
+test "a Python crash doesn't hide in a calm record, even after one that reports trouble" {
+  expect_marked("""
+    > {date_line}
+    | SEVERE: not saved
+    > {date_line}
+    | INFO: listening
+    > Traceback (most recent call last):
+    """)
+}
+
+test "a level line that comes after the quiet period names its date line's event" {
+  var joiner = Joiner.new(1000, 1s)
+  events = joiner.push("app", "{date_line}\n", Moment.from_ms(0))
+    + joiner.push("app", "SEVERE: not saved\nError: closed\n", Moment.from_ms(1000))
+    + joiner.close("app")
+  expect events.map(event => event.continues) == [none, 1]
 }
 
 const months: List<Text> = [
