@@ -38,6 +38,27 @@ func TestHugeEventsComeOutAsTheyArrive(t *testing.T) {
 	}
 }
 
+func TestWhatWaitsAfterAnErrorIsBounded(t *testing.T) {
+	const size, limit, message = 16 << 20, 2 << 10, 16 << 10
+	line := strings.Repeat("x", 255) + "\n"
+	largest := "Error: big\n" + strings.Repeat(line, 64) + "\tat f (a.js:1:1)\n"
+	for _, unit := range []string{"x", "\n", line, largest} {
+		input := append([]byte("Error: first\nmore\n"), bytes.Repeat([]byte(unit), size/len(unit))...)
+		j := must(New(Options{SizeLimit: limit}))
+		held := 0
+		for chunk := range slices.Chunk(input, 1000) {
+			held += len(chunk)
+			for _, event := range must(j.Push("app", chunk, start)) {
+				held -= len(event.Bytes)
+			}
+			if held > 2*limit+message {
+				t.Fatalf("%.20q: held %d bytes", unit, held)
+			}
+		}
+		must(j.Close())
+	}
+}
+
 func TestManySources(t *testing.T) {
 	const sources = 100_000
 	j := must(New(Options{}))
