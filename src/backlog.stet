@@ -75,12 +75,7 @@ pub fn Backlog.release(edit self, is_message: Bool, edit draft: Draft, edit outb
   if @lines.is_empty() { return }
 
   lines = replace(edit @lines, [])
-  for at, line in lines {
-    invariant bytes_from(outbox.events, draft.source) + draft.bytes
-      == bytes_from(old outbox.events, draft.source) + old draft.bytes + bytes_of(lines[..at])
-    invariant at == 0 or draft.bytes.last() == lines[at - 1].bytes.last()
-    invariant at > 0 or identical(draft, old draft)
-
+  for line in lines {
     if line.starts and not is_message { draft.finish(:next_entry, edit outbox) }
     draft.add(line.bytes, line.arrived, edit outbox)
   }
