@@ -9,6 +9,7 @@ const names: List<Text> = ["a", "b"]
 
 table Phrase | text: Str {
   entry      | "10:00:00 ERROR failed\n"
+  label      | "shop: ran\n"
   prose      | "SELECT é\r\n"
   exception  | "java.io.IOException: reset\n"
   error      | "Error: not saved\n"
@@ -17,6 +18,15 @@ table Phrase | text: Str {
   cause_head | "Caused"
   cause_tail | " by: gone\n"
   traceback  | "Traceback (most recent call last):\n"
+  chain_link | "During handling of the above exception, another exception occurred:\n"
+  rust_panic | "thread 'main' panicked at r.rs:1:63:\n"
+  rust_note  | "note: run with `RUST_BACKTRACE=1` to display a backtrace\n"
+  crash      | "panic: gone\n"
+  script     | "/app/a.js:1\n"
+  date_line  | "Jan 06, 2027 6:11:57 AM shop.Orders save\n"
+  level_line | "SEVERE: not saved\n"
+  record     | "Jan 06, 2027 6:11:57 AM shop.Orders save\nINFO: saved\n"
+  color      | "\u{1B}[31m"
   newline    | "\n"
 }
 
@@ -114,14 +124,37 @@ test "pieces fit, are numbered in order, and add up to whole lines" (
   }
 }
 
+// The steps of the first source alone, which is closed only at the end.
+fn of_one_source(steps: [Step]) -> List<Step> {
+  steps.filter(step => step.who() != 1 and step is not :close(_))
+}
+
+fn begins_with_cause(event: Event) -> Bool {
+  [Phrase.cause, :chain_link].any(phrase => event.bytes.starts_with(phrase.text))
+}
+
 test "a cause is with the line before it, or names that line's entry" (steps: List<Step>) {
-  events = of_source(Run { size_limit: 1_000_000 }.events(steps), "a")
+  // A source that's opened again may begin with a cause, so the steps are tried without that too.
+  kept = each(steps, of_one_source(steps))
+  events = of_source(Run { size_limit: 1_000_000 }.events(kept), "a")
   for index in 1..events.size {
     (before, event) = (events[index - 1], events[index])
     if event.continues is some(id) {
       expect before.ending == :quiet and id == (before.continues else before.id)
-    } else if event.bytes.starts_with("Caused by:") {
-      expect steps.has(:close(0)) and before.ending is not :next_entry
+    } else if begins_with_cause(event) {
+      expect kept.has(:close(0)) and before.ending is not :next_entry
+    }
+  }
+}
+
+test "a level line is with its date line, or names that line's entry" (steps: List<Step>) {
+  events = Run { size_limit: 1_000_000 }.events(of_one_source(steps))
+  for index in 1..events.size {
+    (before, event) = (events[index - 1], events[index])
+    lines = before.bytes.utf8_lossy().lines()
+    if "{lines[lines.size - 1]}\n" == Phrase.date_line.text {
+      expect event.continues is not none
+        or not ["SEVERE: ", "INFO: "].any(level => event.bytes.starts_with(level))
     }
   }
 }
