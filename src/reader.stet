@@ -43,6 +43,8 @@ type Message {
   // Whether it only counts if the headline names an exception. Most headlines are followed by
   // another, so one isn't searched until it matters.
   depends_on_headline: Bool = false,
+  // Whether its latest line would be an error line, if that turned out to be no part of it.
+  ends_with_error: Bool = false,
 }
 
 pub type Reader {
@@ -71,7 +73,16 @@ pub fn Reader.pause(edit self) { @is_after_pause = true }
 
 // Notes a quiet period anywhere, which ends a message unless it falls inside the error line itself.
 pub fn Reader.end_message(edit self, is_mid_line: Bool) {
-  if not (is_mid_line and @message?.lines == 0) { @message = none }
+  if is_mid_line { @end_message_mid_line() } else { @message = none }
+}
+
+// The unfinished line is no part of the message after all, but may begin one of its own, as it
+// would have if it had come whole.
+fn Reader.end_message_mid_line(edit self) {
+  message = @message else return
+  if message.lines > 0 {
+    @message = if message.ends_with_error { Message {} } else { none }
+  }
 }
 
 // Takes a line, or the start of a long one.
@@ -98,7 +109,7 @@ pub fn Reader.read(edit self, bytes: [u8]) -> Reading {
 // Takes more of a long line, which only matters for its size.
 pub fn Reader.read_rest(edit self, size: Size) -> Outcome {
   edit message = @message else return :parts
-  if message.lines > 0 and not message.use_room(size) { @message = none }
+  if message.lines > 0 and not message.use_room(size) { @end_message_mid_line() }
   if @message?.habits is none { :parts } else { :waits }
 }
 
@@ -113,16 +124,18 @@ fn Reader.follow_message(edit self, line: Line, size: Size, verdict: Verdict) ->
   claim (result is :joins) == (line.kind is :frame | :cause(_) | :chain_link)
 
   is_trace = line.kind is :frame | :cause(_) | :chain_link
+  is_error = verdict is :continues and @is_error_line(line)
   if not is_trace and @may_be_message(line) and edit @message is some(message) {
     if message.lines < max_message_lines and message.use_room(size) {
       message.lines += 1
+      message.ends_with_error = is_error
       if verdict is :starts and message.habits is none { message.habits = @habits }
       return if message.habits is none { :parts } else { :waits }
     }
   }
 
   if is_trace and @message?.habits is some(earlier) { @habits = earlier }
-  @message = if verdict is :starts or @is_error_line(line) {
+  @message = if verdict is :starts or is_error {
     Message { depends_on_headline: verdict is :starts }
   } else {
     none

@@ -142,6 +142,14 @@ test "a quiet period ends a message, even inside a line, unless that's the error
   expect whole_texts(events) == expected.map(text => "{text}")
 }
 
+test "an indented error line that a quiet period cuts off from a message begins its own" {
+  var joiner = Joiner.new(each(100, 10_000), 1s)
+  events = joiner.push("app", "Error: first\n  TypeError: " + "x".repeat(1500), at(0))
+    + joiner.push("app", "\nmore\nCaused by: gone\n", at(1000))
+    + joiner.close("app")
+  expect events.all(event => (event.continues else event.id) == 1)
+}
+
 test "text after a frame isn't the message, even if the frame seems to name an exception" {
   expect_marked("""
     > Error: not saved
@@ -291,4 +299,51 @@ test "text that's cut off from the frame is grouped and dated as if no error cam
     + message.map(line => "{line.text}")
   calm = lines.map(line => line.replace("Error", "error"))
   expect shapes(lines, interruption, size_limit) == shapes(calm, interruption, size_limit)
+}
+
+test "an indented error line that's too long to be more of a message begins its own" {
+  long_error = "  TypeError: " + "x".repeat(20_000) + "\n"
+  expect_events(["Error: first\n{long_error}more\nCaused by: gone\n"])
+  expect_events(["Error: first\n", "retrying\n{long_error}more\nCaused by: gone\n"])
+}
+
+// How a line begins that's padded to about the room that a message has.
+table LongHead     | text: Str {
+  prose            | "x"
+  indented         | "  x"
+  blank            | "  "
+  error            | "Error: "
+  quoted_exception | "  TypeError: "
+  cause            | "Caused by: "
+  frame            | "    at "
+}
+
+// Two of the half size just fill a message, if nothing else is in it.
+table LongSize | bytes: Size {
+  half         | 8192
+  full         | 16_384
+  over         | 16_385
+}
+
+type MixedLine = short(MessageLine) | long(LongHead, LongSize) | follower(Follower)
+type MixedLines = List<MixedLine> where it.size <= 5
+
+fn MixedLine.text(self) -> Text {
+  match self {
+    :short(line) => line.text
+    :long(head, size) => head.text.pad_end(size.bytes - 1, head.text[head.text.size - 1]) + "\n"
+    :follower(follower) => follower.text
+  }
+}
+
+test "long lines around a message's limit are joined the same, however they arrive" (
+  head: ErrorHead,
+  lines: MixedLines,
+  size_limit: Small,
+  chunk_size: Small,
+) {
+  log = head.text + lines.map(line => line.text()).join("") + "more\nCaused by: gone\n"
+  sizes = whole_texts(events_of(log, 1_000_000, log.size)).map(text => text.size)
+  expect whole_texts(events_of(log, 50 * size_limit, 50 * chunk_size)).map(text => text.size)
+    == sizes
 }
