@@ -1,6 +1,8 @@
 package joiner
 
 import (
+	"bytes"
+	"cmp"
 	"errors"
 	"fmt"
 	"reflect"
@@ -133,4 +135,69 @@ func TestGoroutinesShareAJoiner(t *testing.T) {
 		}()
 	}
 	group.Wait()
+}
+
+// Here the ticks do return events, and Close comes while the others are still calling.
+func TestTicksAndCloseRaceWithPushes(t *testing.T) {
+	const sources, entries = 4, 500
+	j := must(New(Options{SizeLimit: 16}))
+	var mutex sync.Mutex
+	var events []Event
+	keep := func(returned []Event, err error) bool {
+		if err != nil && !errors.Is(err, ErrClosed) {
+			t.Error(err)
+		}
+		mutex.Lock()
+		defer mutex.Unlock()
+		events = append(events, returned...)
+		return err == nil
+	}
+
+	var all, busy sync.WaitGroup
+	pushed := make([]string, sources)
+	for source := range sources {
+		all.Add(1)
+		busy.Add(1)
+		go func() {
+			defer all.Done()
+			isBusy := sync.OnceFunc(busy.Done)
+			defer isBusy()
+			for n := 0; n < 10*entries; n++ {
+				text := fmt.Sprintf("failed %d\nCaused by: %d\n", n, source)
+				if !keep(j.Push(fmt.Sprint(source), []byte(text), start)) {
+					return
+				}
+				pushed[source] += text
+				if n == entries {
+					isBusy()
+				}
+			}
+		}()
+	}
+	all.Add(1)
+	go func() {
+		defer all.Done()
+		for keep(j.Tick(start.Add(time.Hour))) {
+		}
+	}()
+	busy.Wait()
+	keep(j.Close())
+	all.Wait()
+
+	// The goroutines kept their events in any order.
+	slices.SortFunc(events, func(a, b Event) int {
+		return cmp.Or(cmp.Compare(a.ID, b.ID), cmp.Compare(a.Piece, b.Piece))
+	})
+	returned := map[string][]byte{}
+	for _, event := range events {
+		returned[event.Source] = append(returned[event.Source], event.Bytes...)
+		if event.Piece == 1 && !bytes.HasPrefix(event.Bytes, []byte("failed ")) {
+			t.Fatalf("an event begins with %q", event.Bytes)
+		}
+	}
+	for source, text := range pushed {
+		if got := string(returned[fmt.Sprint(source)]); got != text {
+			t.Errorf("source %d pushed %d bytes, and got back %d that differ", source, len(text), len(got))
+		}
+	}
 }
