@@ -3,7 +3,8 @@
 // A panic would cost the collector every line that's being held.
 must only panic explicitly
 
-import ./src/event { Event, Outbox, SizeLimit, are_well_cut, bytes_from }
+import ./src/event { Event, Outbox, SizeLimit, are_well_cut, bytes_from, events_from }
+import ./src/history { are_well_pieced, is_unfinished }
 import ./src/source { Source }
 
 // How long a source has to push nothing for its event to be complete.
@@ -20,6 +21,7 @@ pub type Joiner {
   claim every name, source in @sources {
     source.name() == name and source.size_limit() == @size_limit
   }
+  claim every _, source in @sources { are_well_pieced(source.history(), @size_limit) }
   claim every method {
     @size_limit == old @size_limit and @quiet_period == old @quiet_period
   }
@@ -27,6 +29,16 @@ pub type Joiner {
 // The bytes of a source that have been pushed and not yet returned.
 spec fn Joiner.held(self, name: [u8]) -> [u8] {
   if @sources.get(name) is some(source) { source.held() } else { [] }
+}
+
+// The events that have been returned for a source since it was opened.
+spec fn Joiner.history(self, name: [u8]) -> [Event] {
+  if @sources.get(name) is some(source) { source.history() } else { [] }
+}
+
+// Whether a closed source's events keep the rules, and the last of them has all its pieces.
+spec fn Joiner.is_whole_history(self, history: [Event]) -> Bool {
+  are_well_pieced(history, @size_limit) and not is_unfinished(history)
 }
 
 // Whether every source but one is as it was, and has nothing among the events.
@@ -48,6 +60,7 @@ export fn Joiner.push(edit self, name: [u8], bytes: [u8], arrived: Moment) -> Li
   claim bytes_from(result, name) + @held(name) == (old self).held(name) + bytes
   claim @leaves_others_alone(old self, name, result)
   claim are_well_cut(result, @size_limit)
+  claim @history(name) == (old self).history(name) + result
   claim bytes.is_empty() or (@sources.get(name) is some(source) and source.last_arrived == arrived)
 
   // A poll that found nothing doesn't put off the quiet period.
@@ -70,6 +83,10 @@ export fn Joiner.tick(edit self, now: Moment) -> List<Event> {
     bytes_from(result, name) + @held(name) == (old self).held(name)
   }
 
+  claim every name: [u8] {
+    @history(name) == (old self).history(name) + events_from(result, name)
+  }
+
   claim are_well_cut(result, @size_limit)
 
   // A quiet source has no finished line left, and any other gives up nothing.
@@ -82,7 +99,23 @@ export fn Joiner.tick(edit self, now: Moment) -> List<Event> {
   }
 
   var outbox = Outbox { last_id: @last_id }
-  for _, edit source in @sources { source.tick(now, @quiet_period, edit outbox) }
+  for _, edit source in @sources {
+    invariant every name: [u8] {
+      @history(name) == (old self).history(name) + events_from(outbox.events, name)
+    }
+
+    invariant every name, before in old @sources {
+      @sources.get(name) is some(after)
+        and if _rest.has(name) or now - before.last_arrived < @quiet_period {
+          identical(after, before)
+        } else {
+          not after.held().has('\n')
+        }
+    }
+
+    source.tick(now, @quiet_period, edit outbox)
+  }
+
   @last_id = outbox.last_id
   outbox.events
 }
@@ -92,6 +125,7 @@ export fn Joiner.close(edit self, name: [u8]) -> List<Event> {
   claim bytes_from(result, name) == (old self).held(name) and @held(name).is_empty()
   claim @leaves_others_alone(old self, name, result)
   claim are_well_cut(result, @size_limit)
+  claim @is_whole_history((old self).history(name) + result) and not @sources.has(name)
 
   var source = @sources.swap_remove(name) else return []
   var outbox = Outbox { last_id: @last_id }
@@ -106,12 +140,23 @@ export fn Joiner.close_all(edit self) -> List<Event> {
     bytes_from(result, name) == (old self).held(name) and @held(name).is_empty()
   }
 
-  claim are_well_cut(result, @size_limit)
+  claim are_well_cut(result, @size_limit) and @sources.is_empty()
+  claim every name: [u8] {
+    @is_whole_history((old self).history(name) + events_from(result, name))
+  }
 
   var outbox = Outbox { last_id: @last_id }
   for _, edit source in @sources {
     invariant every name: [u8] {
       bytes_from(outbox.events, name) == if _rest.has(name) { [] } else { (old self).held(name) }
+    }
+
+    invariant every name: [u8] {
+      if _rest.has(name) {
+        events_from(outbox.events, name) == []
+      } else {
+        (old self).is_whole_history((old self).history(name) + events_from(outbox.events, name))
+      }
     }
 
     source.close(edit outbox)

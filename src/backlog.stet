@@ -48,6 +48,7 @@ pub fn Backlog.release(edit self, is_message: Bool, edit draft: Draft, edit outb
   proved require @is_empty() or not draft.ends_mid_line()
   claim @is_empty()
   claim draft.source == old draft.source and draft.size_limit == old draft.size_limit
+  claim draft.records(old draft, old outbox, outbox)
   claim only_adds_to(draft.source, old outbox.events, outbox.events)
   claim bytes_from(outbox.events, draft.source) + draft.bytes
     == bytes_from(old outbox.events, draft.source) + old draft.bytes + (old self).bytes()
@@ -70,7 +71,9 @@ pub fn Backlog.release(edit self, is_message: Bool, edit draft: Draft, edit outb
     draft.id == old draft.id and not draft.bytes.is_empty()
   }
 
-  claim if is_message and old draft.entry_id is not none { draft.entry_id == old draft.entry_id }
+  claim if is_message and (old draft).entry_id() is not none {
+    draft.entry_id() == (old draft).entry_id()
+  }
 
   if @lines.is_empty() { return }
 

@@ -1,6 +1,7 @@
 // The event that a source is building, which is cut into pieces if it grows too large.
 
 import ./event { Ending, Event, Outbox, SizeLimit, are_well_cut, bytes_from, only_adds_to }
+import ./history { are_well_pieced, is_needed_cut, is_unfinished }
 
 pub type Draft {
   pub readonly source: List<u8>,
@@ -8,12 +9,39 @@ pub type Draft {
   pub readonly id: Int = 0,
   piece: Int = 1,
   arrived: Moment = Moment.epoch(),
-  // The id of the current entry's first event. An entry has more only if it goes on after a pause.
-  pub readonly entry_id: Int? = none,
+  // The id of the current entry's first event, once a pause has returned that.
+  continues: Int? = none,
   // What hasn't been returned yet. It's empty only between events.
   pub readonly bytes: List<u8> = [],
+  pub readonly history: ProofOnly<List<Event>> = proof_only([]),
 }
   claim @bytes.size <= @size_limit
+  claim are_well_pieced(@history, @size_limit)
+  claim if @history.last() is some(last) and last.ending is :size_limit {
+    @id == last.id
+      and @piece == last.piece + 1
+      and @arrived == last.arrived
+      and @continues == last.continues
+      and is_needed_cut(last.bytes, @bytes, @size_limit)
+      and last.bytes.size + @bytes.size > @size_limit
+      and not @bytes.is_empty()
+  } else {
+    @bytes.is_empty() or @piece == 1
+  }
+
+// The id of the current entry's first event. An entry has more only if it goes on after a pause.
+pub spec fn Draft.entry_id(self) -> Int? {
+  if @bytes.is_empty() { @continues } else { @continues else @id }
+}
+
+// Whether the events that were added to the outbox are just those that were added to the history.
+pub spec fn Draft.records(self, before: Draft, old_outbox: Outbox, outbox: Outbox) -> Bool {
+  old_outbox.events.is_prefix_of(outbox.events)
+    and @history == before.history + outbox.events[old_outbox.events.size..]
+    and every at in old_outbox.events.size..outbox.events.size {
+      outbox.events[at].source == @source
+    }
+}
 
 pub fn Draft.new(source: [u8], size_limit: SizeLimit) -> Draft { Draft { source, size_limit } }
 
@@ -26,9 +54,11 @@ pub fn Draft.add(edit self, bytes: [u8], arrived: Moment, edit outbox: Outbox) {
   claim @source == old @source and only_adds_to(@source, old outbox.events, outbox.events)
   claim bytes_from(outbox.events, @source) + @bytes
     == bytes_from(old outbox.events, @source) + old @bytes + bytes
-  claim @size_limit == old @size_limit
+  claim @size_limit == old @size_limit and @records(old self, old outbox, outbox)
   claim if are_well_cut(old outbox.events, @size_limit) { are_well_cut(outbox.events, @size_limit) }
   claim @bytes.last() == bytes.last()
+  claim if not (old @bytes).is_empty() { @id == old @id }
+  claim if (old self).entry_id() is not none { @entry_id() == (old self).entry_id() }
 
   // Finished lines are never held behind a part of a line that's over the limit.
   claim if not bytes.has('\n') and (bytes.size > @size_limit or not (old @bytes).has('\n')) {
@@ -37,7 +67,6 @@ pub fn Draft.add(edit self, bytes: [u8], arrived: Moment, edit outbox: Outbox) {
 
   if @bytes.is_empty() {
     @id = outbox.new_id()
-    if @entry_id is none { @entry_id = @id }
     @piece = 1
     @arrived = arrived
   }
@@ -47,7 +76,18 @@ pub fn Draft.add(edit self, bytes: [u8], arrived: Moment, edit outbox: Outbox) {
   var sent = 0
   while pending.size - sent > @size_limit {
     end = sent + piece_size(pending[sent..sent + @size_limit])
-    outbox.events.push(@event(pending[sent..end], :size_limit))
+    event = Event {
+      source: @source,
+      id: @id,
+      piece: @piece,
+      arrived: @arrived,
+      bytes: pending[sent..end],
+      ending: :size_limit,
+      continues: @continues,
+    }
+
+    @history = proof_only(@history + [event])
+    outbox.events.push(event)
     @piece += 1
     sent = end
   }
@@ -58,25 +98,33 @@ pub fn Draft.add(edit self, bytes: [u8], arrived: Moment, edit outbox: Outbox) {
 
 // Returns the event, or its last piece.
 pub fn Draft.finish(edit self, ending: Ending, edit outbox: Outbox) {
+  proved require ending is not :size_limit
   proved require ending is :closed or not @ends_mid_line()
   claim @source == old @source and only_adds_to(@source, old outbox.events, outbox.events)
   claim bytes_from(outbox.events, @source) + @bytes
     == bytes_from(old outbox.events, @source) + old @bytes
-  claim @size_limit == old @size_limit
+  claim @size_limit == old @size_limit and @records(old self, old outbox, outbox)
   claim if are_well_cut(old outbox.events, @size_limit) { are_well_cut(outbox.events, @size_limit) }
   claim @bytes.is_empty()
 
   if not @bytes.is_empty() {
     bytes = replace(edit @bytes, [])
-    outbox.events.push(@event(bytes, ending))
+    event = Event {
+      source: @source,
+      id: @id,
+      piece: @piece,
+      arrived: @arrived,
+      bytes,
+      ending,
+      continues: @continues,
+    }
+
+    @history = proof_only(@history + [event])
+    outbox.events.push(event)
+    @continues = @continues else @id
   }
 
-  if ending is not :quiet { @entry_id = none }
-}
-
-fn Draft.event(self, take bytes: List<u8>, ending: Ending) -> Event {
-  continues = if @entry_id == @id { none } else { @entry_id }
-  Event { source: @source, id: @id, piece: @piece, arrived: @arrived, bytes, ending, continues }
+  if ending is not :quiet { @continues = none }
 }
 
 // Chooses how many of the bytes that fit go in a piece. It ends after a line if it can, and
@@ -84,6 +132,7 @@ fn Draft.event(self, take bytes: List<u8>, ending: Ending) -> Event {
 fn piece_size(fitting: [u8]) -> Int {
   require not fitting.is_empty()
   claim 1 <= result <= fitting.size
+  claim is_needed_cut(fitting[..result], fitting[result..], fitting.size)
 
   if fitting.find_last('\n') is some(newline) { return newline + 1 }
   whole = fitting.trim_partial_char()

@@ -38,6 +38,10 @@ pub spec fn bytes_from(events: [Event], source: [u8]) -> [u8] {
     + if last.source == source { last.bytes } else { [] }
 }
 
+pub spec fn events_from(events: [Event], source: [u8]) -> [Event] {
+  events.filter(event => event.source == source)
+}
+
 // Whether the events that were added, if any, hold nothing of another source.
 pub spec fn only_adds_to(source: [u8], before: [Event], after: [Event]) -> Bool {
   every other: [u8] {

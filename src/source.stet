@@ -2,7 +2,8 @@
 
 import ./backlog { Backlog }
 import ./draft { Draft }
-import ./event { Outbox, SizeLimit, are_well_cut, bytes_from, only_adds_to }
+import ./event { Event, Outbox, SizeLimit, are_well_cut, bytes_from, events_from, only_adds_to }
+import ./history { are_well_pieced, is_unfinished }
 import ./line { examined_size, is_cause }
 import ./reader { Reader, Reading }
 
@@ -29,6 +30,8 @@ pub spec fn Source.size_limit(self) -> Int { @draft.size_limit }
 // The bytes that have been pushed and not yet returned.
 pub spec fn Source.held(self) -> [u8] { @draft.bytes + @backlog.bytes() + @partial }
 
+pub spec fn Source.history(self) -> [Event] { @draft.history }
+
 // Whether what was held and what was added are now, in order, in the outbox or still held, and
 // the outbox is still well cut.
 spec fn moves_on(
@@ -43,9 +46,19 @@ spec fn moves_on(
   after.size_limit() == limit
     and (are_well_cut(outbox.events, limit) or not are_well_cut(old_outbox.events, limit))
     and after.name() == name
+    and after.draft.records(before.draft, old_outbox, outbox)
     and only_adds_to(name, old_outbox.events, outbox.events)
     and bytes_from(outbox.events, name) + after.held()
       == bytes_from(old_outbox.events, name) + before.held() + added
+}
+
+// Whether the events that were added are all this source's.
+pub spec fn Source.owns_added(self, old_outbox: Outbox, outbox: Outbox) -> Bool {
+  every name: [u8] {
+    events_from(outbox.events, name)
+      == events_from(old_outbox.events, name)
+        + if name == @name() { outbox.events[old_outbox.events.size..] } else { [] }
+  }
 }
 
 pub fn Source.new(name: [u8], size_limit: SizeLimit) -> Source {
@@ -69,6 +82,7 @@ pub fn Source.push(edit self, bytes: [u8], arrived: Moment, edit outbox: Outbox)
 // since its rest would otherwise be in another event.
 pub fn Source.tick(edit self, now: Moment, quiet_period: Duration, edit outbox: Outbox) {
   claim moves_on(old self, old outbox, [], self, outbox)
+  claim @owns_added(old outbox, outbox)
   claim if now - old @last_arrived >= quiet_period {
     not @held().has('\n')
   } else {
@@ -88,7 +102,9 @@ pub fn Source.tick(edit self, now: Moment, quiet_period: Duration, edit outbox: 
 // Returns everything, including a last line that has no newline.
 pub fn Source.close(edit self, edit outbox: Outbox) {
   claim moves_on(old self, old outbox, [], self, outbox)
+  claim @owns_added(old outbox, outbox)
   claim @held().is_empty()
+  claim are_well_pieced(@history(), @size_limit()) and not is_unfinished(@history())
 
   if not @partial.is_empty() {
     line = replace(edit @partial, [])
@@ -146,8 +162,8 @@ fn add_line(
   // It takes along any lines that were waiting, so they can't come between it and its error.
   claim if is_cause(line) { backlog.is_empty() }
   claim if is_cause(line) and not (old draft.bytes).is_empty() { draft.id == old draft.id }
-  claim if is_cause(line) and old draft.entry_id is not none {
-    draft.entry_id == old draft.entry_id
+  claim if is_cause(line) and (old draft).entry_id() is not none {
+    draft.entry_id() == (old draft).entry_id()
   }
 
   Reading { verdict, outcome } = reader.read(line)
