@@ -3,8 +3,9 @@
 // A panic would cost the collector every line that's being held.
 must only panic explicitly
 
-import ./src/event { Event, Outbox, SizeLimit, are_well_cut, bytes_from, events_from }
+import ./src/event { Event, SizeLimit, are_well_cut, bytes_from, events_from, have_own_ids }
 import ./src/history { are_well_pieced, is_unfinished }
+import ./src/outbox { Outbox }
 import ./src/source { Source }
 
 // How long a source has to push nothing for its event to be complete.
@@ -16,12 +17,14 @@ pub type Joiner {
   quiet_period: QuietPeriod,
   // A name is bytes, since a file's path needn't be UTF-8.
   sources: Map<List<u8>, Source> = Map(),
-  last_id: Int = 0,
+  outbox: Outbox = Outbox.new(),
 }
   claim every name, source in @sources {
     source.name() == name and source.size_limit() == @size_limit
   }
   claim every _, source in @sources { are_well_pieced(source.history(), @size_limit) }
+  claim have_own_ids(@returned())
+  claim @outbox.events.is_empty() and every _, source in @sources { source.has_id(@outbox) }
   claim every method {
     @size_limit == old @size_limit and @quiet_period == old @quiet_period
   }
@@ -30,6 +33,9 @@ pub type Joiner {
 spec fn Joiner.held(self, name: [u8]) -> [u8] {
   if @sources.get(name) is some(source) { source.held() } else { [] }
 }
+
+// All the events that have been returned, of every source.
+spec fn Joiner.returned(self) -> [Event] { @outbox.returned }
 
 // The events that have been returned for a source since it was opened.
 spec fn Joiner.history(self, name: [u8]) -> [Event] {
@@ -51,6 +57,9 @@ spec fn Joiner.leaves_others_alone(self, before: Joiner, name: [u8], events: [Ev
 }
 
 export fn Joiner.new(size_limit: SizeLimit, quiet_period: QuietPeriod) -> Joiner {
+  claim result.size_limit == size_limit and result.quiet_period == quiet_period
+  claim result.sources.is_empty() and result.returned().is_empty()
+
   Joiner { size_limit, quiet_period }
 }
 
@@ -59,6 +68,7 @@ export fn Joiner.new(size_limit: SizeLimit, quiet_period: QuietPeriod) -> Joiner
 export fn Joiner.push(edit self, name: [u8], bytes: [u8], arrived: Moment) -> List<Event> {
   claim bytes_from(result, name) + @held(name) == (old self).held(name) + bytes
   claim @leaves_others_alone(old self, name, result)
+  claim @returned() == (old self).returned() + result
   claim are_well_cut(result, @size_limit)
   claim @history(name) == (old self).history(name) + result
   claim bytes.is_empty() or (@sources.get(name) is some(source) and source.last_arrived == arrived)
@@ -66,14 +76,12 @@ export fn Joiner.push(edit self, name: [u8], bytes: [u8], arrived: Moment) -> Li
   // A poll that found nothing doesn't put off the quiet period.
   if bytes.is_empty() { return [] }
 
-  var outbox = Outbox { last_id: @last_id }
   edit source = @sources.get_or_insert_by(name, () => Source.new(name, @size_limit))
 
   // This makes the events the same whether or not the collector called tick during a pause.
-  source.tick(arrived, @quiet_period, edit outbox)
-  source.push(bytes, arrived, edit outbox)
-  @last_id = outbox.last_id
-  outbox.events
+  source.tick(arrived, @quiet_period, edit @outbox)
+  source.push(bytes, arrived, edit @outbox)
+  @outbox.take_events()
 }
 
 // Returns the events of the sources that have been quiet for the quiet period. The joiner has no
@@ -87,6 +95,7 @@ export fn Joiner.tick(edit self, now: Moment) -> List<Event> {
     @history(name) == (old self).history(name) + events_from(result, name)
   }
 
+  claim @returned() == (old self).returned() + result
   claim are_well_cut(result, @size_limit)
 
   // A quiet source has no finished line left, and any other gives up nothing.
@@ -98,10 +107,11 @@ export fn Joiner.tick(edit self, now: Moment) -> List<Event> {
     }
   }
 
-  var outbox = Outbox { last_id: @last_id }
   for _, edit source in @sources {
+    invariant @outbox.returned == old @outbox.returned
+    invariant every _, each in @sources { each.has_id(@outbox) }
     invariant every name: [u8] {
-      @history(name) == (old self).history(name) + events_from(outbox.events, name)
+      @history(name) == (old self).history(name) + events_from(@outbox.events, name)
     }
 
     invariant every name, before in old @sources {
@@ -113,25 +123,23 @@ export fn Joiner.tick(edit self, now: Moment) -> List<Event> {
         }
     }
 
-    source.tick(now, @quiet_period, edit outbox)
+    source.tick(now, @quiet_period, edit @outbox)
   }
 
-  @last_id = outbox.last_id
-  outbox.events
+  @outbox.take_events()
 }
 
 // Returns all that's held for a source, and forgets the source.
 export fn Joiner.close(edit self, name: [u8]) -> List<Event> {
   claim bytes_from(result, name) == (old self).held(name) and @held(name).is_empty()
   claim @leaves_others_alone(old self, name, result)
+  claim @returned() == (old self).returned() + result
   claim are_well_cut(result, @size_limit)
   claim @is_whole_history((old self).history(name) + result) and not @sources.has(name)
 
   var source = @sources.swap_remove(name) else return []
-  var outbox = Outbox { last_id: @last_id }
-  source.close(edit outbox)
-  @last_id = outbox.last_id
-  outbox.events
+  source.close(edit @outbox)
+  @outbox.take_events()
 }
 
 // Closes every source.
@@ -140,29 +148,30 @@ export fn Joiner.close_all(edit self) -> List<Event> {
     bytes_from(result, name) == (old self).held(name) and @held(name).is_empty()
   }
 
+  claim @returned() == (old self).returned() + result
   claim are_well_cut(result, @size_limit) and @sources.is_empty()
   claim every name: [u8] {
     @is_whole_history((old self).history(name) + events_from(result, name))
   }
 
-  var outbox = Outbox { last_id: @last_id }
   for _, edit source in @sources {
+    invariant @outbox.returned == old @outbox.returned
+    invariant every _, each in @sources { each.has_id(@outbox) }
     invariant every name: [u8] {
-      bytes_from(outbox.events, name) == if _rest.has(name) { [] } else { (old self).held(name) }
+      bytes_from(@outbox.events, name) == if _rest.has(name) { [] } else { (old self).held(name) }
     }
 
     invariant every name: [u8] {
       if _rest.has(name) {
-        events_from(outbox.events, name) == []
+        events_from(@outbox.events, name) == []
       } else {
-        (old self).is_whole_history((old self).history(name) + events_from(outbox.events, name))
+        (old self).is_whole_history((old self).history(name) + events_from(@outbox.events, name))
       }
     }
 
-    source.close(edit outbox)
+    source.close(edit @outbox)
   }
 
   @sources.clear()
-  @last_id = outbox.last_id
-  outbox.events
+  @outbox.take_events()
 }

@@ -1,7 +1,8 @@
 // The lines that wait until it's known whether they're more of an error's message.
 
 import ./draft { Draft }
-import ./event { Outbox, are_well_cut, bytes_from, only_adds_to }
+import ./event { are_well_cut, bytes_from, only_adds_to }
+import ./outbox { Outbox }
 
 // A line, and whether it starts an entry if it turns out to be no part of the message.
 data Waiting { bytes: List<u8>, arrived: Moment, starts: Bool }
@@ -45,6 +46,7 @@ pub fn Backlog.add(edit self, bytes: [u8], arrived: Moment, starts: Bool) {
 
 // Moves the lines on, either as more of the open event or as the entries that they'd otherwise be.
 pub fn Backlog.release(edit self, is_message: Bool, edit draft: Draft, edit outbox: Outbox) {
+  proved require draft.has_id(outbox)
   proved require @is_empty() or not draft.ends_mid_line()
   claim @is_empty()
   claim draft.source == old draft.source and draft.size_limit == old draft.size_limit

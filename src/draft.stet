@@ -1,7 +1,8 @@
 // The event that a source is building, which is cut into pieces if it grows too large.
 
-import ./event { Ending, Event, Outbox, SizeLimit, are_well_cut, bytes_from, only_adds_to }
-import ./history { are_well_pieced, is_needed_cut, is_unfinished }
+import ./event { Ending, Event, SizeLimit, are_well_cut, bytes_from, only_adds_to }
+import ./history { are_well_pieced, is_needed_cut }
+import ./outbox { Outbox }
 
 pub type Draft {
   pub readonly source: List<u8>,
@@ -15,7 +16,7 @@ pub type Draft {
   pub readonly bytes: List<u8> = [],
   pub readonly history: ProofOnly<List<Event>> = proof_only([]),
 }
-  claim @bytes.size <= @size_limit
+  claim @bytes.size <= @size_limit and @piece >= 1
   claim are_well_pieced(@history, @size_limit)
   claim if @history.last() is some(last) and last.ending is :size_limit {
     @id == last.id
@@ -34,9 +35,17 @@ pub spec fn Draft.entry_id(self) -> Int? {
   if @bytes.is_empty() { @continues } else { @continues else @id }
 }
 
-// Whether the events that were added to the outbox are just those that were added to the history.
+// Whether the event's id is kept for it, if its first piece is still to come.
+pub spec fn Draft.has_id(self, outbox: Outbox) -> Bool {
+  @bytes.is_empty() or @piece > 1 or outbox.is_reserved(@id, @source)
+}
+
+// Whether the events that were added to the outbox are just those that were added to the history,
+// and every source still has its id.
 pub spec fn Draft.records(self, before: Draft, old_outbox: Outbox, outbox: Outbox) -> Bool {
-  old_outbox.events.is_prefix_of(outbox.events)
+  @has_id(outbox)
+    and outbox.keeps_others(old_outbox, @source)
+    and old_outbox.events.is_prefix_of(outbox.events)
     and @history == before.history + outbox.events[old_outbox.events.size..]
     and every at in old_outbox.events.size..outbox.events.size {
       outbox.events[at].source == @source
@@ -50,7 +59,7 @@ pub fn Draft.ends_mid_line(self) -> Bool { @bytes.last() is some(last) and last 
 // Adds to the event, or begins one if there's none. A piece is only returned once more bytes
 // follow it, so an event's last piece is never empty.
 pub fn Draft.add(edit self, bytes: [u8], arrived: Moment, edit outbox: Outbox) {
-  proved require not bytes.is_empty()
+  proved require not bytes.is_empty() and @has_id(outbox)
   claim @source == old @source and only_adds_to(@source, old outbox.events, outbox.events)
   claim bytes_from(outbox.events, @source) + @bytes
     == bytes_from(old outbox.events, @source) + old @bytes + bytes
@@ -66,7 +75,7 @@ pub fn Draft.add(edit self, bytes: [u8], arrived: Moment, edit outbox: Outbox) {
   }
 
   if @bytes.is_empty() {
-    @id = outbox.new_id()
+    @id = outbox.new_id(@source)
     @piece = 1
     @arrived = arrived
   }
@@ -87,7 +96,7 @@ pub fn Draft.add(edit self, bytes: [u8], arrived: Moment, edit outbox: Outbox) {
     }
 
     @history = proof_only(@history + [event])
-    outbox.events.push(event)
+    outbox.add(event)
     @piece += 1
     sent = end
   }
@@ -98,7 +107,7 @@ pub fn Draft.add(edit self, bytes: [u8], arrived: Moment, edit outbox: Outbox) {
 
 // Returns the event, or its last piece.
 pub fn Draft.finish(edit self, ending: Ending, edit outbox: Outbox) {
-  proved require ending is not :size_limit
+  proved require ending is not :size_limit and @has_id(outbox)
   proved require ending is :closed or not @ends_mid_line()
   claim @source == old @source and only_adds_to(@source, old outbox.events, outbox.events)
   claim bytes_from(outbox.events, @source) + @bytes
@@ -120,7 +129,7 @@ pub fn Draft.finish(edit self, ending: Ending, edit outbox: Outbox) {
     }
 
     @history = proof_only(@history + [event])
-    outbox.events.push(event)
+    outbox.add(event)
     @continues = @continues else @id
   }
 

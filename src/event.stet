@@ -23,14 +23,6 @@ pub data Event {
   continues: Int?,
 }
 
-// Collects the events that one call returns, and gives out their ids.
-pub data Outbox { last_id: Int, events: List<Event> = [] }
-
-pub fn Outbox.new_id(edit self) -> Int {
-  @last_id += 1
-  @last_id
-}
-
 // All that some events hold of one source, end to end.
 pub spec fn bytes_from(events: [Event], source: [u8]) -> [u8] {
   last = events.last() else return []
@@ -49,10 +41,34 @@ pub spec fn only_adds_to(source: [u8], before: [Event], after: [Event]) -> Bool 
   }
 }
 
+// Whether the events that were added all count as one source's, and as no other's.
+pub spec fn only_adds_events_to(source: [u8], before: [Event], after: [Event]) -> Bool {
+  every name: [u8] {
+    events_from(after, name)
+      == events_from(before, name) + if name == source { after[before.size..] } else { [] }
+  }
+}
+
+pub proof fn added_by_one(source: [u8], before: [Event], after: [Event]) {
+  require before.is_prefix_of(after)
+  require every at in before.size..after.size { after[at].source == source }
+  claim only_adds_events_to(source, before, after)
+}
+
 // Whether each event fits the limit, and none but a source's last is completed inside a line.
 pub spec fn are_well_cut(events: [Event], size_limit: Int) -> Bool {
   every event in events {
     1 <= event.bytes.size <= size_limit
       and (event.bytes.last() == '\n' or event.ending is :size_limit | :closed)
+  }
+}
+
+// Whether no two events begin with the same id. None has 0, which stands for no event in Go.
+pub spec fn have_own_ids(events: [Event]) -> Bool {
+  every at, event in events {
+    if event.piece == 1 {
+      event.id >= 1
+        and every other in 0..at { events[other].piece != 1 or events[other].id != event.id }
+    }
   }
 }

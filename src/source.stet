@@ -2,9 +2,12 @@
 
 import ./backlog { Backlog }
 import ./draft { Draft }
-import ./event { Event, Outbox, SizeLimit, are_well_cut, bytes_from, events_from, only_adds_to }
+import ./event {
+  Event, SizeLimit, are_well_cut, bytes_from, added_by_one, only_adds_events_to, only_adds_to,
+}
 import ./history { are_well_pieced, is_unfinished }
 import ./line { examined_size, is_cause }
+import ./outbox { Outbox }
 import ./reader { Reader, Reading }
 
 pub type Source {
@@ -32,6 +35,8 @@ pub spec fn Source.held(self) -> [u8] { @draft.bytes + @backlog.bytes() + @parti
 
 pub spec fn Source.history(self) -> [Event] { @draft.history }
 
+pub spec fn Source.has_id(self, outbox: Outbox) -> Bool { @draft.has_id(outbox) }
+
 // Whether what was held and what was added are now, in order, in the outbox or still held, and
 // the outbox is still well cut.
 spec fn moves_on(
@@ -52,20 +57,12 @@ spec fn moves_on(
       == bytes_from(old_outbox.events, name) + before.held() + added
 }
 
-// Whether the events that were added are all this source's.
-pub spec fn Source.owns_added(self, old_outbox: Outbox, outbox: Outbox) -> Bool {
-  every name: [u8] {
-    events_from(outbox.events, name)
-      == events_from(old_outbox.events, name)
-        + if name == @name() { outbox.events[old_outbox.events.size..] } else { [] }
-  }
-}
-
 pub fn Source.new(name: [u8], size_limit: SizeLimit) -> Source {
   Source { draft: Draft.new(name, size_limit) }
 }
 
 pub fn Source.push(edit self, bytes: [u8], arrived: Moment, edit outbox: Outbox) {
+  proved require @has_id(outbox)
   claim moves_on(old self, old outbox, bytes, self, outbox)
   claim @last_arrived == arrived
 
@@ -81,8 +78,12 @@ pub fn Source.push(edit self, bytes: [u8], arrived: Moment, edit outbox: Outbox)
 // Completes the event if the source has been quiet for long enough. An unfinished line stays,
 // since its rest would otherwise be in another event.
 pub fn Source.tick(edit self, now: Moment, quiet_period: Duration, edit outbox: Outbox) {
+  proved require @has_id(outbox)
   claim moves_on(old self, old outbox, [], self, outbox)
-  claim @owns_added(old outbox, outbox)
+  claim only_adds_events_to(@name(), old outbox.events, outbox.events) by {
+    added_by_one(@name(), old outbox.events, outbox.events)
+  }
+
   claim if now - old @last_arrived >= quiet_period {
     not @held().has('\n')
   } else {
@@ -101,8 +102,12 @@ pub fn Source.tick(edit self, now: Moment, quiet_period: Duration, edit outbox: 
 
 // Returns everything, including a last line that has no newline.
 pub fn Source.close(edit self, edit outbox: Outbox) {
+  proved require @has_id(outbox)
   claim moves_on(old self, old outbox, [], self, outbox)
-  claim @owns_added(old outbox, outbox)
+  claim only_adds_events_to(@name(), old outbox.events, outbox.events) by {
+    added_by_one(@name(), old outbox.events, outbox.events)
+  }
+
   claim @held().is_empty()
   claim are_well_pieced(@history(), @size_limit()) and not is_unfinished(@history())
 
@@ -118,6 +123,7 @@ pub fn Source.close(edit self, edit outbox: Outbox) {
 // Takes a whole line or a part of one.
 fn Source.add_fragment(edit self, fragment: [u8], arrived: Moment, edit outbox: Outbox) {
   proved require not fragment.is_empty() and not fragment[..fragment.size - 1].has('\n')
+  proved require @has_id(outbox)
   claim moves_on(old self, old outbox, fragment, self, outbox)
 
   if @draft.ends_mid_line() or @backlog.ends_mid_line() {
@@ -156,6 +162,7 @@ fn add_line(
   arrived: Moment,
   edit outbox: Outbox,
 ) {
+  proved require draft.has_id(outbox)
   proved require not draft.ends_mid_line() and not backlog.ends_mid_line() and not line.is_empty()
 
   // A cause goes in the event before it, or if a pause has returned that, in one that continues it.

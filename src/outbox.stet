@@ -1,0 +1,52 @@
+// Collects the events that one call returns, and gives out their ids.
+
+import ./event { Event, have_own_ids }
+
+pub type Outbox {
+  last_id: Size = 0,
+  pub readonly events: List<Event> = [],
+  // What earlier calls returned.
+  pub readonly returned: ProofOnly<List<Event>> = proof_only([]),
+  // The ids that have been given out and are on no event yet, each with the source that has it.
+  reserved: ProofOnly<SpecMap<Int, List<u8>>> = proof_only(SpecMap()),
+}
+  claim have_own_ids(@returned + @events)
+  claim every id: Int {
+    if @reserved.has(id) { 1 <= id <= @last_id }
+  }
+  claim every event in @returned + @events {
+    if event.piece == 1 { event.id <= @last_id and not @reserved.has(event.id) }
+  }
+
+pub spec fn Outbox.is_reserved(self, id: Int, source: [u8]) -> Bool { @reserved.get(id) == source }
+
+// Whether a source has left the other sources' ids alone, and what earlier calls returned.
+pub spec fn Outbox.keeps_others(self, before: Outbox, source: [u8]) -> Bool {
+  @returned == before.returned and every id: Int {
+    if before.reserved.get(id) is some(owner) and owner != source { @reserved.get(id) == owner }
+  }
+}
+
+pub fn Outbox.new() -> Outbox { Outbox {} }
+
+pub fn Outbox.new_id(edit self, source: [u8]) -> Int {
+  claim @is_reserved(result, source) and @keeps_others(old self, source) and @events == old @events
+
+  @last_id += 1
+  @reserved = proof_only(@reserved.with_entry(@last_id, source))
+  @last_id
+}
+
+pub fn Outbox.add(edit self, take event: Event) {
+  proved require event.piece != 1 or @is_reserved(event.id, event.source)
+  claim @events == old @events + [event] and @keeps_others(old self, event.source)
+
+  @reserved = proof_only(if event.piece == 1 { @reserved.without(event.id) } else { @reserved })
+  @events.push(event)
+}
+
+// Ends a call.
+pub fn Outbox.take_events(edit self) -> List<Event> {
+  @returned = proof_only(@returned + @events)
+  replace(edit @events, [])
+}
