@@ -4,7 +4,7 @@
 must only panic explicitly
 
 import ./src/event { Event, SizeLimit, are_well_cut, bytes_from, events_from, have_own_ids }
-import ./src/history { are_well_pieced, is_unfinished }
+import ./src/history { is_complete, is_open, keeps_rules }
 import ./src/outbox { Outbox }
 import ./src/source { Source }
 
@@ -22,9 +22,11 @@ pub type Joiner {
   claim every name, source in @sources {
     source.name() == name and source.size_limit() == @size_limit
   }
-  claim every _, source in @sources { are_well_pieced(source.history(), @size_limit) }
+  claim every _, source in @sources {
+    keeps_rules(source.history(), @size_limit) and is_open(source.history())
+  }
   claim have_own_ids(@returned())
-  claim @outbox.events.is_empty() and every _, source in @sources { source.has_id(@outbox) }
+  claim @outbox.events.is_empty() and every _, source in @sources { source.is_ready(@outbox) }
   claim every method {
     @size_limit == old @size_limit and @quiet_period == old @quiet_period
   }
@@ -32,6 +34,10 @@ pub type Joiner {
 // The bytes of a source that have been pushed and not yet returned.
 spec fn Joiner.held(self, name: [u8]) -> [u8] {
   if @sources.get(name) is some(source) { source.held() } else { [] }
+}
+
+spec fn Joiner.is_quiet(self, name: [u8], now: Moment) -> Bool {
+  @sources.get(name) is some(source) and now - source.last_arrived >= @quiet_period
 }
 
 // All the events that have been returned, of every source.
@@ -44,7 +50,7 @@ spec fn Joiner.history(self, name: [u8]) -> [Event] {
 
 // Whether a closed source's events keep the rules, and the last of them has all its pieces.
 spec fn Joiner.is_whole_history(self, history: [Event]) -> Bool {
-  are_well_pieced(history, @size_limit) and not is_unfinished(history)
+  keeps_rules(history, @size_limit) and is_complete(history)
 }
 
 // Whether every source but one is as it was, and has nothing among the events.
@@ -71,6 +77,10 @@ export fn Joiner.push(edit self, name: [u8], bytes: [u8], arrived: Moment) -> Li
   claim @returned() == (old self).returned() + result
   claim are_well_cut(result, @size_limit)
   claim @history(name) == (old self).history(name) + result
+
+  // Only a pause ends an event as quiet, and only bytes put the next pause off.
+  claim (old self).is_quiet(name, arrived) or every event in result { event.ending is not :quiet }
+  claim if bytes.is_empty() { identical(self, old self) }
   claim bytes.is_empty() or (@sources.get(name) is some(source) and source.last_arrived == arrived)
 
   // A poll that found nothing doesn't put off the quiet period.
@@ -98,6 +108,11 @@ export fn Joiner.tick(edit self, now: Moment) -> List<Event> {
   claim @returned() == (old self).returned() + result
   claim are_well_cut(result, @size_limit)
 
+  // However often it's called, it doesn't put a quiet period off.
+  claim every name, before in old @sources {
+    @sources.get(name)?.last_arrived == before.last_arrived
+  }
+
   // A quiet source has no finished line left, and any other gives up nothing.
   claim every name, source in old @sources {
     if now - source.last_arrived >= @quiet_period {
@@ -109,7 +124,7 @@ export fn Joiner.tick(edit self, now: Moment) -> List<Event> {
 
   for _, edit source in @sources {
     invariant @outbox.returned == old @outbox.returned
-    invariant every _, each in @sources { each.has_id(@outbox) }
+    invariant every _, each in @sources { each.is_ready(@outbox) }
     invariant every name: [u8] {
       @history(name) == (old self).history(name) + events_from(@outbox.events, name)
     }
@@ -119,7 +134,7 @@ export fn Joiner.tick(edit self, now: Moment) -> List<Event> {
         and if _rest.has(name) or now - before.last_arrived < @quiet_period {
           identical(after, before)
         } else {
-          not after.held().has('\n')
+          not after.held().has('\n') and after.last_arrived == before.last_arrived
         }
     }
 
@@ -156,7 +171,7 @@ export fn Joiner.close_all(edit self) -> List<Event> {
 
   for _, edit source in @sources {
     invariant @outbox.returned == old @outbox.returned
-    invariant every _, each in @sources { each.has_id(@outbox) }
+    invariant every name, each in @sources { not _rest.has(name) or each.is_ready(@outbox) }
     invariant every name: [u8] {
       bytes_from(@outbox.events, name) == if _rest.has(name) { [] } else { (old self).held(name) }
     }

@@ -1,7 +1,7 @@
 // The lines that wait until it's known whether they're more of an error's message.
 
 import ./draft { Draft }
-import ./event { are_well_cut, bytes_from, only_adds_to }
+import ./event { are_well_cut, bytes_from, only_adds_to, only_end_by }
 import ./outbox { Outbox }
 
 // A line, and whether it starts an entry if it turns out to be no part of the message.
@@ -51,6 +51,7 @@ pub fn Backlog.release(edit self, is_message: Bool, edit draft: Draft, edit outb
   claim @is_empty()
   claim draft.source == old draft.source and draft.size_limit == old draft.size_limit
   claim draft.records(old draft, old outbox, outbox)
+  claim only_end_by(:next_entry, old outbox.events, outbox.events)
   claim only_adds_to(draft.source, old outbox.events, outbox.events)
   claim bytes_from(outbox.events, draft.source) + draft.bytes
     == bytes_from(old outbox.events, draft.source) + old draft.bytes + (old self).bytes()

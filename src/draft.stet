@@ -1,7 +1,7 @@
 // The event that a source is building, which is cut into pieces if it grows too large.
 
-import ./event { Ending, Event, SizeLimit, are_well_cut, bytes_from, only_adds_to }
-import ./history { are_well_pieced, is_needed_cut }
+import ./event { Ending, Event, SizeLimit, are_well_cut, bytes_from, only_adds_to, only_end_by }
+import ./history { can_follow, is_needed_cut, is_unfinished, keeps_rules, may_continue }
 import ./outbox { Outbox }
 
 pub type Draft {
@@ -17,18 +17,19 @@ pub type Draft {
   pub readonly history: ProofOnly<List<Event>> = proof_only([]),
 }
   claim @bytes.size <= @size_limit and @piece >= 1
-  claim are_well_pieced(@history, @size_limit)
-  claim if @history.last() is some(last) and last.ending is :size_limit {
-    @id == last.id
-      and @piece == last.piece + 1
-      and @arrived == last.arrived
-      and @continues == last.continues
-      and is_needed_cut(last.bytes, @bytes, @size_limit)
-      and last.bytes.size + @bytes.size > @size_limit
-      and not @bytes.is_empty()
+  claim keeps_rules(@history, @size_limit)
+
+  // The event would keep the rules if it ended now.
+  claim if @bytes.is_empty() {
+    not is_unfinished(@history) and may_continue(@history, @continues)
   } else {
-    @bytes.is_empty() or @piece == 1
+    can_follow(@history, last_piece(@id, @piece, @arrived, @bytes, @continues), @size_limit)
   }
+
+// The rules for a history don't look at the source.
+spec fn last_piece(id: Int, piece: Int, arrived: Moment, bytes: [u8], continues: Int?) -> Event {
+  Event { source: [], id, piece, arrived, bytes, ending: :closed, continues }
+}
 
 // The id of the current entry's first event. An entry has more only if it goes on after a pause.
 pub spec fn Draft.entry_id(self) -> Int? {
@@ -65,6 +66,7 @@ pub fn Draft.add(edit self, bytes: [u8], arrived: Moment, edit outbox: Outbox) {
     == bytes_from(old outbox.events, @source) + old @bytes + bytes
   claim @size_limit == old @size_limit and @records(old self, old outbox, outbox)
   claim if are_well_cut(old outbox.events, @size_limit) { are_well_cut(outbox.events, @size_limit) }
+  claim only_end_by(:size_limit, old outbox.events, outbox.events)
   claim @bytes.last() == bytes.last()
   claim if not (old @bytes).is_empty() { @id == old @id }
   claim if (old self).entry_id() is not none { @entry_id() == (old self).entry_id() }
@@ -84,6 +86,13 @@ pub fn Draft.add(edit self, bytes: [u8], arrived: Moment, edit outbox: Outbox) {
   pending.extend(bytes)
   var sent = 0
   while pending.size - sent > @size_limit {
+    invariant 0 <= sent < pending.size and keeps_rules(@history, @size_limit)
+    invariant can_follow(
+      @history,
+      last_piece(@id, @piece, @arrived, pending[sent..], @continues),
+      @size_limit,
+    )
+
     end = sent + piece_size(pending[sent..sent + @size_limit])
     event = Event {
       source: @source,
@@ -114,6 +123,7 @@ pub fn Draft.finish(edit self, ending: Ending, edit outbox: Outbox) {
     == bytes_from(old outbox.events, @source) + old @bytes
   claim @size_limit == old @size_limit and @records(old self, old outbox, outbox)
   claim if are_well_cut(old outbox.events, @size_limit) { are_well_cut(outbox.events, @size_limit) }
+  claim only_end_by(ending, old outbox.events, outbox.events)
   claim @bytes.is_empty()
 
   if not @bytes.is_empty() {

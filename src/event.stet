@@ -63,6 +63,13 @@ pub spec fn are_well_cut(events: [Event], size_limit: Int) -> Bool {
   }
 }
 
+// Whether the events that were added have no ending but this one and those that any line may bring.
+pub spec fn only_end_by(ending: Ending, before: [Event], after: [Event]) -> Bool {
+  every at in before.size..after.size {
+    after[at].ending is :next_entry | :size_limit or after[at].ending == ending
+  }
+}
+
 // Whether no two events begin with the same id. None has 0, which stands for no event in Go.
 pub spec fn have_own_ids(events: [Event]) -> Bool {
   every at, event in events {

@@ -8,19 +8,37 @@ pub spec fn is_unfinished(history: [Event]) -> Bool {
   history.last() is some(last) and last.ending is :size_limit
 }
 
-// Whether pieces are numbered 1, 2, 3, agree on all else, and are only cut where they have to be.
-pub spec fn are_well_pieced(history: [Event], size_limit: Int) -> Bool {
-  opaque
-  every at, event in history {
-    if at > 0 and history[at - 1].ending is :size_limit {
-      is_next_piece(history[at - 1], event, size_limit)
-    } else {
-      event.piece == 1
-    }
+pub spec fn is_open(history: [Event]) -> Bool {
+  every event in history { event.ending is not :closed }
+}
+
+// Whether the last event has all its pieces, and no other was ended by the close.
+pub spec fn is_complete(history: [Event]) -> Bool {
+  not is_unfinished(history) and is_open(history[..max(history.size - 1, 0)])
+}
+
+pub spec fn keeps_rules(history: [Event], size_limit: Int) -> Bool {
+  last = history.last() else return true
+  earlier = history[..history.size - 1]
+  keeps_rules(earlier, size_limit) and can_follow(earlier, last, size_limit)
+}
+
+pub spec fn can_follow(earlier: [Event], event: Event, size_limit: Int) -> Bool {
+  if earlier.last() is some(before) and before.ending is :size_limit {
+    is_next_piece(before, event, size_limit)
+  } else {
+    event.piece == 1 and may_continue(earlier, event.continues)
   }
 }
 
-pub spec fn is_next_piece(before: Event, event: Event, size_limit: Int) -> Bool {
+// An event can only continue the entry that a quiet period has just cut short.
+pub spec fn may_continue(earlier: [Event], continues: Int?) -> Bool {
+  id = continues else return true
+  earlier.last() is some(last) and last.ending is :quiet and id == (last.continues else last.id)
+}
+
+// Pieces are numbered 1, 2, 3, agree on all else, and are only cut where they have to be.
+spec fn is_next_piece(before: Event, event: Event, size_limit: Int) -> Bool {
   event.id == before.id
     and event.piece == before.piece + 1
     and event.arrived == before.arrived

@@ -4,8 +4,9 @@ import ./backlog { Backlog }
 import ./draft { Draft }
 import ./event {
   Event, SizeLimit, are_well_cut, bytes_from, added_by_one, only_adds_events_to, only_adds_to,
+  only_end_by,
 }
-import ./history { are_well_pieced, is_unfinished }
+import ./history { is_complete, is_open, keeps_rules }
 import ./line { examined_size, is_cause }
 import ./outbox { Outbox }
 import ./reader { Reader, Reading }
@@ -35,7 +36,10 @@ pub spec fn Source.held(self) -> [u8] { @draft.bytes + @backlog.bytes() + @parti
 
 pub spec fn Source.history(self) -> [Event] { @draft.history }
 
-pub spec fn Source.has_id(self, outbox: Outbox) -> Bool { @draft.has_id(outbox) }
+// Whether the source hasn't been closed, and can go on adding to this outbox.
+pub spec fn Source.is_ready(self, outbox: Outbox) -> Bool {
+  @draft.has_id(outbox) and is_open(@history())
+}
 
 // Whether what was held and what was added are now, in order, in the outbox or still held, and
 // the outbox is still well cut.
@@ -62,8 +66,9 @@ pub fn Source.new(name: [u8], size_limit: SizeLimit) -> Source {
 }
 
 pub fn Source.push(edit self, bytes: [u8], arrived: Moment, edit outbox: Outbox) {
-  proved require @has_id(outbox)
-  claim moves_on(old self, old outbox, bytes, self, outbox)
+  proved require @is_ready(outbox)
+  claim moves_on(old self, old outbox, bytes, self, outbox) and @is_ready(outbox)
+  claim only_end_by(:next_entry, old outbox.events, outbox.events)
   claim @last_arrived == arrived
 
   @last_arrived = arrived
@@ -78,12 +83,13 @@ pub fn Source.push(edit self, bytes: [u8], arrived: Moment, edit outbox: Outbox)
 // Completes the event if the source has been quiet for long enough. An unfinished line stays,
 // since its rest would otherwise be in another event.
 pub fn Source.tick(edit self, now: Moment, quiet_period: Duration, edit outbox: Outbox) {
-  proved require @has_id(outbox)
+  proved require @is_ready(outbox)
   claim moves_on(old self, old outbox, [], self, outbox)
   claim only_adds_events_to(@name(), old outbox.events, outbox.events) by {
     added_by_one(@name(), old outbox.events, outbox.events)
   }
 
+  claim @is_ready(outbox) and @last_arrived == old @last_arrived
   claim if now - old @last_arrived >= quiet_period {
     not @held().has('\n')
   } else {
@@ -102,14 +108,14 @@ pub fn Source.tick(edit self, now: Moment, quiet_period: Duration, edit outbox: 
 
 // Returns everything, including a last line that has no newline.
 pub fn Source.close(edit self, edit outbox: Outbox) {
-  proved require @has_id(outbox)
+  proved require @is_ready(outbox)
   claim moves_on(old self, old outbox, [], self, outbox)
   claim only_adds_events_to(@name(), old outbox.events, outbox.events) by {
     added_by_one(@name(), old outbox.events, outbox.events)
   }
 
   claim @held().is_empty()
-  claim are_well_pieced(@history(), @size_limit()) and not is_unfinished(@history())
+  claim keeps_rules(@history(), @size_limit()) and is_complete(@history())
 
   if not @partial.is_empty() {
     line = replace(edit @partial, [])
@@ -123,8 +129,9 @@ pub fn Source.close(edit self, edit outbox: Outbox) {
 // Takes a whole line or a part of one.
 fn Source.add_fragment(edit self, fragment: [u8], arrived: Moment, edit outbox: Outbox) {
   proved require not fragment.is_empty() and not fragment[..fragment.size - 1].has('\n')
-  proved require @has_id(outbox)
-  claim moves_on(old self, old outbox, fragment, self, outbox)
+  proved require @is_ready(outbox)
+  claim moves_on(old self, old outbox, fragment, self, outbox) and @is_ready(outbox)
+  claim only_end_by(:next_entry, old outbox.events, outbox.events)
 
   if @draft.ends_mid_line() or @backlog.ends_mid_line() {
     if @reader.read_rest(fragment.size) is :waits and @backlog.ends_mid_line() {
