@@ -2,13 +2,16 @@
 
 import ./draft { Draft }
 import ./event { are_well_cut, bytes_from, only_adds_to, only_end_by }
+import ./line { begins_with_cause, is_settled, stays_settled }
 import ./outbox { Outbox }
 
 // A line, and whether it starts an entry if it turns out to be no part of the message.
 data Waiting { bytes: List<u8>, arrived: Moment, starts: Bool }
 
 pub type Backlog { lines: List<Waiting> = [] }
-  claim every line in @lines { not line.bytes.is_empty() }
+  claim every line in @lines {
+    not line.bytes.is_empty() and not begins_with_cause(line.bytes)
+  }
   claim every at in 0..@lines.size - 1 { @lines[at].bytes.last() == '\n' }
 
 spec fn bytes_of(lines: [Waiting]) -> [u8] {
@@ -26,6 +29,11 @@ pub spec fn Backlog.is_whole_or_over(self, size_limit: Int) -> Bool {
   line.bytes.last() == '\n' or (not line.bytes.has('\n') and line.bytes.size > size_limit)
 }
 
+// Whether enough of each line has come to tell that it's no cause.
+pub spec fn Backlog.is_settled(self) -> Bool {
+  every line in @lines { is_settled(line.bytes) }
+}
+
 pub fn Backlog.new() -> Backlog { Backlog {} }
 
 pub fn Backlog.ends_mid_line(self) -> Bool {
@@ -35,9 +43,12 @@ pub fn Backlog.ends_mid_line(self) -> Bool {
 // Takes a line, or the next part of an unfinished one.
 pub fn Backlog.add(edit self, bytes: [u8], arrived: Moment, starts: Bool) {
   proved require not bytes.is_empty()
+  proved require @is_settled() and (@ends_mid_line() or not begins_with_cause(bytes))
   claim @bytes() == (old self).bytes() + bytes
+  claim if is_settled(bytes) or (old self).ends_mid_line() { @is_settled() }
 
   if @ends_mid_line() {
+    proof stays_settled(@lines[@lines.size - 1].bytes, bytes)
     @lines[@lines.size - 1].bytes.extend(bytes)
   } else {
     @lines.push(Waiting { bytes, arrived, starts })
@@ -47,7 +58,7 @@ pub fn Backlog.add(edit self, bytes: [u8], arrived: Moment, starts: Bool) {
 // Moves the lines on, either as more of the open event or as the entries that they'd otherwise be.
 pub fn Backlog.release(edit self, is_message: Bool, edit draft: Draft, edit outbox: Outbox) {
   proved require draft.has_id(outbox)
-  proved require @is_empty() or not draft.ends_mid_line()
+  proved require @is_empty() or (draft.can_go_on() and not draft.ends_mid_line())
   claim @is_empty()
   claim draft.source == old draft.source and draft.size_limit == old draft.size_limit
   claim draft.records(old draft, old outbox, outbox)
@@ -68,6 +79,8 @@ pub fn Backlog.release(edit self, is_message: Bool, edit draft: Draft, edit outb
   claim if (old self).ends_mid_line() and (old self).is_whole_or_over(draft.size_limit) {
     not draft.bytes.has('\n')
   }
+
+  claim if (old self).is_settled() and (old draft).can_go_on() { draft.can_go_on() }
 
   // A message stays in the event that's open.
   claim if is_message and not (old draft.bytes).is_empty() {

@@ -1,7 +1,10 @@
 // The event that a source is building, which is cut into pieces if it grows too large.
 
 import ./event { Ending, Event, SizeLimit, are_well_cut, bytes_from, only_adds_to, only_end_by }
-import ./history { can_follow, is_needed_cut, is_unfinished, keeps_rules, may_continue }
+import ./history {
+  can_follow, is_needed_cut, is_unfinished, keeps_rules, may_continue, unfinished_bytes,
+}
+import ./line { begins_with_cause, is_settled, stays_settled }
 import ./outbox { Outbox }
 
 pub type Draft {
@@ -36,6 +39,18 @@ pub spec fn Draft.entry_id(self) -> Int? {
   if @bytes.is_empty() { @continues } else { @continues else @id }
 }
 
+// The open event, with any pieces of it that have been returned.
+pub spec fn Draft.whole_event(self) -> [u8] { unfinished_bytes(@history) + @bytes }
+
+// Whether a cause could be added now, and would be in the same entry as the line before it.
+pub spec fn Draft.can_go_on(self) -> Bool {
+  if @bytes.is_empty() {
+    @continues is not none or @history.is_empty()
+  } else {
+    is_settled(@whole_event())
+  }
+}
+
 // Whether the event's id is kept for it, if its first piece is still to come.
 pub spec fn Draft.has_id(self, outbox: Outbox) -> Bool {
   @bytes.is_empty() or @piece > 1 or outbox.is_reserved(@id, @source)
@@ -61,12 +76,15 @@ pub fn Draft.ends_mid_line(self) -> Bool { @bytes.last() is some(last) and last 
 // follow it, so an event's last piece is never empty.
 pub fn Draft.add(edit self, bytes: [u8], arrived: Moment, edit outbox: Outbox) {
   proved require not bytes.is_empty() and @has_id(outbox)
+  proved require @can_go_on() or (@bytes.is_empty() and not begins_with_cause(bytes))
   claim @source == old @source and only_adds_to(@source, old outbox.events, outbox.events)
   claim bytes_from(outbox.events, @source) + @bytes
     == bytes_from(old outbox.events, @source) + old @bytes + bytes
   claim @size_limit == old @size_limit and @records(old self, old outbox, outbox)
   claim if are_well_cut(old outbox.events, @size_limit) { are_well_cut(outbox.events, @size_limit) }
   claim only_end_by(:size_limit, old outbox.events, outbox.events)
+  claim @whole_event() == (old self).whole_event() + bytes
+  claim if is_settled(bytes) or not (old @bytes).is_empty() { @can_go_on() }
   claim @bytes.last() == bytes.last()
   claim if not (old @bytes).is_empty() { @id == old @id }
   claim if (old self).entry_id() is not none { @entry_id() == (old self).entry_id() }
@@ -74,6 +92,11 @@ pub fn Draft.add(edit self, bytes: [u8], arrived: Moment, edit outbox: Outbox) {
   // Finished lines are never held behind a part of a line that's over the limit.
   claim if not bytes.has('\n') and (bytes.size > @size_limit or not (old @bytes).has('\n')) {
     not @bytes.has('\n')
+  }
+
+  spec whole = @whole_event() + bytes
+  if not @bytes.is_empty() {
+    proof stays_settled(@whole_event(), bytes)
   }
 
   if @bytes.is_empty() {
@@ -87,6 +110,7 @@ pub fn Draft.add(edit self, bytes: [u8], arrived: Moment, edit outbox: Outbox) {
   var sent = 0
   while pending.size - sent > @size_limit {
     invariant 0 <= sent < pending.size and keeps_rules(@history, @size_limit)
+    invariant unfinished_bytes(@history) + pending[sent..] == whole
     invariant can_follow(
       @history,
       last_piece(@id, @piece, @arrived, pending[sent..], @continues),
@@ -125,6 +149,7 @@ pub fn Draft.finish(edit self, ending: Ending, edit outbox: Outbox) {
   claim if are_well_cut(old outbox.events, @size_limit) { are_well_cut(outbox.events, @size_limit) }
   claim only_end_by(ending, old outbox.events, outbox.events)
   claim @bytes.is_empty()
+  claim if ending is :quiet and (old self).can_go_on() { @can_go_on() }
 
   if not @bytes.is_empty() {
     bytes = replace(edit @bytes, [])

@@ -2,10 +2,20 @@
 // claims use these, and they look at nothing but what a collector receives.
 
 import ./event { Event }
+import ./line { begins_with_cause }
 
 // Whether the last event has a piece still to come.
 pub spec fn is_unfinished(history: [Event]) -> Bool {
   history.last() is some(last) and last.ending is :size_limit
+}
+
+// The pieces so far of an event that's unfinished, end to end.
+pub spec fn unfinished_bytes(history: [Event]) -> [u8] {
+  if history.last() is some(last) and last.ending is :size_limit {
+    unfinished_bytes(history[..history.size - 1]) + last.bytes
+  } else {
+    []
+  }
 }
 
 pub spec fn is_open(history: [Event]) -> Bool {
@@ -24,11 +34,20 @@ pub spec fn keeps_rules(history: [Event], size_limit: Int) -> Bool {
 }
 
 pub spec fn can_follow(earlier: [Event], event: Event, size_limit: Int) -> Bool {
+  if event.ending is not :size_limit and strands_cause(earlier, event) { return false }
   if earlier.last() is some(before) and before.ending is :size_limit {
     is_next_piece(before, event, size_limit)
   } else {
     event.piece == 1 and may_continue(earlier, event.continues)
   }
+}
+
+// Whether the event that ends with this piece has a cause for its first line, and yet is neither
+// the source's first event nor said to continue the entry before it.
+spec fn strands_cause(earlier: [Event], last_piece: Event) -> Bool {
+  begins_with_cause(unfinished_bytes(earlier) + last_piece.bytes)
+    and last_piece.piece != earlier.size + 1
+    and last_piece.continues is none
 }
 
 // An event can only continue the entry that a quiet period has just cut short.

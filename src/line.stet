@@ -43,6 +43,38 @@ pub spec fn is_cause(bytes: [u8]) -> Bool {
   bytes.starts_with("Caused by:") or examine(bytes).kind is :cause(_) | :chain_link
 }
 
+// Whether the first line of an event is a cause.
+pub spec fn begins_with_cause(bytes: [u8]) -> Bool {
+  opaque
+  is_cause(examined_part(bytes))
+}
+
+spec fn examined_part(bytes: [u8]) -> [u8] {
+  start = bytes.first_items(examined_size)
+  start.first_items(start.find_or_end('\n') + 1)
+}
+
+// Whether there's enough of a first line that no more bytes could change what it looks like.
+pub spec fn is_settled(bytes: [u8]) -> Bool { bytes.has('\n') or bytes.size >= examined_size }
+
+pub proof fn stays_settled(bytes: [u8], more: [u8]) {
+  require is_settled(bytes)
+  claim is_settled(bytes + more) and begins_with_cause(bytes + more) == begins_with_cause(bytes)
+
+  prove examined_part(bytes + more) == examined_part(bytes)
+}
+
+pub spec fn is_one_line(bytes: [u8]) -> Bool {
+  not bytes.is_empty() and not bytes[..bytes.size - 1].has('\n')
+}
+
+pub proof fn is_its_first_line(line: [u8]) {
+  require is_one_line(line) and line.size <= 1 << 48
+  claim begins_with_cause(line) == is_cause(line)
+
+  prove examined_part(line) == line.first_items(examined_size)
+}
+
 pub fn examine(bytes: [u8]) -> Line {
   plain = without_leading_colors(bytes.first_items(examined_size))
   text = plain.trim()

@@ -7,7 +7,7 @@ import ./event {
   only_end_by,
 }
 import ./history { is_complete, is_open, keeps_rules }
-import ./line { examined_size, is_cause }
+import ./line { examined_size, is_cause, is_its_first_line, is_one_line, is_settled }
 import ./outbox { Outbox }
 import ./reader { Reader, Reading }
 
@@ -38,7 +38,7 @@ pub spec fn Source.history(self) -> [Event] { @draft.history }
 
 // Whether the source hasn't been closed, and can go on adding to this outbox.
 pub spec fn Source.is_ready(self, outbox: Outbox) -> Bool {
-  @draft.has_id(outbox) and is_open(@history())
+  @draft.has_id(outbox) and @draft.can_go_on() and @backlog.is_settled() and is_open(@history())
 }
 
 // Whether what was held and what was added are now, in order, in the outbox or still held, and
@@ -128,7 +128,7 @@ pub fn Source.close(edit self, edit outbox: Outbox) {
 
 // Takes a whole line or a part of one.
 fn Source.add_fragment(edit self, fragment: [u8], arrived: Moment, edit outbox: Outbox) {
-  proved require not fragment.is_empty() and not fragment[..fragment.size - 1].has('\n')
+  proved require is_one_line(fragment)
   proved require @is_ready(outbox)
   claim moves_on(old self, old outbox, fragment, self, outbox) and @is_ready(outbox)
   claim only_end_by(:next_entry, old outbox.events, outbox.events)
@@ -169,8 +169,20 @@ fn add_line(
   arrived: Moment,
   edit outbox: Outbox,
 ) {
-  proved require draft.has_id(outbox)
-  proved require not draft.ends_mid_line() and not backlog.ends_mid_line() and not line.is_empty()
+  proved require draft.has_id(outbox) and draft.can_go_on() and backlog.is_settled()
+  proved require not draft.ends_mid_line() and not backlog.ends_mid_line() and is_one_line(line)
+  claim draft.source == old draft.source and draft.size_limit == old draft.size_limit
+  claim draft.records(old draft, old outbox, outbox)
+  claim only_adds_to(draft.source, old outbox.events, outbox.events)
+  claim bytes_from(outbox.events, draft.source) + draft.bytes + backlog.bytes()
+    == bytes_from(old outbox.events, draft.source) + old draft.bytes + (old backlog).bytes() + line
+  claim if are_well_cut(old outbox.events, draft.size_limit) {
+    are_well_cut(outbox.events, draft.size_limit)
+  }
+
+  claim only_end_by(:next_entry, old outbox.events, outbox.events)
+  claim backlog.is_empty() or (draft.can_go_on() and not draft.ends_mid_line())
+  claim if is_settled(line) { draft.can_go_on() and backlog.is_settled() }
 
   // A cause goes in the event before it, or if a pause has returned that, in one that continues it.
   // It takes along any lines that were waiting, so they can't come between it and its error.
@@ -180,6 +192,7 @@ fn add_line(
     draft.entry_id() == (old draft).entry_id()
   }
 
+  proof is_its_first_line(line)
   Reading { verdict, outcome } = reader.read(line)
   if outcome is :waits {
     backlog.add(line, arrived, verdict is :starts)
