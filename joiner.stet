@@ -78,6 +78,15 @@ export fn Joiner.push(edit self, name: [u8], bytes: [u8], arrived: Moment) -> Li
   claim are_well_cut(result, @size_limit)
   claim @history(name) == (old self).history(name) + result
 
+  // A cause puts every line that's held, waiting or not, in one event with it.
+  claim if old @sources.get(name) is some(before)
+      and before.ends_cause(bytes)
+      and not (old self).is_quiet(name, arrived) {
+    result.all(event => event.ending is :size_limit)
+      and @sources.get(name) is some(after)
+      and not after.has_waiting()
+  }
+
   // Only a pause ends an event as quiet, and only bytes put the next pause off.
   claim (old self).is_quiet(name, arrived) or every event in result { event.ending is not :quiet }
   claim if bytes.is_empty() { identical(self, old self) }

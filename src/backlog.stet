@@ -1,7 +1,7 @@
 // The lines that wait until it's known whether they're more of an error's message.
 
 import ./draft { Draft }
-import ./event { are_well_cut, bytes_from, only_adds_to, only_end_by }
+import ./event { are_well_cut, bytes_from, completes_none, only_adds_to, only_end_by }
 import ./line { begins_with_cause, is_settled, stays_settled }
 import ./outbox { Outbox }
 
@@ -83,6 +83,11 @@ pub fn Backlog.release(edit self, is_message: Bool, edit draft: Draft, edit outb
   claim if (old self).is_settled() and (old draft).can_go_on() { draft.can_go_on() }
 
   // A message stays in the event that's open.
+  claim if is_message {
+    draft.whole_event() == (old draft).whole_event() + (old self).bytes()
+  }
+
+  claim if is_message { completes_none(old outbox.events, outbox.events) }
   claim if is_message and not (old draft.bytes).is_empty() {
     draft.id == old draft.id and not draft.bytes.is_empty()
   }

@@ -1,6 +1,8 @@
 // The event that a source is building, which is cut into pieces if it grows too large.
 
-import ./event { Ending, Event, SizeLimit, are_well_cut, bytes_from, only_adds_to, only_end_by }
+import ./event {
+  Ending, Event, SizeLimit, are_well_cut, bytes_from, completes_none, only_adds_to, only_end_by,
+}
 import ./history {
   can_follow, is_needed_cut, is_unfinished, keeps_rules, may_continue, unfinished_bytes,
 }
@@ -82,7 +84,7 @@ pub fn Draft.add(edit self, bytes: [u8], arrived: Moment, edit outbox: Outbox) {
     == bytes_from(old outbox.events, @source) + old @bytes + bytes
   claim @size_limit == old @size_limit and @records(old self, old outbox, outbox)
   claim if are_well_cut(old outbox.events, @size_limit) { are_well_cut(outbox.events, @size_limit) }
-  claim only_end_by(:size_limit, old outbox.events, outbox.events)
+  claim completes_none(old outbox.events, outbox.events)
   claim @whole_event() == (old self).whole_event() + bytes
   claim if is_settled(bytes) or not (old @bytes).is_empty() { @can_go_on() }
   claim @bytes.last() == bytes.last()

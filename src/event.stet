@@ -63,6 +63,11 @@ pub spec fn are_well_cut(events: [Event], size_limit: Int) -> Bool {
   }
 }
 
+// Whether the events that were added are all pieces with another to come.
+pub spec fn completes_none(before: [Event], after: [Event]) -> Bool {
+  every at in before.size..after.size { after[at].ending is :size_limit }
+}
+
 // Whether the events that were added have no ending but this one and those that any line may bring.
 pub spec fn only_end_by(ending: Ending, before: [Event], after: [Event]) -> Bool {
   every at in before.size..after.size {

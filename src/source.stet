@@ -3,11 +3,13 @@
 import ./backlog { Backlog }
 import ./draft { Draft }
 import ./event {
-  Event, SizeLimit, are_well_cut, bytes_from, added_by_one, only_adds_events_to, only_adds_to,
-  only_end_by,
+  Event, SizeLimit, are_well_cut, bytes_from, completes_none, added_by_one, only_adds_events_to,
+  only_adds_to, only_end_by,
 }
 import ./history { is_complete, is_open, keeps_rules }
-import ./line { examined_size, is_cause, is_its_first_line, is_one_line, is_settled }
+import ./line {
+  begins_with_cause, examined_size, is_cause, is_its_first_line, is_one_line, is_settled,
+}
 import ./outbox { Outbox }
 import ./reader { Reader, Reading }
 
@@ -41,6 +43,18 @@ pub spec fn Source.is_ready(self, outbox: Outbox) -> Bool {
   @draft.has_id(outbox) and @draft.can_go_on() and @backlog.is_settled() and is_open(@history())
 }
 
+// Whether some lines are waiting to learn if they're an error's message.
+pub spec fn Source.has_waiting(self) -> Bool { not @backlog.is_empty() }
+
+// Whether the bytes are a cause's line, or the rest of one that the reader hasn't seen yet.
+pub spec fn Source.ends_cause(self, bytes: [u8]) -> Bool {
+  not @draft.ends_mid_line()
+    and not @backlog.ends_mid_line()
+    and is_one_line(bytes)
+    and bytes.last() == '\n'
+    and begins_with_cause(@partial + bytes)
+}
+
 // Whether what was held and what was added are now, in order, in the outbox or still held, and
 // the outbox is still well cut.
 spec fn moves_on(
@@ -70,10 +84,21 @@ pub fn Source.push(edit self, bytes: [u8], arrived: Moment, edit outbox: Outbox)
   claim moves_on(old self, old outbox, bytes, self, outbox) and @is_ready(outbox)
   claim only_end_by(:next_entry, old outbox.events, outbox.events)
   claim @last_arrived == arrived
+  claim if (old self).ends_cause(bytes) {
+    not @has_waiting() and completes_none(old outbox.events, outbox.events)
+  }
 
   @last_arrived = arrived
   var at = 0
   while at < bytes.size {
+    invariant if (old self).ends_cause(bytes) {
+      if at == 0 {
+        @ends_cause(bytes) and identical(outbox, old outbox)
+      } else {
+        at == bytes.size and not @has_waiting() and completes_none(old outbox.events, outbox.events)
+      }
+    }
+
     end = if bytes[at..].find('\n') is some(offset) { at + offset + 1 } else { bytes.size }
     @add_fragment(bytes[at..end], arrived, edit outbox)
     at = end
@@ -132,6 +157,9 @@ fn Source.add_fragment(edit self, fragment: [u8], arrived: Moment, edit outbox: 
   proved require @is_ready(outbox)
   claim moves_on(old self, old outbox, fragment, self, outbox) and @is_ready(outbox)
   claim only_end_by(:next_entry, old outbox.events, outbox.events)
+  claim if (old self).ends_cause(fragment) {
+    not @has_waiting() and completes_none(old outbox.events, outbox.events)
+  }
 
   if @draft.ends_mid_line() or @backlog.ends_mid_line() {
     if @reader.read_rest(fragment.size) is :waits and @backlog.ends_mid_line() {
@@ -186,7 +214,10 @@ fn add_line(
 
   // A cause goes in the event before it, or if a pause has returned that, in one that continues it.
   // It takes along any lines that were waiting, so they can't come between it and its error.
-  claim if is_cause(line) { backlog.is_empty() }
+  claim if is_cause(line) {
+    backlog.is_empty() and completes_none(old outbox.events, outbox.events)
+  }
+
   claim if is_cause(line) and not (old draft.bytes).is_empty() { draft.id == old draft.id }
   claim if is_cause(line) and (old draft).entry_id() is not none {
     draft.entry_id() == (old draft).entry_id()
