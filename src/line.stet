@@ -38,9 +38,15 @@ const indentation = ascii_set(" \t")
 const color_parameters = ascii_set("0123456789;")
 const closers = ascii_set(")]};,")
 
-// The commonest cause is spelled out, so that a slip in recognizing it can't hide from the claims.
+// Causes are spelled out, so that a slip in recognizing one can't hide from the claims. That leaves
+// PHP's, and any that follows a color code, to the code's own word.
 pub spec fn is_cause(bytes: [u8]) -> Bool {
-  bytes.starts_with("Caused by:") or examine(bytes).kind is :cause(_) | :chain_link
+  is_plain_cause(bytes) or examine(bytes).kind is :cause(_) | :chain_link
+}
+
+spec fn is_plain_cause(bytes: [u8]) -> Bool {
+  text = bytes.first_items(1024).trim()
+  bytes.starts_with("Caused by:") or trace.has_cause_prefix(text) or trace.has_chain_prefix(text)
 }
 
 // Whether the first line of an event is a cause.
@@ -76,8 +82,11 @@ pub proof fn is_its_first_line(line: [u8]) {
 }
 
 pub fn examine(bytes: [u8]) -> Line {
+  claim if is_plain_cause(bytes) { result.kind is :cause(_) | :chain_link }
+
   plain = without_leading_colors(bytes.first_items(examined_size))
   text = plain.trim()
+  prove if is_plain_cause(bytes) { bytes[0] != 0x1B }
   margin = plain[..plain.skip(0, indentation)]
   Line {
     indent: margin.size + margin.count(c => c == '\t') * (tab_width - 1),
@@ -88,6 +97,8 @@ pub fn examine(bytes: [u8]) -> Line {
 }
 
 fn without_leading_colors(bytes: [u8]) -> [u8] {
+  claim if bytes.first() != 0x1B { result == bytes }
+
   var at = 0
   while bytes.get(at) == 0x1B and bytes.get(at + 1) == '[' {
     end = bytes.skip(at + 2, color_parameters)
@@ -99,6 +110,10 @@ fn without_leading_colors(bytes: [u8]) -> [u8] {
 }
 
 fn kind_of(text: [u8], is_indented: Bool) -> Kind {
+  claim if trace.has_cause_prefix(text) or trace.has_chain_prefix(text) {
+    result is :cause(_) | :chain_link
+  }
+
   if trace.cause(text) is some(error) { return :cause(name_in(error)) }
   if trace.is_chain_link(text) { return :chain_link }
   if text.skip(0, closers) == text.size { return :filler }

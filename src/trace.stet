@@ -49,8 +49,24 @@ fn starts_with_any(text: [u8], prefixes: [Text]) -> Bool {
   prefixes.any(prefix => text.starts_with(prefix))
 }
 
+// These two say again what's in the lists above, so that a slip there fails a proof.
+pub spec fn has_cause_prefix(text: [u8]) -> Bool {
+  text.starts_with("Caused by:")
+    or text.starts_with("caused by:")
+    or text.starts_with("Suppressed: ")
+    or text.starts_with("[cause]:")
+    or text.starts_with("---> ")
+}
+
+pub spec fn has_chain_prefix(text: [u8]) -> Bool {
+  text.starts_with("During handling of the above exception")
+    or text.starts_with("The above exception was the direct cause")
+}
+
 // If the line gives a cause of the error before it, returns what follows its prefix.
 pub fn cause(text: [u8]) -> [u8]? {
+  claim if has_cause_prefix(text) { result is not none }
+
   for prefix in cause_prefixes {
     if text.strip_prefix(prefix) is some(rest) { return rest.trim_start() }
   }
@@ -61,7 +77,11 @@ pub fn cause(text: [u8]) -> [u8]? {
 }
 
 // Whether Python is about to print the exception that the one above led to.
-pub fn is_chain_link(text: [u8]) -> Bool { starts_with_any(text, chain_prefixes) }
+pub fn is_chain_link(text: [u8]) -> Bool {
+  claim result == has_chain_prefix(text)
+
+  starts_with_any(text, chain_prefixes)
+}
 
 pub fn is_traceback(text: [u8]) -> Bool { text.starts_with("Traceback (most recent call last):") }
 
