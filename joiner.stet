@@ -25,6 +25,14 @@ pub type Joiner {
   claim every _, source in @sources {
     keeps_rules(source.history(), @size_limit) and is_open(source.history())
   }
+
+  // A source holds an event, an unfinished line and what may be a message, and remembers two lines.
+  claim every _, source in @sources {
+    source.held().size <= @size_limit + max(@size_limit, 1024) + 16 * 1024
+      and source.waiting_lines() <= 64
+      and source.copied_size() <= 2 * 1024
+  }
+
   claim have_own_ids(@returned())
   claim @outbox.events.is_empty() and every _, source in @sources { source.is_ready(@outbox) }
   claim every method {
@@ -84,7 +92,7 @@ export fn Joiner.push(edit self, name: [u8], bytes: [u8], arrived: Moment) -> Li
       and not (old self).is_quiet(name, arrived) {
     result.all(event => event.ending is :size_limit)
       and @sources.get(name) is some(after)
-      and not after.has_waiting()
+      and after.waiting_lines() == 0
   }
 
   // Only a pause ends an event as quiet, and only bytes put the next pause off.

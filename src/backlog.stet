@@ -21,6 +21,8 @@ spec fn bytes_of(lines: [Waiting]) -> [u8] {
 
 pub spec fn Backlog.bytes(self) -> [u8] { bytes_of(@lines) }
 
+pub spec fn Backlog.line_count(self) -> Int { @lines.size }
+
 pub spec fn Backlog.is_empty(self) -> Bool { @lines.is_empty() }
 
 // Whether a line that's unfinished, if there's one, is too long for one piece.
@@ -45,6 +47,7 @@ pub fn Backlog.add(edit self, bytes: [u8], arrived: Moment, starts: Bool) {
   proved require not bytes.is_empty()
   proved require @is_settled() and (@ends_mid_line() or not begins_with_cause(bytes))
   claim @bytes() == (old self).bytes() + bytes
+  claim @line_count() == (old self).line_count() + if (old self).ends_mid_line() { 0 } else { 1 }
   claim if is_settled(bytes) or (old self).ends_mid_line() { @is_settled() }
 
   if @ends_mid_line() {

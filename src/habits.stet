@@ -17,6 +17,7 @@ pub type Habits {
   // The same for entries that came after a pause, and so were surely no part of an earlier one.
   after_pauses: Deque<Opening> = Deque(),
 }
+  claim @recent.size <= 16 and @after_pauses.size <= 16
 
 const history_size = 16
 const spaces = ascii_set(" \t")

@@ -2,7 +2,7 @@
 
 import ./habits { Habits, Opening, opening_of }
 import ./header { is_java_date_line, is_java_level_line }
-import ./line { Kind, Line, Name, examine, is_cause }
+import ./line { Kind, Line, Name, examine, examined_size, is_cause }
 import ./trace
 
 pub type Verdict = starts | continues
@@ -46,6 +46,8 @@ type Message {
   // Whether its latest line would be an error line, if that turned out to be no part of it.
   ends_with_error: Bool = false,
 }
+  claim @lines <= max_message_lines and @room <= max_message_size
+  claim @habits is none or @lines > 0
 
 pub type Reader {
   habits: Habits = Habits.new(),
@@ -63,6 +65,28 @@ pub type Reader {
   // Whether a quiet period has passed since the last line that wasn't a filler.
   is_after_pause: Bool = false,
   message: Message? = none,
+}
+  claim @headline.size <= examined_size and @level_line.size <= examined_size
+
+// How many bytes of earlier lines it keeps a copy of.
+pub spec fn Reader.copied_size(self) -> Int { @headline.size + @level_line.size }
+
+// The most lines that may be waiting now, and the most bytes.
+pub spec fn Reader.waiting_lines(self) -> Int {
+  if @message is some(message) and message.habits is not none { message.lines } else { 0 }
+}
+
+pub spec fn Reader.waiting_size(self) -> Int {
+  if @message is some(message) and message.habits is not none {
+    max_message_size - message.room
+  } else {
+    0
+  }
+}
+
+spec fn Reader.has_counted(self, before: Reader, lines: Int, size: Int) -> Bool {
+  @waiting_lines() >= before.waiting_lines() + lines
+    and @waiting_size() >= before.waiting_size() + size
 }
 
 pub fn Reader.new() -> Reader { Reader {} }
@@ -88,6 +112,7 @@ fn Reader.end_message_mid_line(edit self) {
 // Takes a line, or the start of a long one.
 pub fn Reader.read(edit self, bytes: [u8]) -> Reading {
   claim if is_cause(bytes) { result.verdict is :continues and result.outcome is :joins }
+  claim if result.outcome is :waits { @has_counted(old self, 1, bytes.size) }
 
   line = examine(bytes)
   prove if is_cause(bytes) { line.kind is :cause(_) | :chain_link }
@@ -108,6 +133,8 @@ pub fn Reader.read(edit self, bytes: [u8]) -> Reading {
 
 // Takes more of a long line, which only matters for its size.
 pub fn Reader.read_rest(edit self, size: Size) -> Outcome {
+  claim if result is :waits { @has_counted(old self, 0, size) }
+
   edit message = @message else return :parts
   if message.lines > 0 and not message.use_room(size) { @end_message_mid_line() }
   if @message?.habits is none { :parts } else { :waits }
@@ -122,6 +149,7 @@ fn Message.use_room(edit self, size: Size) -> Bool {
 
 fn Reader.follow_message(edit self, line: Line, size: Size, verdict: Verdict) -> Outcome {
   claim (result is :joins) == (line.kind is :frame | :cause(_) | :chain_link)
+  claim if result is :waits { @has_counted(old self, 1, size) }
 
   is_trace = line.kind is :frame | :cause(_) | :chain_link
   is_error = verdict is :continues and @is_error_line(line)
@@ -226,6 +254,8 @@ fn Reader.expects_text(self, line: Line) -> Bool {
 }
 
 fn Reader.start_entry(edit self, line: Line) {
+  proved require line.text.size <= examined_size
+
   // The source has gone so long without its usual opening that its format may have changed.
   if @guesses >= max_guesses { @habits.forget() }
 
@@ -243,7 +273,10 @@ fn Reader.start_entry(edit self, line: Line) {
 }
 
 fn Reader.continue_entry(edit self, line: Line) {
+  proved require line.text.size <= examined_size
+
   if @is_level_line(line) {
+    @level_line.clear()
     @level_line.extend(line.text)
     return
   }

@@ -28,6 +28,12 @@ pub type Source {
   }
   claim if @backlog.ends_mid_line() { @partial.is_empty() }
   claim @backlog.is_whole_or_over(@draft.size_limit)
+  claim @partial.size <= max(@draft.size_limit, examined_size) and is_counted(@backlog, @reader)
+
+// Whether the reader, which keeps a message within its limits, has counted all that's waiting.
+spec fn is_counted(backlog: Backlog, reader: Reader) -> Bool {
+  backlog.line_count() <= reader.waiting_lines() and backlog.bytes().size <= reader.waiting_size()
+}
 
 pub spec fn Source.name(self) -> [u8] { @draft.source }
 
@@ -43,8 +49,10 @@ pub spec fn Source.is_ready(self, outbox: Outbox) -> Bool {
   @draft.has_id(outbox) and @draft.can_go_on() and @backlog.is_settled() and is_open(@history())
 }
 
-// Whether some lines are waiting to learn if they're an error's message.
-pub spec fn Source.has_waiting(self) -> Bool { not @backlog.is_empty() }
+// How many lines are waiting to learn if they're an error's message.
+pub spec fn Source.waiting_lines(self) -> Int { @backlog.line_count() }
+
+pub spec fn Source.copied_size(self) -> Int { @reader.copied_size() }
 
 // Whether the bytes are a cause's line, or the rest of one that the reader hasn't seen yet.
 pub spec fn Source.ends_cause(self, bytes: [u8]) -> Bool {
@@ -85,7 +93,7 @@ pub fn Source.push(edit self, bytes: [u8], arrived: Moment, edit outbox: Outbox)
   claim only_end_by(:next_entry, old outbox.events, outbox.events)
   claim @last_arrived == arrived
   claim if (old self).ends_cause(bytes) {
-    not @has_waiting() and completes_none(old outbox.events, outbox.events)
+    @waiting_lines() == 0 and completes_none(old outbox.events, outbox.events)
   }
 
   @last_arrived = arrived
@@ -95,7 +103,9 @@ pub fn Source.push(edit self, bytes: [u8], arrived: Moment, edit outbox: Outbox)
       if at == 0 {
         @ends_cause(bytes) and identical(outbox, old outbox)
       } else {
-        at == bytes.size and not @has_waiting() and completes_none(old outbox.events, outbox.events)
+        at == bytes.size
+          and @waiting_lines() == 0
+          and completes_none(old outbox.events, outbox.events)
       }
     }
 
@@ -158,7 +168,7 @@ fn Source.add_fragment(edit self, fragment: [u8], arrived: Moment, edit outbox: 
   claim moves_on(old self, old outbox, fragment, self, outbox) and @is_ready(outbox)
   claim only_end_by(:next_entry, old outbox.events, outbox.events)
   claim if (old self).ends_cause(fragment) {
-    not @has_waiting() and completes_none(old outbox.events, outbox.events)
+    @waiting_lines() == 0 and completes_none(old outbox.events, outbox.events)
   }
 
   if @draft.ends_mid_line() or @backlog.ends_mid_line() {
@@ -199,6 +209,7 @@ fn add_line(
 ) {
   proved require draft.has_id(outbox) and draft.can_go_on() and backlog.is_settled()
   proved require not draft.ends_mid_line() and not backlog.ends_mid_line() and is_one_line(line)
+  claim if is_counted(old backlog, old reader) { is_counted(backlog, reader) }
   claim draft.source == old draft.source and draft.size_limit == old draft.size_limit
   claim draft.records(old draft, old outbox, outbox)
   claim only_adds_to(draft.source, old outbox.events, outbox.events)
