@@ -36,3 +36,37 @@ test "the text of a message isn't a header" {
     )
   ) is none
 }
+
+test "every level is recognized, and in brackets its case doesn't matter" {
+  level = each(
+    "TRACE",
+    "DEBUG",
+    "INFO",
+    "NOTICE",
+    "WARN",
+    "WARNING",
+    "ERROR",
+    "SEVERE",
+    "CRITICAL",
+    "FATAL",
+  )
+  expect header_of("{level} ran") == :level and header_of("[{level.lower_ascii()}] ran") == :level
+}
+
+test "a timestamp may begin with any day, and may be all of its line" {
+  day = each("Mon", "Tue", "Wed", "Thu", "Fri", "Sat", "Sun")
+  expect header_of("{day} Jan  6 10:00:00") == :timestamp
+}
+
+test "a time has to be in a line's first 80 bytes" {
+  expect header_of("[" + " ".repeat(72) + "9:05:01] ran") == :timestamp
+  expect header_of("[" + " ".repeat(73) + "9:05:01] ran") is none
+}
+
+test "a record is known by a time or a level among its fields" {
+  field = each("time", "timestamp", "ts", "level", "severity")
+  expect header_of("{field}=1 msg=ran") == :record
+  expect header_of("\{\"msg\":\"ran\",\"{field}\":1}") == :record
+}
+
+expect header_of(`{"@timestamp":1}`) == :record

@@ -327,3 +327,34 @@ test "an old habit fades" {
   expect_entries("> shop: ran\n".repeat(4) + "~\n> one\n~\n> two\n> [1, 2]")
   expect_entries("> 10:00:00 ran\n".repeat(3) + "~\n> printed\n".repeat(14) + "> [1, 2]")
 }
+
+test "a level needs over half of the entries to be a habit, and a label three quarters" {
+  expect_entries("> printed\n".repeat(2) + "> INFO ran\n".repeat(3) + "| SELECT *")
+  expect_entries("> printed\n".repeat(3) + "> INFO ran\n".repeat(3) + "> SELECT *")
+  expect_entries("> printed\n".repeat(2) + "> shop: ran\n".repeat(6) + "| SELECT *")
+  expect_entries("> printed\n".repeat(2) + "> shop: ran\n".repeat(5) + "> SELECT *")
+}
+
+test "a habit is still known after 16 entries" {
+  expect_entries("> 10:00:00 ran\n".repeat(3) + "~\n> printed\n".repeat(13) + "| [1, 2]")
+}
+
+test "each word for trouble lets a traceback join" {
+  word = each("error", "warning", "Fatal", "severe", "critical", "failed", "exception", "panicking")
+  expect_entries("> the job said {word} today\n| Traceback (most recent call last):")
+}
+
+test "the frames of a long trace don't count as guesses" {
+  expect_entries(
+    "> 10:00:00 ran\n".repeat(3)
+      + "> panic: gone\n| goroutine 1 [running]:\n"
+      + "| main.work()\n".repeat(64)
+      + "| more"
+  )
+}
+
+test "text that a habit joins is no error line" {
+  expect_entries(
+    "> 10:00:00 ran\n".repeat(3) + "| SELECT *\n".repeat(64) + "> more\n|   at f (a.js:1:1)"
+  )
+}

@@ -54,6 +54,12 @@ test "a Python crash doesn't hide in a calm record, even after one that reports 
     """)
 }
 
+test "a record's trouble isn't held against the entry after it" {
+  expect_marked(
+    "> {date_line}\n| SEVERE: not saved\n> listening\n> Traceback (most recent call last):"
+  )
+}
+
 test "a level line that comes after the quiet period names its date line's event" {
   var joiner = Joiner.new(1000, 1s)
   events = joiner.push("app", "{date_line}\n", Moment.from_ms(0))

@@ -1,0 +1,41 @@
+// Checks each mark that a line is known by, where nothing around the line could stand in for it.
+
+fn kind(line: Str) -> Kind { examine("{line}\n").kind }
+
+test kind {
+  "Suppressed: java.io.IOException: closed"     => :cause(:qualified)
+  "---> System.Exception: timeout"              => :cause(:qualified)
+  "Next Error: not saved"                       => :cause(:bare)
+  "runtime stack:"                              => :frame
+  "[signal SIGSEGV: segmentation violation]"    => :frame
+  "Stack backtrace:"                            => :frame
+  "goroutine 1 [running]:"                      => :frame
+  "goroutine 1 is slow"                         => :text
+  "goroutine pool [main]:"                      => :text
+  "...additional frames elided..."              => :possible_frame
+  "(none)"                                      => :text
+  "Exception in thread \"main\" gone"           => :crash
+  "Unhandled exception. System.Exception: gone" => :crash
+  "Unhandled Exception: System.Exception: gone" => :crash
+  "fatal error: all goroutines are asleep"      => :crash
+  "thread 'main' panicked at 'gone', r.rs:1:63" => :crash
+  "thread 'main' is waiting for:"               => :text
+  "the worker panicked at noon:"                => :text
+  "file:///app/a.mjs:1"                         => :script_place
+  "/app/a.cjs:1"                                => :script_place
+  "/app/a.ts:1"                                 => :script_place
+  "see a.js:1"                                  => :text
+  "java.lang.Throwable: gone"                   => :exception(:qualified)
+}
+
+test "a line is judged by its first 1,024 bytes" {
+  expect kind(" ".repeat(1014) + "Caused by: gone") == :cause(:bare)
+  expect kind(" ".repeat(1015) + "Caused by: gone") == :text
+}
+
+expect examine(" \tdetail\n").indent == 9
+
+test "only a color code is passed over" {
+  line = each("\u{1B}[2Kready", "\u{1B}]0mready", "a[0mready")
+  expect examine(line).text == line.bytes
+}
