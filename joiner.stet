@@ -22,6 +22,9 @@ pub type Joiner {
   claim every name, source in @sources {
     source.name() == name and source.size_limit() == @size_limit
   }
+
+  // These are the rules for pieces, for `continues` and for causes. Each call claims that it adds
+  // just what it returns to a history, so they're about what the collector receives.
   claim every _, source in @sources {
     keeps_rules(source.history(), @size_limit) and is_open(source.history())
   }

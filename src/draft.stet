@@ -19,6 +19,7 @@ pub type Draft {
   continues: Int? = none,
   // What hasn't been returned yet. It's empty only between events.
   pub readonly bytes: List<u8> = [],
+  // What has been returned. Only proofs keep it.
   pub readonly history: ProofOnly<List<Event>> = proof_only([]),
 }
   claim @bytes.size <= @size_limit and @piece >= 1
@@ -96,7 +97,7 @@ pub fn Draft.add(edit self, bytes: [u8], arrived: Moment, edit outbox: Outbox) {
     not @bytes.has('\n')
   }
 
-  spec whole = @whole_event() + bytes
+  // More bytes can't turn the event's first line into a cause.
   if not @bytes.is_empty() {
     proof stays_settled(@whole_event(), bytes)
   }
@@ -111,8 +112,7 @@ pub fn Draft.add(edit self, bytes: [u8], arrived: Moment, edit outbox: Outbox) {
   pending.extend(bytes)
   var sent = 0
   while pending.size - sent > @size_limit {
-    invariant 0 <= sent < pending.size and keeps_rules(@history, @size_limit)
-    invariant unfinished_bytes(@history) + pending[sent..] == whole
+    // What's left would keep the rules as the last piece.
     invariant can_follow(
       @history,
       last_piece(@id, @piece, @arrived, pending[sent..], @continues),

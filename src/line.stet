@@ -66,8 +66,6 @@ pub spec fn is_settled(bytes: [u8]) -> Bool { bytes.has('\n') or bytes.size >= e
 pub proof fn stays_settled(bytes: [u8], more: [u8]) {
   require is_settled(bytes)
   claim is_settled(bytes + more) and begins_with_cause(bytes + more) == begins_with_cause(bytes)
-
-  prove examined_part(bytes + more) == examined_part(bytes)
 }
 
 pub spec fn is_one_line(bytes: [u8]) -> Bool {
@@ -77,8 +75,6 @@ pub spec fn is_one_line(bytes: [u8]) -> Bool {
 pub proof fn is_its_first_line(line: [u8]) {
   require is_one_line(line) and line.size <= 1 << 48
   claim begins_with_cause(line) == is_cause(line)
-
-  prove examined_part(line) == line.first_items(examined_size)
 }
 
 pub fn examine(bytes: [u8]) -> Line {

@@ -115,7 +115,6 @@ pub fn Reader.read(edit self, bytes: [u8]) -> Reading {
   claim if result.outcome is :waits { @has_counted(old self, 1, bytes.size) }
 
   line = examine(bytes)
-  prove if is_cause(bytes) { line.kind is :cause(_) | :chain_link }
   verdict = @judge(line)
   outcome = @follow_message(line, bytes.size, verdict)
   if line.kind is not :filler {

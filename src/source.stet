@@ -3,7 +3,7 @@
 import ./backlog { Backlog }
 import ./draft { Draft }
 import ./event {
-  Event, SizeLimit, are_well_cut, bytes_from, completes_none, added_by_one, only_adds_events_to,
+  Event, SizeLimit, added_by_one, are_well_cut, bytes_from, completes_none, only_adds_events_to,
   only_adds_to, only_end_by,
 }
 import ./history { is_complete, is_open, keeps_rules }
