@@ -3,7 +3,8 @@
 ## Open questions
 - **Does an exception that's named inside a message end it?** An unindented line that names one, even
   after other words, is taken as another exception, so a frame after it goes with that line. An
-  indented line is only quoted, whatever it says.
+  indented line is only quoted, whatever it says. But if the message has no room left for it, or a
+  quiet period falls before its end, it's an error line that begins a message of its own.
 - **Is a line such as `#0 …` or `save(order)` a frame that ends a message?** Other programs print such
   lines too, so it counts as unmarked text. PHP and Go print a sure frame before theirs.
 
@@ -13,8 +14,10 @@
 3. Sources never mix: what one source pushes has no effect on another's lines.
 4. A recognized cause stays with the error before it, even if that error's message has several lines.
 5. Nothing over the size limit comes out. A larger event comes out as pieces numbered 1, 2, 3 and so on.
+   They share an id, which no other event has.
 6. No finished line is kept waiting once its source has been quiet for the quiet period, or has closed.
 7. How the collector happens to cut the bytes into pushes doesn't change the events.
+8. What a source holds is bounded, as README.md says, however long its lines and events are.
 
 ## Other rules
 **Lines and times**

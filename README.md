@@ -56,17 +56,33 @@ func ship(events []joiner.Event, err error) {
 - **`Continues` marks lines that came too late.** It's the `ID` of the event that they belong with, which a quiet period had already returned.
 - **Any goroutine may call.** A source's events are returned in order, but if two goroutines receive them, as when one pushes and one ticks, keeping that order is up to you.
 
-A source holds at most about twice the size limit, plus up to 64 lines and 16 KiB that may be an error's message, plus a few kilobytes, however long its lines are. Those lines, and the error before them, wait until a later line settles it, and no longer than the quiet period or the close.
+A source holds at most twice the size limit, plus up to 64 lines and 16 KiB that may be an error's message, plus a few kilobytes, however long its lines are. Those lines, and the error before them, wait until a later line settles it, and no longer than the quiet period or the close. The memory that they're kept in may be twice that. A joiner also keeps some of the memory that its largest call's events took, to use again, so push a large file in chunks.
 
 ## What's proved
-- A source's events, end to end, followed by what's still held, are exactly the bytes that it pushed. A close leaves nothing held.
-- Pushing to a source or closing it returns nothing of another, and leaves the others as they were.
-- No event or piece is empty or over the size limit. An event that's completed by the next entry or by a quiet period ends with a newline.
-- A tick returns every finished line of each quiet source, and nothing of any other.
-- The step that places a line never lets a recognized cause start an entry. It goes in the open event, with any lines that were waiting, or after a quiet period stays in the same entry. A line that begins with `Caused by:` is always recognized. Recognizing other causes, choosing which lines wait, handing that step the right lines, and filling in `Continues` are only tested.
+These hold for the Stet library, after any sequence of calls that return. The claims are in joiner.stet, and src/history.stet has the rules for a source's events.
+
+- **Nothing is lost.** A source's events, end to end, followed by what's still held, are exactly the bytes that it pushed. A close leaves nothing held.
+- **Sources don't mix.** Pushing to a source or closing it returns nothing of another, and leaves the others as they were.
+- **Every line is in one event.** An event ends with a newline, unless it's the last of a source that was closed.
+- **Pieces.** No event or piece is empty or over the size limit. An event's pieces are numbered 1, 2, 3, and have the same id, arrival time and `Continues`. The last has come by the close. An event that fits the limit is never cut, and nor is a line that fits.
+- **Ids.** No two events of a joiner have the same id, and none has 0.
+- **Causes.** An event whose first line is a recognized cause is the first since its source was opened, or has `Continues` set. If a push ends a cause's line, holds no other line and follows no quiet period, every line that was held is in one event with that cause. That leaves out a line that has already outgrown both the size limit and 1,024 bytes.
+- **What's recognized.** A line is a cause if, after any indentation and within its first 1,024 bytes, it begins with `Caused by:`, `caused by:`, `[cause]:` or one of Python's two chaining sentences, or with `Suppressed: ` or `---> ` and more text. Recognizing PHP's `Next`, or a cause after a color code, is only tested.
+- **`Continues`** is only set directly after an event that a quiet period ended, and names the first event of that one's entry.
+- **Quiet periods.** A tick returns every finished line of each quiet source, and nothing of any other. A push ends an event as quiet only if its source was. Neither a tick nor an empty push puts a quiet period off.
+- **What's held** of a source is at most the size limit, plus the larger of that and 1,024 bytes, plus 16 KiB, and at most 64 lines wait. It also remembers 2 KiB of earlier lines and 64 openings at most. That counts bytes of the log, and the memory that they take is only tested.
 - No index or sum in the library's own code can fail, unless a count of events, pieces or lines overflows.
 
-## What's only tested
-Which other lines are joined, the limits on a message, the learning, ids, piece numbers, endings and times are tested. So is that the events don't depend on how the bytes were cut into pushes, and so is all the Go code. tests/rules.tests checks the rules on generated runs, and test/hosts.sh runs the Go tests, with the race detector.
+So a cause is proved to stay with the line before it. That the lines of an error's message wait for it, so that it also stays with the error, is only tested.
 
-The Go package checks options and times on every call that takes them. If the library runs out of memory, the call returns `ErrStopped`, and the lines that it held are lost. No test reaches that.
+## What's only tested
+- Which lines start an entry and which others are joined, frames among them. A library that joined every line until a quiet period would meet all the claims.
+- That a message may use all of its 64 lines and 16 KiB, the learning, arrival times, and that a piece ends between characters.
+- That `Continues` is set on late lines other than causes, and not on a new entry.
+- That the events don't depend on how the bytes were cut into pushes, or on whether a tick came during a pause.
+- All the Go code, including calls from several goroutines, and the memory that a source takes.
+
+tests/ checks the rules on generated runs, and test/hosts.sh runs the Go tests, with the race detector.
+
+## What's checked as it runs
+The Go package checks options and times on every call that takes them. If the library runs out of memory, the call returns `ErrStopped`, as every later one does, and the lines that it held are lost. The tests reach that from each call but `New`.
