@@ -1,0 +1,56 @@
+// Checks what Go's runtime prints for a crash. hosts/go/crash_test.go tries the runtime itself.
+
+import ./helpers { expect_marked }
+
+test "a deep Go stack is one event, though its middle is left out" {
+  expect_marked("""
+    > panic: too deep
+    |
+    | goroutine 1 [running]:
+    | main.walk(0x1)
+    | \t/app/main.go:18 +0x1d
+    | ...102 frames elided...
+    | main.walk(0x2)
+    | \t/app/main.go:18 +0x1d
+    | main.main()
+    | \t/app/main.go:16 +0x25
+    > restarting
+    """)
+}
+
+test "Go's dump for a signal is one event, with its registers" {
+  expect_marked(
+    "> 10:00:00 ran\n".repeat(each(0, 3)) + """
+      > SIGSEGV: segmentation violation
+      | PC=0x4096ae m=0 sigcode=1 addr=0x0
+      | signal arrived during cgo execution
+      |
+      | goroutine 1 gp=0xc000002380 m=0 mp=0xa0c440 [syscall]:
+      | non-Go function
+      | \tpc=0x4096ae
+      | main.main()
+      | \t/app/main.go:16 +0x25
+      |
+      | rax    0x0
+      | r8     0x34b585ae5dc0
+      | rflags 0x216
+      > 10:00:01 restarting
+      """
+  )
+}
+
+test "a fatal error stays with the lines that Go prints before it" {
+  preamble = each(
+    "runtime: goroutine stack exceeds 1000000000-byte limit\n| runtime: sp=0xc020160388",
+    "runtime: out of memory: cannot allocate 4194304-byte block (3866624 in use)",
+    "unexpected fault address 0x7f0000000000",
+  )
+  expect_marked("""
+    > {preamble}
+    | fatal error: gone
+    |
+    | goroutine 1 [running]:
+    > fatal error: another
+    > panic: and another
+    """)
+}
