@@ -48,6 +48,8 @@
 - Otherwise a header or a crash, such as `panic:` or `Exception in thread`, starts an entry. That holds
   even if every line of a trace has its own header, as syslog and container runtimes add. The collector
   removes that wrapping before it pushes.
+- Go's crashes include its dump for a signal, such as `SIGQUIT: quit`. One for a stack overflow, a bad
+  address or a lack of memory starts with the details, and the `fatal error:` line joins those.
 - An exception or a traceback joins an entry that has no trace yet, if its first line reports trouble,
   by a word such as "error" or "failed" or by ending with a colon. An exception that's named with its
   package also joins any line that has a header. Neither joins after a quiet period, unless the trace

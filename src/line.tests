@@ -13,6 +13,13 @@ test kind {
   "goroutine 1 is slow"                         => :text
   "goroutine pool [main]:"                      => :text
   "...additional frames elided..."              => :possible_frame
+  "...and so on..."                             => :text
+  "rflags 0xffffffffffffffff"                   => :possible_frame
+  "r0      0x1f"                                => :possible_frame
+  "allocated 0x1f"                              => :text
+  "got 0x1f"                                    => :text
+  "opened 0x1f and more"                        => :text
+  "SIGQUIT: draining"                           => :text
   "(none)"                                      => :text
   "Exception in thread \"main\" gone"           => :crash
   "Unhandled exception. System.Exception: gone" => :crash

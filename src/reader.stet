@@ -199,7 +199,9 @@ fn Reader.is_error_line(self, line: Line) -> Bool {
 fn Reader.judge(self, line: Line) -> Verdict {
   continues = @is_indented(line) or @is_level_line(line) or match line.kind {
     :filler | :cause(_) | :chain_link | :frame => true
-    :header(_) | :crash | :rust_panic | :script_place => false
+    :header(_) | :rust_panic | :script_place => false
+    :crash =>
+      @stage is :message and trace.is_preamble(@headline) and not trace.is_preamble(line.text)
     :traceback => @expects_traceback()
     :exception(name) => @expects_exception(name)
     :possible_frame => @stage is not :plain or @expects_text(line)

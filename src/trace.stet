@@ -3,6 +3,7 @@
 import ./header { glog_level }
 
 const digits = ascii_set("0123456789")
+const hex_digits = ascii_set("0123456789abcdef")
 
 const name_characters =
   ascii_set_where(c => c is 'a'..='z' | 'A'..='Z' | '0'..='9' | '_' | '$' | '.' | '\\')
@@ -21,7 +22,12 @@ const frame_prefixes: List<Text> = [
   "Node.js v",
 ]
 
-const possible_frame_prefixes: List<Text> = ["created by ", "exit status ", "...additional frames"]
+const possible_frame_prefixes: List<Text> = [
+  "created by ",
+  "exit status ",
+  "non-Go function",
+  "[originating from goroutine ",
+]
 
 const crash_prefixes: List<Text> = [
   "Exception in thread ",
@@ -29,6 +35,20 @@ const crash_prefixes: List<Text> = [
   "Unhandled Exception",
   "panic: ",
   "fatal error: ",
+  "SIGABRT: abort",
+  "SIGBUS: bus error",
+  "SIGFPE: floating-point exception",
+  "SIGILL: illegal instruction",
+  "SIGQUIT: quit",
+  "SIGSEGV: segmentation violation",
+  "SIGSYS: bad system call",
+  "SIGTRAP: trace trap",
+]
+
+const preamble_prefixes: List<Text> = [
+  "runtime: goroutine stack exceeds ",
+  "runtime: out of memory: ",
+  "unexpected fault address ",
 ]
 
 const chain_prefixes: List<Text> = [
@@ -111,7 +131,10 @@ pub fn names_exception(text: [u8]) -> Bool {
 }
 
 // Whether a runtime is announcing an error that nothing caught.
-pub fn is_crash(text: [u8]) -> Bool { starts_with_any(text, crash_prefixes) }
+pub fn is_crash(text: [u8]) -> Bool { starts_with_any(text, crash_prefixes) or is_preamble(text) }
+
+// Whether Go is giving the details of a fatal error, which it will announce next.
+pub fn is_preamble(text: [u8]) -> Bool { starts_with_any(text, preamble_prefixes) }
 
 // Rust gives a panic's place, and then its message on the next line.
 pub fn is_rust_panic(text: [u8]) -> Bool {
@@ -143,7 +166,16 @@ pub fn is_frame(text: [u8], is_indented: Bool) -> Bool {
 // Whether the line is a frame if a trace is under way. Other programs print such lines too.
 pub fn is_possible_frame(text: [u8]) -> Bool {
   if text.strip_prefix("#") is some(rest) { return starts_with_digit(rest) }
-  is_call(text) or starts_with_any(text, possible_frame_prefixes)
+  if text.starts_with("...") and text.ends_with(" frames elided...") { return true }
+  is_call(text) or is_register(text) or starts_with_any(text, possible_frame_prefixes)
+}
+
+// Matches "rax    0x1cac". Go pads a register's name to 7 or 8 columns.
+fn is_register(text: [u8]) -> Bool {
+  value = text.skip(text.skip(0, name_characters), " ")
+  value is 7 | 8
+    and text[value..].starts_with("0x")
+    and text.skip(value + 2, hex_digits) == text.size
 }
 
 // Matches "main.(*Server).run(0x1, 0x2)", and not "retrying (3 left)".
