@@ -2,10 +2,14 @@ package main
 
 import (
 	"bufio"
+	"bytes"
 	"context"
+	"encoding/json"
 	"io"
 	"os"
+	"slices"
 	"strings"
+	"sync"
 	"testing"
 	"time"
 
@@ -79,4 +83,66 @@ func TestBadFilesAreReported(t *testing.T) {
 			t.Errorf("%s: printed %q, with error %v", second, &output, err)
 		}
 	}
+}
+
+// slowOutput stands for a reader that keeps the collector waiting.
+type slowOutput struct {
+	bytes.Buffer
+	beforeWrite func(data []byte)
+}
+
+func (o *slowOutput) Write(data []byte) (int, error) {
+	o.beforeWrite(data)
+	return o.Buffer.Write(data)
+}
+
+// followUntil follows some files until so many events have been printed, and returns each file's.
+// It calls stall before each write to the output.
+func followUntil(t *testing.T, count int, paths []string, quiet time.Duration, stall func()) map[string][]string {
+	t.Helper()
+	ctx, interrupt := context.WithTimeout(t.Context(), time.Minute)
+	defer interrupt()
+	output := slowOutput{beforeWrite: func(data []byte) {
+		stall()
+		if count -= bytes.Count(data, []byte("\n")); count <= 0 {
+			interrupt()
+		}
+	}}
+	if err := run(ctx, paths, joiner.Options{QuietPeriod: quiet}, true, &output); err != nil {
+		t.Fatal(err)
+	}
+
+	texts := map[string][]string{}
+	for decoder := json.NewDecoder(&output); decoder.More(); {
+		var event record
+		if err := decoder.Decode(&event); err != nil {
+			t.Fatal(err)
+		}
+		texts[event.Source] = append(texts[event.Source], event.Text)
+	}
+	return texts
+}
+
+func expectTexts(t *testing.T, got, want []string) {
+	t.Helper()
+	for index := range min(len(got), len(want)) {
+		if got[index] != want[index] {
+			t.Fatalf("event %d is %.80q, and not %.80q", index, got[index], want[index])
+		}
+	}
+	if len(got) != len(want) {
+		t.Fatalf("got %d events, and not %d", len(got), len(want))
+	}
+}
+
+func TestASlowReaderDoesNotSplitAnError(t *testing.T) {
+	t.Chdir(t.TempDir())
+	const quiet = 200 * time.Millisecond
+
+	// The first chunk that's read ends inside a message.
+	want := slices.Repeat([]string{"Error: lost\nsecond line\nCaused by: gone\n"}, 2000)
+	appendTo(t, "a", strings.Join(want, ""))
+
+	stall := sync.OnceFunc(func() { time.Sleep(quiet) })
+	expectTexts(t, followUntil(t, len(want), []string{"a"}, quiet, stall)["a"], want)
 }
