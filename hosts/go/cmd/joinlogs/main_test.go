@@ -5,8 +5,12 @@ import (
 	"bytes"
 	"context"
 	"encoding/json"
+	"fmt"
 	"io"
+	"maps"
+	"math/rand/v2"
 	"os"
+	"path/filepath"
 	"slices"
 	"strings"
 	"sync"
@@ -145,4 +149,36 @@ func TestASlowReaderDoesNotSplitAnError(t *testing.T) {
 
 	stall := sync.OnceFunc(func() { time.Sleep(quiet) })
 	expectTexts(t, followUntil(t, len(want), []string{"a"}, quiet, stall)["a"], want)
+}
+
+// These files are written before they're followed, so no timing may change what comes out.
+func TestStallsDoNotChangeTheEvents(t *testing.T) {
+	for seed := range uint64(8) {
+		t.Run(fmt.Sprint("seed ", seed), func(t *testing.T) {
+			t.Parallel()
+			random := rand.New(rand.NewPCG(seed, 0))
+			quiet := time.Duration(10<<random.IntN(12)) * time.Microsecond
+
+			written, count := map[string][]string{}, 0
+			for range 3 {
+				path := filepath.Join(t.TempDir(), "log")
+				for n := range 1 + random.IntN(2000) {
+					message := strings.Repeat("more\n", random.IntN(20))
+					frames := strings.Repeat("\tat f (a.js:1:1)\n", random.IntN(10))
+					written[path] = append(written[path], fmt.Sprintf("Error: %d\n%s%sCaused by: gone\n", n, message, frames))
+					count++
+				}
+				appendTo(t, path, strings.Join(written[path], ""))
+			}
+
+			got := followUntil(t, count, slices.Sorted(maps.Keys(written)), quiet, func() {
+				if random.IntN(10) == 0 {
+					time.Sleep(2 * quiet)
+				}
+			})
+			for path, want := range written {
+				expectTexts(t, got[path], want)
+			}
+		})
+	}
 }
