@@ -52,6 +52,7 @@ func ship(events []joiner.Event, err error) {
 ```
 
 - **Call `Tick` regularly,** since the library has no clock. Each call visits every open source, so close the sources that have ended.
+- **A gap between your times counts as quiet,** even if it's your collector that was held up, or its clock that jumped. `joinlogs` lets at most a quarter of the quiet period pass between two polls.
 - **An `Ending` of `SizeLimit` means that another piece follows,** with the same `ID`. After any other, the event is complete.
 - **`Continues` marks lines that came too late.** It's the `ID` of the event that they belong with, which a quiet period had already returned.
 - **Any goroutine may call.** A source's events are returned in order, but if two goroutines receive them, as when one pushes and one ticks, keeping that order is up to you.

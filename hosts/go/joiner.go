@@ -28,6 +28,9 @@ import (
 //go:embed built/libjoiner.a
 var _ string
 
+// DefaultQuietPeriod is the quiet period of a Joiner whose Options don't set one.
+const DefaultQuietPeriod = time.Second
+
 // Options are a Joiner's settings. A field that's zero gets its default.
 type Options struct {
 	// SizeLimit is the most bytes that one Event may hold. The default is 256 KiB.
@@ -90,7 +93,7 @@ type Joiner struct {
 // New returns a Joiner that has no sources yet.
 func New(options Options) (*Joiner, error) {
 	sizeLimit := cmp.Or(options.SizeLimit, 256<<10)
-	quietPeriod := cmp.Or(options.QuietPeriod, time.Second)
+	quietPeriod := cmp.Or(options.QuietPeriod, DefaultQuietPeriod)
 	if sizeLimit < 0 || quietPeriod < 0 {
 		return nil, ErrOptions
 	}

@@ -4,6 +4,7 @@ package main
 
 import (
 	"bufio"
+	"cmp"
 	"context"
 	"encoding/json"
 	"errors"
@@ -68,7 +69,8 @@ func run(ctx context.Context, paths []string, options joiner.Options, follow boo
 	if err != nil {
 		return err
 	}
-	c := collector{joiner: j, output: bufio.NewWriter(output), follow: follow}
+	quiet := cmp.Or(options.QuietPeriod, joiner.DefaultQuietPeriod)
+	c := collector{joiner: j, output: bufio.NewWriter(output), follow: follow, maxStep: quiet / 4}
 	err = c.read(ctx, files)
 
 	// However the reading ended, what has been read is still printed.
@@ -79,16 +81,19 @@ type collector struct {
 	joiner *joiner.Joiner
 	output *bufio.Writer
 	follow bool
+	// The most that the joiner's time advances between two polls. A longer gap means that the collector
+	// was held up, as by a slow reader of its output, and not that the files were quiet.
+	maxStep time.Duration
 }
 
 // read takes a chunk from each file in turn, until they've all ended or ctx is done.
 func (c collector) read(ctx context.Context, files []*os.File) error {
 	buffer := make([]byte, 64<<10)
-	now := time.Now()
+	now, polled := time.Now(), time.Now()
 	for ctx.Err() == nil {
 		// Files that aren't followed have arrived already, however long they take to read.
 		if c.follow {
-			now = time.Now()
+			now, polled = now.Add(min(time.Since(polled), c.maxStep)), time.Now()
 		}
 
 		caughtUp := true
