@@ -1,6 +1,6 @@
 // Checks the ways that Python prints an exception and those that are chained to it.
 
-import ./helpers { expect_marked }
+import ./helpers { events_of, expect_marked, whole_texts }
 
 const during = "During handling of the above exception, another exception occurred:"
 
@@ -50,4 +50,79 @@ test "a chained exception needs neither a traceback nor a usual name" {
 test "a chain of more than 64 exceptions is one event" {
   rest = " Traceback (most recent call last):\n|   File \"a.py\", line 4\n| Busy: try again\n"
   expect_marked(">" + rest + "|\n| {during}\n|\n|{rest}".repeat(70) + "> ready")
+}
+
+table Link | text: Str {
+  context  | "\nDuring handling of the above exception, another exception occurred:\n\n"
+  cause    | "\nThe above exception was the direct cause of the following exception:\n\n"
+}
+
+table LastLine | text: Str {
+  builtin      | "ValueError: bad\n"
+  qualified    | "json.decoder.JSONDecodeError: empty\n"
+  unusual      | "socket.timeout: timed out\n"
+  no_message   | "KeyboardInterrupt\n"
+}
+
+// How one exception is printed. A remote one is quoted from another process.
+type Raised = plain(LastLine) | group(LastLine) | remote(LastLine)
+
+// One that's chained may have no traceback.
+type Chained = raised(Raised) | untraced(LastLine) | untraced_group
+
+// The message before a link may have several lines.
+data Step { has_more_message: Bool, link: Link, next: Chained }
+
+type Steps = List<Step> where it.size <= 3
+data Failure { is_logged: Bool, first: Raised, retries: Bool, steps: Steps, then_works: Bool }
+
+// Two are enough to meet, and their headers are too few to teach a habit.
+type Failures = List<Failure> where it.size <= 2
+
+fn traceback(last: LastLine) -> Text {
+  "Traceback (most recent call last):\n  File \"a.py\", line 1\n    save()\n{last.text}"
+}
+
+fn group_body(member: LastLine) -> Text {
+  "  | ExceptionGroup: many (1 sub-exception)\n  +-+---------------- 1 ----------------\n"
+    + traceback(member).lines().map(line => "    | {line}\n").join("")
+    + "    +------------------------------------\n"
+}
+
+fn Raised.text(self) -> Text {
+  match self {
+    :plain(last) => traceback(last)
+    :group(member) =>
+      "  + Exception Group Traceback (most recent call last):\n  |   File \"a.py\", line 1\n"
+        + group_body(member)
+    :remote(last) => "multiprocessing.pool.RemoteTraceback: \n\"\"\"\n{traceback(last)}\"\"\"\n"
+      + Link.cause.text
+      + traceback(last)
+  }
+}
+
+fn Failure.text(self) -> Text {
+  var text = (if @is_logged { "10:00:01 ERROR not saved\n" } else { "" }) + @first.text()
+  if @retries { text += (Link.context.text + traceback(:unusual)).repeat(65) }
+  for step in @steps {
+    if step.has_more_message and not text.ends_with("-\n") { text += "second line\n" }
+    text += step.link.text + match step.next {
+      :raised(raised) => raised.text()
+      :untraced(last) => "{last.text}"
+      :untraced_group => group_body(:builtin)
+    }
+  }
+
+  text
+}
+
+test "each failure that Python prints is exactly one event" (has_habit: Bool, failures: Failures) {
+  entry = if has_habit { "10:00:00 working\n" } else { "working\n" }
+  var written = List.filled(3, "{entry}")
+  for failure in failures {
+    written.push(failure.text())
+    if failure.then_works { written.push(entry) }
+  }
+
+  expect whole_texts(events_of(written.join(""), 100_000, 100_000)) == written
 }
