@@ -54,13 +54,17 @@
   by a word such as "error" or "failed" or by ending with a colon. An exception that's named with its
   package also joins any line that has a header. Neither joins after a quiet period, unless the trace
   so far calls for it.
+- A Python exception group is a traceback, and the two spaces before it aren't indentation. So is a
+  `RemoteTraceback:` from a pool of processes, with the traceback that it quotes.
 - Unmarked text joins between a crash, or an exception that's named with its package, and the first
-  frame. It also joins as the last line of a Python traceback, or the message of a Rust panic.
+  frame. It also joins where a trace calls for it: as the last line of a Python traceback, after a
+  chaining sentence, or as the message of a Rust panic.
 
 **A message of several lines**
-- An *error line* is a cause, a Python traceback's last line, the first line of a Rust panic's message,
-  or any line but a frame that names an exception, even after other words. A name ends with `Error`,
-  `Exception` or `Throwable`, and is followed by `:`, ` [`, ` (` or the end of the line.
+- An *error line* is a cause, a Python traceback's last line, a chained exception with no traceback,
+  the first line of a Rust panic's message, or any line but a frame that names an exception, even after
+  other words. A name ends with `Error`, `Exception` or `Throwable`, and is followed by `:`, ` [`, ` (`
+  or the end of the line.
 - Unmarked text that comes next after an error line joins it, with any blank, indented or closing lines
   among it, if a frame, a cause or one of Python's chaining sentences follows. It teaches no habit.
 - That holds for up to 64 lines and 16 KiB, with their newlines, between the error line and what
@@ -78,4 +82,5 @@
 - Once there's a habit, unmarked text without it joins the entry before. Until then it starts one.
 - Unmarked text after a quiet period starts an entry. An opening that has done so in 2 of the last 16
   such entries starts one at other times too.
-- At most 64 unmarked lines join one entry. The next starts an entry, and the habit is learned afresh.
+- At most 64 unmarked lines join one entry, apart from those that a trace calls for. The next starts an
+  entry, and the habit is learned afresh.

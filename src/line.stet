@@ -7,24 +7,26 @@ import ./trace
 pub const examined_size = 1024
 
 pub type Kind =
-  | filler           // It's blank, or only closes brackets.
-  | header(Header)   // It has a timestamp or a level, or is a structured record.
-  | crash            // "Exception in thread …"
-  | rust_panic       // "thread 'main' panicked at …:"
-  | script_place     // "/app/index.js:12"
-  | traceback        // "Traceback (most recent call last):"
-  | chain_link       // "During handling of the above exception, …"
-  | exception(Name)  // "TypeError: …"
-  | cause(Name)      // "Caused by: …"
-  | frame            // "at …"
-  | possible_frame   // "#0 …"
+  | filler            // It's blank, or only closes brackets.
+  | header(Header)    // It has a timestamp or a level, or is a structured record.
+  | crash             // "Exception in thread …"
+  | rust_panic        // "thread 'main' panicked at …:"
+  | script_place      // "/app/index.js:12"
+  | traceback         // "Traceback (most recent call last):"
+  | group_traceback   // "  + Exception Group Traceback (most recent call last):"
+  | remote_traceback  // "multiprocessing.pool.RemoteTraceback:"
+  | chain_link        // "During handling of the above exception, …"
+  | exception(Name)   // "TypeError: …"
+  | cause(Name)       // "Caused by: …"
+  | frame             // "at …"
+  | possible_frame    // "#0 …"
   | text
 
 // Whether a line names an exception's class with its package, as in java.io.IOException.
 pub type Name = qualified | bare
 
 pub data Line {
-  // In columns.
+  // In columns. It leaves out the margin that Python gives an exception group.
   indent: Size,
   // The line without its leading colors.
   plain: [u8],
@@ -34,6 +36,7 @@ pub data Line {
 }
 
 const tab_width = 8
+const group_margin = 2
 const indentation = ascii_set(" \t")
 const color_parameters = ascii_set("0123456789;")
 const closers = ascii_set(")]};,")
@@ -85,12 +88,10 @@ pub fn examine(bytes: [u8]) -> Line {
   text = plain.trim()
   prove if is_plain_cause(bytes) { bytes[0] != 0x1B }
   margin = plain[..plain.skip(0, indentation)]
-  Line {
-    indent: margin.size + margin.count(c => c == '\t') * (tab_width - 1),
-    plain,
-    text,
-    kind: kind_of(text, margin.size > 0),
-  }
+  columns = margin.size + margin.count(c => c == '\t') * (tab_width - 1)
+  kind = kind_of(text, margin.size > 0)
+  indent = if kind is :group_traceback { max(columns - group_margin, 0) } else { columns }
+  Line { indent, plain, text, kind }
 }
 
 fn without_leading_colors(bytes: [u8]) -> [u8] {
@@ -123,6 +124,8 @@ fn kind_of(text: [u8], is_indented: Bool) -> Kind {
 
   if trace.is_script_place(text) { return :script_place }
   if trace.is_traceback(text) { return :traceback }
+  if trace.is_group_traceback(text) { return :group_traceback }
+  if trace.is_remote_traceback(text) { return :remote_traceback }
   if trace.exception_name(text) is not none { return :exception(name_in(text)) }
   if trace.is_possible_frame(text) { return :possible_frame }
   :text

@@ -20,6 +20,7 @@ test kind {
   "got 0x1f"                                    => :text
   "opened 0x1f and more"                        => :text
   "SIGQUIT: draining"                           => :text
+  "could not read the RemoteTraceback:"         => :text
   "(none)"                                      => :text
   "Exception in thread \"main\" gone"           => :crash
   "Unhandled exception. System.Exception: gone" => :crash

@@ -20,9 +20,10 @@ pub data Reading { verdict: Verdict, outcome: Outcome }
 // - message: an exception has been named, and its message may run on until the first frame.
 // - last_line: one unindented line is due, which is Python's exception or Rust's message.
 // - chained: Python has said that another exception follows.
+// - remote: Python is about to quote another process's traceback.
 // - excerpt: Node is quoting the code that threw, and will then name the exception.
 // - frames: it has a trace, and nothing in particular is due.
-type Stage = plain | message | last_line | chained | excerpt | frames
+type Stage = plain | message | last_line | chained | remote | excerpt | frames
 
 // A guess that's wrong would otherwise swallow the rest of a busy log.
 const max_guesses = 64
@@ -176,7 +177,7 @@ fn Reader.may_be_message(self, line: Line) -> Bool {
   is_marked = line.kind is :filler or @is_indented(line)
 
   // A line that only might be a frame is no better a sign than any other text.
-  if not is_marked and (line.kind is not (:text | :possible_frame) or @stage is :last_line) {
+  if not is_marked and (line.kind is not (:text | :possible_frame) or @is_line_due()) {
     return false
   }
 
@@ -193,7 +194,7 @@ fn Reader.may_be_message(self, line: Line) -> Bool {
 fn Reader.is_error_line(self, line: Line) -> Bool {
   if line.kind is :cause(_) { return true }
   if line.kind is :filler | :frame { return false }
-  (@stage is :last_line and not @is_indented(line)) or trace.names_exception(line.text)
+  (@is_line_due() and not @is_indented(line)) or trace.names_exception(line.text)
 }
 
 fn Reader.judge(self, line: Line) -> Verdict {
@@ -202,7 +203,7 @@ fn Reader.judge(self, line: Line) -> Verdict {
     :header(_) | :rust_panic | :script_place => false
     :crash =>
       @stage is :message and trace.is_preamble(@headline) and not trace.is_preamble(line.text)
-    :traceback => @expects_traceback()
+    :traceback | :group_traceback | :remote_traceback => @expects_traceback()
     :exception(name) => @expects_exception(name)
     :possible_frame => @stage is not :plain or @expects_text(line)
     :text => @expects_text(line)
@@ -226,6 +227,9 @@ fn Reader.reports_trouble(self) -> Bool {
   trace.reports_trouble(@headline) or trace.reports_trouble(@level_line)
 }
 
+// Whether the trace so far calls for an unindented line, so that joining one is no guess.
+fn Reader.is_line_due(self) -> Bool { @stage is :last_line | :chained | :remote }
+
 // An entry has one trace at most, so a second that isn't chained to it is a new entry.
 fn Reader.awaits_trace(self) -> Bool { @stage is :plain and not @is_after_pause }
 
@@ -244,13 +248,15 @@ fn Reader.expects_exception(self, name: Name) -> Bool {
 
 // Guesses whether a line that nothing marks is more of the entry's message.
 fn Reader.expects_text(self, line: Line) -> Bool {
-  if @is_after_pause or @guesses >= max_guesses { return false }
+  if @is_after_pause { return false }
+  if @is_line_due() { return true }
+  if @guesses >= max_guesses { return false }
 
   opening = opening_of(line.text)
-  match @stage {
-    :last_line => true
-    :message | :excerpt => not @habits.is_usual(opening)
-    :plain | :chained | :frames => @habits.rules_out(opening)
+  if @stage is :message | :excerpt {
+    not @habits.is_usual(opening)
+  } else {
+    @habits.rules_out(opening)
   }
 }
 
@@ -286,9 +292,14 @@ fn Reader.continue_entry(edit self, line: Line) {
   if @entry_indent is none { @entry_indent = 0 }
 
   // Indented text may quote anything, so only a frame or a cause there changes the stage.
-  if @is_indented(line) and line.kind is not (:frame | :cause(_)) { return }
+  if @is_indented(line) and line.kind is not (:frame | :cause(_)) {
+    // This is the exception that was due, since a group with no traceback is all indented.
+    if @stage is :chained { @stage = :frames }
+    return
+  }
 
-  if line.kind is :text or (line.kind is :possible_frame and @stage is :plain) { @guesses += 1 }
+  is_unmarked = line.kind is :text or (line.kind is :possible_frame and @stage is :plain)
+  if is_unmarked and not @is_line_due() { @guesses += 1 }
   @stage = stage_after(@stage, line.kind)
 }
 
@@ -298,13 +309,16 @@ fn normal_opening(line: Line) -> Opening? {
 }
 
 table stage_after(stage: Stage, kind: Kind) -> Stage {
-  _          | :traceback or :rust_panic => :last_line
-  _          | :chain_link               => :chained
-  _          | :script_place             => :excerpt
-  :last_line | :frame                    => :last_line
-  :last_line | _                         => :frames
+  _                      | :traceback or :rust_panic => :last_line
+  _                      | :group_traceback          => :frames
+  _                      | :remote_traceback         => :remote
+  _                      | :chain_link               => :chained
+  _                      | :script_place             => :excerpt
+  :last_line             | :frame                    => :last_line
+  :last_line or :chained | _                         => :frames
+  :remote                | _                         => :chained
   // Frames nearly always follow a qualified name, but "Error: no such file" is often all there is.
-  _          | :crash or :exception(:qualified) or :cause(:qualified) => :message
-  _          | :frame or :exception(:bare) or :cause(:bare) => :frames
-  _          | :filler or :header(_) or :possible_frame or :text => stage
+  _                      | :crash or :exception(:qualified) or :cause(:qualified) => :message
+  _                      | :frame or :exception(:bare) or :cause(:bare) => :frames
+  _                      | :filler or :header(_) or :possible_frame or :text => stage
 }

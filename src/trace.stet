@@ -105,6 +105,15 @@ pub fn is_chain_link(text: [u8]) -> Bool {
 
 pub fn is_traceback(text: [u8]) -> Bool { text.starts_with("Traceback (most recent call last):") }
 
+pub fn is_group_traceback(text: [u8]) -> Bool {
+  text.starts_with("+ Exception Group Traceback (most recent call last):")
+}
+
+// A pool of processes names this class, and then puts a worker's traceback in triple quotes.
+pub fn is_remote_traceback(text: [u8]) -> Bool {
+  text.ends_with("RemoteTraceback:") and not text.has(' ')
+}
+
 // Returns the class in a line such as "java.io.IOException: disk full".
 pub fn exception_name(text: [u8]) -> [u8]? {
   name = text[..text.skip(0, name_characters)]
