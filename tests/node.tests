@@ -1,6 +1,6 @@
 // Checks what Node prints for an error that nothing caught.
 
-import ./helpers { expect_marked }
+import ./helpers { events_of, expect_marked, whole_texts }
 
 test "an 'error' event that nothing handles keeps its cause" {
   expect_marked("""
@@ -30,4 +30,52 @@ test "a crash in JSON.parse keeps the text that it quotes" {
     |     at JSON.parse (<anonymous>)
     > restarting
     """)
+}
+
+// What Node calls the code that threw.
+table Script  | name: Str {
+  file        | "/app/a.js"
+  typed       | "/app/a.cts"
+  markup      | "/app/a.tsx"
+  command     | "/app/bin/www"
+  url         | "file:///app/a.mts"
+  eval_module | "file:///app/[eval1]"
+  builtin     | "node:events"
+  argument    | "[eval]"
+  input       | "[stdin]"
+  sandbox     | "evalmachine.<anonymous>"
+  json        | "<anonymous_script>"
+  older_json  | "undefined"
+}
+
+table Excerpt | text: Str {
+  statement   | "throw error;\n^\n"
+  call        | "save()\n^\n"
+  indented    | "  throw error;\n  ^\n"
+  json        | "\{\"id\":1,\n        \n"
+}
+
+table Thrown | text: Str {
+  plain      | "TypeError: x is null\n    at f (/app/a.js:1:1)"
+  two_lines  | "Error: not saved\nsecond line\n    at f (/app/a.js:1:1)"
+  unusual    | "NotFound: no order\n    at f (/app/a.js:1:1)"
+}
+
+table Emitter | text: Str {
+  nothing     | ""
+  plain       | "\nEmitted 'error' event at:\n    at g (/app/a.js:2:1)"
+  named       | "\nEmitted 'error' event on Socket instance at:\n    at g (/app/a.js:2:1)"
+}
+
+data Crash { script: Script, excerpt: Excerpt, thrown: Thrown, emitter: Emitter, has_cause: Bool }
+
+fn Crash.text(self) -> Text {
+  properties = if @has_cause { " \{\n  code: 'EPIPE',\n  [cause]: Error: gone\n}" } else { "" }
+  "{@script.name}:12\n{@excerpt.text}\n{@thrown.text}{@emitter.text}{properties}\n\nNode.js v22.23.2\n"
+}
+
+test "each crash that Node prints is exactly one event" (has_habit: Bool, crashes: List<Crash>) {
+  entry = if has_habit { "10:00:00 working\n" } else { "working\n" }
+  written = List.filled(3, "{entry}") + crashes.map(crash => crash.text()) + ["{entry}"]
+  expect whole_texts(events_of(written.join(""), 100_000, 100_000)) == written
 }
