@@ -32,6 +32,10 @@ test kind {
   "file:///app/a.mjs:1"                         => :script_place
   "/app/a.cjs:1"                                => :script_place
   "/app/a.ts:1"                                 => :script_place
+  "/app/a.jsx:1"                                => :script_place
+  "/app/bin/run.sh:1"                           => :text
+  "/dev/ttyS0:9600"                             => :text
+  "undefined orders:1"                          => :text
   "see a.js:1"                                  => :text
   "java.lang.Throwable: gone"                   => :exception(:qualified)
 }

@@ -19,6 +19,7 @@ const frame_prefixes: List<Text> = [
   "Stack backtrace:",
   "note: run with `RUST_BACKTRACE",
   "note: Some details are omitted",
+  "Emitted 'error' event ",
   "Node.js v",
 ]
 
@@ -56,8 +57,13 @@ const chain_prefixes: List<Text> = [
   "The above exception was the direct cause",
 ]
 
-const script_prefixes: List<Text> = ["/", "file://", "node:"]
-const script_suffixes: List<Text> = [".js", ".mjs", ".cjs", ".ts"]
+// Node's names for code that has no path. Older versions call JSON.parse's text "undefined".
+const script_names: List<Text> = [
+  "<anonymous_script>", "undefined", "evalmachine.<anonymous>", "[eval]", "[stdin]",
+]
+
+const script_schemes: List<Text> = ["file://", "node:"]
+const script_suffixes: List<Text> = [".js", ".mjs", ".cjs", ".jsx", ".ts", ".mts", ".cts", ".tsx"]
 const exception_suffixes: List<Text> = ["Exception", "Error", "Throwable"]
 const suffix_initials = ascii_set_where(c => exception_suffixes.any(suffix => suffix[0] == c))
 
@@ -152,10 +158,20 @@ pub fn is_rust_panic(text: [u8]) -> Bool {
 
 // Node begins a crash with a place such as "/app/index.js:12", and then quotes that line.
 pub fn is_script_place(text: [u8]) -> Bool {
-  if not starts_with_any(text, script_prefixes) { return false }
-  (path, number) = text.cut_last(':')
-  is_script = path.starts_with("node:") or script_suffixes.any(suffix => path.ends_with(suffix))
-  is_script and number?.to_u64() is not none
+  if text.last() is not some('0'..='9') { return false }
+  (name, number) = text.cut_last(':')
+  number?.to_u64() is not none and is_script(name)
+}
+
+// A path has to look like a script's, since other programs print places too.
+fn is_script(name: [u8]) -> Bool {
+  if not name.starts_with("/") {
+    return starts_with_any(name, script_schemes) or script_names.any(known => known.bytes == name)
+  }
+
+  (folder, file) = name.cut_last('/')
+  script_suffixes.any(suffix => name.ends_with(suffix))
+    or (folder.ends_with("/bin") and file?.has('.') == false)
 }
 
 // Whether the line can only be from the body of a trace.
