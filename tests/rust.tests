@@ -1,6 +1,6 @@
 // Checks that a Rust panic has its own message, and nothing more.
 
-import ./helpers { expect_marked }
+import ./helpers { events_of, expect_marked, whole_texts }
 
 const place = "thread 'main' panicked at r.rs:1:63:"
 const note = "note: run with `RUST_BACKTRACE=1` environment variable to display a backtrace"
@@ -12,4 +12,34 @@ test "a panic keeps a message that looks like an entry" {
 
 test "a panic with an empty message doesn't take the next entry for one" {
   expect_marked("> {place}\n|\n| {note}\n> restarting")
+}
+
+// A message may say anything, so its first line is tried as each kind of line.
+table Message | text: Str {
+  prose       | "no order"
+  empty       | ""
+  indented    | "  no order"
+  level       | "ERROR: no database"
+  timestamp   | "2027-01-06 is a holiday"
+  record      | `{"level":"error"}`
+  crash       | "fatal error: no database"
+  script      | "/app/a.js:1"
+  traceback   | "Traceback (most recent call last):\n  File \"a.py\", line 1\nKeyError: 1"
+  exception   | "java.io.IOException: closed"
+  cause       | "Caused by: gone"
+  call        | "save(order)"
+}
+
+data Panic { message: Message, has_second_line: Bool, has_backtrace: Bool }
+
+fn Panic.text(self) -> Text {
+  "{place}\n{@message.text}\n"
+    + (if @has_second_line { "second line\n" } else { "" })
+    + (if @has_backtrace { "stack backtrace:\n   0: rust_begin_unwind\n" } else { "{note}\n" })
+}
+
+test "each panic is exactly one event, whatever its message" (panics: List<Panic>) {
+  var written = List<Text>()
+  for each_panic in panics { written += [each_panic.text(), "restarting\n"] }
+  expect whole_texts(events_of(written.join(""), 100_000, 100_000)) == written
 }
