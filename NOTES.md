@@ -45,6 +45,8 @@
   joins the line directly before it, if that begins in the form `Jan 06, 2027 6:11:57 AM `, as Java's
   built-in logger writes. Neither may be indented. It continues that entry even after a quiet period.
   For a trace, both count as the entry's first line.
+- The line directly after a Rust panic's first is its message, even if it looks like a header or a
+  crash, unless it's another Rust panic or a quiet period came between them.
 - Otherwise a header or a crash, such as `panic:` or `Exception in thread`, starts an entry. That holds
   even if every line of a trace has its own header, as syslog and container runtimes add. The collector
   removes that wrapping before it pushes.

@@ -58,6 +58,8 @@ pub type Reader {
   // In a record of Java's built-in logger, the headline is a date line, and this is the next.
   level_line: List<u8> = [],
   is_after_date_line: Bool = false,
+  // Whether the last line began a Rust panic.
+  is_after_panic_line: Bool = false,
   // Whether the entry has a common logger's header, or the source's usual opening.
   has_header: Bool = false,
   stage: Stage = :plain,
@@ -128,6 +130,7 @@ pub fn Reader.read(edit self, bytes: [u8]) -> Reading {
   }
 
   @is_after_date_line = is_java_date_line(line.plain)
+  @is_after_panic_line = line.kind is :rust_panic and verdict is :starts
   Reading { verdict, outcome }
 }
 
@@ -198,7 +201,9 @@ fn Reader.is_error_line(self, line: Line) -> Bool {
 }
 
 fn Reader.judge(self, line: Line) -> Verdict {
-  continues = @is_indented(line) or @is_level_line(line) or match line.kind {
+  if @is_indented(line) or @is_level_line(line) or @is_panic_message(line) { return :continues }
+
+  continues = match line.kind {
     :filler | :cause(_) | :chain_link | :frame => true
     :header(_) | :rust_panic | :script_place => false
     :crash =>
@@ -221,6 +226,12 @@ fn Reader.is_indented(self, line: Line) -> Bool {
 
 fn Reader.is_level_line(self, line: Line) -> Bool {
   @is_after_date_line and is_java_level_line(line.plain)
+}
+
+// Rust writes a panic's message with its place, and the message may look like anything. Only
+// another thread's panic can come between them.
+fn Reader.is_panic_message(self, line: Line) -> Bool {
+  @is_after_panic_line and not @is_after_pause and line.kind is not :rust_panic
 }
 
 fn Reader.reports_trouble(self) -> Bool {
@@ -298,6 +309,9 @@ fn Reader.continue_entry(edit self, line: Line) {
     return
   }
 
+  // Python's frames come before the line that's due. Rust's begin unindented, and come after it.
+  if @stage is :last_line and line.kind is :frame and line.indent > 0 { return }
+
   is_unmarked = line.kind is :text or (line.kind is :possible_frame and @stage is :plain)
   if is_unmarked and not @is_line_due() { @guesses += 1 }
   @stage = stage_after(@stage, line.kind)
@@ -313,10 +327,9 @@ table stage_after(stage: Stage, kind: Kind) -> Stage {
   _                      | :group_traceback          => :frames
   _                      | :remote_traceback         => :remote
   _                      | :chain_link               => :chained
-  _                      | :script_place             => :excerpt
-  :last_line             | :frame                    => :last_line
   :last_line or :chained | _                         => :frames
   :remote                | _                         => :chained
+  _                      | :script_place             => :excerpt
   // Frames nearly always follow a qualified name, but "Error: no such file" is often all there is.
   _                      | :crash or :exception(:qualified) or :cause(:qualified) => :message
   _                      | :frame or :exception(:bare) or :cause(:bare) => :frames

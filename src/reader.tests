@@ -245,6 +245,10 @@ test "a Rust panic keeps its message and backtrace" {
     """)
 }
 
+test "a header that comes after a pause isn't a panic's message" {
+  expect_entries("> thread 'main' panicked at r.rs:1:63:\n~\n> ERROR: no database")
+}
+
 test "a Node crash keeps the code that it quotes" {
   expect_entries("""
     > /app/index.js:12

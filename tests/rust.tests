@@ -14,6 +14,10 @@ test "a panic with an empty message doesn't take the next entry for one" {
   expect_marked("> {place}\n|\n| {note}\n> restarting")
 }
 
+test "a second panic isn't the first one's message" {
+  expect_marked("> {place}\n> {place}\n| no order\n> ERROR: no database")
+}
+
 // A message may say anything, so its first line is tried as each kind of line.
 table Message | text: Str {
   prose       | "no order"
