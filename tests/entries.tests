@@ -1,6 +1,6 @@
 // Checks that a source's habit doesn't hide one of its own entries in the one before.
 
-import ./helpers { expect_events }
+import ./helpers { events_of, expect_events, whole_texts }
 
 fn request(client: Str) -> Text {
   "{client} - - [06/Jan/2027:10:00:00 +0000] \"GET / HTTP/1.1\" 200 5\n"
@@ -18,4 +18,36 @@ fn sorted_record(error_size: Size) -> Text {
 
 test "a record is an entry, even if a long field comes before its level" {
   expect_events(List.filled(3, sorted_record(10)) + [sorted_record(1100)])
+}
+
+table Client | name: Str {
+  ipv4       | "10.0.0.1"
+  ipv6       | "2001:db8::1"
+  loopback   | "::1"
+  private    | "fd00::7"
+  host       | "crawl.example.com"
+  socket     | "unix:"
+  unknown    | "-"
+}
+
+type Format = access_log | python_server | sorted_json
+type Padding = Int where 0 <= it <= 20
+
+// What differs between one entry and the next. Each format uses some of it.
+data Entry { client: Client, has_user: Bool, padding: Padding }
+
+type Entries = List<Entry> where it.size <= 24
+
+fn Entry.text(self, format: Format) -> Text {
+  user = if @has_user { "u".repeat(1 + 5 * @padding) } else { "-" }
+  match format {
+    :access_log => "{@client.name} - {user} [06/Jan/2027:10:00:00 +0000] \"GET / HTTP/1.1\" 200 5\n"
+    :python_server => "{@client.name} - - [06/Jan/2027 10:00:00] \"GET / HTTP/1.1\" 200 -\n"
+    :sorted_json => sorted_record(100 * @padding)
+  }
+}
+
+test "in a log of one format, each entry is exactly one event" (format: Format, entries: Entries) {
+  written = entries.map(entry => entry.text(format))
+  expect whole_texts(events_of(written.join(""), 100_000, 100_000)) == written
 }
