@@ -82,6 +82,7 @@
   names before a header, need 3 and over half. Other prefixes, such as `shop:`, `[shop]` or a number,
   need 4 and three quarters. Ordinary words are never a habit.
 - Once there's a habit, unmarked text without it joins the entry before. Until then it starts one.
+  If the habit is records, a JSON object of over 1,024 bytes isn't joined for lacking it.
 - Unmarked text after a quiet period starts an entry. An opening that has done so in 2 of the last 16
   such entries starts one at other times too.
 - At most 64 unmarked lines join one entry, apart from those that a trace calls for. The next starts an

@@ -25,11 +25,11 @@ const java_levels: List<Text> = [
 const record_fields: List<Text> = ["time", "timestamp", "@timestamp", "ts", "level", "severity"]
 const json_keys: List<Text> = record_fields.map(field => "\"{field}\":")
 
-// An access log's time comes after an address and a user.
+// A time may come after a few other fields, such as a priority or a process id.
 const timestamp_reach = 80
 
 pub fn header_of(text: [u8]) -> Header? {
-  if has_timestamp(text) { return :timestamp }
+  if has_timestamp(text) or is_request(text) { return :timestamp }
   if has_level(text) { return :level }
   if is_record(text) { return :record }
   none
@@ -54,6 +54,15 @@ fn has_timestamp(text: [u8]) -> Bool {
   false
 }
 
+// Matches "::1 - ann [06/Jan/2027", with which an access log begins whatever the client is called.
+fn is_request(text: [u8]) -> Bool {
+  (_client, after_client) = text.cut(' ')
+  from_user = after_client?.strip_prefix("- ") else return false
+  (_user, after_user) = from_user.cut(' ')
+  date = after_user else return false
+  date.size >= 7 and has_form(date, "[99/") and has_form(date[7..], "/9999")
+}
+
 // Without brackets a level has to be in capitals, since "Error" and "Info" also begin sentences.
 fn has_level(text: [u8]) -> Bool {
   if text.strip_prefix("[") is some(inside) {
@@ -67,11 +76,13 @@ fn has_level(text: [u8]) -> Bool {
 
 // Tells a structured log's record, in JSON or logfmt, from data that a message quotes.
 fn is_record(text: [u8]) -> Bool {
-  if text.starts_with("\{\"") { return json_keys.any(key => text.contains(key)) }
+  if is_json_object(text) { return json_keys.any(key => text.contains(key)) }
 
   word = first_word(text)
   text.get(word.size) == '=' and record_fields.any(field => field.bytes == word)
 }
+
+pub fn is_json_object(text: [u8]) -> Bool { text.starts_with("\{\"") }
 
 // Returns the letter that begins a header such as "E0106 10:00:00".
 pub fn glog_level(text: [u8]) -> u8? {

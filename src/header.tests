@@ -33,6 +33,8 @@ test "the text of a message isn't a header" {
       "ERROR_CODE=5",
       `{"name":"level"}`,
       "time is up",
+      "could not parse [06/Jan/2027:10:00:00 +0000]",
+      "disk - usage [80/100]",
     )
   ) is none
 }

@@ -33,6 +33,8 @@ pub data Line {
   // The same without the space around it.
   text: [u8],
   kind: Kind,
+  // Whether it goes on past what was looked at.
+  is_long: Bool,
 }
 
 const tab_width = 8
@@ -91,7 +93,7 @@ pub fn examine(bytes: [u8]) -> Line {
   columns = margin.size + margin.count(c => c == '\t') * (tab_width - 1)
   kind = kind_of(text, margin.size > 0)
   indent = if kind is :group_traceback { max(columns - group_margin, 0) } else { columns }
-  Line { indent, plain, text, kind }
+  Line { indent, plain, text, kind, is_long: bytes.size > examined_size }
 }
 
 fn without_leading_colors(bytes: [u8]) -> [u8] {

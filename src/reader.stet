@@ -1,7 +1,7 @@
 // Decides, line by line, where one source's entries start.
 
 import ./habits { Habits, Opening, opening_of }
-import ./header { is_java_date_line, is_java_level_line }
+import ./header { is_java_date_line, is_java_level_line, is_json_object }
 import ./line { Kind, Line, Name, examine, examined_size, is_cause }
 import ./trace
 
@@ -267,8 +267,13 @@ fn Reader.expects_text(self, line: Line) -> Bool {
   if @stage is :message | :excerpt {
     not @habits.is_usual(opening)
   } else {
-    @habits.rules_out(opening)
+    @habits.rules_out(opening) and not @may_be_usual_record(line)
   }
+}
+
+// The fields that mark a record may be past the part of a long line that's looked at.
+fn Reader.may_be_usual_record(self, line: Line) -> Bool {
+  line.is_long and is_json_object(line.text) and @habits.is_usual(:header(:record))
 }
 
 fn Reader.start_entry(edit self, line: Line) {

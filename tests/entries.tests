@@ -20,6 +20,13 @@ test "a record is an entry, even if a long field comes before its level" {
   expect_events(List.filled(3, sorted_record(10)) + [sorted_record(1100)])
 }
 
+test "long JSON still joins an error's message, or an entry of a source that writes no records" {
+  quoted = sorted_record(1100)
+  calm = `{"level":"info"}` + "\n"
+  expect_events(List.filled(3, calm) + ["Error: refused\n{quoted}Caused by: gone\n"])
+  expect_events(List.filled(3, request("::1")) + [request("::1") + quoted])
+}
+
 table Client | name: Str {
   ipv4       | "10.0.0.1"
   ipv6       | "2001:db8::1"
