@@ -74,11 +74,12 @@ These hold for the Stet library, after any sequence of calls that return. The cl
 - **What's held** of a source is at most the size limit, plus the larger of that and 1,024 bytes, plus 16 KiB, and at most 64 lines wait. It also remembers 2 KiB of earlier lines and 64 openings at most. That counts bytes of the log, and the memory that they take is only tested.
 - No index or sum in the library's own code can fail, unless a count of events, pieces or lines overflows.
 
-So a cause is proved to stay with the line before it. That the lines of an error's message wait for it, so that it also stays with the error, is only tested.
+So a cause is proved to stay with the line directly before it, which is usually a frame or a blank line. That those and the error's message stay with the error, so that the cause does too, is only tested.
 
 ## What's only tested
 - Which lines start an entry and which others are joined, frames among them. A library that joined every line until a quiet period would meet all the claims.
 - That a message may use all of its 64 lines and 16 KiB, the learning, arrival times, and that a piece ends between characters.
+- Which `Ending` a source's last event has, when it's closed.
 - That `Continues` is set on late lines other than causes, and not on a new entry.
 - That the events don't depend on how the bytes were cut into pushes, or on whether a tick came during a pause.
 - All the Go code, including calls from several goroutines, and the memory that a source takes.
