@@ -7,6 +7,17 @@
   quiet period falls before its end, it's an error line that begins a message of its own.
 - **Is a line such as `#0 …` or `save(order)` a frame that ends a message?** Other programs print such
   lines too, so it counts as unmarked text. PHP and Go print a sure frame before theirs.
+- **Should a habit hide entries that only resemble it?** After three lines like `[shop] next run at
+  10:00:00`, each `[shop] ran` joins the entry before, up to 64 of them. So does logrus's `ERRO[0001]`
+  after three `INFO[0000]`. A stricter habit would split more messages of several lines.
+- **Should a syntax error in Python's main script start an entry?** It has no `Traceback` line, so its
+  frame joins the entry before, and `SyntaxError:` starts another. Joining those two would need a frame
+  to start an entry sometimes.
+- **Should more count as a cause or a crash?** Logback's `Wrapped by:`, Rust's stack overflow, and Node's
+  place in a script with no suffix outside a bin folder are unmarked text, so they may be split.
+- **Should `joinlogs -follow` handle rotation and pipes?** It keeps its place in a file that's truncated,
+  and so silently skips what's written up to there. On a pipe it blocks, so it holds lines past the quiet
+  period, and the second signal that it takes to end it loses them.
 
 ## Rules that must always hold
 1. Nothing is lost, repeated or reordered: a source's events, end to end, are the bytes it pushed.
@@ -50,6 +61,7 @@
 - Otherwise a header or a crash, such as `panic:` or `Exception in thread`, starts an entry. That holds
   even if every line of a trace has its own header, as syslog and container runtimes add. The collector
   removes that wrapping before it pushes.
+- A Node crash starts with a place such as `/app/a.js:12` or `[eval]:1`, and has the code that it quotes.
 - Go's crashes include its dump for a signal, such as `SIGQUIT: quit`. One for a stack overflow, a bad
   address or a lack of memory starts with the details, and the `fatal error:` line joins those.
 - An exception or a traceback joins an entry that has no trace yet, if its first line reports trouble,
