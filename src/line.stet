@@ -97,6 +97,7 @@ pub fn examine(bytes: [u8]) -> Line {
 }
 
 fn without_leading_colors(bytes: [u8]) -> [u8] {
+  claim result.size <= bytes.size
   claim if bytes.first() != 0x1B { result == bytes }
 
   var at = 0
