@@ -54,3 +54,27 @@ test "a fatal error stays with the lines that Go prints before it" {
     > panic: and another
     """)
 }
+
+test "a signal that lands in C code keeps the memory that Go dumps for it" {
+  // The last is how Go wrote a row before 1.26.
+  row = each(
+    "00007ffe257e0d20: 00000000 00000000  00000000 00000000  ................",
+    "00007ffe257e0d10:                    00000000 00000000          ........",
+    "00007ffe257e0d30: 30303a30 303a3031  00000000 00000000  10:00:00........",
+    "0x00007ffe257e0d10: <0x0000000000000000  0x000000000045f0a1 <runtime.main+0x1>",
+  )
+  expect_marked(
+    "> 10:00:00 ran\n".repeat(each(0, 3))
+      + """
+        > SIGQUIT: quit
+        | PC=0x5fada0 m=0 sigcode=0
+        |
+        | goroutine 0 gp=0x83f980 m=0 mp=0x840980 [idle]:
+        | runtime: g 0 gp=0x83f980: unknown pc 0x5fada0
+        | stack: frame=\{sp:0x7ffe257e0e18, fp:0x0} stack=[0x7ffe24fe3000,0x7ffe257e1130)
+
+        """
+      + "| {row}\n".repeat(66)
+      + "> 10:00:01 restarting"
+  )
+}
