@@ -118,6 +118,9 @@ fn kind_of(text: [u8], is_indented: Bool) -> Kind {
   if trace.cause(text) is some(error) { return :cause(name_in(error)) }
   if trace.is_chain_link(text) { return :chain_link }
   if text.skip(0, closers) == text.size { return :filler }
+
+  // Memory may hold anything, even a time.
+  if trace.is_memory_row(text) { return :possible_frame }
   if header_of(text) is some(header) { return :header(header) }
   if trace.is_frame(text, is_indented) { return :frame }
   if trace.is_crash(text) { return :crash }

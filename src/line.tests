@@ -19,6 +19,8 @@ test kind {
   "allocated 0x1f"                              => :text
   "got 0x1f"                                    => :text
   "opened 0x1f and more"                        => :text
+  "4bf92f3577b34da6: added an order"            => :text
+  "the last address: 00000000"                  => :text
   "SIGQUIT: draining"                           => :text
   "could not read the RemoteTraceback:"         => :text
   "(none)"                                      => :text

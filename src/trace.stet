@@ -4,6 +4,7 @@ import ./header { glog_level }
 
 const digits = ascii_set("0123456789")
 const hex_digits = ascii_set("0123456789abcdef")
+const word_marks = ascii_set(" <>!")
 
 const name_characters =
   ascii_set_where(c => c is 'a'..='z' | 'A'..='Z' | '0'..='9' | '_' | '$' | '.' | '\\')
@@ -28,6 +29,8 @@ const possible_frame_prefixes: List<Text> = [
   "exit status ",
   "non-Go function",
   "[originating from goroutine ",
+  "runtime: g ",
+  "stack: frame=\{",
 ]
 
 const crash_prefixes: List<Text> = [
@@ -201,6 +204,15 @@ fn is_register(text: [u8]) -> Bool {
   value is 7 | 8
     and text[value..].starts_with("0x")
     and text.skip(value + 2, hex_digits) == text.size
+}
+
+// Matches "00007ffe257e0d20: 00000000 …", a row of the memory that Go shows if it can't name a
+// frame. Older versions put 0x before each number, and may mark one.
+pub fn is_memory_row(text: [u8]) -> Bool {
+  address = text.strip_prefix("0x") else text
+  if address.get(16) != ':' or address.skip(0, hex_digits) != 16 { return false }
+  word = address[address.skip(17, word_marks)..]
+  (word.strip_prefix("0x") else word).skip(0, hex_digits) >= 8
 }
 
 // Matches "main.(*Server).run(0x1, 0x2)", and not "retrying (3 left)".
