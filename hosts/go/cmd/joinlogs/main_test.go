@@ -182,3 +182,94 @@ func TestStallsDoNotChangeTheEvents(t *testing.T) {
 		})
 	}
 }
+
+// A session is a run whose events are read as it prints them.
+type session struct {
+	t         *testing.T
+	output    *json.Decoder
+	interrupt func()
+}
+
+// How long a session may take before its test fails.
+const patience = 30 * time.Second
+
+func startFollowing(t *testing.T, quiet time.Duration, paths ...string) session {
+	ctx, interrupt := context.WithCancel(t.Context())
+	reader, writer := io.Pipe()
+	time.AfterFunc(patience, func() { writer.CloseWithError(os.ErrDeadlineExceeded) })
+	go func() {
+		writer.CloseWithError(run(ctx, paths, joiner.Options{QuietPeriod: quiet}, true, writer))
+	}()
+	return session{t, json.NewDecoder(reader), interrupt}
+}
+
+func (s session) next() record {
+	s.t.Helper()
+	var event record
+	check(s.t, s.output.Decode(&event))
+	return event
+}
+
+// expect checks that the next event is whole, and continues no other.
+func (s session) expect(source string, id int64, ending joiner.Ending, text string) {
+	s.t.Helper()
+	want := record{Source: source, ID: id, Piece: 1, Ending: ending, Text: text}
+	if got := s.next(); got != want {
+		s.t.Fatalf("got %#v\nwant %#v", got, want)
+	}
+}
+
+// expectEnd checks that the run ends well, with nothing more to print.
+func (s session) expectEnd() {
+	s.t.Helper()
+	var event record
+	if err := s.output.Decode(&event); err != io.EOF {
+		s.t.Fatalf("got %#v (%v), and not the end", event, err)
+	}
+}
+
+func check(t *testing.T, err error) {
+	t.Helper()
+	if err != nil {
+		t.Fatal(err)
+	}
+}
+
+func newLog(t *testing.T, text string) string {
+	t.Helper()
+	path := filepath.Join(t.TempDir(), "log")
+	appendTo(t, path, text)
+	return path
+}
+
+func TestAnEmptiedFileIsReadFromItsStart(t *testing.T) {
+	t.Parallel()
+	path := newLog(t, "INFO one\nINFO two\n")
+	s := startFollowing(t, 200*time.Millisecond, path)
+	s.expect(path, 1, joiner.NextEntry, "INFO one\n")
+	s.expect(path, 2, joiner.Quiet, "INFO two\n")
+
+	check(t, os.Truncate(path, 0))
+	time.Sleep(500 * time.Millisecond)
+	appendTo(t, path, "ERROR lost entirely here\nINFO four\n")
+	s.expect(path, 3, joiner.NextEntry, "ERROR lost entirely here\n")
+	s.expect(path, 4, joiner.Quiet, "INFO four\n")
+	s.interrupt()
+	s.expectEnd()
+}
+
+func TestARenamedFileIsFollowedUntilAnotherTakesItsPlace(t *testing.T) {
+	t.Parallel()
+	path := newLog(t, "INFO one\n")
+	s := startFollowing(t, 200*time.Millisecond, path)
+	s.expect(path, 1, joiner.Quiet, "INFO one\n")
+
+	check(t, os.Rename(path, path+".1"))
+	appendTo(t, path+".1", "ERROR half")
+	time.Sleep(500 * time.Millisecond)
+	appendTo(t, path, "  indented\n")
+	s.expect(path, 2, joiner.Closed, "ERROR half")
+	s.expect(path, 3, joiner.Quiet, "  indented\n")
+	s.interrupt()
+	s.expectEnd()
+}
