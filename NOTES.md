@@ -15,8 +15,7 @@
   to start an entry sometimes.
 - **Should more count as a cause or a crash?** Logback's `Wrapped by:`, Rust's stack overflow, and Node's
   place in a script with no suffix outside a bin folder are unmarked text, so they may be split.
-- **Should `joinlogs -follow` handle rotation and pipes?** It keeps its place in a file that's truncated,
-  and so silently skips what's written up to there. On a pipe it blocks, so it holds lines past the quiet
+- **Should `joinlogs -follow` handle pipes?** On a pipe it blocks, so it holds lines past the quiet
   period, and the second signal that it takes to end it loses them.
 
 ## Rules that must always hold
@@ -29,6 +28,8 @@
 6. No finished line is kept waiting once its source has been quiet for the quiet period, or has closed.
 7. How the collector happens to cut the bytes into pushes doesn't change the events.
 8. What a source holds is bounded, as README.md says, however long its lines and events are.
+9. Every line that `joinlogs` reads is in exactly one event, in its source's order, and no event has
+   bytes from both sides of a rotation that it noticed.
 
 ## Other rules
 **Lines and times**
@@ -99,3 +100,8 @@
   such entries starts one at other times too.
 - At most 64 unmarked lines join one entry, apart from those that a trace calls for. The next starts an
   entry, and the habit is learned afresh.
+
+**`joinlogs`**
+- If a followed path comes to name something that can't be read, the old file is read to its end, what's
+  held is printed, and the run ends with an error.
+- A file that has never had a size, as in /proc, hasn't become shorter.

@@ -6,11 +6,19 @@ It joins indented lines, and the traces and chained causes of Java, .NET, Python
 An error's message of several lines stays with the error if a frame or a cause follows it, within 64 lines and 16 KiB. If nothing follows the text, the log can't tell more of the message from a new entry, so it may come out as separate events. That's usual for the last exception of a Python traceback, and for a Rust panic with no note or backtrace.
 
 ## Try it
-You need Stet, Go 1.24 and a C compiler. `joinlogs` is a small collector, and with `-follow` it keeps tailing its files. It can't follow a pipe, and it misses lines of a file that's rotated or truncated.
+You need Stet, Go 1.24 and a C compiler. `joinlogs` is a small collector, and with `-follow` it keeps tailing its files. It can't follow a pipe.
 
     stet release joiner.stet --lib c -o hosts/go/built
     cd hosts/go
     go run ./cmd/joinlogs testdata/api.log testdata/worker.log
+
+With `-follow`, a file that has become shorter than what was read of it is read again from its start. When a path names another file, the old one is read to its end, and the new one is followed from its start, under the same source name. Either way the source is closed in between, so no event spans the rotation. While a path names nothing, the old file is still followed.
+
+It polls every 50 ms, or less often if its output is held up, so it can still miss:
+- The start of a file that's emptied, and reaches or outgrows its old size, between two polls. An event may then span that rotation.
+- Lines that it hadn't yet read when their file was emptied.
+- Lines that are written to the old file after it has moved to the new one, as by a server that's slow to reopen its log.
+- A file that comes to the path and leaves it between two polls.
 
 ## Call it from Go
 Build the library as above, and in your module run `go mod edit -require joiner@v0.0.0 -replace joiner=PATH/hosts/go`, where PATH is this folder.

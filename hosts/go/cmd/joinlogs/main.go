@@ -1,5 +1,5 @@
 // Joinlogs is a small collector. It reads log files side by side, and prints each event as a line of
-// JSON, in which bytes that aren't UTF-8 become U+FFFD. It doesn't notice that a file was rotated.
+// JSON, in which bytes that aren't UTF-8 become U+FFFD.
 package main
 
 import (
@@ -33,7 +33,7 @@ type record struct {
 
 func main() {
 	var options joiner.Options
-	follow := flag.Bool("follow", false, "keep reading as the files grow, until interrupted")
+	follow := flag.Bool("follow", false, "keep reading as the files grow or are rotated, until interrupted")
 	flag.DurationVar(&options.QuietPeriod, "quiet", 0, "the quiet period (default 1s)")
 	flag.IntVar(&options.SizeLimit, "size-limit", 0, "the most bytes in one piece (default 262144)")
 	flag.Parse()
@@ -52,17 +52,17 @@ func main() {
 }
 
 func run(ctx context.Context, paths []string, options joiner.Options, follow bool, output io.Writer) error {
-	var files []*os.File
+	var inputs []*input
 	for index, path := range paths {
 		if slices.Contains(paths[:index], path) {
 			return fmt.Errorf("%s is named twice", path)
 		}
-		file, err := os.Open(path)
-		if err != nil {
+		in := &input{path: path}
+		if err := in.open(); err != nil {
 			return err
 		}
-		defer file.Close()
-		files = append(files, file)
+		defer in.close()
+		inputs = append(inputs, in)
 	}
 
 	j, err := joiner.New(options)
@@ -71,7 +71,7 @@ func run(ctx context.Context, paths []string, options joiner.Options, follow boo
 	}
 	quiet := cmp.Or(options.QuietPeriod, joiner.DefaultQuietPeriod)
 	c := collector{joiner: j, output: bufio.NewWriter(output), follow: follow, maxStep: quiet / 4}
-	err = c.read(ctx, files)
+	err = c.read(ctx, inputs)
 
 	// However the reading ended, what has been read is still printed.
 	return errors.Join(err, c.print(j.Close()))
@@ -86,8 +86,8 @@ type collector struct {
 	maxStep time.Duration
 }
 
-// read takes a chunk from each file in turn, until they've all ended or ctx is done.
-func (c collector) read(ctx context.Context, files []*os.File) error {
+// read takes a chunk from each input in turn, until they've all ended or ctx is done.
+func (c collector) read(ctx context.Context, inputs []*input) error {
 	buffer := make([]byte, 64<<10)
 	now, polled := time.Now(), time.Now()
 	for ctx.Err() == nil {
@@ -97,13 +97,16 @@ func (c collector) read(ctx context.Context, files []*os.File) error {
 		}
 
 		caughtUp := true
-		for _, file := range files {
-			size, err := file.Read(buffer)
-			if err != nil && err != io.EOF {
-				return err
+		for _, in := range inputs {
+			size, err := c.readChunk(in, buffer)
+			caughtUp = caughtUp && size == 0 && err == nil
+			switch err {
+			case nil:
+				err = c.print(c.joiner.Push(in.path, buffer[:size], now))
+			case io.EOF:
+				err = c.print(c.joiner.CloseSource(in.path))
 			}
-			caughtUp = caughtUp && size == 0
-			if err := c.print(c.joiner.Push(file.Name(), buffer[:size], now)); err != nil {
+			if err != nil {
 				return err
 			}
 		}
@@ -119,6 +122,18 @@ func (c collector) read(ctx context.Context, files []*os.File) error {
 		}
 	}
 	return nil
+}
+
+// readChunk returns io.EOF if the input's source is to be closed now.
+func (c collector) readChunk(in *input, buffer []byte) (int, error) {
+	if c.follow {
+		return in.follow(buffer)
+	}
+	size, err := in.files[0].read(buffer)
+	if err == io.EOF {
+		return 0, nil // These sources are closed together, when all have been read.
+	}
+	return size, err
 }
 
 // print takes the results of a call to the joiner.

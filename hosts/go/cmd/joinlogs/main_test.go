@@ -5,6 +5,7 @@ import (
 	"bytes"
 	"context"
 	"encoding/json"
+	"errors"
 	"fmt"
 	"io"
 	"maps"
@@ -14,6 +15,7 @@ import (
 	"slices"
 	"strings"
 	"sync"
+	"syscall"
 	"testing"
 	"time"
 
@@ -352,4 +354,50 @@ func TestRotationsLoseNothingAndMixNothing(t *testing.T) {
 			s.expectEnd()
 		})
 	}
+}
+
+func TestFilesThatComeWhileAnOldOneIsBeingReadTakeTheirTurns(t *testing.T) {
+	t.Parallel()
+	chunk := "INFO " + strings.Repeat("x", 64<<10) + "\n"
+	path := newLog(t, strings.Repeat(chunk, 16))
+	s := startFollowing(t, 10*time.Millisecond, path)
+
+	// The collector can only read on as fast as its events are taken.
+	for _, text := range []string{"  second\n", "  third\n"} {
+		s.expectPart(path, strings.Repeat(chunk, 5), 0)
+		check(t, os.Rename(newLog(t, text), path))
+	}
+	s.expectPart(path, strings.Repeat(chunk, 6), 0)
+	s.expect(path, 17, joiner.Closed, "  second\n")
+	s.expect(path, 18, joiner.Quiet, "  third\n")
+}
+
+func TestAReplacementThatCannotBeReadIsReported(t *testing.T) {
+	t.Parallel()
+	for target, want := range map[string]error{".": syscall.EISDIR, "log": syscall.ELOOP} {
+		path := newLog(t, "INFO one\n")
+		s := startFollowing(t, 10*time.Millisecond, path)
+		s.expect(path, 1, joiner.Quiet, "INFO one\n")
+
+		appendTo(t, path, "half")
+		check(t, os.Remove(path))
+		check(t, os.Symlink(target, path))
+		s.expect(path, 2, joiner.Closed, "half")
+		if err := s.output.Decode(new(record)); !errors.Is(err, want) {
+			t.Errorf("a link to %s ended the run with %v", target, err)
+		}
+	}
+}
+
+func TestAFileWithNoSizeIsReadOnce(t *testing.T) {
+	t.Parallel()
+	const path = "/proc/version"
+	text, err := os.ReadFile(path)
+	if err != nil {
+		t.Skip(err)
+	}
+	s := startFollowing(t, 10*time.Millisecond, path)
+	s.expect(path, 1, joiner.Quiet, string(text))
+	s.interrupt()
+	s.expectEnd()
 }
