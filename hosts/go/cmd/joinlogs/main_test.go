@@ -11,6 +11,7 @@ import (
 	"maps"
 	"math/rand/v2"
 	"os"
+	"os/exec"
 	"path/filepath"
 	"slices"
 	"strings"
@@ -399,5 +400,55 @@ func TestAFileWithNoSizeIsReadOnce(t *testing.T) {
 	s := startFollowing(t, 10*time.Millisecond, path)
 	s.expect(path, 1, joiner.Quiet, string(text))
 	s.interrupt()
+	s.expectEnd()
+}
+
+// The tests of signals run this program as joinlogs.
+func TestMain(m *testing.M) {
+	if os.Getenv("RUN_AS_JOINLOGS") != "" {
+		main()
+		return
+	}
+	m.Run()
+}
+
+// startCommand returns the pipe to the command's standard input too. Its session is interrupted by
+// the signal, and ends well if the exit status is 0.
+func startCommand(t *testing.T, signal os.Signal, args ...string) (session, io.WriteCloser) {
+	t.Helper()
+	ctx, kill := context.WithTimeout(t.Context(), patience)
+	t.Cleanup(kill)
+	program, err := os.Executable()
+	check(t, err)
+	reader, writer := io.Pipe()
+	command := exec.CommandContext(ctx, program, args...)
+	command.Env = append(os.Environ(), "RUN_AS_JOINLOGS=1", "GORACE=atexit_sleep_ms=0")
+	command.Stdout, command.Stderr = writer, os.Stderr
+	stdin, err := command.StdinPipe()
+	check(t, err)
+	check(t, command.Start())
+	go func() { writer.CloseWithError(command.Wait()) }()
+	return session{t, json.NewDecoder(reader), func() { check(t, command.Process.Signal(signal)) }}, stdin
+}
+
+func write(t *testing.T, pipe io.Writer, text string) {
+	t.Helper()
+	_, err := io.WriteString(pipe, text)
+	check(t, err)
+}
+
+func TestASilentPipeHoldsNothingUp(t *testing.T) {
+	t.Parallel()
+	path := newLog(t, "")
+	s, pipe := startCommand(t, os.Interrupt, "-follow", "-quiet=200ms", "/dev/stdin", path)
+	write(t, pipe, "ERROR one\n")
+	s.expect("/dev/stdin", 1, joiner.Quiet, "ERROR one\n")
+	appendTo(t, path, "INFO two\n")
+	s.expect(path, 2, joiner.Quiet, "INFO two\n")
+
+	write(t, pipe, "half")
+	time.Sleep(500 * time.Millisecond)
+	s.interrupt()
+	s.expect("/dev/stdin", 3, joiner.Closed, "half")
 	s.expectEnd()
 }
