@@ -452,3 +452,91 @@ func TestASilentPipeHoldsNothingUp(t *testing.T) {
 	s.expect("/dev/stdin", 3, joiner.Closed, "half")
 	s.expectEnd()
 }
+
+func newNamedPipe(t *testing.T) string {
+	t.Helper()
+	path := filepath.Join(t.TempDir(), "pipe")
+	check(t, syscall.Mkfifo(path, 0o600))
+	return path
+}
+
+// openWriter waits until a named pipe has a reader.
+func openWriter(t *testing.T, path string) *os.File {
+	t.Helper()
+	deadline := time.Now().Add(patience)
+	for {
+		pipe, err := os.OpenFile(path, os.O_WRONLY|syscall.O_NONBLOCK, 0)
+		if !errors.Is(err, syscall.ENXIO) || time.Now().After(deadline) {
+			check(t, err)
+			t.Cleanup(func() { pipe.Close() })
+			return pipe
+		}
+		time.Sleep(time.Millisecond)
+	}
+}
+
+// While one pipe takes a step, each of the others has no writer yet, or a silent one, or has ended.
+func TestEachPipeGoesAtItsOwnPace(t *testing.T) {
+	type pipe struct {
+		path, held string
+		writer     *os.File
+	}
+	for seed := range uint64(8) {
+		t.Run(fmt.Sprint("seed ", seed), func(t *testing.T) {
+			t.Parallel()
+			random := rand.New(rand.NewPCG(seed, 0))
+			pipes := []pipe{{path: newNamedPipe(t)}, {path: newNamedPipe(t)}, {path: newNamedPipe(t)}}
+			s := startFollowing(t, 10*time.Millisecond, pipes[0].path, pipes[1].path, pipes[2].path)
+
+			for id := int64(0); len(pipes) > 0; {
+				index := random.IntN(len(pipes))
+				switch p := &pipes[index]; {
+				case p.writer == nil:
+					p.writer = openWriter(t, p.path)
+				case random.IntN(3) > 0:
+					half := []string{"", "half "}[random.IntN(2)]
+					write(t, p.writer, "ERROR failed\n"+half)
+					id++
+					s.expect(p.path, id, joiner.Quiet, p.held+"ERROR failed\n")
+					p.held = half
+				default:
+					check(t, p.writer.Close())
+					if p.held != "" {
+						id++
+						s.expect(p.path, id, joiner.Closed, p.held)
+					}
+					pipes = slices.Delete(pipes, index, index+1)
+				}
+			}
+			s.expectEnd()
+		})
+	}
+}
+
+func TestOneSignalPrintsWhatIsHeld(t *testing.T) {
+	for _, follow := range []string{"-follow=true", "-follow=false"} {
+		for _, signal := range []os.Signal{os.Interrupt, syscall.SIGTERM} {
+			t.Run(fmt.Sprint(follow, " ", signal, " with a silent pipe"), func(t *testing.T) {
+				t.Parallel()
+				s, pipe := startCommand(t, signal, follow, "-quiet=1h", "/dev/stdin")
+				write(t, pipe, "INFO one\nERROR two\n  half")
+				s.expectHeldAtSignal("/dev/stdin")
+			})
+			t.Run(fmt.Sprint(follow, " ", signal, " with no writer"), func(t *testing.T) {
+				t.Parallel()
+				path := newLog(t, "INFO one\nERROR two\n  half")
+				s, _ := startCommand(t, signal, follow, "-quiet=1h", path, newNamedPipe(t))
+				s.expectHeldAtSignal(path)
+			})
+		}
+	}
+}
+
+func (s session) expectHeldAtSignal(source string) {
+	s.t.Helper()
+	s.expect(source, 1, joiner.NextEntry, "INFO one\n")
+	time.Sleep(2 * pollInterval) // This lets the collector begin to wait.
+	s.interrupt()
+	s.expect(source, 2, joiner.Closed, "ERROR two\n  half")
+	s.expectEnd()
+}
