@@ -15,8 +15,6 @@
   to start an entry sometimes.
 - **Should more count as a cause or a crash?** Logback's `Wrapped by:`, Rust's stack overflow, and Node's
   place in a script with no suffix outside a bin folder are unmarked text, so they may be split.
-- **Should `joinlogs -follow` handle pipes?** On a pipe it blocks, so it holds lines past the quiet
-  period, and the second signal that it takes to end it loses them.
 
 ## Rules that must always hold
 1. Nothing is lost, repeated or reordered: a source's events, end to end, are the bytes it pushed.
@@ -105,3 +103,6 @@
 - If a followed path comes to name something that can't be read, the old file is read to its end, what's
   held is printed, and the run ends with an error.
 - A file that has never had a size, as in /proc, hasn't become shorter.
+- A named pipe hasn't ended until it has had a writer, and isn't opened again for another. A terminal or
+  another character device counts as a pipe. A pipe's path isn't watched for a rotation.
+- Without `-follow`, a silent pipe holds up the other files, and every source is closed at the end.

@@ -6,7 +6,7 @@ It joins indented lines, and the traces and chained causes of Java, .NET, Python
 An error's message of several lines stays with the error if a frame or a cause follows it, within 64 lines and 16 KiB. If nothing follows the text, the log can't tell more of the message from a new entry, so it may come out as separate events. That's usual for the last exception of a Python traceback, and for a Rust panic with no note or backtrace.
 
 ## Try it
-You need Stet, Go 1.24 and a C compiler. `joinlogs` is a small collector, and with `-follow` it keeps tailing its files. It can't follow a pipe.
+You need Stet, Go 1.24 and a C compiler. `joinlogs` is a small collector, and with `-follow` it keeps tailing its files. With or without that, one SIGINT or SIGTERM prints what's held and ends the run. A second ends it at once, and loses what hasn't been printed.
 
     stet release joiner.stet --lib c -o hosts/go/built
     cd hosts/go
@@ -19,6 +19,8 @@ It polls every 50 ms, or less often if its output is held up, so it can still mi
 - Lines that it hadn't yet read when their file was emptied.
 - Lines that are written to the old file after it has moved to the new one, as by a server that's slow to reopen its log.
 - A file that comes to the path and leaves it between two polls.
+
+It follows pipes too, such as /dev/stdin. A silent one delays neither quiet periods nor other files. A pipe's end closes its source, and the run ends once nothing is left to follow.
 
 ## Call it from Go
 Build the library as above, and in your module run `go mod edit -require joiner@v0.0.0 -replace joiner=PATH/hosts/go`, where PATH is this folder.
@@ -92,7 +94,7 @@ So a cause is proved to stay with the line directly before it, which is usually 
 - That the events don't depend on how the bytes were cut into pushes, or on whether a tick came during a pause.
 - All the Go code, including calls from several goroutines, and the memory that a source takes.
 
-tests/ checks the rules on generated runs, and test/hosts.sh runs the Go tests, with the race detector. Those include real crashes of Go's runtime. The other languages' traces are samples.
+tests/ checks the rules on generated runs, and test/hosts.sh runs the Go tests, with the race detector. Those include real crashes of Go's runtime, and real rotations, pipes and signals, which have only been tried on Linux. The other languages' traces are samples.
 
 ## What's checked as it runs
 The Go package checks options and times on every call that takes them. If the library runs out of memory, the call returns `ErrStopped`, as every later one does, and the lines that it held are lost. The tests reach that from each call but `New`.

@@ -16,7 +16,7 @@ type input struct {
 }
 
 // follow reads what has been added. It returns io.EOF at a rotation, and then goes on to what was
-// written after it.
+// written after it. It also does at a pipe's end, which leaves the input with no files.
 func (in *input) follow(buffer []byte) (int, error) {
 	// This comes before the read, so that an old file's end is one that was reached after the rotation.
 	pathErr := in.openReplacement()
@@ -29,7 +29,7 @@ func (in *input) follow(buffer []byte) (int, error) {
 	if err != io.EOF {
 		return size, err
 	}
-	if len(in.files) == 1 {
+	if len(in.files) == 1 && !file.isPipe() {
 		return 0, pathErr
 	}
 	file.Close()
@@ -39,8 +39,12 @@ func (in *input) follow(buffer []byte) (int, error) {
 
 // openReplacement adds the file that the path names, if there's one and it's new.
 func (in *input) openReplacement() error {
+	newest := in.files[len(in.files)-1]
+	if newest.isPipe() {
+		return nil
+	}
 	info, err := os.Stat(in.path)
-	if err == nil && !os.SameFile(info, in.files[len(in.files)-1].info) {
+	if err == nil && !os.SameFile(info, newest.info) {
 		err = in.open()
 	}
 	if errors.Is(err, os.ErrNotExist) || errors.Is(err, syscall.ENOTDIR) {
@@ -50,7 +54,8 @@ func (in *input) openReplacement() error {
 }
 
 func (in *input) open() error {
-	file, err := os.Open(in.path)
+	// Without O_NONBLOCK, opening a pipe or reading it would wait for its writer.
+	file, err := os.OpenFile(in.path, os.O_RDONLY|syscall.O_NONBLOCK, 0)
 	if err != nil {
 		return err
 	}
@@ -75,9 +80,14 @@ type logFile struct {
 	offset int64
 	// Whether it has ever had a size. A file in /proc has none, however much is read of it.
 	hasSize bool
+	// Whether a pipe has had any bytes yet, or its end.
+	hasBegun bool
 }
 
 func (f *logFile) read(buffer []byte) (int, error) {
+	if f.isPipe() {
+		return f.readPipe(buffer)
+	}
 	size, err := f.Read(buffer)
 	f.offset += int64(size)
 	return size, err

@@ -90,7 +90,7 @@ type collector struct {
 func (c collector) read(ctx context.Context, inputs []*input) error {
 	buffer := make([]byte, 64<<10)
 	now, polled := time.Now(), time.Now()
-	for ctx.Err() == nil {
+	for ctx.Err() == nil && len(inputs) > 0 {
 		// Files that aren't followed have arrived already, however long they take to read.
 		if c.follow {
 			now, polled = now.Add(min(time.Since(polled), c.maxStep)), time.Now()
@@ -98,7 +98,7 @@ func (c collector) read(ctx context.Context, inputs []*input) error {
 
 		caughtUp := true
 		for _, in := range inputs {
-			size, err := c.readChunk(in, buffer)
+			size, err := c.readChunk(ctx, in, buffer)
 			caughtUp = caughtUp && size == 0 && err == nil
 			switch err {
 			case nil:
@@ -110,6 +110,7 @@ func (c collector) read(ctx context.Context, inputs []*input) error {
 				return err
 			}
 		}
+		inputs = slices.DeleteFunc(inputs, func(in *input) bool { return len(in.files) == 0 })
 		if err := c.print(c.joiner.Tick(now)); err != nil {
 			return err
 		}
@@ -118,22 +119,45 @@ func (c collector) read(ctx context.Context, inputs []*input) error {
 			if !c.follow {
 				break
 			}
-			time.Sleep(pollInterval)
+			if err := awaitNextPoll(inputs...); err != nil {
+				return err
+			}
 		}
 	}
 	return nil
 }
 
 // readChunk returns io.EOF if the input's source is to be closed now.
-func (c collector) readChunk(in *input, buffer []byte) (int, error) {
+func (c collector) readChunk(ctx context.Context, in *input, buffer []byte) (int, error) {
 	if c.follow {
 		return in.follow(buffer)
 	}
-	size, err := in.files[0].read(buffer)
-	if err == io.EOF {
-		return 0, nil // These sources are closed together, when all have been read.
+
+	// A silent pipe is waited for, so that no bytes means the end. These sources are closed together,
+	// when all have been read.
+	for ctx.Err() == nil {
+		size, err := in.files[0].read(buffer)
+		if err == io.EOF {
+			break
+		}
+		if size > 0 || err != nil {
+			return size, err
+		}
+		if err := awaitNextPoll(in); err != nil {
+			return 0, err
+		}
 	}
-	return size, err
+	return 0, nil
+}
+
+// awaitNextPoll ends early for a pipe, which holds so little that its writer would be kept waiting.
+func awaitNextPoll(inputs ...*input) error {
+	var files []*logFile
+	for _, in := range inputs {
+		files = append(files, in.files[0])
+	}
+	_, err := awaitPipes(pollInterval, files...)
+	return err
 }
 
 // print takes the results of a call to the joiner.

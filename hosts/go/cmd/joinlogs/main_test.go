@@ -494,7 +494,7 @@ func TestEachPipeGoesAtItsOwnPace(t *testing.T) {
 				case p.writer == nil:
 					p.writer = openWriter(t, p.path)
 				case random.IntN(3) > 0:
-					half := []string{"", "half "}[random.IntN(2)]
+					half := []string{"", "INFO half "}[random.IntN(2)]
 					write(t, p.writer, "ERROR failed\n"+half)
 					id++
 					s.expect(p.path, id, joiner.Quiet, p.held+"ERROR failed\n")
@@ -539,4 +539,36 @@ func (s session) expectHeldAtSignal(source string) {
 	s.interrupt()
 	s.expect(source, 2, joiner.Closed, "ERROR two\n  half")
 	s.expectEnd()
+}
+
+func TestAPipeIsReadToItsEnd(t *testing.T) {
+	t.Parallel()
+	for _, follow := range []string{"-follow=true", "-follow=false"} {
+		s, pipe := startCommand(t, os.Interrupt, follow, "-quiet=1h", "/dev/stdin")
+		write(t, pipe, "INFO one\nERROR two\n")
+		s.expect("/dev/stdin", 1, joiner.NextEntry, "INFO one\n")
+		time.Sleep(2 * pollInterval)
+		write(t, pipe, "  half")
+		check(t, pipe.Close())
+		s.expect("/dev/stdin", 2, joiner.Closed, "ERROR two\n  half")
+		s.expectEnd()
+
+		s, pipe = startCommand(t, os.Interrupt, follow, "/dev/stdin")
+		check(t, pipe.Close())
+		s.expectEnd()
+	}
+}
+
+func TestAFileIsStillFollowedAfterAPipeHasEnded(t *testing.T) {
+	t.Parallel()
+	pipePath, path := newNamedPipe(t), newLog(t, "")
+	s := startFollowing(t, 10*time.Millisecond, pipePath, path)
+	pipe := openWriter(t, pipePath)
+	write(t, pipe, "half")
+	check(t, pipe.Close())
+	s.expect(pipePath, 1, joiner.Closed, "half")
+
+	time.Sleep(2 * pollInterval)
+	appendTo(t, path, "INFO two\n")
+	s.expect(path, 2, joiner.Quiet, "INFO two\n")
 }
