@@ -8,8 +8,8 @@
 - **Is a line such as `#0 …` or `save(order)` a frame that ends a message?** Other programs print such
   lines too, so it counts as unmarked text. PHP and Go print a sure frame before theirs.
 - **Should a habit hide entries that only resemble it?** After three lines like `[shop] next run at
-  10:00:00`, each `[shop] ran` joins the entry before, up to 64 of them. So does logrus's `ERRO[0001]`
-  after three `INFO[0000]`. A stricter habit would split more messages of several lines.
+  10:00:00`, each `[shop] ran` joins the entry before, up to 64 of them. A stricter habit would split
+  more messages of several lines.
 - **Should a syntax error in Python's main script start an entry?** It has no `Traceback` line, so its
   frame joins the entry before, and `SyntaxError:` starts another. Joining those two would need a frame
   to start an entry sometimes.
@@ -51,6 +51,9 @@
 - Causes, frames, blank lines and lines that only close brackets always do. src/trace.stet lists them.
 - So does a line that's indented deeper than the entry's first. A header, which is a timestamp, a level
   or a JSON or logfmt record, has to be more than one space deeper.
+- `TRAC`, `DEBU`, `INFO`, `WARN`, `ERRO`, `FATA` or `PANI` at the start of a line, directly before `[`,
+  is a level, as logrus writes it. Color codes may come before the word, and between it and the bracket.
+  The last four report trouble.
 - A line that begins with `SEVERE: `, `WARNING: `, `INFO: `, `CONFIG: `, `FINE: `, `FINER: ` or `FINEST: `
   joins the line directly before it, if that begins in the form `Jan 06, 2027 6:11:57 AM `, as Java's
   built-in logger writes. Neither may be indented. It continues that entry even after a quiet period.

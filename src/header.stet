@@ -1,5 +1,7 @@
 // Recognizes the headers that common loggers put at the start of an entry.
 
+import ./color { without_leading_colors }
+
 pub type Header = timestamp | level | record
 
 const digits = ascii_set("0123456789")
@@ -8,6 +10,16 @@ const alphanumerics = ascii_set_where(c => c is 'a'..='z' | 'A'..='Z' | '0'..='9
 const levels: List<Text> = [
   "INFO", "ERROR", "WARN", "WARNING", "DEBUG", "TRACE", "FATAL", "SEVERE", "CRITICAL", "NOTICE",
 ]
+
+pub table LogrusLevel | word: Str | is_trouble: Bool {
+  trac                | "TRAC"    | false
+  debu                | "DEBU"    | false
+  info                | "INFO"    | false
+  warn                | "WARN"    | true
+  erro                | "ERRO"    | true
+  fata                | "FATA"    | true
+  pani                | "PANI"    | true
+}
 
 const months: List<Text> = [
   "Jan", "Feb", "Mar", "Apr", "May", "Jun", "Jul", "Aug", "Sep", "Oct", "Nov", "Dec",
@@ -30,7 +42,7 @@ const timestamp_reach = 80
 
 pub fn header_of(text: [u8]) -> Header? {
   if has_timestamp(text) or is_request(text) { return :timestamp }
-  if has_level(text) { return :level }
+  if has_level(text) or logrus_level(text) is not none { return :level }
   if is_record(text) { return :record }
   none
 }
@@ -88,6 +100,12 @@ pub fn is_json_object(text: [u8]) -> Bool { text.starts_with("\{\"") }
 pub fn glog_level(text: [u8]) -> u8? {
   letter = try text.first()
   if letter is 'I' | 'W' | 'E' | 'F' and has_form(text[1..], "9999 ") { letter } else { none }
+}
+
+// Returns the level that begins a header such as "ERRO[0001]". A color may end before the bracket.
+pub fn logrus_level(text: [u8]) -> LogrusLevel? {
+  if text.size < 4 or without_leading_colors(text[4..]).first() != '[' { return none }
+  LogrusLevel.all.first_where(level => text.starts_with(level.word))
 }
 
 // Java's built-in logger begins a record with a line such as "Jan 06, 2027 6:11:57 AM shop.Orders".

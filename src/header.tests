@@ -31,6 +31,11 @@ test "the text of a message isn't a header" {
       "Error: not found",
       "INFORMATION_SCHEMA.TABLES",
       "ERROR_CODE=5",
+      "ERRO",
+      "ERRO [0001] failed",
+      "erro[0001] failed",
+      "TRACK[1] is empty",
+      "ERRO\u{1B}[0m failed",
       `{"name":"level"}`,
       "time is up",
       "could not parse [06/Jan/2027:10:00:00 +0000]",

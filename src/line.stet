@@ -1,5 +1,6 @@
 // Says what a line looks like on its own, whatever came before it.
 
+import ./color { without_leading_colors }
 import ./header { Header, header_of }
 import ./trace
 
@@ -40,7 +41,6 @@ pub data Line {
 const tab_width = 8
 const group_margin = 2
 const indentation = ascii_set(" \t")
-const color_parameters = ascii_set("0123456789;")
 const closers = ascii_set(")]};,")
 
 // Causes are spelled out, so that a slip in recognizing one can't hide from the claims. That leaves
@@ -94,20 +94,6 @@ pub fn examine(bytes: [u8]) -> Line {
   kind = kind_of(text, margin.size > 0)
   indent = if kind is :group_traceback { max(columns - group_margin, 0) } else { columns }
   Line { indent, plain, text, kind, is_long: bytes.size > examined_size }
-}
-
-fn without_leading_colors(bytes: [u8]) -> [u8] {
-  claim result.size <= bytes.size
-  claim if bytes.first() != 0x1B { result == bytes }
-
-  var at = 0
-  while bytes.get(at) == 0x1B and bytes.get(at + 1) == '[' {
-    end = bytes.skip(at + 2, color_parameters)
-    if bytes.get(end) != 'm' { break }
-    at = end + 1
-  }
-
-  bytes[at..]
 }
 
 fn kind_of(text: [u8], is_indented: Bool) -> Kind {

@@ -1,6 +1,6 @@
 // Recognizes the lines of stack traces. Each function takes a line without its indentation.
 
-import ./header { glog_level }
+import ./header { glog_level, logrus_level }
 
 const digits = ascii_set("0123456789")
 const hex_digits = ascii_set("0123456789abcdef")
@@ -227,6 +227,7 @@ fn starts_with_digit(text: [u8]) -> Bool { text.first() is some(first) and digit
 pub fn reports_trouble(text: [u8]) -> Bool {
   if text.ends_with(":") or text.contains("ERR") or text.contains("WRN") { return true }
   if glog_level(text) is some(level) and level != 'I' { return true }
+  if logrus_level(text) is some(level) and level.is_trouble { return true }
   lower = text.lower_ascii()
   trouble_words.any(word => lower.contains(word))
 }
