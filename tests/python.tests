@@ -52,6 +52,38 @@ test "a chain of more than 64 exceptions is one event" {
   expect_marked(">" + rest + "|\n| {during}\n|\n|{rest}".repeat(70) + "> ready")
 }
 
+test "a syntax error in the main script starts an entry, or joins one that reports trouble" {
+  expect_marked("""
+    > 2027-01-06 10:00:00 INFO starting worker
+    >   File "/app/s.py", line 1
+    |     print("a"
+    |          ^
+    | SyntaxError: '(' was never closed
+    > 2027-01-06 10:00:01 ERROR worker failed
+    |   File "/app/s.py", line 2
+    |     x = 1
+    | IndentationError: unexpected indent
+    > 2027-01-06 10:00:02 INFO restarting
+    """)
+}
+
+test "a syntax error's place is a frame inside a traceback, and begins another after it" {
+  expect_marked("""
+    > Traceback (most recent call last):
+    |   File "/app/m.py", line 1, in <module>
+    |     import s
+    |   File "/app/s.py", line 1
+    |     print("a"
+    |          ^
+    | SyntaxError: '(' was never closed
+    >   File "/app/s.py", line 1
+    |     print("a"
+    |          ^
+    | SyntaxError: '(' was never closed
+    > ready
+    """)
+}
+
 table Link | text: Str {
   context  | "\nDuring handling of the above exception, another exception occurred:\n\n"
   cause    | "\nThe above exception was the direct cause of the following exception:\n\n"
