@@ -96,8 +96,22 @@ table LastLine | text: Str {
   no_message   | "KeyboardInterrupt\n"
 }
 
+// What follows the place of code that doesn't compile.
+table Syntax  | text: Str {
+  marked      | "    print(1\n         ^\nSyntaxError: '(' was never closed\n"
+  unmarked    | "    x = 1\nIndentationError: unexpected indent\n"
+  blank       | "    \n    ^\nSyntaxError: unexpected EOF while parsing\n"
+  unquoted    | "SyntaxError: 'return' outside function\n"
+  like_header | "    DEBUG = True\nTabError: inconsistent use of tabs and spaces in indentation\n"
+}
+
 // How one exception is printed. A remote one is quoted from another process.
-type Raised = plain(LastLine) | group(LastLine) | remote(LastLine)
+type Raised =
+  | plain(LastLine)
+  | group(LastLine)
+  | remote(LastLine)
+  | bad_script(Syntax)
+  | bad_import(Syntax)
 
 // One that's chained may have no traceback.
 type Chained = raised(Raised) | untraced(LastLine) | untraced_group
@@ -115,6 +129,8 @@ fn traceback(last: LastLine) -> Text {
   "Traceback (most recent call last):\n  File \"a.py\", line 1\n    save()\n{last.text}"
 }
 
+fn syntax_error(syntax: Syntax) -> Text { "  File \"s.py\", line 12\n{syntax.text}" }
+
 fn group_body(member: LastLine) -> Text {
   "  | ExceptionGroup: many (1 sub-exception)\n  +-+---------------- 1 ----------------\n"
     + traceback(member).lines().map(line => "    | {line}\n").join("")
@@ -130,6 +146,10 @@ fn Raised.text(self) -> Text {
     :remote(last) => "multiprocessing.pool.RemoteTraceback: \n\"\"\"\n{traceback(last)}\"\"\"\n"
       + Link.cause.text
       + traceback(last)
+    :bad_script(syntax) => syntax_error(syntax)
+    :bad_import(syntax) =>
+      "Traceback (most recent call last):\n  File \"a.py\", line 1, in <module>\n    import s\n"
+        + syntax_error(syntax)
   }
 }
 
