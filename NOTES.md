@@ -10,9 +10,6 @@
 - **Should a habit hide entries that only resemble it?** After three lines like `[shop] next run at
   10:00:00`, each `[shop] ran` joins the entry before, up to 64 of them. A stricter habit would split
   more messages of several lines.
-- **Should a syntax error in Python's main script start an entry?** It has no `Traceback` line, so its
-  frame joins the entry before, and `SyntaxError:` starts another. Joining those two would need a frame
-  to start an entry sometimes.
 - **Should more count as a cause or a crash?** Logback's `Wrapped by:`, Rust's stack overflow, and Node's
   place in a script with no suffix outside a bin folder are unmarked text, so they may be split.
 
@@ -72,6 +69,11 @@
   so far calls for it.
 - A Python exception group is a traceback, and the two spaces before it aren't indentation. So is a
   `RemoteTraceback:` from a pool of processes, with the traceback that it quotes.
+- Where no Python traceback is under way, a line `  File "…", line 12` begins one, if it has exactly two
+  spaces before it and only its line ending after the number. Those spaces aren't indentation. Inside a
+  traceback it's a frame.
+- For that rule, a traceback is under way until its next unindented line. One whose `Traceback` line is
+  missing, or follows a header, is known by a frame that begins `  File "`, and a quiet period ends it too.
 - Unmarked text joins between a crash, or an exception that's named with its package, and the first
   frame. It also joins where a trace calls for it: as the last line of a Python traceback, after a
   chaining sentence, or as the message of a Rust panic.

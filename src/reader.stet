@@ -60,6 +60,8 @@ pub type Reader {
   is_after_date_line: Bool = false,
   // Whether the last line began a Rust panic.
   is_after_panic_line: Bool = false,
+  // Whether a Python traceback is under way, even one whose first line wasn't seen.
+  is_in_traceback: Bool = false,
   // Whether the entry has a common logger's header, or the source's usual opening.
   has_header: Bool = false,
   stage: Stage = :plain,
@@ -96,7 +98,12 @@ pub fn Reader.new() -> Reader { Reader {} }
 
 // Notes a quiet period between two lines. A logger writes an entry all at once, so after that only
 // a line that's plainly marked can continue it.
-pub fn Reader.pause(edit self) { @is_after_pause = true }
+pub fn Reader.pause(edit self) {
+  @is_after_pause = true
+
+  // Frames alone may have been a dump of the stack, which has no last line to wait for.
+  if @stage is not :last_line { @is_in_traceback = false }
+}
 
 // Notes a quiet period anywhere, which ends a message unless it falls inside the error line itself.
 pub fn Reader.end_message(edit self, is_mid_line: Bool) {
@@ -117,7 +124,7 @@ pub fn Reader.read(edit self, bytes: [u8]) -> Reading {
   claim if is_cause(bytes) { result.verdict is :continues and result.outcome is :joins }
   claim if result.outcome is :waits { @has_counted(old self, 1, bytes.size) }
 
-  line = examine(bytes)
+  line = in_context(examine(bytes), @is_in_traceback)
   verdict = @judge(line)
   outcome = @follow_message(line, bytes.size, verdict)
   if line.kind is not :filler {
@@ -126,12 +133,29 @@ pub fn Reader.read(edit self, bytes: [u8]) -> Reading {
       :continues => @continue_entry(line)
     }
 
+    @is_in_traceback = @is_traceback_line(line, verdict)
     @is_after_pause = false
   }
 
   @is_after_date_line = is_java_date_line(line.plain)
   @is_after_panic_line = line.kind is :rust_panic and verdict is :starts
   Reading { verdict, outcome }
+}
+
+// A syntax error in Python's main script has no "Traceback" line, so its place stands for one.
+fn in_context(take line: Line, is_in_traceback: Bool) -> Line {
+  if line.kind is :frame and not is_in_traceback and trace.is_syntax_place(line.plain) {
+    Line { ..line, kind: :traceback, indent: 0 }
+  } else {
+    line
+  }
+}
+
+// Whether the line is part of a Python traceback, and not its last.
+fn Reader.is_traceback_line(self, line: Line, verdict: Verdict) -> Bool {
+  (line.kind is :traceback and not @is_indented(line))
+    or trace.is_python_frame(line.plain)
+    or (@is_in_traceback and verdict is :continues and line.indent > 0)
 }
 
 // Takes more of a long line, which only matters for its size.

@@ -204,6 +204,52 @@ test "a log that begins inside a traceback keeps the rest of it together" {
     """)
 }
 
+const syntax_place = `  File "s.py", line 12`
+
+test "a syntax error's place may have any path, and may end with CR LF" {
+  place = each(`  File "<string>", line 1`, `  File "a "b", c.py", line 1`, "{syntax_place}\r")
+  expect Reader.new().read("{place}\n").verdict == :starts
+}
+
+test "a line that's only like a syntax error's place is a frame" {
+  line = each(
+    ` File "s.py", line 12`,
+    `   File "s.py", line 12`,
+    "\tFile \"s.py\", line 12",
+    `  File "s.py", line 12, in f2`,
+    `  File "s.py", line 12:`,
+    `  File "s.py", line`,
+    `  File "s.py", row 12`,
+    `  File ", line 12`,
+  )
+  expect_entries("> ready\n| {line}\n> SyntaxError: bad")
+}
+
+test "a syntax error's place is a frame in a traceback whose first line wasn't seen" {
+  expect_entries(
+    each("", "> INFO:shop:Traceback (most recent call last):\n")
+      + "|   File \"m.py\", line 1, in <module>\n|     import s\n| {syntax_place}"
+  )
+}
+
+test "a pause doesn't end a traceback, but parts a syntax error from anything else" {
+  frame = `  File "m.py", line 1, in <module>`
+  error = "{syntax_place}\n~\n| SyntaxError: bad"
+  expect_entries("> Traceback (most recent call last):\n| {frame}\n~\n| {error}")
+  expect_entries("> Stack (most recent call last):\n| {frame}\n~\n> {error}")
+  expect_entries("> ERROR long ago\n~\n> {error}")
+}
+
+test "a syntax error doesn't hide in a trace of another kind, or after a quoted traceback" {
+  before = each(
+    "> thread 'main' panicked at r.rs:1:63:\n|",
+    "> java.io.IOException: closed\n| \tat a.B.c(B.java:1)",
+    "> INFO it said\n|   Traceback (most recent call last):\n|   {syntax_place}\n|   KeyError: 1",
+    "> Error: first\n> retrying",
+  )
+  expect_entries("{before}\n> {syntax_place}\n| SyntaxError: bad")
+}
+
 test "a Go panic keeps every goroutine" {
   expect_entries("""
     > 2027/01/06 10:00:00 listening

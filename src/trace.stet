@@ -1,10 +1,12 @@
-// Recognizes the lines of stack traces. Each function takes a line without its indentation.
+// Recognizes the lines of stack traces. A `text` is a line without its indentation.
 
 import ./header { glog_level, logrus_level }
 
 const digits = ascii_set("0123456789")
 const hex_digits = ascii_set("0123456789abcdef")
 const word_marks = ascii_set(" <>!")
+const line_ends = ascii_set("\r\n")
+const python_frame_prefix = "  File \""
 
 const name_characters =
   ascii_set_where(c => c is 'a'..='z' | 'A'..='Z' | '0'..='9' | '_' | '$' | '.' | '\\')
@@ -113,6 +115,17 @@ pub fn is_chain_link(text: [u8]) -> Bool {
 }
 
 pub fn is_traceback(text: [u8]) -> Bool { text.starts_with("Traceback (most recent call last):") }
+
+// Whether a line begins just as Python's frames do.
+pub fn is_python_frame(line: [u8]) -> Bool { line.starts_with(python_frame_prefix) }
+
+// Matches `  File "s.py", line 12`. Unlike Python's other frames, it names no function.
+pub fn is_syntax_place(line: [u8]) -> Bool {
+  rest = line.strip_prefix(python_frame_prefix) else return false
+  (path, last_word) = rest.trim_chars(line_ends).cut_last(' ')
+  number = last_word else return false
+  path.ends_with("\", line") and not number.is_empty() and number.skip(0, digits) == number.size
+}
 
 pub fn is_group_traceback(text: [u8]) -> Bool {
   text.starts_with("+ Exception Group Traceback (most recent call last):")
