@@ -84,6 +84,7 @@ fn starts_with_any(text: [u8], prefixes: [Text]) -> Bool {
 pub spec fn has_cause_prefix(text: [u8]) -> Bool {
   text.starts_with("Caused by:")
     or text.starts_with("caused by:")
+    or text.starts_with("Wrapped by:")
     or text.starts_with("Suppressed: ")
     or text.starts_with("[cause]:")
     or text.starts_with("---> ")

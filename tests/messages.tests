@@ -242,6 +242,7 @@ table Follower | text: Str {
   flat_frame   | "at a.B.c(B.java:1)\n"
   backtrace    | "stack backtrace:\n"
   cause        | "Caused by: gone\n"
+  wrapper      | "Wrapped by: gone\n"
   node_cause   | "  [cause]: TypeError: x is null\n"
   chain_link   | "During handling of the above exception, another exception occurred:\n"
 }
