@@ -10,7 +10,7 @@
 - **Should a habit hide entries that only resemble it?** After three lines like `[shop] next run at
   10:00:00`, each `[shop] ran` joins the entry before, up to 64 of them. A stricter habit would split
   more messages of several lines.
-- **Should more count as a cause or a crash?** Logback's `Wrapped by:`, Rust's stack overflow, and Node's
+- **Should more count as a crash?** Rust's stack overflow and Node's
   place in a script with no suffix outside a bin folder are unmarked text, so they may be split.
 
 ## Rules that must always hold
@@ -46,6 +46,7 @@
 
 **What joins the entry before it**
 - Causes, frames, blank lines and lines that only close brackets always do. src/trace.stet lists them.
+  Logback's `Wrapped by:` is a cause in every way that `Caused by:` is.
 - So does a line that's indented deeper than the entry's first. A header, which is a timestamp, a level
   or a JSON or logfmt record, has to be more than one space deeper.
 - `TRAC`, `DEBU`, `INFO`, `WARN`, `ERRO`, `FATA` or `PANI` at the start of a line, directly before `[`,

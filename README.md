@@ -78,7 +78,7 @@ These hold for the Stet library, after any sequence of calls that return. The cl
 - **Pieces.** No event or piece is empty or over the size limit. An event's pieces are numbered 1, 2, 3, and have the same id, arrival time and `Continues`. The last has come by the close. An event that fits the limit is never cut, and nor is a line that fits.
 - **Ids.** No two events of a joiner have the same id, and none has 0.
 - **Causes.** An event whose first line is a recognized cause is the first since its source was opened, or has `Continues` set. If a push ends a cause's line, holds no other line and follows no quiet period, every line that was held is in one event with that cause. That leaves out a line that has already outgrown both the size limit and 1,024 bytes.
-- **What's recognized.** A line is a cause if, after any indentation and within its first 1,024 bytes, it begins with `Caused by:`, `caused by:`, `[cause]:` or one of Python's two chaining sentences, or with `Suppressed: ` or `---> ` and more text. Recognizing PHP's `Next`, or a cause after a color code, is only tested.
+- **What's recognized.** A line is a cause if, after any indentation and within its first 1,024 bytes, it begins with `Caused by:`, `caused by:`, `Wrapped by:`, `[cause]:` or one of Python's two chaining sentences, or with `Suppressed: ` or `---> ` and more text. Recognizing PHP's `Next`, or a cause after a color code, is only tested.
 - **`Continues`** is only set directly after an event that a quiet period ended, and names the first event of that one's entry.
 - **Quiet periods.** A tick returns every finished line of each quiet source, and nothing of any other. A push ends an event as quiet only if its source was. Neither a tick nor an empty push puts a quiet period off.
 - **What's held** of a source is at most the size limit, plus the larger of that and 1,024 bytes, plus 16 KiB, and at most 64 lines wait. It also remembers 2 KiB of earlier lines and 64 openings at most. That counts bytes of the log, and the memory that they take is only tested.

@@ -11,7 +11,9 @@ const python_frame_prefix = "  File \""
 const name_characters =
   ascii_set_where(c => c is 'a'..='z' | 'A'..='Z' | '0'..='9' | '_' | '$' | '.' | '\\')
 
-const cause_prefixes: List<Text> = ["Caused by:", "caused by:", "Suppressed: ", "[cause]:", "---> "]
+const cause_prefixes: List<Text> = [
+  "Caused by:", "caused by:", "Wrapped by:", "Suppressed: ", "[cause]:", "---> ",
+]
 
 const frame_prefixes: List<Text> = [
   "--- End of ",
