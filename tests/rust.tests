@@ -18,6 +18,20 @@ test "a second panic isn't the first one's message" {
   expect_marked("> {place}\n> {place}\n| no order\n> ERROR: no database")
 }
 
+test "a stack overflow is one event of its own, before the source has a habit and after" {
+  expect_marked("""
+    > thread 'main' has overflowed its stack
+    | fatal runtime error: stack overflow
+    > restarting
+    > 2027-01-06 10:00:00 INFO ok
+    > 2027-01-06 10:00:01 INFO ok
+    > 2027-01-06 10:00:02 INFO ok
+    |
+    > thread 'main' (3465) has overflowed its stack
+    | fatal runtime error: stack overflow, aborting
+    """)
+}
+
 // A message may say anything, so its first line is tried as each kind of line.
 table Message | text: Str {
   prose       | "no order"
