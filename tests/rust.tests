@@ -61,3 +61,28 @@ test "each panic is exactly one event, whatever its message" (panics: List<Panic
   for each_panic in panics { written += [each_panic.text(), "restarting\n"] }
   expect whole_texts(events_of(written.join(""), 100_000, 100_000)) == written
 }
+
+table Thread | text: Str {
+  main       | "thread 'main'"
+  numbered   | "thread '<unknown>' (3465)"
+  misleading | "thread 'it panicked at noon'"
+}
+
+// All that follows the thread's name.
+table Crash   | text: Str {
+  panicked    | " panicked at r.rs:1:63:\nno order\n"
+  on_one_line | " panicked at 'no order', r.rs:1:63\nstack backtrace:\n"
+  overflowed  | " has overflowed its stack\nfatal runtime error: stack overflow, aborting\n"
+  with_cr_lf  | " has overflowed its stack\r\nfatal runtime error: stack overflow\r\n"
+}
+
+test "each crash is exactly one event, whatever the habit" (crashes: List<(Thread, Crash, Bool)>) {
+  entry = each("working\n", "10:00:00 working\n", "INFO working\n", "[shop] working\n")
+  var written = List<Text>.filled(4, entry)
+  for (thread, crash, then_works) in crashes {
+    written.push(thread.text + crash.text)
+    if then_works { written.push(entry) }
+  }
+
+  expect whole_texts(events_of(written.join(""), 100_000, 100_000)) == written
+}
