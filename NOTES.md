@@ -10,8 +10,8 @@
 - **Should a habit hide entries that only resemble it?** After three lines like `[shop] next run at
   10:00:00`, each `[shop] ran` joins the entry before, up to 64 of them. A stricter habit would split
   more messages of several lines.
-- **Should more count as a crash?** Rust's stack overflow and Node's
-  place in a script with no suffix outside a bin folder are unmarked text, so they may be split.
+- **Should more count as a crash?** Node's place in a script with no suffix outside a bin folder is
+  unmarked text, so it may be split.
 
 ## Rules that must always hold
 1. Nothing is lost, repeated or reordered: a source's events, end to end, are the bytes it pushed.
@@ -56,6 +56,8 @@
   joins the line directly before it, if that begins in the form `Jan 06, 2027 6:11:57 AM `, as Java's
   built-in logger writes. Neither may be indented. It continues that entry even after a quiet period.
   For a trace, both count as the entry's first line.
+- A line that begins with `thread '` and ends with ` has overflowed its stack` counts as the first line
+  of a Rust panic.
 - The line directly after a Rust panic's first is its message, even if it looks like a header or a
   crash, unless it's another Rust panic or a quiet period came between them.
 - Otherwise a header or a crash, such as `panic:` or `Exception in thread`, starts an entry. That holds

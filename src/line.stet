@@ -11,7 +11,7 @@ pub type Kind =
   | filler            // It's blank, or only closes brackets.
   | header(Header)    // It has a timestamp or a level, or is a structured record.
   | crash             // "Exception in thread …"
-  | rust_panic        // "thread 'main' panicked at …:"
+  | rust_panic        // "thread 'main' panicked at …:", or "… has overflowed its stack"
   | script_place      // "/app/index.js:12"
   | traceback         // "Traceback (most recent call last):"
   | group_traceback   // "  + Exception Group Traceback (most recent call last):"
@@ -110,6 +110,7 @@ fn kind_of(text: [u8], is_indented: Bool) -> Kind {
   if header_of(text) is some(header) { return :header(header) }
   if trace.is_frame(text, is_indented) { return :frame }
   if trace.is_crash(text) { return :crash }
+  if trace.is_rust_overflow(text) { return :rust_panic }
   if trace.is_rust_panic(text) {
     return if text.ends_with(":") { :rust_panic } else { :crash }
   }

@@ -175,6 +175,11 @@ pub fn is_rust_panic(text: [u8]) -> Bool {
   text.starts_with("thread '") and text.contains(" panicked at ")
 }
 
+// It reports a stack overflow in two lines as well.
+pub fn is_rust_overflow(text: [u8]) -> Bool {
+  text.starts_with("thread '") and text.ends_with(" has overflowed its stack")
+}
+
 // Node begins a crash with a place such as "/app/index.js:12", and then quotes that line.
 pub fn is_script_place(text: [u8]) -> Bool {
   if text.last() is not some('0'..='9') { return false }
