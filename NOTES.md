@@ -1,17 +1,7 @@
 # Notes
 
 ## Open questions
-- **Does an exception that's named inside a message end it?** An unindented line that names one, even
-  after other words, is taken as another exception, so a frame after it goes with that line. An
-  indented line is only quoted, whatever it says. But if the message has no room left for it, or a
-  quiet period falls before its end, it's an error line that begins a message of its own.
-- **Is a line such as `#0 …` or `save(order)` a frame that ends a message?** Other programs print such
-  lines too, so it counts as unmarked text. PHP and Go print a sure frame before theirs.
-- **Should a habit hide entries that only resemble it?** After three lines like `[shop] next run at
-  10:00:00`, each `[shop] ran` joins the entry before, up to 64 of them. A stricter habit would split
-  more messages of several lines.
-- **Should more count as a crash?** Node's place in a script with no suffix outside a bin folder is
-  unmarked text, so it may be split.
+None.
 
 ## Rules that must always hold
 1. Nothing is lost, repeated or reordered: a source's events, end to end, are the bytes it pushed.
@@ -64,6 +54,7 @@
   even if every line of a trace has its own header, as syslog and container runtimes add. The collector
   removes that wrapping before it pushes.
 - A Node crash starts with a place such as `/app/a.js:12` or `[eval]:1`, and has the code that it quotes.
+  The place of a script with no suffix outside a bin folder is unmarked text, so that crash may be split.
 - Go's crashes include its dump for a signal, such as `SIGQUIT: quit`. One for a stack overflow, a bad
   address or a lack of memory starts with the details, and the `fatal error:` line joins those.
 - An exception or a traceback joins an entry that has no trace yet, if its first line reports trouble,
@@ -93,6 +84,12 @@
 - It doesn't hold if a header, a crash, another exception or traceback, the source's usual opening, a
   quiet period or the close comes first. The lines are then grouped by the other rules, and keep their
   arrival times. Until it's known which, they wait, and so does the error's event.
+- A header, or an unindented line that names an exception, even after other words, ends a message, since
+  the log can't tell a quoted one from a new entry. The frames and causes below go with that line.
+- An indented line is only quoted, whatever it says. But if it names an exception, and the message has no
+  room left for it or a quiet period falls before its end, it's an error line that begins a message of
+  its own.
+- `#0 …` and `save(order)` are unmarked text in a message, and not frames that end it.
 - A line that would join by the other rules still does. So after a message, indentation is measured from
   the last of its lines that would have started an entry.
 
@@ -102,6 +99,8 @@
   need 4 and three quarters. Ordinary words are never a habit.
 - Once there's a habit, unmarked text without it joins the entry before. Until then it starts one.
   If the habit is records, a JSON object of over 1,024 bytes isn't joined for lacking it.
+- A habit may hide other entries that only resemble it. After three lines like `[shop] next run at
+  10:00:00`, each `[shop] ran` joins the entry before.
 - Unmarked text after a quiet period starts an entry. An opening that has done so in 2 of the last 16
   such entries starts one at other times too.
 - At most 64 unmarked lines join one entry, apart from those that a trace calls for. The next starts an

@@ -5,6 +5,11 @@ It joins indented lines, and the traces and chained causes of Java, .NET, Python
 
 An error's message of several lines stays with the error if a frame or a cause follows it, within 64 lines and 16 KiB. If nothing follows the text, the log can't tell more of the message from a new entry, so it may come out as separate events. That's usual for the last exception of a Python traceback, and for a Rust panic with no note or backtrace.
 
+It has three more limits:
+- A header, or an unindented line that names an exception, ends a message, since the log can't tell a quoted one from a new entry. The frames and causes below then go with that line. So it is with a line that begins a Python traceback, which includes a syntax error's `  File "s.py", line 1`.
+- A habit may hide other entries that only resemble it. After three lines like `[shop] next run at 10:00:00`, each `[shop] ran` joins the entry before, up to 64 of them.
+- A Node crash may be split if its script has no suffix and is outside a bin folder.
+
 ## Try it
 You need Stet, Go 1.24 and a C compiler. `joinlogs` is a small collector, and with `-follow` it keeps tailing its files. With or without that, one SIGINT or SIGTERM prints what's held and ends the run. A second ends it at once, and loses what hasn't been printed.
 

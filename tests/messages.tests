@@ -178,6 +178,18 @@ test "another entry ends a message, though it comes before the frame" {
   expect_marked("> Error: first\n> retrying\n> {other}\n| {frame}")
 }
 
+test "the frames and causes below a header or an exception in a message go with that line" {
+  quoted = each("ERROR refused", "the server said TypeError: x is null")
+  expect_marked("> Error: first\n> {quoted}\n| {frame}| Caused by: gone")
+  expect_marked("> Error: first\n|   {quoted}\n| more\n| {frame}| Caused by: gone")
+}
+
+test "a line that only might be a frame is unmarked text in a message" {
+  line = each("#0 main", "save(order)")
+  expect_marked("> Error: first\n> more\n> {line}")
+  expect_marked("> Error: first\n| {line}\n| more\n| {frame}")
+}
+
 test "the source's usual opening ends a message" {
   expect_marked("> shop: ran\n".repeat(4) + "| Caused by: x\n| more\n> shop: ran\n| {frame}")
 }
