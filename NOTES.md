@@ -4,6 +4,7 @@
 None.
 
 ## Rules that must always hold
+For a source with a wrapping, rules 1 to 6 and 9 are about each of its streams, and that stream's text.
 1. Nothing is lost, repeated or reordered: a source's events, end to end, are the bytes it pushed.
 2. Every line is in exactly one event.
 3. Sources never mix: what one source pushes has no effect on another's lines.
@@ -12,9 +13,11 @@ None.
    They share an id, which no other event has.
 6. No finished line is kept waiting once its source has been quiet for the quiet period, or has closed.
 7. How the collector happens to cut the bytes into pushes doesn't change the events.
-8. What a source holds is bounded, as README.md says, however long its lines and events are.
+8. What a source holds is bounded, as README.md says, whatever it's sent.
 9. Every line that `joinlogs` reads is in exactly one event, in its source's order, and no event has
    bytes from both sides of a rotation that it noticed.
+10. Apart from ids and labels, a stream's events are exactly those that its text would give as a plain
+    source, pushed and closed at the same times. So no text is lost, and streams never mix.
 
 ## Other rules
 **Lines and times**
@@ -34,6 +37,35 @@ None.
   time, so it doesn't.
 - Closing a source forgets what was learned of it. Ids are never used again.
 
+**Wrappings**
+- Before a source's first bytes, it may be given the wrapping `cri`, `docker` or `syslog`, which replaces
+  any that it had. An unknown one, or one after bytes, is refused and changes nothing. A close forgets it.
+- Each line of such a source is a record, with a time, a stream and text. A TIME is up to 64 bytes with
+  no space, and begins with four digits and `-`. Only the byte 0x20 is a space.
+- cri is `TIME STREAM FLAG TEXT`. STREAM is `stdout` or `stderr`. The text has the line's newline if the
+  flag is `F`, and not if it's `P`.
+- docker is a JSON object with the strings `log`, `stream` and `time`, the last two as for cri. Other
+  fields are ignored. The text is `log`, decoded, and half a surrogate pair becomes U+FFFD. A line that
+  isn't UTF-8 isn't JSON. Nor does one fit that repeats one of the three names, since text could be lost.
+- syslog is `TIME HOST TAG: TEXT`. TIME may also be `Jan  6 10:00:00` or `Jan 06 10:00:00`, with any
+  month's name and any digits. HOST and TAG are each 1 to 255 bytes with no space, and the stream is
+  `HOST TAG`. The text has the newline, and a tab for each `#011`.
+- Exactly one space comes before TEXT, and may be missing if TEXT is empty. A carriage return is text.
+- A line that doesn't fit, or is over 128 KiB with its newline, goes unchanged to the stream whose name
+  is empty, with no time.
+- A record arrives when its newline does, and does nothing if it has no text. An overlong line arrives
+  as it's pushed, once past 128 KiB.
+- At the close, an unfinished line is read as it stands, and gains no newline. It arrives at the time of
+  its source's last push.
+
+**Streams**
+- Each stream is joined as a source of its own, by all the other rules. The size limit counts only text.
+- A push that has bytes first ends the events of its source's quiet streams, as a tick would.
+- An event has its source's name, its stream and a stamp, which is the TIME of the record that held its
+  first byte. All its pieces have that stamp. With no wrapping, the stream and the stamp are empty.
+- A source has at most 256 open streams, counting the one whose name is empty. Text for another first
+  closes the one whose latest text is earliest in the log. A close or a tick takes them in that order too.
+
 **What joins the entry before it**
 - Causes, frames, blank lines and lines that only close brackets always do. src/trace.stet lists them.
   Logback's `Wrapped by:` is a cause in every way that `Caused by:` is.
@@ -51,8 +83,8 @@ None.
 - The line directly after a Rust panic's first is its message, even if it looks like a header or a
   crash, unless it's another Rust panic or a quiet period came between them.
 - Otherwise a header or a crash, such as `panic:` or `Exception in thread`, starts an entry. That holds
-  even if every line of a trace has its own header, as syslog and container runtimes add. The collector
-  removes that wrapping before it pushes.
+  even if every line of a trace has its own header, as syslog and container runtimes add, unless the
+  source has been given that wrapping.
 - A Node crash starts with a place such as `/app/a.js:12` or `[eval]:1`, and has the code that it quotes.
   The place of a script with no suffix outside a bin folder is unmarked text, so that crash may be split.
 - Go's crashes include its dump for a signal, such as `SIGQUIT: quit`. One for a stack overflow, a bad
@@ -107,6 +139,8 @@ None.
   entry, and the habit is learned afresh.
 
 **`joinlogs`**
+- `-wrapping NAME` is for all its inputs, also after a rotation. An unknown one ends the run with an
+  error before anything is read. It prints `stream` and `stamp` unless they're empty.
 - If a followed path comes to name something that can't be read, the old file is read to its end, what's
   held is printed, and the run ends with an error.
 - A file that has never had a size, as in /proc, hasn't become shorter.
