@@ -3,7 +3,7 @@
 // A panic would cost the collector every line that's being held.
 must only panic explicitly
 
-import ./src/event { Event, SizeLimit, are_well_cut, bytes_from, events_from, have_own_ids }
+import ./src/event { Dating, Event, SizeLimit, are_well_cut, bytes_from, events_from, have_own_ids }
 import ./src/history { is_complete, is_open, keeps_rules }
 import ./src/outbox { Outbox }
 import ./src/source { Source }
@@ -106,11 +106,11 @@ export fn Joiner.push(edit self, name: [u8], bytes: [u8], arrived: Moment) -> Li
   // A poll that found nothing doesn't put off the quiet period.
   if bytes.is_empty() { return [] }
 
-  edit source = @sources.get_or_insert_by(name, () => Source.new(name, @size_limit))
+  edit source = @sources.get_or_insert_by(name, () => Source.new(name, [], @size_limit))
 
   // This makes the events the same whether or not the collector called tick during a pause.
   source.tick(arrived, @quiet_period, edit @outbox)
-  source.push(bytes, arrived, edit @outbox)
+  source.push(bytes, Dating { arrived }, edit @outbox)
   @outbox.take_events()
 }
 

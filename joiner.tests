@@ -11,6 +11,7 @@ test "an event comes out when the next one starts" {
   [event] = joiner.push("app", "next\n", at(1)) else panic("expected one event")
   expect event.bytes.utf8() == "failed\n  detail\n\n" and event.source.utf8() == "app"
   expect event.id == 1 and event.arrived == at(0) and event.ending == :next_entry
+  expect event.stream.is_empty() and event.stamp.is_empty()
 }
 
 test "a line may arrive in parts, and is dated by its first byte" {

@@ -1,12 +1,12 @@
 // The lines that wait until it's known whether they're more of an error's message.
 
 import ./draft { Draft }
-import ./event { are_well_cut, bytes_from, completes_none, only_adds_to, only_end_by }
+import ./event { Dating, are_well_cut, bytes_from, completes_none, only_adds_to, only_end_by }
 import ./line { begins_with_cause, is_settled, stays_settled }
 import ./outbox { Outbox }
 
 // A line, and whether it starts an entry if it turns out to be no part of the message.
-data Waiting { bytes: List<u8>, arrived: Moment, starts: Bool }
+data Waiting { bytes: List<u8>, dating: Dating, starts: Bool }
 
 pub type Backlog { lines: List<Waiting> = [] }
   claim every line in @lines {
@@ -43,7 +43,7 @@ pub fn Backlog.ends_mid_line(self) -> Bool {
 }
 
 // Takes a line, or the next part of an unfinished one.
-pub fn Backlog.add(edit self, bytes: [u8], arrived: Moment, starts: Bool) {
+pub fn Backlog.add(edit self, bytes: [u8], dating: Dating, starts: Bool) {
   proved require not bytes.is_empty()
   proved require @is_settled() and (@ends_mid_line() or not begins_with_cause(bytes))
   claim @bytes() == (old self).bytes() + bytes
@@ -54,7 +54,7 @@ pub fn Backlog.add(edit self, bytes: [u8], arrived: Moment, starts: Bool) {
     proof stays_settled(@lines[@lines.size - 1].bytes, bytes)
     @lines[@lines.size - 1].bytes.extend(bytes)
   } else {
-    @lines.push(Waiting { bytes, arrived, starts })
+    @lines.push(Waiting { bytes, dating, starts })
   }
 }
 
@@ -104,6 +104,6 @@ pub fn Backlog.release(edit self, is_message: Bool, edit draft: Draft, edit outb
   lines = replace(edit @lines, [])
   for line in lines {
     if line.starts and not is_message { draft.finish(:next_entry, edit outbox) }
-    draft.add(line.bytes, line.arrived, edit outbox)
+    draft.add(line.bytes, line.dating, edit outbox)
   }
 }

@@ -1,7 +1,8 @@
 // The event that a source is building, which is cut into pieces if it grows too large.
 
 import ./event {
-  Ending, Event, SizeLimit, are_well_cut, bytes_from, completes_none, only_adds_to, only_end_by,
+  Dating, Ending, Event, SizeLimit, are_well_cut, bytes_from, completes_none, only_adds_to,
+  only_end_by,
 }
 import ./history {
   can_follow, is_needed_cut, is_unfinished, keeps_rules, may_continue, unfinished_bytes,
@@ -11,10 +12,11 @@ import ./outbox { Outbox }
 
 pub type Draft {
   pub readonly source: List<u8>,
+  pub readonly stream: List<u8>,
   pub readonly size_limit: SizeLimit,
   pub readonly id: Int = 0,
   piece: Int = 1,
-  arrived: Moment = Moment.epoch(),
+  dating: Dating = Dating {},
   // The id of the current entry's first event, once a pause has returned that.
   continues: Int? = none,
   // What hasn't been returned yet. It's empty only between events.
@@ -29,12 +31,13 @@ pub type Draft {
   claim if @bytes.is_empty() {
     not is_unfinished(@history) and may_continue(@history, @continues)
   } else {
-    can_follow(@history, last_piece(@id, @piece, @arrived, @bytes, @continues), @size_limit)
+    can_follow(@history, last_piece(@id, @piece, @dating, @bytes, @continues), @size_limit)
   }
 
-// The rules for a history don't look at the source.
-spec fn last_piece(id: Int, piece: Int, arrived: Moment, bytes: [u8], continues: Int?) -> Event {
-  Event { source: [], id, piece, arrived, bytes, ending: :closed, continues }
+// The rules for a history don't look at the source or the stream.
+spec fn last_piece(id: Int, piece: Int, dating: Dating, bytes: [u8], continues: Int?) -> Event {
+  Dating { arrived, stamp } = dating
+  Event { source: [], stream: [], id, piece, arrived, stamp, bytes, ending: :closed, continues }
 }
 
 // The id of the current entry's first event. An entry has more only if it goes on after a pause.
@@ -56,28 +59,31 @@ pub spec fn Draft.can_go_on(self) -> Bool {
 
 // Whether the event's id is kept for it, if its first piece is still to come.
 pub spec fn Draft.has_id(self, outbox: Outbox) -> Bool {
-  @bytes.is_empty() or @piece > 1 or outbox.is_reserved(@id, @source)
+  @bytes.is_empty() or @piece > 1 or outbox.is_reserved(@id, @source, @stream)
 }
 
 // Whether the events that were added to the outbox are just those that were added to the history,
-// and every source still has its id.
+// and every stream still has its id.
 pub spec fn Draft.records(self, before: Draft, old_outbox: Outbox, outbox: Outbox) -> Bool {
   @has_id(outbox)
-    and outbox.keeps_others(old_outbox, @source)
+    and @stream == before.stream
+    and outbox.keeps_others(old_outbox, @source, @stream)
     and old_outbox.events.is_prefix_of(outbox.events)
     and @history == before.history + outbox.events[old_outbox.events.size..]
     and every at in old_outbox.events.size..outbox.events.size {
-      outbox.events[at].source == @source
+      outbox.events[at].source == @source and outbox.events[at].stream == @stream
     }
 }
 
-pub fn Draft.new(source: [u8], size_limit: SizeLimit) -> Draft { Draft { source, size_limit } }
+pub fn Draft.new(source: [u8], stream: [u8], size_limit: SizeLimit) -> Draft {
+  Draft { source, stream, size_limit }
+}
 
 pub fn Draft.ends_mid_line(self) -> Bool { @bytes.last() is some(last) and last != '\n' }
 
 // Adds to the event, or begins one if there's none. A piece is only returned once more bytes
 // follow it, so an event's last piece is never empty.
-pub fn Draft.add(edit self, bytes: [u8], arrived: Moment, edit outbox: Outbox) {
+pub fn Draft.add(edit self, bytes: [u8], dating: Dating, edit outbox: Outbox) {
   proved require not bytes.is_empty() and @has_id(outbox)
   proved require @can_go_on() or (@bytes.is_empty() and not begins_with_cause(bytes))
   claim @source == old @source and only_adds_to(@source, old outbox.events, outbox.events)
@@ -103,9 +109,9 @@ pub fn Draft.add(edit self, bytes: [u8], arrived: Moment, edit outbox: Outbox) {
   }
 
   if @bytes.is_empty() {
-    @id = outbox.new_id(@source)
+    @id = outbox.new_id(@source, @stream)
     @piece = 1
-    @arrived = arrived
+    @dating = dating
   }
 
   var pending = replace(edit @bytes, [])
@@ -115,16 +121,18 @@ pub fn Draft.add(edit self, bytes: [u8], arrived: Moment, edit outbox: Outbox) {
     // What's left would keep the rules as the last piece.
     invariant can_follow(
       @history,
-      last_piece(@id, @piece, @arrived, pending[sent..], @continues),
+      last_piece(@id, @piece, @dating, pending[sent..], @continues),
       @size_limit,
     )
 
     end = sent + piece_size(pending[sent..sent + @size_limit])
     event = Event {
       source: @source,
+      stream: @stream,
       id: @id,
       piece: @piece,
-      arrived: @arrived,
+      arrived: @dating.arrived,
+      stamp: @dating.stamp,
       bytes: pending[sent..end],
       ending: :size_limit,
       continues: @continues,
@@ -157,9 +165,11 @@ pub fn Draft.finish(edit self, ending: Ending, edit outbox: Outbox) {
     bytes = replace(edit @bytes, [])
     event = Event {
       source: @source,
+      stream: @stream,
       id: @id,
       piece: @piece,
-      arrived: @arrived,
+      arrived: @dating.arrived,
+      stamp: @dating.stamp,
       bytes,
       ending,
       continues: @continues,

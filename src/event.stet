@@ -10,18 +10,26 @@ pub type Ending = next_entry | quiet | closed | size_limit
 // A log entry, with the lines that continue it, or one piece of an entry that's too large.
 pub data Event {
   source: List<u8>,
+  // Which of the source's writers it's from. It's empty if the source has no wrapping, and for
+  // lines that don't fit the wrapping.
+  stream: List<u8>,
   // The pieces of an event share an id, which no other event of the joiner has. The first is 1.
   id: Int,
   // Pieces are numbered from 1. An event that fits the size limit is its own piece 1.
   piece: Int,
   // When the event's first byte arrived.
   arrived: Moment,
-  // The lines exactly as they were pushed, with their line endings.
+  // The time, as written, of the record that held that byte. It's empty if the stream's name is.
+  stamp: List<u8>,
+  // The lines exactly as they were pushed, with their line endings and without any wrapping.
   bytes: List<u8>,
   ending: Ending,
   // If these lines belong to an entry that a quiet period has already returned, that event's id.
   continues: Int?,
 }
+
+// When some bytes arrived, and the time that their record gave, if they were in one.
+pub data Dating { arrived: Moment = Moment.epoch(), stamp: List<u8> = [] }
 
 // All that some events hold of one source, end to end.
 pub spec fn bytes_from(events: [Event], source: [u8]) -> [u8] {

@@ -61,6 +61,7 @@ spec fn is_next_piece(before: Event, event: Event, size_limit: Int) -> Bool {
   event.id == before.id
     and event.piece == before.piece + 1
     and event.arrived == before.arrived
+    and event.stamp == before.stamp
     and event.continues == before.continues
     and is_needed_cut(before.bytes, event.bytes, size_limit)
     // So an event that fits is never cut.

@@ -7,8 +7,9 @@ pub type Outbox {
   pub readonly events: List<Event> = [],
   // What earlier calls returned.
   pub readonly returned: ProofOnly<List<Event>> = proof_only([]),
-  // The ids that have been given out and are on no event yet, each with the source that has it.
-  reserved: ProofOnly<SpecMap<Int, List<u8>>> = proof_only(SpecMap()),
+  // The ids that have been given out and are on no event yet, each with the source and the stream
+  // that have it.
+  reserved: ProofOnly<SpecMap<Int, (List<u8>, List<u8>)>> = proof_only(SpecMap()),
 }
   claim have_own_ids(@returned + @events)
   claim every id: Int {
@@ -18,28 +19,33 @@ pub type Outbox {
     if event.piece == 1 { event.id <= @last_id and not @reserved.has(event.id) }
   }
 
-pub spec fn Outbox.is_reserved(self, id: Int, source: [u8]) -> Bool { @reserved.get(id) == source }
+pub spec fn Outbox.is_reserved(self, id: Int, source: [u8], stream: [u8]) -> Bool {
+  @reserved.get(id) is some(owner) and owner.0 == source and owner.1 == stream
+}
 
-// Whether a source has left the other sources' ids alone, and what earlier calls returned.
-pub spec fn Outbox.keeps_others(self, before: Outbox, source: [u8]) -> Bool {
+// Whether a stream has left all the others' ids alone, and what earlier calls returned.
+pub spec fn Outbox.keeps_others(self, before: Outbox, source: [u8], stream: [u8]) -> Bool {
   @returned == before.returned and every id: Int {
-    if before.reserved.get(id) is some(owner) and owner != source { @reserved.get(id) == owner }
+    if before.reserved.get(id) is some(owner) and not before.is_reserved(id, source, stream) {
+      @reserved.get(id) == owner
+    }
   }
 }
 
 pub fn Outbox.new() -> Outbox { Outbox {} }
 
-pub fn Outbox.new_id(edit self, source: [u8]) -> Int {
-  claim @is_reserved(result, source) and @keeps_others(old self, source) and @events == old @events
+pub fn Outbox.new_id(edit self, source: [u8], stream: [u8]) -> Int {
+  claim @is_reserved(result, source, stream) and @keeps_others(old self, source, stream)
+  claim @events == old @events
 
   @last_id += 1
-  @reserved = proof_only(@reserved.with_entry(@last_id, source))
+  @reserved = proof_only(@reserved.with_entry(@last_id, (source, stream)))
   @last_id
 }
 
 pub fn Outbox.add(edit self, take event: Event) {
-  proved require event.piece != 1 or @is_reserved(event.id, event.source)
-  claim @events == old @events + [event] and @keeps_others(old self, event.source)
+  proved require event.piece != 1 or @is_reserved(event.id, event.source, event.stream)
+  claim @events == old @events + [event] and @keeps_others(old self, event.source, event.stream)
 
   @reserved = proof_only(if event.piece == 1 { @reserved.without(event.id) } else { @reserved })
   @events.push(event)

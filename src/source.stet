@@ -1,10 +1,11 @@
-// Turns one source's bytes into lines, and its lines into events.
+// Turns one source's bytes into lines, and its lines into events. If a source has a wrapping,
+// each of its streams is one of these.
 
 import ./backlog { Backlog }
 import ./draft { Draft }
 import ./event {
-  Event, SizeLimit, added_by_one, are_well_cut, bytes_from, completes_none, only_adds_events_to,
-  only_adds_to, only_end_by,
+  Dating, Event, SizeLimit, added_by_one, are_well_cut, bytes_from, completes_none,
+  only_adds_events_to, only_adds_to, only_end_by,
 }
 import ./history { is_complete, is_open, keeps_rules }
 import ./line {
@@ -19,7 +20,7 @@ pub type Source {
   backlog: Backlog = Backlog.new(),
   // The start of a line that the reader hasn't seen yet, and when it began to arrive.
   partial: List<u8> = [],
-  line_arrived: Moment = Moment.epoch(),
+  line_dating: Dating = Dating {},
   pub readonly last_arrived: Moment = Moment.epoch(),
 }
   claim not @partial.has('\n')
@@ -83,20 +84,20 @@ spec fn moves_on(
       == bytes_from(old_outbox.events, name) + before.held() + added
 }
 
-pub fn Source.new(name: [u8], size_limit: SizeLimit) -> Source {
-  Source { draft: Draft.new(name, size_limit) }
+pub fn Source.new(name: [u8], stream: [u8], size_limit: SizeLimit) -> Source {
+  Source { draft: Draft.new(name, stream, size_limit) }
 }
 
-pub fn Source.push(edit self, bytes: [u8], arrived: Moment, edit outbox: Outbox) {
+pub fn Source.push(edit self, bytes: [u8], dating: Dating, edit outbox: Outbox) {
   proved require @is_ready(outbox)
   claim moves_on(old self, old outbox, bytes, self, outbox) and @is_ready(outbox)
   claim only_end_by(:next_entry, old outbox.events, outbox.events)
-  claim @last_arrived == arrived
+  claim @last_arrived == dating.arrived
   claim if (old self).ends_cause(bytes) {
     @waiting_lines() == 0 and completes_none(old outbox.events, outbox.events)
   }
 
-  @last_arrived = arrived
+  @last_arrived = dating.arrived
   var at = 0
   while at < bytes.size {
     invariant if (old self).ends_cause(bytes) {
@@ -110,7 +111,7 @@ pub fn Source.push(edit self, bytes: [u8], arrived: Moment, edit outbox: Outbox)
     }
 
     end = if bytes[at..].find('\n') is some(offset) { at + offset + 1 } else { bytes.size }
-    @add_fragment(bytes[at..end], arrived, edit outbox)
+    @add_fragment(bytes[at..end], dating, edit outbox)
     at = end
   }
 }
@@ -154,7 +155,7 @@ pub fn Source.close(edit self, edit outbox: Outbox) {
 
   if not @partial.is_empty() {
     line = replace(edit @partial, [])
-    add_line(edit @draft, edit @backlog, edit @reader, line, @line_arrived, edit outbox)
+    add_line(edit @draft, edit @backlog, edit @reader, line, @line_dating, edit outbox)
   }
 
   @backlog.release(false, edit @draft, edit outbox)
@@ -162,7 +163,7 @@ pub fn Source.close(edit self, edit outbox: Outbox) {
 }
 
 // Takes a whole line or a part of one.
-fn Source.add_fragment(edit self, fragment: [u8], arrived: Moment, edit outbox: Outbox) {
+fn Source.add_fragment(edit self, fragment: [u8], dating: Dating, edit outbox: Outbox) {
   proved require is_one_line(fragment)
   proved require @is_ready(outbox)
   claim moves_on(old self, old outbox, fragment, self, outbox) and @is_ready(outbox)
@@ -173,29 +174,30 @@ fn Source.add_fragment(edit self, fragment: [u8], arrived: Moment, edit outbox: 
 
   if @draft.ends_mid_line() or @backlog.ends_mid_line() {
     if @reader.read_rest(fragment.size) is :waits and @backlog.ends_mid_line() {
-      @backlog.add(fragment, @line_arrived, false)
+      @backlog.add(fragment, @line_dating, false)
     } else {
       @backlog.release(false, edit @draft, edit outbox)
-      @draft.add(fragment, @line_arrived, edit outbox)
+      @draft.add(fragment, @line_dating, edit outbox)
     }
 
     return
   }
 
   ends_line = fragment.last() == '\n'
-  if @partial.is_empty() { @line_arrived = arrived }
   if @partial.is_empty() and ends_line {
     // This usual case saves a copy.
-    add_line(edit @draft, edit @backlog, edit @reader, fragment, @line_arrived, edit outbox)
+    add_line(edit @draft, edit @backlog, edit @reader, fragment, dating, edit outbox)
     return
   }
+
+  if @partial.is_empty() { @line_dating = dating }
 
   // A line that's too long for one piece goes ahead without its end, so that a source with no
   // newlines can't fill the memory. It still waits for all that the reader looks at.
   @partial.extend(fragment)
   if ends_line or @partial.size > max(@draft.size_limit, examined_size) {
     line = replace(edit @partial, [])
-    add_line(edit @draft, edit @backlog, edit @reader, line, @line_arrived, edit outbox)
+    add_line(edit @draft, edit @backlog, edit @reader, line, @line_dating, edit outbox)
   }
 }
 
@@ -204,7 +206,7 @@ fn add_line(
   edit backlog: Backlog,
   edit reader: Reader,
   line: [u8],
-  arrived: Moment,
+  dating: Dating,
   edit outbox: Outbox,
 ) {
   proved require draft.has_id(outbox) and draft.can_go_on() and backlog.is_settled()
@@ -237,11 +239,11 @@ fn add_line(
   proof is_its_first_line(line)
   Reading { verdict, outcome } = reader.read(line)
   if outcome is :waits {
-    backlog.add(line, arrived, verdict is :starts)
+    backlog.add(line, dating, verdict is :starts)
     return
   }
 
   backlog.release(outcome is :joins, edit draft, edit outbox)
   if verdict is :starts { draft.finish(:next_entry, edit outbox) }
-  draft.add(line, arrived, edit outbox)
+  draft.add(line, dating, edit outbox)
 }

@@ -60,10 +60,12 @@ var endings = [...]Ending{
 // Event is a log entry, with the lines that continue it, or one piece of an entry that's too large.
 type Event struct {
 	Source  string
+	Stream  string    // Which of a wrapped source's writers it's from. It's empty for lines that don't fit the wrapping.
 	ID      int64     // The pieces of an event share an ID, which no other event has. The first is 1.
 	Piece   int64     // Pieces are numbered from 1. An event that fits the size limit is its own piece 1.
 	Arrived time.Time // When the event's first byte arrived, to the microsecond.
-	Bytes   []byte    // The lines exactly as they were pushed, with their line endings.
+	Stamp   string    // The time, as written, of the record that held that byte. It's empty if Stream is.
+	Bytes   []byte    // The lines exactly as they were pushed, with their line endings and without any wrapping.
 	Ending  Ending
 	// If these lines belong to an entry that a quiet period has already returned, Continues is that
 	// event's ID. Otherwise it's 0.
@@ -177,9 +179,11 @@ func (j *Joiner) collect(export func(*C.State, *C.joiner_EventList) C.joiner_Try
 		}
 		events = append(events, Event{
 			Source:    string(view(event.source)),
+			Stream:    string(view(event.stream)),
 			ID:        int64(event.id),
 			Piece:     int64(event.piece),
 			Arrived:   time.UnixMicro(int64(event.arrived)),
+			Stamp:     string(view(event.stamp)),
 			Bytes:     slices.Clone(view(event.bytes)),
 			Ending:    endings[event.ending],
 			Continues: continues,
