@@ -21,7 +21,7 @@ pub table LogrusLevel | word: Str | is_trouble: Bool {
   pani                | "PANI"    | true
 }
 
-const months: List<Text> = [
+pub const months: List<Text> = [
   "Jan", "Feb", "Mar", "Apr", "May", "Jun", "Jul", "Aug", "Sep", "Oct", "Nov", "Dec",
 ]
 
