@@ -1,8 +1,9 @@
 // Takes off the header that a container runtime or syslog puts on each line.
 
+import json { Json }
 import ./header { has_form, months }
 
-pub type Wrapping = cri | syslog
+pub type Wrapping = cri | docker | syslog
 
 // What one line of a wrapped source holds. The text needn't be a whole line, or only one.
 pub data Record { time: List<u8>, stream: List<u8>, text: List<u8> }
@@ -15,6 +16,7 @@ const max_name_size = 255
 pub fn unwrap(wrapping: Wrapping, line: [u8]) -> Record? {
   match wrapping {
     :cri => unwrap_cri(line)
+    :docker => unwrap_docker(line)
     :syslog => unwrap_syslog(line)
   }
 }
@@ -32,6 +34,15 @@ fn unwrap_cri(line: [u8]) -> Record? {
     ['P'] => Record { time, stream, text }
     else => none
   }
+}
+
+data DockerFields is Json { log: Text, stream: Text, time: Text }
+
+fn unwrap_docker(line: [u8]) -> Record? {
+  DockerFields { log, stream, time } = take try json.try_decode<DockerFields>(try line.utf8())
+  if not is_time(time) or not is_standard_stream(stream) { return none }
+
+  Record { time: time.into_bytes(), stream: stream.into_bytes(), text: log.into_bytes() }
 }
 
 // "TIME HOST TAG: TEXT"

@@ -40,6 +40,64 @@ test "lines that don't fit cri" {
   }
 }
 
+fn docker_line(fields: Str) -> Text { `{"time":"2027-01","stream":"stderr",` + fields + "}\n" }
+
+test "docker's text is its log, decoded, with no newline added" {
+  for (log, text) in [
+    (`"a\n"`, "a\n"),
+    (`"a"`, "a"),
+    (`""`, ""),
+    (`"a\nb\r\nc"`, "a\nb\r\nc"),
+    (`"\"\\\/\t\u003c#011"`, "\"\\/\t<#011"),
+    (`"é\u00e9\ud83d\ude00\u0000"`, "éé😀\u{0}"),
+    (`"cut \ud83d"`, "cut \u{FFFD}"),
+  ] {
+    expect shown(:docker, docker_line(`"log":` + log)) == "2027-01|stderr|{text}"
+  }
+}
+
+test "docker's fields may be in any order, and have space around them" {
+  line = ` { "stream": "stdout", "log": "a", "time": "2027-01" }` + each("", "\n", "\r\n")
+  expect shown(:docker, line) == "2027-01|stdout|a"
+}
+
+test "docker's other fields are ignored, whatever they hold" {
+  deep = "[".repeat(60_000) + "]".repeat(60_000)
+  for other in [`"attrs":{"log":"x"}`, `"n":1e999,"n":null`, `"Log":"}"`, `"deep":` + deep] {
+    expect shown(:docker, docker_line(other + `,"log":"a"`)) == "2027-01|stderr|a"
+  }
+}
+
+test "lines that don't fit docker" {
+  for fields in [
+    `"Log":"a"`,
+    `"log":null`,
+    `"log":1`,
+    `"log":"a","log":"b"`,
+    `"log":"\x"`,
+    `"log":"a",`,
+  ] {
+    expect shown(:docker, docker_line(fields)) is none
+  }
+
+  whole = docker_line(`"log":"a"`).trim()
+  for line in [
+    "",
+    "\n",
+    `["a","stdout","2027-01"]`,
+    whole[..whole.size - 1],
+    whole + whole,
+    whole.replace("stderr", "stdin"),
+    whole.replace("2027-01", "2027-01 10"),
+    whole.replace("2027-01", "2027-" + "x".repeat(60)),
+    whole.replace("2027-01", "today"),
+  ] {
+    expect shown(:docker, line) is none
+  }
+
+  expect unwrap(:docker, whole.bytes.replace(`"a"`, ['"', 0xFF, '"'])) is none
+}
+
 test "a time has up to 64 bytes" {
   (wrapping, rest) = each((Wrapping.cri, " stdout F a\n"), (Wrapping.syslog, " h p: a\n"))
   time = "2027-" + "x".repeat(59)
