@@ -38,6 +38,8 @@ spec fn is_counted(backlog: Backlog, reader: Reader) -> Bool {
 
 pub spec fn Source.name(self) -> [u8] { @draft.source }
 
+pub fn Source.stream(self) -> [u8] { @draft.stream }
+
 pub spec fn Source.size_limit(self) -> Int { @draft.size_limit }
 
 // The bytes that have been pushed and not yet returned.
