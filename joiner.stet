@@ -3,37 +3,47 @@
 // A panic would cost the collector every line that's being held.
 must only panic explicitly
 
-import ./src/event { Dating, Event, SizeLimit, are_well_cut, bytes_from, events_from, have_own_ids }
+import ./src/event { Event, SizeLimit, are_well_cut, bytes_from, events_from, have_own_ids }
 import ./src/history { is_complete, is_open, keeps_rules }
+import ./src/input { Input }
 import ./src/outbox { Outbox }
 import ./src/source { Source }
+import ./src/wrapped { Wrapped }
+import ./src/wrapping { Wrapping }
 
 // How long a source has to push nothing for its event to be complete.
 pub type QuietPeriod = Duration where it > 0s
+
+// Why a source can't be given a wrapping.
+pub type Refusal = unknown_wrapping | after_bytes
 
 // Holds the lines of each open source until their event is complete.
 pub type Joiner {
   size_limit: SizeLimit,
   quiet_period: QuietPeriod,
   // A name is bytes, since a file's path needn't be UTF-8.
-  sources: Map<List<u8>, Source> = Map(),
+  sources: Map<List<u8>, Input> = Map(),
   outbox: Outbox = Outbox.new(),
 }
-  claim every name, source in @sources {
-    source.name() == name and source.size_limit() == @size_limit
+  claim every name, input in @sources {
+    if input is :plain(source) { source.name() == name and source.size_limit() == @size_limit }
   }
 
   // These are the rules for pieces, for `continues` and for causes. Each call claims that it adds
   // just what it returns to a history, so they're about what the collector receives.
-  claim every _, source in @sources {
-    keeps_rules(source.history(), @size_limit) and is_open(source.history())
+  claim every _, input in @sources {
+    if input is :plain(source) {
+      keeps_rules(source.history(), @size_limit) and is_open(source.history())
+    }
   }
 
   // A source holds an event, an unfinished line and what may be a message, and remembers two lines.
-  claim every _, source in @sources {
-    source.held().size <= @size_limit + max(@size_limit, 1024) + 16 * 1024
-      and source.waiting_lines() <= 64
-      and source.copied_size() <= 2 * 1024
+  claim every _, input in @sources {
+    if input is :plain(source) {
+      source.held().size <= @size_limit + max(@size_limit, 1024) + 16 * 1024
+        and source.waiting_lines() <= 64
+        and source.copied_size() <= 2 * 1024
+    }
   }
 
   claim have_own_ids(@returned())
@@ -42,21 +52,23 @@ pub type Joiner {
     @size_limit == old @size_limit and @quiet_period == old @quiet_period
   }
 
-// The bytes of a source that have been pushed and not yet returned.
+spec fn Joiner.is_wrapped(self, name: [u8]) -> Bool { @sources.get(name) is some(:wrapped(_)) }
+
+// The bytes of a plain source that have been pushed and not yet returned.
 spec fn Joiner.held(self, name: [u8]) -> [u8] {
-  if @sources.get(name) is some(source) { source.held() } else { [] }
+  if @sources.get(name) is some(:plain(source)) { source.held() } else { [] }
 }
 
 spec fn Joiner.is_quiet(self, name: [u8], now: Moment) -> Bool {
-  @sources.get(name) is some(source) and now - source.last_arrived >= @quiet_period
+  @sources.get(name) is some(:plain(source)) and now - source.last_arrived >= @quiet_period
 }
 
 // All the events that have been returned, of every source.
 spec fn Joiner.returned(self) -> [Event] { @outbox.returned }
 
-// The events that have been returned for a source since it was opened.
+// The events that have been returned for a plain source since it was opened.
 spec fn Joiner.history(self, name: [u8]) -> [Event] {
-  if @sources.get(name) is some(source) { source.history() } else { [] }
+  if @sources.get(name) is some(:plain(source)) { source.history() } else { [] }
 }
 
 // Whether a closed source's events keep the rules, and the last of them has all its pieces.
@@ -80,37 +92,52 @@ export fn Joiner.new(size_limit: SizeLimit, quiet_period: QuietPeriod) -> Joiner
   Joiner { size_limit, quiet_period }
 }
 
+// Says that each line of a source is a record of "cri", "docker" or "syslog", until it's closed.
+export fn Joiner.set_wrapping(edit self, name: [u8], wrapping: [u8]) fails Refusal {
+  claim if fails { identical(self, old self) }
+  claim @leaves_others_alone(old self, name, []) and @returned() == (old self).returned()
+
+  known = Wrapping.from_name(wrapping.utf8_lossy()) else fail :unknown_wrapping
+  if @sources.get(name) is some(input) and input.has_begun() { fail :after_bytes }
+  @sources[name] = :wrapped(Wrapped.new(name, known, @size_limit))
+}
+
 // Takes the next bytes of a source, which may begin or end anywhere in a line, and returns the
 // events of that source that they complete. A source is opened by its first bytes.
 export fn Joiner.push(edit self, name: [u8], bytes: [u8], arrived: Moment) -> List<Event> {
-  claim bytes_from(result, name) + @held(name) == (old self).held(name) + bytes
+  claim @is_wrapped(name) == (old self).is_wrapped(name)
+  claim @is_wrapped(name) or bytes_from(result, name) + @held(name) == (old self).held(name) + bytes
   claim @leaves_others_alone(old self, name, result)
   claim @returned() == (old self).returned() + result
   claim are_well_cut(result, @size_limit)
-  claim @history(name) == (old self).history(name) + result
+  claim @is_wrapped(name) or @history(name) == (old self).history(name) + result
 
   // A cause puts every line that's held, waiting or not, in one event with it.
-  claim if old @sources.get(name) is some(before)
+  claim if old @sources.get(name) is some(:plain(before))
       and before.ends_cause(bytes)
       and not (old self).is_quiet(name, arrived) {
     result.all(event => event.ending is :size_limit)
-      and @sources.get(name) is some(after)
+      and @sources.get(name) is some(:plain(after))
       and after.waiting_lines() == 0
   }
 
   // Only a pause ends an event as quiet, and only bytes put the next pause off.
-  claim (old self).is_quiet(name, arrived) or every event in result { event.ending is not :quiet }
+  claim @is_wrapped(name)
+    or (old self).is_quiet(name, arrived)
+    or every event in result { event.ending is not :quiet }
   claim if bytes.is_empty() { identical(self, old self) }
-  claim bytes.is_empty() or (@sources.get(name) is some(source) and source.last_arrived == arrived)
+  claim bytes.is_empty()
+    or @is_wrapped(name)
+    or (@sources.get(name) is some(:plain(source)) and source.last_arrived == arrived)
 
   // A poll that found nothing doesn't put off the quiet period.
   if bytes.is_empty() { return [] }
 
-  edit source = @sources.get_or_insert_by(name, () => Source.new(name, [], @size_limit))
+  edit source = @sources.get_or_insert_by(name, () => :plain(Source.new(name, [], @size_limit)))
 
   // This makes the events the same whether or not the collector called tick during a pause.
   source.tick(arrived, @quiet_period, edit @outbox)
-  source.push(bytes, Dating { arrived }, edit @outbox)
+  source.push(bytes, arrived, edit @outbox)
   @outbox.take_events()
 }
 
@@ -118,27 +145,31 @@ export fn Joiner.push(edit self, name: [u8], bytes: [u8], arrived: Moment) -> Li
 // clock, so the collector calls this now and then.
 export fn Joiner.tick(edit self, now: Moment) -> List<Event> {
   claim every name: [u8] {
-    bytes_from(result, name) + @held(name) == (old self).held(name)
+    @is_wrapped(name) or bytes_from(result, name) + @held(name) == (old self).held(name)
   }
 
   claim every name: [u8] {
-    @history(name) == (old self).history(name) + events_from(result, name)
+    @is_wrapped(name) or @history(name) == (old self).history(name) + events_from(result, name)
   }
 
   claim @returned() == (old self).returned() + result
   claim are_well_cut(result, @size_limit)
 
   // However often it's called, it doesn't put a quiet period off.
-  claim every name, before in old @sources {
-    @sources.get(name)?.last_arrived == before.last_arrived
+  claim every name, input in old @sources {
+    if input is :plain(before) {
+      @sources.get(name) is some(:plain(after)) and after.last_arrived == before.last_arrived
+    }
   }
 
   // A quiet source has no finished line left, and any other gives up nothing.
-  claim every name, source in old @sources {
-    if now - source.last_arrived >= @quiet_period {
-      not @held(name).has('\n')
-    } else {
-      @held(name) == source.held()
+  claim every name, input in old @sources {
+    if input is :plain(source) {
+      if now - source.last_arrived >= @quiet_period {
+        not @held(name).has('\n')
+      } else {
+        @held(name) == source.held()
+      }
     }
   }
 
@@ -146,16 +177,19 @@ export fn Joiner.tick(edit self, now: Moment) -> List<Event> {
     invariant @outbox.returned == old @outbox.returned
     invariant every _, each in @sources { each.is_ready(@outbox) }
     invariant every name: [u8] {
-      @history(name) == (old self).history(name) + events_from(@outbox.events, name)
+      @is_wrapped(name)
+        or @history(name) == (old self).history(name) + events_from(@outbox.events, name)
     }
 
-    invariant every name, before in old @sources {
-      @sources.get(name) is some(after)
-        and if _rest.has(name) or now - before.last_arrived < @quiet_period {
-          identical(after, before)
-        } else {
-          not after.held().has('\n') and after.last_arrived == before.last_arrived
-        }
+    invariant every name, input in old @sources {
+      if input is :plain(before) {
+        @sources.get(name) is some(:plain(after))
+          and if _rest.has(name) or now - before.last_arrived < @quiet_period {
+            identical(after, before)
+          } else {
+            not after.held().has('\n') and after.last_arrived == before.last_arrived
+          }
+      }
     }
 
     source.tick(now, @quiet_period, edit @outbox)
@@ -166,11 +200,12 @@ export fn Joiner.tick(edit self, now: Moment) -> List<Event> {
 
 // Returns all that's held for a source, and forgets the source.
 export fn Joiner.close(edit self, name: [u8]) -> List<Event> {
-  claim bytes_from(result, name) == (old self).held(name) and @held(name).is_empty()
+  claim (old self).is_wrapped(name) or bytes_from(result, name) == (old self).held(name)
   claim @leaves_others_alone(old self, name, result)
   claim @returned() == (old self).returned() + result
   claim are_well_cut(result, @size_limit)
-  claim @is_whole_history((old self).history(name) + result) and not @sources.has(name)
+  claim (old self).is_wrapped(name) or @is_whole_history((old self).history(name) + result)
+  claim not @sources.has(name) and @held(name).is_empty()
 
   var source = @sources.swap_remove(name) else return []
   source.close(edit @outbox)
@@ -180,27 +215,34 @@ export fn Joiner.close(edit self, name: [u8]) -> List<Event> {
 // Closes every source.
 export fn Joiner.close_all(edit self) -> List<Event> {
   claim every name: [u8] {
-    bytes_from(result, name) == (old self).held(name) and @held(name).is_empty()
+    ((old self).is_wrapped(name) or bytes_from(result, name) == (old self).held(name))
+      and @held(name).is_empty()
   }
 
   claim @returned() == (old self).returned() + result
   claim are_well_cut(result, @size_limit) and @sources.is_empty()
   claim every name: [u8] {
-    @is_whole_history((old self).history(name) + events_from(result, name))
+    (old self).is_wrapped(name)
+      or @is_whole_history((old self).history(name) + events_from(result, name))
   }
 
   for _, edit source in @sources {
     invariant @outbox.returned == old @outbox.returned
     invariant every name, each in @sources { not _rest.has(name) or each.is_ready(@outbox) }
     invariant every name: [u8] {
-      bytes_from(@outbox.events, name) == if _rest.has(name) { [] } else { (old self).held(name) }
+      (old self).is_wrapped(name)
+        or bytes_from(@outbox.events, name)
+          == if _rest.has(name) { [] } else { (old self).held(name) }
     }
 
     invariant every name: [u8] {
       if _rest.has(name) {
         events_from(@outbox.events, name) == []
       } else {
-        (old self).is_whole_history((old self).history(name) + events_from(@outbox.events, name))
+        (old self).is_wrapped(name)
+          or (old self).is_whole_history(
+            (old self).history(name) + events_from(@outbox.events, name)
+          )
       }
     }
 
