@@ -40,13 +40,22 @@ type Options struct {
 	QuietPeriod time.Duration
 }
 
+// Wrapping names the header that a container runtime or syslog puts on each line of a log.
+type Wrapping string
+
+const (
+	CRI    Wrapping = "cri"    // TIME STREAM FLAG TEXT
+	Docker Wrapping = "docker" // {"log":TEXT,"stream":STREAM,"time":TIME}
+	Syslog Wrapping = "syslog" // TIME HOST TAG: TEXT
+)
+
 // Ending says why an Event ends where it does. After any but SizeLimit, the event is complete.
 type Ending string
 
 const (
 	NextEntry Ending = "next_entry" // The source started another entry.
 	Quiet     Ending = "quiet"      // The source was quiet for the quiet period.
-	Closed    Ending = "closed"     // The source was closed.
+	Closed    Ending = "closed"     // The source was closed, or its stream was, to make room for another.
 	SizeLimit Ending = "size_limit" // The event has another piece.
 )
 
@@ -79,10 +88,19 @@ var (
 	ErrClosed = errors.New("joiner: closed")
 	// ErrTime refuses a call, and leaves the Joiner as it was.
 	ErrTime = errors.New("joiner: the time is outside the years 0 to 9999")
+	// ErrUnknownWrapping refuses a call of SetWrapping, and leaves the Joiner as it was.
+	ErrUnknownWrapping = errors.New("joiner: the wrapping isn't cri, docker or syslog")
+	// ErrAfterBytes does the same.
+	ErrAfterBytes = errors.New("joiner: a wrapping has to come before the source's first bytes")
 	// ErrStopped means that the library ran out of memory or met a bug of its own. The lines that
 	// it held are lost, and every later call returns the same error.
 	ErrStopped = errors.New("joiner: the library stopped")
 )
+
+var refusals = [...]error{
+	C.joiner_Refusal_unknown_wrapping: ErrUnknownWrapping,
+	C.joiner_Refusal_after_bytes:      ErrAfterBytes,
+}
 
 // Joiner holds the lines of each open source until their event is complete. Any number of
 // goroutines may call it. Call Close to get the last events and free its memory.
@@ -114,6 +132,22 @@ func New(options Options) (*Joiner, error) {
 	return j, nil
 }
 
+// SetWrapping says that each line of a source is a record with a time, a stream and text. Each
+// stream's text is then joined as if it were a source. Call it before the source's first bytes, and
+// again after CloseSource, which forgets it.
+func (j *Joiner) SetWrapping(source string, wrapping Wrapping) error {
+	j.mutex.Lock()
+	defer j.mutex.Unlock()
+	var result C.joiner_NothingOrRefusal
+	err := j.call(func(s *C.State) C.joiner_TryStatus {
+		return C.joiner_try_Joiner_set_wrapping(&s.heap, &s.handle, lend([]byte(source)), lend([]byte(wrapping)), &result)
+	})
+	if err == nil && result.kind == C.joiner_NothingOrRefusal_failed {
+		return refusals[*(*C.joiner_Refusal)(unsafe.Pointer(&result.anon0))]
+	}
+	return err
+}
+
 // Push takes the next bytes of a source, which may begin or end anywhere in a line, and returns the
 // events of that source that they complete. It doesn't keep data.
 func (j *Joiner) Push(source string, data []byte, arrived time.Time) ([]Event, error) {
@@ -128,8 +162,8 @@ func (j *Joiner) Push(source string, data []byte, arrived time.Time) ([]Event, e
 	})
 }
 
-// Tick returns the events of the sources that have been quiet for the quiet period. A Joiner has no
-// clock, so call this now and then, with a time from the clock that dates the pushes.
+// Tick returns the events of the sources and streams that have been quiet for the quiet period. A
+// Joiner has no clock, so call this now and then, with a time from the clock that dates the pushes.
 func (j *Joiner) Tick(now time.Time) ([]Event, error) {
 	moment, err := toMoment(now)
 	if err != nil {

@@ -18,6 +18,7 @@ func TestRunningOutOfMemoryStopsOnlyThatJoiner(t *testing.T) {
 		"Tick":        func(j *Joiner) ([]Event, error) { return j.Tick(start.Add(time.Second)) },
 		"CloseSource": func(j *Joiner) ([]Event, error) { return j.CloseSource(source) },
 		"Close":       (*Joiner).Close,
+		"SetWrapping": func(j *Joiner) ([]Event, error) { return nil, j.SetWrapping(source+"2", CRI) },
 	}
 	for name, call := range calls {
 		j, other := must(New(Options{})), must(New(Options{}))
