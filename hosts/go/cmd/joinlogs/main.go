@@ -24,6 +24,8 @@ const pollInterval = 50 * time.Millisecond
 
 type record struct {
 	Source    string        `json:"source"`
+	Stream    string        `json:"stream,omitempty"`
+	Stamp     string        `json:"stamp,omitempty"`
 	ID        int64         `json:"id"`
 	Piece     int64         `json:"piece"`
 	Ending    joiner.Ending `json:"ending"`
@@ -34,6 +36,7 @@ type record struct {
 func main() {
 	var options joiner.Options
 	follow := flag.Bool("follow", false, "keep reading as the files grow or are rotated, until interrupted")
+	wrapping := flag.String("wrapping", "", "what wraps each line of every file: cri, docker or syslog")
 	flag.DurationVar(&options.QuietPeriod, "quiet", 0, "the quiet period (default 1s)")
 	flag.IntVar(&options.SizeLimit, "size-limit", 0, "the most bytes in one piece (default 262144)")
 	flag.Parse()
@@ -45,13 +48,13 @@ func main() {
 
 	ctx, stop := signal.NotifyContext(context.Background(), os.Interrupt, syscall.SIGTERM)
 	context.AfterFunc(ctx, stop) // A second signal ends the program at once.
-	if err := run(ctx, flag.Args(), options, *follow, os.Stdout); err != nil {
+	if err := run(ctx, flag.Args(), options, joiner.Wrapping(*wrapping), *follow, os.Stdout); err != nil {
 		fmt.Fprintln(os.Stderr, "joinlogs:", err)
 		os.Exit(1)
 	}
 }
 
-func run(ctx context.Context, paths []string, options joiner.Options, follow bool, output io.Writer) error {
+func run(ctx context.Context, paths []string, options joiner.Options, wrapping joiner.Wrapping, follow bool, output io.Writer) error {
 	var inputs []*input
 	for index, path := range paths {
 		if slices.Contains(paths[:index], path) {
@@ -70,7 +73,7 @@ func run(ctx context.Context, paths []string, options joiner.Options, follow boo
 		return err
 	}
 	quiet := cmp.Or(options.QuietPeriod, joiner.DefaultQuietPeriod)
-	c := collector{joiner: j, output: bufio.NewWriter(output), follow: follow, maxStep: quiet / 4}
+	c := collector{joiner: j, output: bufio.NewWriter(output), wrapping: wrapping, follow: follow, maxStep: quiet / 4}
 	err = c.read(ctx, inputs)
 
 	// However the reading ended, what has been read is still printed.
@@ -78,9 +81,10 @@ func run(ctx context.Context, paths []string, options joiner.Options, follow boo
 }
 
 type collector struct {
-	joiner *joiner.Joiner
-	output *bufio.Writer
-	follow bool
+	joiner   *joiner.Joiner
+	output   *bufio.Writer
+	wrapping joiner.Wrapping // It's empty if there's none.
+	follow   bool
 	// The most that the joiner's time advances between two polls. A longer gap means that the collector
 	// was held up, as by a slow reader of its output, and not that the files were quiet.
 	maxStep time.Duration
@@ -88,6 +92,12 @@ type collector struct {
 
 // read takes a chunk from each input in turn, until they've all ended or ctx is done.
 func (c collector) read(ctx context.Context, inputs []*input) error {
+	for _, in := range inputs {
+		if err := c.setWrapping(in); err != nil {
+			return err
+		}
+	}
+
 	buffer := make([]byte, 64<<10)
 	now, polled := time.Now(), time.Now()
 	for ctx.Err() == nil && len(inputs) > 0 {
@@ -105,6 +115,9 @@ func (c collector) read(ctx context.Context, inputs []*input) error {
 				err = c.print(c.joiner.Push(in.path, buffer[:size], now))
 			case io.EOF:
 				err = c.print(c.joiner.CloseSource(in.path))
+				if err == nil && len(in.files) > 0 {
+					err = c.setWrapping(in) // The close forgot it.
+				}
 			}
 			if err != nil {
 				return err
@@ -125,6 +138,13 @@ func (c collector) read(ctx context.Context, inputs []*input) error {
 		}
 	}
 	return nil
+}
+
+func (c collector) setWrapping(in *input) error {
+	if c.wrapping == "" {
+		return nil
+	}
+	return c.joiner.SetWrapping(in.path, c.wrapping)
 }
 
 // readChunk returns io.EOF if the input's source is to be closed now.
@@ -168,7 +188,7 @@ func (c collector) print(events []joiner.Event, err error) error {
 	encoder := json.NewEncoder(c.output)
 	encoder.SetEscapeHTML(false)
 	for _, e := range events {
-		if err := encoder.Encode(record{e.Source, e.ID, e.Piece, e.Ending, e.Continues, string(e.Bytes)}); err != nil {
+		if err := encoder.Encode(record{e.Source, e.Stream, e.Stamp, e.ID, e.Piece, e.Ending, e.Continues, string(e.Bytes)}); err != nil {
 			return err
 		}
 	}
