@@ -205,23 +205,20 @@ func (j *Joiner) collect(export func(*C.State, *C.joiner_EventList) C.joiner_Try
 		return nil, err
 	}
 
-	events := slices.Grow([]Event(nil), int(list.size))
-	for _, event := range unsafe.Slice(list.data, list.size) {
-		var continues int64
-		if event.continues.is_some {
-			continues = int64(event.continues.value)
+	// An Event is large enough that copying it shows in BenchmarkPush, so each is filled in place.
+	returned := unsafe.Slice(list.data, list.size)
+	events := slices.Grow([]Event(nil), len(returned))[:len(returned)]
+	var source, stream string
+	for index := range returned {
+		from, to := &returned[index], &events[index]
+		source, stream = toName(from.source, source), toName(from.stream, stream)
+		to.Source, to.Stream = source, stream
+		to.ID, to.Piece = int64(from.id), int64(from.piece)
+		to.Arrived, to.Stamp = time.UnixMicro(int64(from.arrived)), string(view(from.stamp))
+		to.Bytes, to.Ending = slices.Clone(view(from.bytes)), endings[from.ending]
+		if from.continues.is_some {
+			to.Continues = int64(from.continues.value)
 		}
-		events = append(events, Event{
-			Source:    string(view(event.source)),
-			Stream:    string(view(event.stream)),
-			ID:        int64(event.id),
-			Piece:     int64(event.piece),
-			Arrived:   time.UnixMicro(int64(event.arrived)),
-			Stamp:     string(view(event.stamp)),
-			Bytes:     slices.Clone(view(event.bytes)),
-			Ending:    endings[event.ending],
-			Continues: continues,
-		})
 	}
 	return events, j.call(func(s *C.State) C.joiner_TryStatus {
 		return C.joiner_try_drop_EventList(&s.heap, &list)
@@ -255,6 +252,14 @@ func toMoment(t time.Time) (C.joiner_Moment, error) {
 		return 0, ErrTime
 	}
 	return C.joiner_Moment(t.UnixMicro()), nil
+}
+
+// toName saves an allocation if an event has the name of the one before it, as most do.
+func toName(list C.joiner_U8List, previous string) string {
+	if string(view(list)) == previous {
+		return previous
+	}
+	return string(view(list))
 }
 
 func lend(data []byte) C.joiner_Bytes {
