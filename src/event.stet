@@ -42,6 +42,39 @@ pub spec fn events_from(events: [Event], source: [u8]) -> [Event] {
   events.filter(event => event.source == source)
 }
 
+// All that some events of one source hold of one of its streams, end to end.
+pub spec fn text_from(events: [Event], stream: [u8]) -> [u8] {
+  last = events.last() else return []
+  text_from(events[..events.size - 1], stream) + if last.stream == stream { last.bytes } else { [] }
+}
+
+pub proof fn text_adds_up(first: [Event], second: [Event], stream: [u8]) {
+  claim text_from(first + second, stream) == text_from(first, stream) + text_from(second, stream)
+}
+
+// Events that are all of one stream add to its text what they add to their source's bytes.
+pub proof fn added_by_one_stream(
+  source: [u8],
+  stream: [u8],
+  before: [Event],
+  after: [Event],
+  name: [u8],
+) {
+  require before.is_prefix_of(after)
+  require every at in before.size..after.size {
+    after[at].source == source and after[at].stream == stream
+  }
+
+  claim bytes_from(before, source).is_prefix_of(bytes_from(after, source))
+  claim text_from(after, name)
+    == text_from(before, name)
+      + if name == stream {
+        bytes_from(after, source)[bytes_from(before, source).size..]
+      } else {
+        []
+      }
+}
+
 // Whether the events that were added, if any, hold nothing of another source.
 pub spec fn only_adds_to(source: [u8], before: [Event], after: [Event]) -> Bool {
   every other: [u8] {

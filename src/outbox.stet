@@ -1,6 +1,6 @@
 // Collects the events that one call returns, and gives out their ids.
 
-import ./event { Event, have_own_ids }
+import ./event { Event, are_well_cut, have_own_ids, only_adds_to }
 
 pub type Outbox {
   last_id: Size = 0,
@@ -30,6 +30,18 @@ pub spec fn Outbox.keeps_others(self, before: Outbox, source: [u8], stream: [u8]
       @reserved.get(id) == owner
     }
   }
+}
+
+// Whether all that has happened is that one source's streams have added events that fit the limit.
+pub spec fn Outbox.follows(self, before: Outbox, source: [u8], size_limit: Int) -> Bool {
+  @returned == before.returned
+    and before.events.is_prefix_of(@events)
+    and (every at in before.events.size..@events.size { @events[at].source == source })
+    and only_adds_to(source, before.events, @events)
+    and (are_well_cut(@events, size_limit) or not are_well_cut(before.events, size_limit))
+    and every id: Int {
+      if before.reserved.get(id) is some(owner) and owner.0 != source { @reserved.get(id) == owner }
+    }
 }
 
 pub fn Outbox.new() -> Outbox { Outbox {} }

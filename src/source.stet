@@ -5,7 +5,7 @@ import ./backlog { Backlog }
 import ./draft { Draft }
 import ./event {
   Dating, Event, SizeLimit, added_by_one, are_well_cut, bytes_from, completes_none,
-  only_adds_events_to, only_adds_to, only_end_by,
+  only_adds_events_to, only_adds_to, only_end_by, added_by_one_stream, text_from,
 }
 import ./history { is_complete, is_open, keeps_rules }
 import ./line {
@@ -57,6 +57,13 @@ pub spec fn Source.waiting_lines(self) -> Int { @backlog.line_count() }
 
 pub spec fn Source.copied_size(self) -> Int { @reader.copied_size() }
 
+// A source holds an event, an unfinished line and what may be a message, and remembers two lines.
+pub spec fn Source.is_bounded(self, size_limit: Int) -> Bool {
+  @held().size <= size_limit + max(size_limit, 1024) + 16 * 1024
+    and @waiting_lines() <= 64
+    and @copied_size() <= 2 * 1024
+}
+
 // Whether the bytes are a cause's line, or the rest of one that the reader hasn't seen yet.
 pub spec fn Source.ends_cause(self, bytes: [u8]) -> Bool {
   not @draft.ends_mid_line()
@@ -86,6 +93,51 @@ spec fn moves_on(
       == bytes_from(old_outbox.events, name) + before.held() + added
 }
 
+// The same, as the other streams of a wrapped source see it.
+pub spec fn Source.moves_stream_on(
+  self,
+  before: Source,
+  old_outbox: Outbox,
+  added: [u8],
+  outbox: Outbox,
+) -> Bool {
+  @name() == before.name()
+    and @stream() == before.stream()
+    and @size_limit() == before.size_limit()
+    and outbox.follows(old_outbox, @name(), @size_limit())
+    and outbox.keeps_others(old_outbox, @name(), @stream())
+    and text_from(outbox.events, @stream()) + @held()
+      == text_from(old_outbox.events, @stream()) + before.held() + added
+    and every other: [u8] {
+      other == @stream() or text_from(outbox.events, other) == text_from(old_outbox.events, other)
+    }
+}
+
+proof fn as_a_stream(
+  before: Source,
+  old_outbox: Outbox,
+  added: [u8],
+  after: Source,
+  outbox: Outbox,
+) {
+  require moves_on(before, old_outbox, added, after, outbox)
+  claim after.moves_stream_on(before, old_outbox, added, outbox)
+
+  added_by_one_stream(
+    after.name(),
+    after.stream(),
+    old_outbox.events,
+    outbox.events,
+    after.stream(),
+  )
+  prove every other: [u8] {
+    other == after.stream()
+      or text_from(outbox.events, other) == text_from(old_outbox.events, other)
+  } by {
+    added_by_one_stream(after.name(), after.stream(), old_outbox.events, outbox.events, other)
+  }
+}
+
 pub fn Source.new(name: [u8], stream: [u8], size_limit: SizeLimit) -> Source {
   Source { draft: Draft.new(name, stream, size_limit) }
 }
@@ -93,6 +145,10 @@ pub fn Source.new(name: [u8], stream: [u8], size_limit: SizeLimit) -> Source {
 pub fn Source.push(edit self, bytes: [u8], dating: Dating, edit outbox: Outbox) {
   proved require @is_ready(outbox)
   claim moves_on(old self, old outbox, bytes, self, outbox) and @is_ready(outbox)
+  claim @moves_stream_on(old self, old outbox, bytes, outbox) by {
+    as_a_stream(old self, old outbox, bytes, self, outbox)
+  }
+
   claim only_end_by(:next_entry, old outbox.events, outbox.events)
   claim @last_arrived == dating.arrived
   claim if (old self).ends_cause(bytes) {
@@ -123,6 +179,10 @@ pub fn Source.push(edit self, bytes: [u8], dating: Dating, edit outbox: Outbox) 
 pub fn Source.tick(edit self, now: Moment, quiet_period: Duration, edit outbox: Outbox) {
   proved require @is_ready(outbox)
   claim moves_on(old self, old outbox, [], self, outbox)
+  claim @moves_stream_on(old self, old outbox, [], outbox) by {
+    as_a_stream(old self, old outbox, [], self, outbox)
+  }
+
   claim only_adds_events_to(@name(), old outbox.events, outbox.events) by {
     added_by_one(@name(), old outbox.events, outbox.events)
   }
@@ -148,6 +208,10 @@ pub fn Source.tick(edit self, now: Moment, quiet_period: Duration, edit outbox: 
 pub fn Source.close(edit self, edit outbox: Outbox) {
   proved require @is_ready(outbox)
   claim moves_on(old self, old outbox, [], self, outbox)
+  claim @moves_stream_on(old self, old outbox, [], outbox) by {
+    as_a_stream(old self, old outbox, [], self, outbox)
+  }
+
   claim only_adds_events_to(@name(), old outbox.events, outbox.events) by {
     added_by_one(@name(), old outbox.events, outbox.events)
   }
