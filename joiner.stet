@@ -4,7 +4,7 @@
 must only panic explicitly
 
 import ./src/event { Event, SizeLimit, are_well_cut, bytes_from, events_from, have_own_ids }
-import ./src/history { is_complete, is_open, keeps_rules }
+import ./src/history { is_open, keeps_rules }
 import ./src/input { Input }
 import ./src/outbox { Outbox }
 import ./src/source { Source }
@@ -25,8 +25,8 @@ pub type Joiner {
   sources: Map<List<u8>, Input> = Map(),
   outbox: Outbox = Outbox.new(),
 }
-  claim every name, input in @sources {
-    if input is :plain(source) { source.name() == name and source.size_limit() == @size_limit }
+  claim every name, source in @sources {
+    source.name() == name and source.size_limit() == @size_limit
   }
 
   // These are the rules for pieces, for `continues` and for causes. Each call claims that it adds
@@ -37,12 +37,18 @@ pub type Joiner {
     }
   }
 
-  // A source holds an event, an unfinished line and what may be a message, and remembers two lines.
+  // The history of a wrapped source has each stream's text, once and in order, up to what's held.
   claim every _, input in @sources {
-    if input is :plain(source) {
-      source.held().size <= @size_limit + max(@size_limit, 1024) + 16 * 1024
-        and source.waiting_lines() <= 64
-        and source.copied_size() <= 2 * 1024
+    if input is :wrapped(wrapped) { wrapped.has_lost_nothing() }
+  }
+
+  // A wrapped source holds an unfinished line, and for each stream what a plain source may.
+  claim every _, input in @sources {
+    match input {
+      :plain(source) => source.is_bounded(@size_limit)
+      :wrapped(wrapped) => wrapped.partial.size <= 128 * 1024
+        and wrapped.streams.open.size <= 256
+        and every stream in wrapped.streams.open { stream.is_bounded(@size_limit) }
     }
   }
 
@@ -53,6 +59,10 @@ pub type Joiner {
   }
 
 spec fn Joiner.is_wrapped(self, name: [u8]) -> Bool { @sources.get(name) is some(:wrapped(_)) }
+
+spec fn Joiner.has_begun(self, name: [u8]) -> Bool {
+  @sources.get(name) is some(source) and source.has_begun()
+}
 
 // The bytes of a plain source that have been pushed and not yet returned.
 spec fn Joiner.held(self, name: [u8]) -> [u8] {
@@ -66,14 +76,14 @@ spec fn Joiner.is_quiet(self, name: [u8], now: Moment) -> Bool {
 // All the events that have been returned, of every source.
 spec fn Joiner.returned(self) -> [Event] { @outbox.returned }
 
-// The events that have been returned for a plain source since it was opened.
+// The events that have been returned for a source since it was opened.
 spec fn Joiner.history(self, name: [u8]) -> [Event] {
-  if @sources.get(name) is some(:plain(source)) { source.history() } else { [] }
+  if @sources.get(name) is some(source) { source.history() } else { [] }
 }
 
-// Whether a closed source's events keep the rules, and the last of them has all its pieces.
-spec fn Joiner.is_whole_history(self, history: [Event]) -> Bool {
-  keeps_rules(history, @size_limit) and is_complete(history)
+// Whether these are the events that closing a source has to return.
+spec fn Joiner.is_finished_by(self, name: [u8], events: [Event]) -> Bool {
+  if @sources.get(name) is some(source) { source.is_finished_by(events) } else { events.is_empty() }
 }
 
 // Whether every source but one is as it was, and has nothing among the events.
@@ -94,10 +104,20 @@ export fn Joiner.new(size_limit: SizeLimit, quiet_period: QuietPeriod) -> Joiner
 
 // Says that each line of a source is a record of "cri", "docker" or "syslog", until it's closed.
 export fn Joiner.set_wrapping(edit self, name: [u8], wrapping: [u8]) fails Refusal {
+  claim succeeds == (wrapping is "cri" | "docker" | "syslog" and not (old self).has_begun(name))
+  claim if succeeds {
+    @sources.get(name) is some(:wrapped(wrapped))
+      and wrapped.wrapping.name == wrapping
+      and wrapped.pushed().is_empty()
+      and wrapped.history.is_empty()
+      and not @has_begun(name)
+  }
+
   claim if fails { identical(self, old self) }
   claim @leaves_others_alone(old self, name, []) and @returned() == (old self).returned()
 
-  known = Wrapping.from_name(wrapping.utf8_lossy()) else fail :unknown_wrapping
+  known =
+    Wrapping.from_name(wrapping.utf8() else fail :unknown_wrapping) else fail :unknown_wrapping
   if @sources.get(name) is some(input) and input.has_begun() { fail :after_bytes }
   @sources[name] = :wrapped(Wrapped.new(name, known, @size_limit))
 }
@@ -110,7 +130,11 @@ export fn Joiner.push(edit self, name: [u8], bytes: [u8], arrived: Moment) -> Li
   claim @leaves_others_alone(old self, name, result)
   claim @returned() == (old self).returned() + result
   claim are_well_cut(result, @size_limit)
-  claim @is_wrapped(name) or @history(name) == (old self).history(name) + result
+  claim @history(name) == (old self).history(name) + result
+  claim bytes.is_empty() or @has_begun(name)
+  claim if old @sources.get(name) is some(:wrapped(before)) {
+    @sources.get(name) is some(:wrapped(after)) and after.goes_on_from(before, bytes)
+  }
 
   // A cause puts every line that's held, waiting or not, in one event with it.
   claim if old @sources.get(name) is some(:plain(before))
@@ -134,10 +158,7 @@ export fn Joiner.push(edit self, name: [u8], bytes: [u8], arrived: Moment) -> Li
   if bytes.is_empty() { return [] }
 
   edit source = @sources.get_or_insert_by(name, () => :plain(Source.new(name, [], @size_limit)))
-
-  // This makes the events the same whether or not the collector called tick during a pause.
-  source.tick(arrived, @quiet_period, edit @outbox)
-  source.push(bytes, arrived, edit @outbox)
+  source.push(bytes, arrived, @quiet_period, edit @outbox)
   @outbox.take_events()
 }
 
@@ -145,51 +166,36 @@ export fn Joiner.push(edit self, name: [u8], bytes: [u8], arrived: Moment) -> Li
 // clock, so the collector calls this now and then.
 export fn Joiner.tick(edit self, now: Moment) -> List<Event> {
   claim every name: [u8] {
-    @is_wrapped(name) or bytes_from(result, name) + @held(name) == (old self).held(name)
+    (old self).is_wrapped(name) or bytes_from(result, name) + @held(name) == (old self).held(name)
   }
 
   claim every name: [u8] {
-    @is_wrapped(name) or @history(name) == (old self).history(name) + events_from(result, name)
+    @history(name) == (old self).history(name) + events_from(result, name)
   }
 
   claim @returned() == (old self).returned() + result
   claim are_well_cut(result, @size_limit)
 
-  // However often it's called, it doesn't put a quiet period off.
-  claim every name, input in old @sources {
-    if input is :plain(before) {
-      @sources.get(name) is some(:plain(after)) and after.last_arrived == before.last_arrived
-    }
-  }
-
-  // A quiet source has no finished line left, and any other gives up nothing.
-  claim every name, input in old @sources {
-    if input is :plain(source) {
-      if now - source.last_arrived >= @quiet_period {
-        not @held(name).has('\n')
-      } else {
-        @held(name) == source.held()
-      }
-    }
+  // A quiet source or stream has no finished line left, and any other gives up nothing. However
+  // often it's called, it doesn't put a quiet period off.
+  claim every name, before in old @sources {
+    @sources.get(name) is some(after) and after.has_ticked(before, now, @quiet_period)
   }
 
   for _, edit source in @sources {
     invariant @outbox.returned == old @outbox.returned
     invariant every _, each in @sources { each.is_ready(@outbox) }
     invariant every name: [u8] {
-      @is_wrapped(name)
-        or @history(name) == (old self).history(name) + events_from(@outbox.events, name)
+      @history(name) == (old self).history(name) + events_from(@outbox.events, name)
     }
 
-    invariant every name, input in old @sources {
-      if input is :plain(before) {
-        @sources.get(name) is some(:plain(after))
-          and if _rest.has(name) or now - before.last_arrived < @quiet_period {
-            identical(after, before)
-          } else {
-            not after.held().has('\n') and after.last_arrived == before.last_arrived
-          }
-      }
+    invariant every name, before in old @sources {
+      @sources.get(name) is some(after)
+        and if _rest.has(name) {
+          identical(after, before)
+        } else {
+          after.has_ticked(before, now, @quiet_period)
+        }
     }
 
     source.tick(now, @quiet_period, edit @outbox)
@@ -204,7 +210,7 @@ export fn Joiner.close(edit self, name: [u8]) -> List<Event> {
   claim @leaves_others_alone(old self, name, result)
   claim @returned() == (old self).returned() + result
   claim are_well_cut(result, @size_limit)
-  claim (old self).is_wrapped(name) or @is_whole_history((old self).history(name) + result)
+  claim (old self).is_finished_by(name, result)
   claim not @sources.has(name) and @held(name).is_empty()
 
   var source = @sources.swap_remove(name) else return []
@@ -221,10 +227,7 @@ export fn Joiner.close_all(edit self) -> List<Event> {
 
   claim @returned() == (old self).returned() + result
   claim are_well_cut(result, @size_limit) and @sources.is_empty()
-  claim every name: [u8] {
-    (old self).is_wrapped(name)
-      or @is_whole_history((old self).history(name) + events_from(result, name))
-  }
+  claim every name: [u8] { (old self).is_finished_by(name, events_from(result, name)) }
 
   for _, edit source in @sources {
     invariant @outbox.returned == old @outbox.returned
@@ -239,10 +242,7 @@ export fn Joiner.close_all(edit self) -> List<Event> {
       if _rest.has(name) {
         events_from(@outbox.events, name) == []
       } else {
-        (old self).is_wrapped(name)
-          or (old self).is_whole_history(
-            (old self).history(name) + events_from(@outbox.events, name)
-          )
+        (old self).is_finished_by(name, events_from(@outbox.events, name))
       }
     }
 

@@ -1,6 +1,9 @@
 // One of a joiner's sources, with or without a wrapping.
 
-import ./event { Dating }
+import ./event {
+  Dating, Event, added_by_one, bytes_from, completes_none, only_adds_events_to, only_end_by,
+}
+import ./history { is_complete, keeps_rules }
 import ./outbox { Outbox }
 import ./source { Source }
 import ./wrapped { Wrapped }
@@ -15,14 +18,126 @@ pub fn Input.has_begun(self) -> Bool {
   }
 }
 
-pub spec fn Input.is_ready(self, outbox: Outbox) -> Bool {
+pub spec fn Input.name(self) -> [u8] {
   match self {
-    :plain(source) => source.is_ready(outbox)
-    :wrapped(_) => true
+    :plain(source) => source.name()
+    :wrapped(wrapped) => wrapped.streams.source
   }
 }
 
-pub fn Input.push(edit self, bytes: [u8], arrived: Moment, edit outbox: Outbox) {
+pub spec fn Input.size_limit(self) -> Int {
+  match self {
+    :plain(source) => source.size_limit()
+    :wrapped(wrapped) => wrapped.streams.size_limit
+  }
+}
+
+pub spec fn Input.history(self) -> [Event] {
+  match self {
+    :plain(source) => source.history()
+    :wrapped(wrapped) => wrapped.history
+  }
+}
+
+// Whether a tick has taken every finished line of what was quiet, and nothing else, and has put no
+// quiet period off.
+pub spec fn Input.has_ticked(self, before: Input, now: Moment, quiet_period: Duration) -> Bool {
+  match before {
+    :plain(was) => self is :plain(source)
+      and if now - was.last_arrived >= quiet_period {
+        not source.held().has('\n') and source.last_arrived == was.last_arrived
+      } else {
+        identical(source, was)
+      }
+    :wrapped(was) => self is :wrapped(wrapped)
+      and wrapped.goes_on_from(was, [])
+      and wrapped.last_arrived == was.last_arrived
+      and wrapped.streams.has_ticked(was.streams, now, quiet_period)
+  }
+}
+
+pub spec fn Input.is_ready(self, outbox: Outbox) -> Bool {
+  opaque
+  match self {
+    :plain(source) => source.is_ready(outbox)
+    :wrapped(wrapped) => wrapped.is_ready(outbox)
+  }
+}
+
+// Whether it has taken the bytes, and the events that it added to the outbox are in its history.
+pub spec fn Input.moves_on(
+  self,
+  before: Input,
+  old_outbox: Outbox,
+  added: [u8],
+  outbox: Outbox,
+) -> Bool {
+  @name() == before.name()
+    and @size_limit() == before.size_limit()
+    and outbox.follows(old_outbox, @name(), @size_limit())
+    and @history() == before.history() + outbox.events[old_outbox.events.size..]
+    and match before {
+      :plain(was) => self is :plain(source)
+        and bytes_from(outbox.events, @name()) + source.held()
+          == bytes_from(old_outbox.events, @name()) + was.held() + added
+      :wrapped(was) => self is :wrapped(wrapped) and wrapped.goes_on_from(was, added)
+    }
+}
+
+// Whether the events that a close returns leave it with a whole history. A plain source's keeps the
+// rules, and its last event has all its pieces. A wrapped one's has all of each stream's text.
+pub spec fn Input.is_finished_by(self, events: [Event]) -> Bool {
+  opaque
+  match self {
+    :plain(source) => keeps_rules(source.history() + events, source.size_limit())
+      and is_complete(source.history() + events)
+    :wrapped(wrapped) => wrapped.is_finished_by(events)
+  }
+}
+
+// What one source adds to the outbox leaves another ready.
+pub proof fn stays_ready(other: Input, name: [u8], size_limit: Int, before: Outbox, after: Outbox) {
+  require other.name() != name
+    and other.is_ready(before)
+    and after.follows(before, name, size_limit)
+
+  about other.is_ready(before), after.follows(before, name, size_limit)
+  claim other.is_ready(after)
+}
+
+// So does the end of a call.
+pub proof fn stays_ready_between_calls(input: Input, before: Outbox, after: Outbox) {
+  require input.is_ready(before) and after.has_ids_of(before)
+
+  about input.is_ready(before), after.has_ids_of(before)
+  claim input.is_ready(after)
+}
+
+pub fn Input.push(
+  edit self,
+  bytes: [u8],
+  arrived: Moment,
+  quiet_period: Duration,
+  edit outbox: Outbox,
+) {
+  proved require @is_ready(outbox)
+  claim @moves_on(old self, old outbox, bytes, outbox) and @is_ready(outbox) and @has_begun()
+  claim if self is :plain(after) { after.last_arrived == arrived }
+  claim if old self is :plain(before)
+      and (arrived - before.last_arrived < quiet_period or before.held().is_empty()) {
+    only_end_by(:next_entry, old outbox.events, outbox.events)
+  }
+
+  claim if old self is :plain(before)
+      and arrived - before.last_arrived < quiet_period
+      and before.ends_cause(bytes) {
+    self is :plain(after)
+      and after.waiting_lines() == 0
+      and completes_none(old outbox.events, outbox.events)
+  }
+
+  // This makes the events the same whether or not the collector called tick during a pause.
+  @tick(arrived, quiet_period, edit outbox)
   match edit self {
     :plain(source) => source.push(bytes, Dating { arrived }, edit outbox)
     :wrapped(wrapped) => wrapped.push(bytes, arrived, edit outbox)
@@ -30,6 +145,18 @@ pub fn Input.push(edit self, bytes: [u8], arrived: Moment, edit outbox: Outbox) 
 }
 
 pub fn Input.tick(edit self, now: Moment, quiet_period: Duration, edit outbox: Outbox) {
+  proved require @is_ready(outbox)
+  claim @moves_on(old self, old outbox, [], outbox) and @is_ready(outbox)
+  claim @has_ticked(old self, now, quiet_period)
+  claim if old self is :plain(before)
+      and (now - before.last_arrived < quiet_period or before.held().is_empty()) {
+    outbox.events == old outbox.events
+  }
+
+  claim only_adds_events_to(@name(), old outbox.events, outbox.events) by {
+    added_by_one(@name(), old outbox.events, outbox.events)
+  }
+
   match edit self {
     :plain(source) => source.tick(now, quiet_period, edit outbox)
     :wrapped(wrapped) => wrapped.tick(now, quiet_period, edit outbox)
@@ -37,6 +164,14 @@ pub fn Input.tick(edit self, now: Moment, quiet_period: Duration, edit outbox: O
 }
 
 pub fn Input.close(edit self, edit outbox: Outbox) {
+  proved require @is_ready(outbox)
+  claim @moves_on(old self, old outbox, [], outbox)
+  claim (old self).is_finished_by(outbox.events[old outbox.events.size..])
+  claim if self is :plain(source) { source.held().is_empty() }
+  claim only_adds_events_to(@name(), old outbox.events, outbox.events) by {
+    added_by_one(@name(), old outbox.events, outbox.events)
+  }
+
   match edit self {
     :plain(source) => source.close(edit outbox)
     :wrapped(wrapped) => wrapped.close(edit outbox)

@@ -44,6 +44,8 @@ pub spec fn Outbox.follows(self, before: Outbox, source: [u8], size_limit: Int) 
     }
 }
 
+pub spec fn Outbox.has_ids_of(self, other: Outbox) -> Bool { identical(@reserved, other.reserved) }
+
 pub fn Outbox.new() -> Outbox { Outbox {} }
 
 pub fn Outbox.new_id(edit self, source: [u8], stream: [u8]) -> Int {
@@ -65,6 +67,9 @@ pub fn Outbox.add(edit self, take event: Event) {
 
 // Ends a call.
 pub fn Outbox.take_events(edit self) -> List<Event> {
+  claim result == old @events and @events.is_empty() and @returned == old @returned + result
+  claim @has_ids_of(old self)
+
   @returned = proof_only(@returned + @events)
   replace(edit @events, [])
 }

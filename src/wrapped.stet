@@ -39,11 +39,13 @@ pub spec fn text_of(wrapping: Wrapping, log: [u8], stream: [u8]) -> [u8] {
 }
 
 spec fn text_of_line(wrapping: Wrapping, line: [u8], stream: [u8]) -> [u8] {
-  if line.size <= 128 * 1024 and unwrap(wrapping, line) is some(record) {
-    if stream == record.stream { record.text } else { [] }
-  } else {
-    if stream.is_empty() { line } else { [] }
+  if line.size <= 128 * 1024 {
+    if unwrap(wrapping, line) returns some(record) {
+      return if stream == record.stream { record.text } else { [] }
+    }
   }
+
+  if stream.is_empty() { line } else { [] }
 }
 
 // Where the line that comes next, or is unfinished, begins.
@@ -81,6 +83,21 @@ proof fn text_goes_on(wrapping: Wrapping, log: [u8], more: [u8], stream: [u8]) {
 
 pub spec fn Wrapped.pushed(self) -> [u8] { @passed + @partial }
 
+// Whether each stream's events, and then what it still holds, are its text from all but an
+// unfinished line.
+pub spec fn Wrapped.has_lost_nothing(self) -> Bool {
+  not @partial.has('\n') and every stream: [u8] {
+    text_from(@history, stream) + @streams.held(stream) == text_of(@wrapping, @passed, stream)
+  }
+}
+
+// Whether the events that a close returns bring each stream to the end of its text.
+pub spec fn Wrapped.is_finished_by(self, events: [Event]) -> Bool {
+  every stream: [u8] {
+    text_from(@history + events, stream) == text_of(@wrapping, @pushed(), stream)
+  }
+}
+
 // Whether the source hasn't been closed, and can go on adding to this outbox.
 pub spec fn Wrapped.is_ready(self, outbox: Outbox) -> Bool {
   @streams.is_ready(outbox)
@@ -91,6 +108,10 @@ pub spec fn Wrapped.is_ready(self, outbox: Outbox) -> Bool {
     }
 }
 
+pub spec fn Wrapped.goes_on_from(self, before: Wrapped, added: [u8]) -> Bool {
+  @wrapping == before.wrapping and @pushed() == before.pushed() + added
+}
+
 // Whether it has taken the bytes, and the events that it added to the outbox are in its history.
 pub spec fn Wrapped.moves_on(
   self,
@@ -99,11 +120,10 @@ pub spec fn Wrapped.moves_on(
   added: [u8],
   outbox: Outbox,
 ) -> Bool {
-  @wrapping == before.wrapping
+  @goes_on_from(before, added)
     and @streams.source == before.streams.source
     and @streams.size_limit == before.streams.size_limit
     and outbox.follows(old_outbox, @streams.source, @streams.size_limit)
-    and @pushed() == before.pushed() + added
     and @history == before.history + outbox.events[old_outbox.events.size..]
 }
 
@@ -155,9 +175,7 @@ pub fn Wrapped.tick(edit self, now: Moment, quiet_period: Duration, edit outbox:
 pub fn Wrapped.close(edit self, edit outbox: Outbox) {
   proved require @is_ready(outbox)
   claim @moves_on(old self, old outbox, [], outbox)
-  claim every stream: [u8] {
-    text_from(@history, stream) == text_of(@wrapping, @pushed(), stream)
-  }
+  claim (old self).is_finished_by(outbox.events[old outbox.events.size..])
 
   spec before = outbox.events
   line = replace(edit @partial, [])

@@ -14,6 +14,12 @@ const max_name_size = 255
 // Returns none if the line doesn't fit the wrapping. It has its newline, unless a close cut it
 // short.
 pub fn unwrap(wrapping: Wrapping, line: [u8]) -> Record? {
+  // So no record is in the stream of the lines that don't fit, and what's kept of a header is
+  // small.
+  claim if result is some(record) {
+    1 <= record.stream.size <= 511 and 1 <= record.time.size <= 64
+  }
+
   match wrapping {
     :cri => unwrap_cri(line)
     :docker => unwrap_docker(line)
