@@ -115,28 +115,10 @@ pub fn Streams.tick(edit self, now: Moment, quiet_period: Duration, edit outbox:
   claim @moves_on(old self, old outbox, [], [], outbox)
   claim @has_ticked(old self, now, quiet_period)
 
-  for at, edit stream in @open {
+  for edit stream in @open {
     invariant @open.size == old @open.size
       and @is_ready(outbox)
       and outbox.follows(old outbox, @source, @size_limit)
-    invariant every index, before in old @open {
-      after = @open[index]
-      after.name() == @source
-        and after.size_limit() == @size_limit
-        and after.stream() == before.stream()
-        and text_from(outbox.events, after.stream()) + after.held()
-          == text_from(old outbox.events, after.stream()) + before.held()
-        and if index >= at or now - before.last_arrived < quiet_period {
-          identical(after, before)
-        } else {
-          not after.held().has('\n') and after.last_arrived == before.last_arrived
-        }
-    }
-
-    invariant every name: [u8] {
-      (old @open).any(each => each.stream() == name)
-        or text_from(outbox.events, name) == text_from(old outbox.events, name)
-    }
 
     stream.tick(now, quiet_period, edit outbox)
   }
@@ -147,7 +129,6 @@ pub fn Streams.close(edit self, edit outbox: Outbox) {
   claim @moves_on(old self, old outbox, [], [], outbox) and @open.is_empty()
 
   for at, edit stream in @open {
-    invariant @open.size == old @open.size and outbox.follows(old outbox, @source, @size_limit)
     invariant every index, before in old @open {
       if index < at {
         text_from(outbox.events, before.stream())

@@ -76,9 +76,6 @@ proof fn text_goes_on(wrapping: Wrapping, log: [u8], more: [u8], stream: [u8]) {
       }
 
   starts_after(log, more[..more.size - 1])
-  prove (log + more)[..(log + more).size - 1] == log + more[..more.size - 1]
-  prove (log + more)[..line_start(log)] == log[..line_start(log)]
-  prove (log + more)[line_start(log)..] == log[line_start(log)..] + more
 }
 
 pub spec fn Wrapped.pushed(self) -> [u8] { @passed + @partial }
@@ -136,7 +133,6 @@ proof fn recorded(history: [Event], before: [Event], after: [Event]) {
       and text_from(after, stream)
         == text_from(before, stream) + text_from(after[before.size..], stream)
   } by {
-    text_adds_up(history, after[before.size..], stream)
     text_adds_up(before, after[before.size..], stream)
   }
 }
@@ -224,9 +220,7 @@ fn Wrapped.add_fragment(edit self, fragment: [u8], arrived: Moment, edit outbox:
   }
 
   proof recorded(@history, before, outbox.events)
-  prove if not ends_line { line_start(@passed + taken) == line_start(@passed) } by {
-    starts_after(@passed, taken)
-  }
+  prove if not ends_line { line_start(@passed + taken) == line_start(@passed) }
 
   prove every stream: [u8] {
     text_from(@history + outbox.events[before.size..], stream) + @streams.held(stream)
