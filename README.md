@@ -1,7 +1,7 @@
 # Stack Trace Joiner
 A library for log collectors written in Go. You push bytes, labeled with their source and arrival time, and get back whole events, so that a crash is one entry and not sixty.
 
-It joins indented lines, and the traces and chained causes of Java, .NET, Python, Go, Rust, Node and PHP, and the two lines of a record of Java's built-in logger. It also learns how each source starts an entry, and then joins the lines that don't start that way. An event comes out when the next one starts, when its source has been quiet, or when that closes. NOTES.md has the exact rules, and the cases that it can't join.
+It joins indented lines, and the traces and chained causes of Java, .NET, Python, Go, Rust, Node and PHP, and the two lines of a record of Java's built-in logger. It also learns how each source starts an entry, and then joins the lines that don't start that way. An event comes out when the next one starts, when its source has been quiet, or when that closes. It can also unwrap the logs of containers and syslog, and keep their writers apart. NOTES.md has the exact rules, and the cases that it can't join.
 
 An error's message of several lines stays with the error if a frame or a cause follows it, within 64 lines and 16 KiB. If nothing follows the text, the log can't tell more of the message from a new entry, so it may come out as separate events. That's usual for the last exception of a Python traceback, and for a Rust panic with no note or backtrace.
 
@@ -16,6 +16,8 @@ You need Stet, Go 1.24 and a C compiler. `joinlogs` is a small collector, and wi
     stet release joiner.stet --lib c -o hosts/go/built
     cd hosts/go
     go run ./cmd/joinlogs testdata/api.log testdata/worker.log
+
+With `-wrapping cri`, `docker` or `syslog`, it unwraps all its inputs, also after a rotation, and prints each event's `stream` and `stamp` unless they're empty.
 
 With `-follow`, a file that has become shorter than what was read of it is read again from its start. When a path names another file, the old one is read to its end, and the new one is followed from its start, under the same source name. Either way the source is closed in between, so no event spans the rotation. While a path names nothing, the old file is still followed.
 
@@ -66,7 +68,7 @@ func ship(events []joiner.Event, err error) {
 }
 ```
 
-- **Call `Tick` regularly,** since the library has no clock. Each call visits every open source, so close the sources that have ended.
+- **Call `Tick` regularly,** since the library has no clock. Each call visits every open source and stream, so close the sources that have ended.
 - **A gap between your times counts as quiet,** even if it's your collector that was held up, or its clock that jumped. `joinlogs` lets at most a quarter of the quiet period pass between two polls.
 - **An `Ending` of `SizeLimit` means that another piece follows,** with the same `ID`. After any other, the event is complete.
 - **`Continues` marks lines that came too late.** It's the `ID` of the event that they belong with, which a quiet period had already returned.
@@ -74,13 +76,30 @@ func ship(events []joiner.Event, err error) {
 
 A source holds at most twice the size limit, plus up to 64 lines and 16 KiB that may be an error's message, plus a few kilobytes, however long its lines are. Those lines, and the error before them, wait until a later line settles it, and no longer than the quiet period or the close. The memory that they're kept in may be twice that. A joiner also keeps some of the memory that its largest call's events took, to use again, so push a large file in chunks.
 
+## Containers and syslog
+Call `j.SetWrapping("api", joiner.CRI)` before a source's first bytes, and again after `CloseSource`, which forgets it. It returns `ErrUnknownWrapping` or `ErrAfterBytes` if it's refused, and then changes nothing.
+
+| Wrapping | Each line | Its stream |
+|-|-|-|
+| `CRI` | `TIME STREAM FLAG TEXT` | `stdout` or `stderr` |
+| `Docker` | `{"log":TEXT,"stream":STREAM,"time":TIME}` | `stdout` or `stderr` |
+| `Syslog` | `TIME HOST TAG: TEXT` | `HOST TAG` |
+
+Each stream is joined as a source of its own, with its own habits, quiet period and pieces. An event's `Bytes` are only text. It has its `Stream`, and as its `Stamp` the TIME of the record that held its first byte. Events are in order within a stream, and not between streams.
+
+- **A line that doesn't fit,** or is over 128 KiB with its newline, goes unchanged to the stream whose name is empty, with no stamp. So does a line of docker that isn't UTF-8, or that repeats one of its three fields.
+- **At most 256 streams of a source are open.** Text for another closes the one whose latest text is earliest in the log, and its event ends as `Closed`. If that writer goes on, it starts afresh, so a trace is split if 256 other streams write between two of its lines.
+- **A wrapped source holds** at most 128 KiB of an unfinished line, plus for each open stream what a plain source may, plus that stream's name and up to 66 stamps of 64 bytes. At the default size limit that's under 2 MiB for cri and docker, which have three streams at most, and about 135 MiB for syslog. The memory may again be twice that.
+
 ## What's proved
 These hold for the Stet library, after any sequence of calls that return. The claims are in joiner.stet, and src/history.stet has the rules for a source's events.
+
+Of a source with no wrapping:
 
 - **Nothing is lost.** A source's events, end to end, followed by what's still held, are exactly the bytes that it pushed. A close leaves nothing held.
 - **Sources don't mix.** Pushing to a source or closing it returns nothing of another, and leaves the others as they were.
 - **Every line is in one event.** An event ends with a newline, unless it's the last of a source that was closed.
-- **Pieces.** No event or piece is empty or over the size limit. An event's pieces are numbered 1, 2, 3, and have the same id, arrival time and `Continues`. The last has come by the close. An event that fits the limit is never cut, and nor is a line that fits.
+- **Pieces.** No event or piece is empty or over the size limit. An event's pieces are numbered 1, 2, 3, and have the same id, arrival time, stamp and `Continues`. The last has come by the close. An event that fits the limit is never cut, and nor is a line that fits.
 - **Ids.** No two events of a joiner have the same id, and none has 0.
 - **Causes.** An event whose first line is a recognized cause is the first since its source was opened, or has `Continues` set. If a push ends a cause's line, holds no other line and follows no quiet period, every line that was held is in one event with that cause. That leaves out a line that has already outgrown both the size limit and 1,024 bytes.
 - **What's recognized.** A line is a cause if, after any indentation and within its first 1,024 bytes, it begins with `Caused by:`, `caused by:`, `Wrapped by:`, `[cause]:` or one of Python's two chaining sentences, or with `Suppressed: ` or `---> ` and more text. Recognizing PHP's `Next`, or a cause after a color code, is only tested.
@@ -91,12 +110,21 @@ These hold for the Stet library, after any sequence of calls that return. The cl
 
 So a cause is proved to stay with the line directly before it, which is usually a frame or a blank line. That those and the error's message stay with the error, so that the cause does too, is only tested.
 
+Of a source with a wrapping:
+- **No text is lost, and streams don't mix.** A stream's events, end to end, followed by what it still holds, are exactly the text that the log's lines give it, however the bytes were cut into pushes. That's the text of its records, or for the empty stream, the lines that are overlong or don't fit. Only an unfinished line of up to 128 KiB hasn't been read yet, and a close returns all that's left. Whether one line fits, and which stream and text it has, is only tested.
+- **Other sources and ids** are as above. No event or piece is empty or over the size limit, and each ends with a newline unless its `Ending` is `SizeLimit` or `Closed`.
+- **A tick** returns every finished line of each quiet stream, leaves the other streams as they were, and puts no quiet period off.
+- **What's held** is at most 128 KiB of an unfinished line, and 256 streams, each within the bound above. That leaves out their names and stamps.
+- **A wrapping is accepted** just when it's one of the three and the source has had no bytes since it was last closed. A refusal changes nothing, and a close forgets it.
+
 ## What's only tested
 - Which lines start an entry and which others are joined, frames among them. A library that joined every line until a quiet period would meet all the claims.
 - That a message may use all of its 64 lines and 16 KiB, the learning, arrival times, and that a piece ends between characters.
 - Which `Ending` a source's last event has, when it's closed.
 - That `Continues` is set on late lines other than causes, and not on a new entry.
 - That the events don't depend on how the bytes were cut into pushes, or on whether a tick came during a pause.
+- That a stream's events are those of a plain source, with the same pieces, endings, arrival times and `Continues`. The same code joins both, and generated logs compare them.
+- How a record is read, which stamp an event gets, which stream is closed first, and that a plain source's events have no stream or stamp.
 - All the Go code, including calls from several goroutines, and the memory that a source takes.
 
 tests/ checks the rules on generated runs, and test/hosts.sh runs the Go tests, with the race detector. Those include real crashes of Go's runtime, and real rotations, pipes and signals, which have only been tried on Linux. The other languages' traces are samples.
