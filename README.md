@@ -112,7 +112,7 @@ So a cause is proved to stay with the line directly before it, which is usually 
 
 Of a source with a wrapping:
 - **No text is lost, and streams don't mix.** A stream's events, end to end, followed by what it still holds, are exactly the text that the log's lines give it, however the bytes were cut into pushes. That's the text of its records, or for the empty stream, the lines that are overlong or don't fit. Only an unfinished line of up to 128 KiB hasn't been read yet, and a close returns all that's left. Whether one line fits, and which stream and text it has, is only tested.
-- **Other sources and ids** are as above. No event or piece is empty or over the size limit, and each ends with a newline unless its `Ending` is `SizeLimit` or `Closed`.
+- **Other sources, ids, indexes and sums** are as above. No event or piece is empty or over the size limit, and each ends with a newline unless its `Ending` is `SizeLimit` or `Closed`.
 - **A tick** returns every finished line of each quiet stream, leaves the other streams as they were, and puts no quiet period off.
 - **What's held** is at most 128 KiB of an unfinished line, and 256 streams, each within the bound above. That leaves out their names and stamps.
 - **A wrapping is accepted** just when it's one of the three and the source has had no bytes since it was last closed. A refusal changes nothing, and a close forgets it.
