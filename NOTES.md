@@ -1,7 +1,12 @@
 # Notes
 
 ## Open questions
-None.
+1. Should the marker outrank a cause? Its ticket says that a line with the marker always starts an entry,
+   but rule 4 says that a cause stays with its error, and with the marker `[`, a line `[cause]: …` is both.
+   Rule 4 is kept, so such a line starts no entry.
+2. Should a line with the marker end an error's message or trace, even if a cause comes further down? It
+   does, as a header does, and that cause goes with it. So with the marker `[`, a message whose second
+   line is `[name] is missing` is split there, and so is a Go panic at its `[signal SIGSEGV…` line.
 
 ## Rules that must always hold
 For a source with a wrapping, rules 1 to 6 and 9 are about each of its streams, and that stream's text.
@@ -65,6 +70,19 @@ For a source with a wrapping, rules 1 to 6 and 9 are about each of its streams, 
   first byte. All its pieces have that stamp. With no wrapping, the stream and the stamp are empty.
 - A source has at most 256 open streams, counting the one whose name is empty. Text for another first
   closes the one whose latest text is earliest in the log. A close or a tick takes them in that order too.
+
+**The marker**
+- A joiner may be made with one marker, of 1 to 64 bytes. It can't begin with a space, or have a byte
+  below 0x20 or the byte 0x7F, and needn't be UTF-8. An empty one means none. Any other is refused, and
+  no joiner is made.
+- A line that begins with the marker starts an entry, whatever the sections below say, unless it's a
+  cause or one of Python's chaining sentences (rule 4). That holds for every source and stream.
+- The match is byte for byte, after any color codes at the line's start, and within its first 1,024
+  bytes. So an indented line never matches. The marker stays in the text.
+- Such a line ends a message, as a header does, and never waits. Later lines join it, and the source
+  learns from it, as with any entry. If it looks like a frame or only closes brackets, it counts as
+  unmarked text for that. The marker doesn't make it a header.
+- Below, *unmarked text* is a line with no sign of a header or a trace, and has nothing to do with the marker.
 
 **What joins the entry before it**
 - Causes, frames, blank lines and lines that only close brackets always do. src/trace.stet lists them.
@@ -132,7 +150,7 @@ For a source with a wrapping, rules 1 to 6 and 9 are about each of its streams, 
 - Once there's a habit, unmarked text without it joins the entry before. Until then it starts one.
   If the habit is records, a JSON object of over 1,024 bytes isn't joined for lacking it.
 - A habit may hide other entries that only resemble it. After three lines like `[shop] next run at
-  10:00:00`, each `[shop] ran` joins the entry before.
+  10:00:00`, each `[shop] ran` joins the entry before, unless there's a marker such as `[`.
 - Unmarked text after a quiet period starts an entry. An opening that has done so in 2 of the last 16
   such entries starts one at other times too.
 - At most 64 unmarked lines join one entry, apart from those that a trace calls for. The next starts an
@@ -141,6 +159,7 @@ For a source with a wrapping, rules 1 to 6 and 9 are about each of its streams, 
 **`joinlogs`**
 - `-wrapping NAME` is for all its inputs, also after a rotation. An unknown one ends the run with an
   error before anything is read. It prints `stream` and `stamp` unless they're empty.
+- `-marker TEXT` gives the marker. A refused one ends the run with an error before anything is read.
 - If a followed path comes to name something that can't be read, the old file is read to its end, what's
   held is printed, and the run ends with an error.
 - A file that has never had a size, as in /proc, hasn't become shorter.
