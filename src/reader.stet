@@ -3,6 +3,7 @@
 import ./habits { Habits, Opening, opening_of }
 import ./header { is_java_date_line, is_java_level_line, is_json_object }
 import ./line { Kind, Line, Name, examine, examined_size, is_cause }
+import ./marker { Marker }
 import ./trace
 
 pub type Verdict = starts | continues
@@ -51,6 +52,7 @@ type Message {
   claim @habits is none or @lines > 0
 
 pub type Reader {
+  pub readonly marker: Marker,
   habits: Habits = Habits.new(),
   // The current entry's first line. Its indentation is none before the first entry.
   headline: List<u8> = [],
@@ -94,7 +96,7 @@ spec fn Reader.has_counted(self, before: Reader, lines: Int, size: Int) -> Bool 
     and @waiting_size() >= before.waiting_size() + size
 }
 
-pub fn Reader.new() -> Reader { Reader {} }
+pub fn Reader.new(marker: Marker = []) -> Reader { Reader { marker } }
 
 // Notes a quiet period between two lines. A logger writes an entry all at once, so after that only
 // a line that's plainly marked can continue it.
@@ -124,8 +126,15 @@ pub fn Reader.read(edit self, bytes: [u8]) -> Reading {
   claim if is_cause(bytes) { result.verdict is :continues and result.outcome is :joins }
   claim if result.outcome is :waits { @has_counted(old self, 1, bytes.size) }
 
-  line = in_context(examine(bytes), @is_in_traceback)
-  verdict = @judge(line)
+  var line = in_context(examine(bytes), @is_in_traceback)
+  starts_by_marker = @starts_by_marker(line)
+  if starts_by_marker {
+    // Whatever it looks like, it's no part of the message or the trace before it.
+    @message = none
+    if line.kind is :filler | :frame { line.kind = :text }
+  }
+
+  verdict: Verdict = if starts_by_marker { :starts } else { @judge(line) }
   outcome = @follow_message(line, bytes.size, verdict)
   if line.kind is not :filler {
     match verdict {
@@ -140,6 +149,13 @@ pub fn Reader.read(edit self, bytes: [u8]) -> Reading {
   @is_after_date_line = is_java_date_line(line.plain)
   @is_after_panic_line = line.kind is :rust_panic and verdict is :starts
   Reading { verdict, outcome }
+}
+
+// A cause stays with its error, even if it begins with the marker.
+fn Reader.starts_by_marker(self, line: Line) -> Bool {
+  not @marker.is_empty()
+    and line.plain.starts_with(@marker)
+    and line.kind is not (:cause(_) | :chain_link)
 }
 
 // A syntax error in Python's main script has no "Traceback" line, so its place stands for one.

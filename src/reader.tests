@@ -1,7 +1,7 @@
 // Checks a log in which each line that starts an entry is marked "> ", and any other "| ".
 // A line of "~" stands for a quiet period.
-fn expect_entries(marked_log: Str) {
-  var reader = Reader.new(), judged = List<Text>(), waiting = 0
+fn expect_entries(marked_log: Str, marker: Str = "") {
+  var reader = Reader.new(copy marker.bytes), judged = List<Text>(), waiting = 0
   for marked in marked_log.lines() {
     if marked == "~" {
       reader.end_message(false)
@@ -406,5 +406,106 @@ test "the frames of a long trace don't count as guesses" {
 test "text that a habit joins is no error line" {
   expect_entries(
     "> 10:00:00 ran\n".repeat(3) + "| SELECT *\n".repeat(64) + "> more\n|   at f (a.js:1:1)"
+  )
+}
+
+test "the marker starts an entry that a habit would hide, and only at a line's start" {
+  expect_entries(
+    """
+      > INFO one
+      > INFO two
+      > INFO three
+      > job 7
+      | jobs: 2
+      | Job 8
+      |  job 9
+      | \tjob 10
+      | the job 11
+      | \u{1B}[0m job 12
+      | j\u{1B}[0mob 13
+      > \u{1B}[0m\u{1B}[1;31mjob 14
+      > INFO four
+      """,
+    marker: "job ",
+  )
+}
+
+test "the marker starts an entry where another line was due" {
+  before = each(
+    "> Traceback (most recent call last):\n|   File \"a.py\", line 1, in f",
+    "> ValueError: bad\n| During handling of the above exception, another exception occurred:",
+    "> thread 'main' panicked at r.rs:1:63:",
+    "> Jan 06, 2027 6:11:57 AM shop.Orders save",
+    "> java.io.IOException: closed",
+    "> /app/a.js:1",
+  )
+  expect_entries("{before}\n> INFO: saved\n|   detail", marker: "INFO:")
+}
+
+test "the marker ends a message, and the trace below goes with its line" {
+  line = each("[shop] ran", "[signal received]")
+  expect_entries(
+    """
+      > Error: not saved
+      > more
+      > {line}
+      | \tat f (a.js:1:1)
+      | Caused by: gone
+      """,
+    marker: "[",
+  )
+}
+
+test "a line with the marker may begin a message of its own" {
+  expect_entries(
+    """
+      > Error: not saved
+      > [shop] Error: not sent
+      | more
+      | \tat f (a.js:1:1)
+      """,
+    marker: "[",
+  )
+}
+
+test "with the marker, a line that looks like a frame or closes brackets is an entry like any other" {
+  (marker, line) = each(("[", "[signal received]"), ("}", "}"), ("-", "--- End of day"))
+  expect_entries(
+    """
+      >     ERROR failed
+      > {line}
+      |   detail
+      > java.io.IOException: closed
+      > {line}
+      > save(order)
+      > {line}
+      """,
+    marker,
+  )
+}
+
+test "a source learns from the lines that have the marker" {
+  line = each("[shop] ran", "[signal received]")
+  expect_entries("> {line}\n".repeat(3) + "> SELECT *", marker: "[")
+  expect_entries("> {line}\n".repeat(4) + "| SELECT *", marker: "[")
+}
+
+test "a cause stays with its error, even if it begins with the marker" {
+  cause = each(
+    "[cause]: Error: gone",
+    "Caused by: gone",
+    "Wrapped by: gone",
+    "Next RuntimeException: gone",
+    "During handling of the above exception, another exception occurred:",
+  )
+  color = each("", "\u{1B}[31m")
+  expect_entries(
+    """
+      > Error: not saved
+      | more
+      | {color}{cause}
+      > {cause[..1]}x
+      """,
+    marker: cause[..1],
   )
 }
