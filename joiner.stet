@@ -6,6 +6,7 @@ must only panic explicitly
 import ./src/event { Event, SizeLimit, are_well_cut, bytes_from, events_from, have_own_ids }
 import ./src/history { is_open, keeps_rules }
 import ./src/input { Input }
+import ./src/marker { Marker, is_marker }
 import ./src/outbox { Outbox }
 import ./src/source { Source }
 import ./src/wrapped { Wrapped }
@@ -17,10 +18,14 @@ pub type QuietPeriod = Duration where it > 0s
 // Why a source can't be given a wrapping.
 pub type Refusal = unknown_wrapping | after_bytes
 
+// Why no joiner is made.
+pub type BadOption = bad_marker
+
 // Holds the lines of each open source until their event is complete.
 pub type Joiner {
   size_limit: SizeLimit,
   quiet_period: QuietPeriod,
+  marker: Marker,
   // A name is bytes, since a file's path needn't be UTF-8.
   sources: Map<List<u8>, Input> = Map(),
   outbox: Outbox = Outbox.new(),
@@ -95,11 +100,23 @@ spec fn Joiner.leaves_others_alone(self, before: Joiner, name: [u8], events: [Ev
   }
 }
 
-export fn Joiner.new(size_limit: SizeLimit, quiet_period: QuietPeriod) -> Joiner {
-  claim result.size_limit == size_limit and result.quiet_period == quiet_period
-  claim result.sources.is_empty() and result.returned().is_empty()
+// A line that begins with the marker starts an entry, unless it's a cause. An empty one means none.
+export fn Joiner.new(size_limit: SizeLimit, quiet_period: QuietPeriod, marker: [u8] = []) -> Joiner
+    fails BadOption {
+  claim succeeds
+    == (marker.size <= 64
+      and not marker.starts_with(" ")
+      and every byte in marker { byte >= 0x20 and byte != 0x7F })
+  claim if succeeds {
+    result.size_limit == size_limit
+      and result.quiet_period == quiet_period
+      and result.marker == marker
+  }
 
-  Joiner { size_limit, quiet_period }
+  claim if succeeds { result.sources.is_empty() and result.returned().is_empty() }
+
+  if not is_marker(marker) { fail :bad_marker }
+  Joiner { size_limit, quiet_period, marker }
 }
 
 // Says that each line of a source is a record of "cri", "docker" or "syslog", until it's closed.
@@ -119,7 +136,7 @@ export fn Joiner.set_wrapping(edit self, name: [u8], wrapping: [u8]) fails Refus
   known =
     Wrapping.from_name(wrapping.utf8() else fail :unknown_wrapping) else fail :unknown_wrapping
   if @sources.get(name) is some(input) and input.has_begun() { fail :after_bytes }
-  @sources[name] = :wrapped(Wrapped.new(name, known, @size_limit))
+  @sources[name] = :wrapped(Wrapped.new(name, known, @size_limit, @marker))
 }
 
 // Takes the next bytes of a source, which may begin or end anywhere in a line, and returns the
@@ -157,7 +174,8 @@ export fn Joiner.push(edit self, name: [u8], bytes: [u8], arrived: Moment) -> Li
   // A poll that found nothing doesn't put off the quiet period.
   if bytes.is_empty() { return [] }
 
-  edit source = @sources.get_or_insert_by(name, () => :plain(Source.new(name, [], @size_limit)))
+  edit source =
+    @sources.get_or_insert_by(name, () => :plain(Source.new(name, [], @size_limit, @marker)))
   source.push(bytes, arrived, @quiet_period, edit @outbox)
   @outbox.take_events()
 }

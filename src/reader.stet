@@ -96,7 +96,7 @@ spec fn Reader.has_counted(self, before: Reader, lines: Int, size: Int) -> Bool 
     and @waiting_size() >= before.waiting_size() + size
 }
 
-pub fn Reader.new(marker: Marker = []) -> Reader { Reader { marker } }
+pub fn Reader.new(marker: Marker) -> Reader { Reader { marker } }
 
 // Notes a quiet period between two lines. A logger writes an entry all at once, so after that only
 // a line that's plainly marked can continue it.

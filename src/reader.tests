@@ -208,7 +208,7 @@ const syntax_place = `  File "s.py", line 12`
 
 test "a syntax error's place may have any path, and may end with CR LF" {
   place = each(`  File "<string>", line 1`, `  File "a "b", c.py", line 1`, "{syntax_place}\r")
-  expect Reader.new().read("{place}\n").verdict == :starts
+  expect Reader.new([]).read("{place}\n").verdict == :starts
 }
 
 test "a line that's only like a syntax error's place is a frame" {

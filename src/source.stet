@@ -11,11 +11,12 @@ import ./history { is_complete, is_open, keeps_rules }
 import ./line {
   begins_with_cause, examined_size, is_cause, is_its_first_line, is_one_line, is_settled,
 }
+import ./marker { Marker }
 import ./outbox { Outbox }
 import ./reader { Reader, Reading }
 
 pub type Source {
-  reader: Reader = Reader.new(),
+  reader: Reader,
   draft: Draft,
   backlog: Backlog = Backlog.new(),
   // The start of a line that the reader hasn't seen yet, and when it began to arrive.
@@ -138,8 +139,8 @@ proof fn as_a_stream(
   }
 }
 
-pub fn Source.new(name: [u8], stream: [u8], size_limit: SizeLimit) -> Source {
-  Source { draft: Draft.new(name, stream, size_limit) }
+pub fn Source.new(name: [u8], stream: [u8], size_limit: SizeLimit, marker: Marker) -> Source {
+  Source { reader: Reader.new(marker), draft: Draft.new(name, stream, size_limit) }
 }
 
 pub fn Source.push(edit self, bytes: [u8], dating: Dating, edit outbox: Outbox) {

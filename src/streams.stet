@@ -1,6 +1,7 @@
 // Keeps the writers of one wrapped source apart, by joining each stream as a source of its own.
 
 import ./event { Dating, SizeLimit, text_from }
+import ./marker { Marker }
 import ./outbox { Outbox }
 import ./source { Source }
 
@@ -9,6 +10,7 @@ const max_open = 256
 pub type Streams {
   pub readonly source: List<u8>,
   pub readonly size_limit: SizeLimit,
+  pub readonly marker: Marker,
   // In the order of their latest text in the log. The boxes make that cheap to keep.
   pub readonly open: List<Box<Source>> = [],
 }
@@ -68,8 +70,8 @@ pub spec fn Streams.has_ticked(self, before: Streams, now: Moment, quiet_period:
   }
 }
 
-pub fn Streams.new(source: [u8], size_limit: SizeLimit) -> Streams {
-  Streams { source, size_limit }
+pub fn Streams.new(source: [u8], size_limit: SizeLimit, marker: Marker) -> Streams {
+  Streams { source, size_limit, marker }
 }
 
 // Takes the next text of a stream. It doesn't look for a pause, so call tick first.
@@ -107,7 +109,7 @@ fn Streams.take_out(edit self, name: [u8], edit outbox: Outbox) -> Box<Source> {
     earliest.close(edit outbox)
   }
 
-  Box.of(Source.new(@source, name, @size_limit))
+  Box.of(Source.new(@source, name, @size_limit, @marker))
 }
 
 pub fn Streams.tick(edit self, now: Moment, quiet_period: Duration, edit outbox: Outbox) {

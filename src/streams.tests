@@ -1,6 +1,6 @@
 import ./event { Ending }
 
-type Fixture { streams: Streams = Streams.new("app", 10_000), outbox: Outbox = Outbox.new() }
+type Fixture { streams: Streams = Streams.new("app", 10_000, []), outbox: Outbox = Outbox.new() }
 
 // An event's stream, text and ending.
 type Seen = (Text, Text, Ending)

@@ -2,6 +2,7 @@
 
 import ./event { Dating, Event, SizeLimit, text_adds_up, text_from }
 import ./line { is_one_line }
+import ./marker { Marker }
 import ./outbox { Outbox }
 import ./streams { Streams }
 import ./wrapping { Wrapping, unwrap }
@@ -137,8 +138,13 @@ proof fn recorded(history: [Event], before: [Event], after: [Event]) {
   }
 }
 
-pub fn Wrapped.new(name: [u8], wrapping: Wrapping, size_limit: SizeLimit) -> Wrapped {
-  Wrapped { wrapping, streams: Streams.new(name, size_limit) }
+pub fn Wrapped.new(
+  name: [u8],
+  wrapping: Wrapping,
+  size_limit: SizeLimit,
+  marker: Marker,
+) -> Wrapped {
+  Wrapped { wrapping, streams: Streams.new(name, size_limit, marker) }
 }
 
 // It doesn't look for a pause, so call tick first.

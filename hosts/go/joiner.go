@@ -38,6 +38,9 @@ type Options struct {
 	// QuietPeriod is how long a source has to push nothing for its event to be complete. It's rounded
 	// up to a microsecond. The default is one second.
 	QuietPeriod time.Duration
+	// A line that begins with Marker, after any color codes, starts an entry unless it's a cause. It's
+	// up to 64 bytes, with no space at its start and no control character. The default is none.
+	Marker string
 }
 
 // Wrapping names the header that a container runtime or syslog puts on each line of a log.
@@ -84,6 +87,8 @@ type Event struct {
 var (
 	// ErrOptions is returned by New.
 	ErrOptions = errors.New("joiner: an option is negative")
+	// ErrMarker is too.
+	ErrMarker = errors.New("joiner: the marker is over 64 bytes, begins with a space or has a control character")
 	// ErrClosed is returned by every call after Close.
 	ErrClosed = errors.New("joiner: closed")
 	// ErrTime refuses a call, and leaves the Joiner as it was.
@@ -123,12 +128,18 @@ func New(options Options) (*Joiner, error) {
 	if j.state == nil {
 		return nil, fmt.Errorf("%w: out of memory", ErrStopped)
 	}
+	var result C.joiner_JoinerOrBadOption
 	err := j.call(func(s *C.State) C.joiner_TryStatus {
-		return C.joiner_try_Joiner_new(&s.heap, C.int64_t(sizeLimit), C.joiner_Duration(quietMicros), &s.handle)
+		return C.joiner_try_Joiner_new(&s.heap, C.int64_t(sizeLimit), C.joiner_Duration(quietMicros), lend([]byte(options.Marker)), &result)
 	})
 	if err != nil {
 		return nil, err
 	}
+	if result.kind == C.joiner_JoinerOrBadOption_failed {
+		j.free(ErrMarker)
+		return nil, ErrMarker
+	}
+	j.state.handle = *(*C.joiner_Joiner)(unsafe.Pointer(&result.anon0))
 	return j, nil
 }
 

@@ -1,0 +1,94 @@
+// Checks the marker from a collector's side.
+
+import /joiner { Joiner }
+import /src/event { Event }
+import ./helpers { whole_texts }
+
+const habit: List<Text> = ["INFO one\n", "INFO two\n", "INFO three\n"]
+
+fn at(ms: Int) -> Moment { Moment.from_ms(ms) }
+
+// Pushes a log, all at one time, and closes its source.
+fn play(edit joiner: Joiner, name: Str, log: Str, chunk_size: Int) -> List<Event> {
+  log.bytes.chunks(chunk_size).list().flat_map(chunk => joiner.push(name, chunk, at(0)))
+    + joiner.close(name)
+}
+
+// Checks that a log comes out as these events, also after a close and from another source.
+fn expect_events(marker: Str, expected: [Text]) {
+  for size_limit in [10, 100_000] {
+    for chunk_size in [1, 7, 100_000] {
+      var joiner = Joiner.new(size_limit, 1s, marker)
+      for name in ["app", "app", "other"] {
+        expect whole_texts(play(edit joiner, name, expected.join(""), chunk_size)) == expected
+      }
+    }
+  }
+}
+
+test "the marker shows the entries that a habit of timestamps hides" {
+  runs = ["00", "05", "10"].map(minute => "[shop] next run at 10:{minute}:00\n")
+  expect_events("[", runs + ["[shop] ran\n", "[mail] sent 3\n"])
+  expect_events("", [runs[0], runs[1], runs[2] + "[shop] ran\n[mail] sent 3\n"])
+}
+
+test "the match is exact, and at the line's start" {
+  fourth = "audit: ann signed in\nAudit: off\n  audit: quoted\nsee audit: above\n"
+  expect_events("audit:", habit + [fourth, "audit: bob signed in\n"])
+}
+
+test "a marker may end with a space, and a trace joins its line" {
+  fourth = "job 7 failed\njava.io.IOException: closed\n    at a.B.c(B.java:1)\n"
+  expect_events("job ", habit + [fourth, "job 8 done\n"])
+}
+
+test "colors may come before the marker, and a part of it isn't enough" {
+  expect_events("audit:", habit + ["\u{1B}[32maudit:\u{1B}[0m ann signed in\naudit"])
+}
+
+test "a line may be just the marker, or longer than all that's looked at" {
+  expect_events("job ", habit + ["job \n", "job " + "x".repeat(3000) + "\n", "job "])
+}
+
+test "the marker has to end within a line's first 1,024 bytes" {
+  colors = "\u{1B}[0m".repeat(255)
+  expect_events("job ", habit + [colors + "job 7\n" + colors + "\u{1B}[mjob 8\n"])
+}
+
+test "the marker applies to a stream's text, and not to the records" {
+  log = """
+    2027-01-06T10:00:01Z stdout F INFO one
+    2027-01-06T10:00:02Z stdout F INFO two
+    2027-01-06T10:00:03Z stdout F INFO three
+    2027-01-06T10:00:04Z stdout P aud
+    2027-01-06T10:00:05Z stdout F it: ann signed in
+
+    """
+  var joiner = Joiner.new(10_000, 1s, "audit:")
+  for chunk_size in [1, 100_000] {
+    joiner.set_wrapping("app", "cri")
+    events = play(edit joiner, "app", log, chunk_size)
+    expect whole_texts(events) == habit + ["audit: ann signed in\n"]
+    expect events.all(event => event.stream.utf8() == "stdout")
+    expect events[3].stamp.utf8() == "2027-01-06T10:00:04Z"
+  }
+}
+
+test "a line with the marker doesn't wait as a message, and nor do those before it" {
+  var joiner = Joiner.new(10_000, 1s, "[")
+  expect joiner.push("app", "Error: not saved\nmore\n", at(0)) == []
+  expect whole_texts(joiner.push("app", "[shop] ran\n", at(0))) == ["Error: not saved\n", "more\n"]
+}
+
+test "after a quiet period, only a cause with the marker continues the entry" {
+  (line, continues) = each(("[signal received]\n", false), ("[cause]: gone\n", true))
+  var joiner = Joiner.new(10_000, 1s, "[")
+  _ = joiner.push("app", "Error: not saved\n", at(0))
+  _ = joiner.push("app", line, at(1000))
+  expect joiner.close("app").map(event => event.continues == 1) == [continues]
+}
+
+test "a marker that's refused makes no joiner" {
+  for good in ["a".repeat(64), "é"] { expect_events(good, habit + ["{good} ran\n"]) }
+  expect Joiner.new(100, 1s, each("a".repeat(65), " job", "job\n", "\t")) fails :bad_marker
+}
