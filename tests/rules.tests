@@ -2,7 +2,7 @@
 
 import /joiner { Joiner }
 import /src/event { Event }
-import /src/line { examined_size }
+import /src/line { examine, examined_size }
 
 const quiet_period = 1s
 const names: List<Text> = ["a", "b"]
@@ -56,11 +56,13 @@ fn Step.bytes(self) -> List<u8> {
   }
 }
 
-data Run { size_limit: Int, chunk_size: Int = 10_000, ticks: Bool = true }
+data Run { size_limit: Int, chunk_size: Int = 10_000, ticks: Bool = true, marker: Text = "" }
 
 // Plays the steps and closes everything. On the way, it checks that no line is lost or held back.
 fn Run.events(self, steps: [Step]) -> List<Event> {
-  var joiner = Joiner.new(@size_limit, quiet_period), now = Moment.epoch(), events = List<Event>()
+  var joiner = Joiner.new(@size_limit, quiet_period, @marker)
+  var now = Moment.epoch()
+  var events = List<Event>()
   var pushed = names.map(_ => List<u8>())
   for step in steps {
     if step is :wait(is_long) {
@@ -190,4 +192,52 @@ test "the size limit doesn't change which lines are joined" (steps: List<Step>, 
     each((examined_size, steps), (1_000_000, steps.filter(step => step is not :wait(_))))
   expected = whole_events(Run { size_limit: larger }.events(kept), "a")
   expect whole_events(Run { size_limit }.events(kept), "a") == expected
+}
+
+// The start of a phrase, so that the marker meets every kind of line.
+data Marker { phrase: Phrase, size: Small }
+
+fn Marker.text(self) -> Text {
+  printable = @phrase.text.lines()[0].trim().trim_prefix("\u{1B}")
+  if printable.is_empty() { "x" } else { printable.first_bytes(@size) }
+}
+
+test "each line with the marker starts an entry, unless it's a cause" (
+  steps: List<Step>,
+  marker: Marker,
+) {
+  said = steps.flat_map(step => [step, :say(0, marker.phrase)])
+  events =
+    Run { size_limit: 1_000_000, marker: marker.text() }.events(each(steps, of_one_source(said)))
+  for event in events {
+    for index, line in event.bytes.split('\n').map(bytes => examine(bytes)) {
+      if line.plain.starts_with(marker.text()) and line.kind is not (:cause(_) | :chain_link) {
+        expect index == 0 and event.continues is none
+      }
+    }
+  }
+}
+
+test "no marker parts a cause from the line before it" (steps: List<Step>, marker: Marker) {
+  events = Run { size_limit: 1_000_000, marker: marker.text() }.events(of_one_source(steps))
+  for index in 1..events.size {
+    expect not begins_with_cause(events[index]) or events[index].continues is not none
+  }
+}
+
+test "with a marker too, the cuts between pushes change nothing" (
+  steps: List<Step>,
+  marker: Marker,
+  size_limit: Small,
+  chunk_size: Small,
+) {
+  run = Run { size_limit, marker: marker.text() }
+  expect Run { ..run, chunk_size }.events(steps) == run.events(steps)
+}
+
+test "a marker that no line has changes nothing" (steps: List<Step>, size_limit: Small) {
+  marker = "shop: ran again"
+  events = Run { size_limit }.events(steps)
+  if names.any(name => bytes_of(events, name).contains(marker)) { return }
+  expect Run { size_limit, marker }.events(steps) == events
 }

@@ -219,8 +219,24 @@ test "a stream's events are those of a plain source, however the bytes are cut" 
   limit: Limit,
   chunk_size: ChunkSize,
 ) {
-  model = Model { joiner: Joiner.new(limit.size, 1s) }
-  var run = Run { wrapping, chunk_size, joiner: Joiner.new(limit.size, 1s), model }
+  expect_as_plain(steps, wrapping, Joiner.new(limit.size, 1s), chunk_size)
+}
+
+type FewSteps = List<Step> where it.size <= 40
+
+// The last marker is how each record of cri and syslog begins.
+test "so they are with a marker" (
+  steps: FewSteps,
+  wrapping: Wrapping,
+  limit: Limit,
+  chunk_size: ChunkSize,
+) {
+  marker = each("SELECT", "2027-")
+  expect_as_plain(steps, wrapping, Joiner.new(limit.size, 1s, marker), chunk_size)
+}
+
+fn expect_as_plain(steps: [Step], wrapping: Wrapping, joiner: Joiner, chunk_size: Int) {
+  var run = Run { wrapping, chunk_size, joiner, model: Model { joiner } }
   run.joiner.set_wrapping("app", wrapping.name)
   for number, step in steps + [:close(false)] {
     run.play(step, number)
