@@ -34,6 +34,9 @@ pub type Joiner {
     source.name() == name and source.size_limit() == @size_limit
   }
 
+  // Every source and every stream has the joiner's marker.
+  claim every _, input in @sources { input.marker() == @marker }
+
   // These are the rules for pieces, for `continues` and for causes. Each call claims that it adds
   // just what it returns to a history, so they're about what the collector receives.
   claim every _, input in @sources {
@@ -60,7 +63,7 @@ pub type Joiner {
   claim have_own_ids(@returned())
   claim @outbox.events.is_empty() and every _, source in @sources { source.is_ready(@outbox) }
   claim every method {
-    @size_limit == old @size_limit and @quiet_period == old @quiet_period
+    @size_limit == old @size_limit and @quiet_period == old @quiet_period and @marker == old @marker
   }
 
 spec fn Joiner.is_wrapped(self, name: [u8]) -> Bool { @sources.get(name) is some(:wrapped(_)) }
@@ -160,6 +163,11 @@ export fn Joiner.push(edit self, name: [u8], bytes: [u8], arrived: Moment) -> Li
     result.all(event => event.ending is :size_limit)
       and @sources.get(name) is some(:plain(after))
       and after.waiting_lines() == 0
+  }
+
+  // A line with the marker starts an entry, whatever came before it, unless it's a cause.
+  claim if old @sources.get(name) is some(:plain(before)) and before.ends_marker_line(bytes) {
+    @sources.get(name) is some(:plain(after)) and after.has_started_entry(before, bytes)
   }
 
   // Only a pause ends an event as quiet, and only bytes put the next pause off.

@@ -48,6 +48,11 @@ pub spec fn Draft.entry_id(self) -> Int? {
 // The open event, with any pieces of it that have been returned.
 pub spec fn Draft.whole_event(self) -> [u8] { unfinished_bytes(@history) + @bytes }
 
+// Whether the open event is just these bytes, and continues no other.
+pub spec fn Draft.is_new_entry(self, bytes: [u8]) -> Bool {
+  @whole_event() == bytes and @continues is none
+}
+
 // Whether a cause could be added now, and would be in the same entry as the line before it.
 pub spec fn Draft.can_go_on(self) -> Bool {
   if @bytes.is_empty() {
@@ -93,6 +98,7 @@ pub fn Draft.add(edit self, bytes: [u8], dating: Dating, edit outbox: Outbox) {
   claim if are_well_cut(old outbox.events, @size_limit) { are_well_cut(outbox.events, @size_limit) }
   claim completes_none(old outbox.events, outbox.events)
   claim @whole_event() == (old self).whole_event() + bytes
+  claim if (old self).is_new_entry([]) { @is_new_entry(bytes) }
   claim if is_settled(bytes) or not (old @bytes).is_empty() { @can_go_on() }
   claim @bytes.last() == bytes.last()
   claim if not (old @bytes).is_empty() { @id == old @id }
@@ -159,6 +165,7 @@ pub fn Draft.finish(edit self, ending: Ending, edit outbox: Outbox) {
   claim if are_well_cut(old outbox.events, @size_limit) { are_well_cut(outbox.events, @size_limit) }
   claim only_end_by(ending, old outbox.events, outbox.events)
   claim @bytes.is_empty()
+  claim if ending is :next_entry { @is_new_entry([]) }
   claim if ending is :quiet and (old self).can_go_on() { @can_go_on() }
 
   if not @bytes.is_empty() {

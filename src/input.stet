@@ -32,6 +32,13 @@ pub spec fn Input.size_limit(self) -> Int {
   }
 }
 
+pub spec fn Input.marker(self) -> [u8] {
+  match self {
+    :plain(source) => source.marker()
+    :wrapped(wrapped) => wrapped.streams.marker
+  }
+}
+
 pub spec fn Input.history(self) -> [Event] {
   match self {
     :plain(source) => source.history()
@@ -74,6 +81,7 @@ pub spec fn Input.moves_on(
 ) -> Bool {
   @name() == before.name()
     and @size_limit() == before.size_limit()
+    and @marker() == before.marker()
     and outbox.follows(old_outbox, @name(), @size_limit())
     and @history() == before.history() + outbox.events[old_outbox.events.size..]
     and match before {
@@ -136,6 +144,10 @@ pub fn Input.push(
       and completes_none(old outbox.events, outbox.events)
   }
 
+  claim if old self is :plain(before) and before.ends_marker_line(bytes) {
+    self is :plain(after) and after.has_started_entry(before, bytes)
+  }
+
   // This makes the events the same whether or not the collector called tick during a pause.
   @tick(arrived, quiet_period, edit outbox)
   match edit self {
@@ -148,6 +160,7 @@ pub fn Input.tick(edit self, now: Moment, quiet_period: Duration, edit outbox: O
   proved require @is_ready(outbox)
   claim @moves_on(old self, old outbox, [], outbox) and @is_ready(outbox)
   claim @has_ticked(old self, now, quiet_period)
+  claim if old self is :plain(before) { self is :plain(after) and after.has_line_of(before) }
   claim if old self is :plain(before)
       and (now - before.last_arrived < quiet_period or before.held().is_empty()) {
     outbox.events == old outbox.events

@@ -84,6 +84,7 @@ pub proof fn is_its_first_line(line: [u8]) {
 
 pub fn examine(bytes: [u8]) -> Line {
   claim result.text.size <= examined_size
+  claim if bytes.first() != 0x1B { result.plain == bytes.first_items(1024) }
   claim if is_plain_cause(bytes) { result.kind is :cause(_) | :chain_link }
 
   plain = without_leading_colors(bytes.first_items(examined_size))

@@ -3,7 +3,7 @@
 import ./habits { Habits, Opening, opening_of }
 import ./header { is_java_date_line, is_java_level_line, is_json_object }
 import ./line { Kind, Line, Name, examine, examined_size, is_cause }
-import ./marker { Marker }
+import ./marker { Marker, starts_by }
 import ./trace
 
 pub type Verdict = starts | continues
@@ -74,6 +74,7 @@ pub type Reader {
   message: Message? = none,
 }
   claim @headline.size <= examined_size and @level_line.size <= examined_size
+  claim every method { @marker == old @marker }
 
 // How many bytes of earlier lines it keeps a copy of.
 pub spec fn Reader.copied_size(self) -> Int { @headline.size + @level_line.size }
@@ -124,6 +125,7 @@ fn Reader.end_message_mid_line(edit self) {
 // Takes a line, or the start of a long one.
 pub fn Reader.read(edit self, bytes: [u8]) -> Reading {
   claim if is_cause(bytes) { result.verdict is :continues and result.outcome is :joins }
+  claim if starts_by(@marker, bytes) { result.verdict is :starts and result.outcome is :parts }
   claim if result.outcome is :waits { @has_counted(old self, 1, bytes.size) }
 
   var line = in_context(examine(bytes), @is_in_traceback)
@@ -192,7 +194,7 @@ fn Message.use_room(edit self, size: Size) -> Bool {
 
 fn Reader.follow_message(edit self, line: Line, size: Size, verdict: Verdict) -> Outcome {
   claim (result is :joins) == (line.kind is :frame | :cause(_) | :chain_link)
-  claim if result is :waits { @has_counted(old self, 1, size) }
+  claim if result is :waits { @has_counted(old self, 1, size) and old @message is not none }
 
   is_trace = line.kind is :frame | :cause(_) | :chain_link
   is_error = verdict is :continues and @is_error_line(line)

@@ -11,7 +11,7 @@ import ./history { is_complete, is_open, keeps_rules }
 import ./line {
   begins_with_cause, examined_size, is_cause, is_its_first_line, is_one_line, is_settled,
 }
-import ./marker { Marker }
+import ./marker { Marker, starts_by }
 import ./outbox { Outbox }
 import ./reader { Reader, Reading }
 
@@ -43,6 +43,8 @@ pub fn Source.stream(self) -> [u8] { @draft.stream }
 
 pub spec fn Source.size_limit(self) -> Int { @draft.size_limit }
 
+pub spec fn Source.marker(self) -> [u8] { @reader.marker }
+
 // The bytes that have been pushed and not yet returned.
 pub spec fn Source.held(self) -> [u8] { @draft.bytes + @backlog.bytes() + @partial }
 
@@ -65,13 +67,34 @@ pub spec fn Source.is_bounded(self, size_limit: Int) -> Bool {
     and @copied_size() <= 2 * 1024
 }
 
+// Whether there's an unfinished line that's so long that the reader has seen it already.
+spec fn Source.is_line_seen(self) -> Bool { @draft.ends_mid_line() or @backlog.ends_mid_line() }
+
+// Whether its unfinished line, if there's one, is as it was.
+pub spec fn Source.has_line_of(self, before: Source) -> Bool {
+  @partial == before.partial and @is_line_seen() == before.is_line_seen()
+}
+
 // Whether the bytes are a cause's line, or the rest of one that the reader hasn't seen yet.
 pub spec fn Source.ends_cause(self, bytes: [u8]) -> Bool {
-  not @draft.ends_mid_line()
-    and not @backlog.ends_mid_line()
+  not @is_line_seen()
     and is_one_line(bytes)
     and bytes.last() == '\n'
     and begins_with_cause(@partial + bytes)
+}
+
+// The same for a line that has the marker, and is no cause.
+pub spec fn Source.ends_marker_line(self, bytes: [u8]) -> Bool {
+  not @is_line_seen()
+    and is_one_line(bytes)
+    and bytes.last() == '\n'
+    and starts_by(@marker(), @partial + bytes)
+}
+
+// Whether the line that the bytes ended is all of the open event, which continues no other, and
+// nothing waits behind it.
+pub spec fn Source.has_started_entry(self, before: Source, bytes: [u8]) -> Bool {
+  @draft.is_new_entry(before.partial + bytes) and @backlog.is_empty() and @partial.is_empty()
 }
 
 // Whether what was held and what was added are now, in order, in the outbox or still held, and
@@ -86,6 +109,7 @@ spec fn moves_on(
   name = before.name()
   limit = before.size_limit()
   after.size_limit() == limit
+    and after.marker() == before.marker()
     and (are_well_cut(outbox.events, limit) or not are_well_cut(old_outbox.events, limit))
     and after.name() == name
     and after.draft.records(before.draft, old_outbox, outbox)
@@ -105,6 +129,7 @@ pub spec fn Source.moves_stream_on(
   @name() == before.name()
     and @stream() == before.stream()
     and @size_limit() == before.size_limit()
+    and @marker() == before.marker()
     and outbox.follows(old_outbox, @name(), @size_limit())
     and outbox.keeps_others(old_outbox, @name(), @stream())
     and text_from(outbox.events, @stream()) + @held()
@@ -156,6 +181,8 @@ pub fn Source.push(edit self, bytes: [u8], dating: Dating, edit outbox: Outbox) 
     @waiting_lines() == 0 and completes_none(old outbox.events, outbox.events)
   }
 
+  claim if (old self).ends_marker_line(bytes) { @has_started_entry(old self, bytes) }
+
   @last_arrived = dating.arrived
   var at = 0
   while at < bytes.size {
@@ -166,6 +193,14 @@ pub fn Source.push(edit self, bytes: [u8], dating: Dating, edit outbox: Outbox) 
         at == bytes.size
           and @waiting_lines() == 0
           and completes_none(old outbox.events, outbox.events)
+      }
+    }
+
+    invariant if (old self).ends_marker_line(bytes) {
+      if at == 0 {
+        @ends_marker_line(bytes) and @partial == old @partial
+      } else {
+        at == bytes.size and @has_started_entry(old self, bytes)
       }
     }
 
@@ -189,6 +224,7 @@ pub fn Source.tick(edit self, now: Moment, quiet_period: Duration, edit outbox: 
   }
 
   claim @is_ready(outbox) and @last_arrived == old @last_arrived
+  claim @has_line_of(old self)
   claim if now - old @last_arrived >= quiet_period {
     not @held().has('\n')
   } else {
@@ -238,6 +274,8 @@ fn Source.add_fragment(edit self, fragment: [u8], dating: Dating, edit outbox: O
   claim if (old self).ends_cause(fragment) {
     @waiting_lines() == 0 and completes_none(old outbox.events, outbox.events)
   }
+
+  claim if (old self).ends_marker_line(fragment) { @has_started_entry(old self, fragment) }
 
   if @draft.ends_mid_line() or @backlog.ends_mid_line() {
     if @reader.read_rest(fragment.size) is :waits and @backlog.ends_mid_line() {
@@ -302,6 +340,9 @@ fn add_line(
   claim if is_cause(line) and (old draft).entry_id() is not none {
     draft.entry_id() == (old draft).entry_id()
   }
+
+  claim reader.marker == old reader.marker
+  claim if starts_by(reader.marker, line) { backlog.is_empty() and draft.is_new_entry(line) }
 
   proof is_its_first_line(line)
   Reading { verdict, outcome } = reader.read(line)

@@ -16,7 +16,7 @@ pub type Streams {
 }
   claim @open.size <= 256
   claim every stream in @open {
-    stream.name() == @source and stream.size_limit() == @size_limit
+    stream.name() == @source and stream.size_limit() == @size_limit and stream.marker() == @marker
   }
   claim every at, stream in @open {
     every other in 0..at { @open[other].stream() != stream.stream() }
@@ -47,6 +47,7 @@ pub spec fn Streams.moves_on(
 ) -> Bool {
   @source == before.source
     and @size_limit == before.size_limit
+    and @marker == before.marker
     and @is_ready(outbox)
     and outbox.follows(old_outbox, @source, @size_limit)
     and every each: [u8] {
@@ -91,6 +92,7 @@ fn Streams.take_out(edit self, name: [u8], edit outbox: Outbox) -> Box<Source> {
   proved require @is_ready(outbox)
   claim @source == old @source and @size_limit == old @size_limit and @open.size < 256
   claim result.name() == @source and result.size_limit() == @size_limit and result.stream() == name
+  claim @marker == old @marker and result.marker() == @marker
   claim every stream in @open { stream.stream() != name }
   claim @is_ready(outbox)
     and result.is_ready(outbox)

@@ -121,6 +121,7 @@ pub spec fn Wrapped.moves_on(
   @goes_on_from(before, added)
     and @streams.source == before.streams.source
     and @streams.size_limit == before.streams.size_limit
+    and @streams.marker == before.streams.marker
     and outbox.follows(old_outbox, @streams.source, @streams.size_limit)
     and @history == before.history + outbox.events[old_outbox.events.size..]
 }
@@ -248,6 +249,7 @@ fn add_line(
 ) {
   proved require streams.is_ready(outbox) and line.size <= 128 * 1024
   claim streams.source == old streams.source and streams.size_limit == old streams.size_limit
+  claim streams.marker == old streams.marker
   claim streams.is_ready(outbox) and outbox.follows(old outbox, streams.source, streams.size_limit)
   claim every stream: [u8] {
     text_from(outbox.events, stream) + streams.held(stream)
