@@ -193,8 +193,6 @@ pub fn Wrapped.close(edit self, edit outbox: Outbox) {
       text_of(@wrapping, @passed + line, stream)
         == text_of(@wrapping, @passed, stream) + text_of_line(@wrapping, line, stream)
     }
-  } by {
-    text_goes_on(@wrapping, @passed, line, stream)
   }
 
   @passed = proof_only(@passed + line)
@@ -227,7 +225,6 @@ fn Wrapped.add_fragment(edit self, fragment: [u8], arrived: Moment, edit outbox:
   }
 
   proof recorded(@history, before, outbox.events)
-  prove if not ends_line { line_start(@passed + taken) == line_start(@passed) }
 
   prove every stream: [u8] {
     text_from(@history + outbox.events[before.size..], stream) + @streams.held(stream)
