@@ -7,7 +7,7 @@ An error's message of several lines stays with the error if a frame or a cause f
 
 It has three more limits:
 - A header, or an unindented line that names an exception, ends a message, since the log can't tell a quoted one from a new entry. The frames and causes below then go with that line. So it is with a line that begins a Python traceback, which includes a syntax error's `  File "s.py", line 1`.
-- A habit may hide other entries that only resemble it. After three lines like `[shop] next run at 10:00:00`, each `[shop] ran` joins the entry before, up to 64 of them.
+- A habit may hide other entries that only resemble it. After three lines like `[shop] next run at 10:00:00`, each `[shop] ran` joins the entry before, up to 64 of them. If you know how such lines begin, give that as the [marker](#the-marker), here `[`.
 - A Node crash may be split if its script has no suffix and is outside a bin folder.
 
 ## Try it
@@ -16,6 +16,8 @@ You need Stet, Go 1.24 and a C compiler. `joinlogs` is a small collector, and wi
     stet release joiner.stet --lib c -o hosts/go/built
     cd hosts/go
     go run ./cmd/joinlogs testdata/api.log testdata/worker.log
+
+With `-marker TEXT`, a line that begins with TEXT starts an entry. A refused marker ends the run with an error before anything is read.
 
 With `-wrapping cri`, `docker` or `syslog`, it unwraps all its inputs, also after a rotation, and prints each event's `stream` and `stamp` unless they're empty.
 
@@ -76,6 +78,14 @@ func ship(events []joiner.Event, err error) {
 
 A source holds at most twice the size limit, plus up to 64 lines and 16 KiB that may be an error's message, plus a few kilobytes, however long its lines are. Those lines, and the error before them, wait until a later line settles it, and no longer than the quiet period or the close. The memory that they're kept in may be twice that. A joiner also keeps some of the memory that its largest call's events took, to use again, so push a large file in chunks.
 
+## The marker
+With `joiner.Options{Marker: "audit:"}`, a line that begins with `audit:` starts an entry, whatever its source's habits are and whatever came before it. From there it's an entry like any other, and the marker stays in its text. It applies to every source, also after a close, and to the text of each stream.
+
+- **A marker is 1 to 64 bytes,** doesn't begin with a space, and has no byte below 0x20 and no 0x7F. An empty one means none. For any other, `New` returns `ErrMarker`.
+- **The match is byte for byte,** after any color codes at the line's start, and within its first 1,024 bytes. An indented line never matches. Other lines may still start entries.
+- **A cause still stays with its error,** even if it begins with the marker, as `[cause]:` does with `[`.
+- **Any other line with the marker ends a message or a trace,** as a header does, and the frames and causes below go with that line. So choose a marker that your traces don't have. `[` splits a Go panic at its `[signal SIGSEGV…` line, and `[shop]` doesn't.
+
 ## Containers and syslog
 Call `j.SetWrapping("api", joiner.CRI)` before a source's first bytes, and again after `CloseSource`, which forgets it. It returns `ErrUnknownWrapping` or `ErrAfterBytes` if it's refused, and then changes nothing.
 
@@ -94,6 +104,8 @@ Each stream is joined as a source of its own, with its own habits, quiet period 
 ## What's proved
 These hold for the Stet library, after any sequence of calls that return. The claims are in joiner.stet, and src/history.stet has the rules for a source's events.
 
+A joiner is made just when its marker is empty or has the form above, and every source and stream then has that marker.
+
 Of a source with no wrapping:
 
 - **Nothing is lost.** A source's events, end to end, followed by what's still held, are exactly the bytes that it pushed. A close leaves nothing held.
@@ -103,9 +115,10 @@ Of a source with no wrapping:
 - **Ids.** No two events of a joiner have the same id, and none has 0.
 - **Causes.** An event whose first line is a recognized cause is the first since its source was opened, or has `Continues` set. If a push ends a cause's line, holds no other line and follows no quiet period, every line that was held is in one event with that cause. That leaves out a line that has already outgrown both the size limit and 1,024 bytes.
 - **What's recognized.** A line is a cause if, after any indentation and within its first 1,024 bytes, it begins with `Caused by:`, `caused by:`, `Wrapped by:`, `[cause]:` or one of Python's two chaining sentences, or with `Suppressed: ` or `---> ` and more text. Recognizing PHP's `Next`, or a cause after a color code, is only tested.
+- **The marker.** If a push ends a line that begins with the marker, and holds no other line, all that came before that line has been returned, and the open event is just that line, with no `Continues`. That leaves out a line that the library takes for a cause, and one that has already outgrown both the size limit and 1,024 bytes. Those, a last line with no newline, and passing over color codes are only tested.
 - **`Continues`** is only set directly after an event that a quiet period ended, and names the first event of that one's entry.
 - **Quiet periods.** A tick returns every finished line of each quiet source, and nothing of any other. A push ends an event as quiet only if its source was. Neither a tick nor an empty push puts a quiet period off.
-- **What's held** of a source is at most the size limit, plus the larger of that and 1,024 bytes, plus 16 KiB, and at most 64 lines wait. It also remembers 2 KiB of earlier lines and 64 openings at most. That counts bytes of the log, and the memory that they take is only tested.
+- **What's held** of a source is at most the size limit, plus the larger of that and 1,024 bytes, plus 16 KiB, and at most 64 lines wait. It also remembers the marker, and 2 KiB of earlier lines and 64 openings at most. That counts bytes of the log, and the memory that they take is only tested.
 - No index or sum in the library's own code can fail, unless a count of events, pieces or lines overflows.
 
 So a cause is proved to stay with the line directly before it, which is usually a frame or a blank line. That those and the error's message stay with the error, so that the cause does too, is only tested.
@@ -118,7 +131,8 @@ Of a source with a wrapping:
 - **A wrapping is accepted** just when it's one of the three and the source has had no bytes since it was last closed. A refusal changes nothing, and a close forgets it.
 
 ## What's only tested
-- Which lines start an entry and which others are joined, frames among them. A library that joined every line until a quiet period would meet all the claims.
+- Which lines without the marker start an entry and which others are joined, frames among them. A library that joined all of those until a quiet period would meet all the claims.
+- That a marker changes nothing in a log that doesn't have it, and that it starts entries in a stream.
 - That a message may use all of its 64 lines and 16 KiB, the learning, arrival times, and that a piece ends between characters.
 - Which `Ending` a source's last event has, when it's closed.
 - That `Continues` is set on late lines other than causes, and not on a new entry.
