@@ -113,22 +113,26 @@ Of a source with no wrapping:
 - **Every line is in one event.** An event ends with a newline, unless it's the last of a source that was closed.
 - **Pieces.** No event or piece is empty or over the size limit. An event's pieces are numbered 1, 2, 3, and have the same id, arrival time, stamp and `Continues`. The last has come by the close. An event that fits the limit is never cut, and nor is a line that fits.
 - **Ids.** No two events of a joiner have the same id, and none has 0.
-- **Causes.** An event whose first line is a recognized cause is the first since its source was opened, or has `Continues` set. If a push ends a cause's line, holds no other line and follows no quiet period, every line that was held is in one event with that cause. That leaves out a line that has already outgrown both the size limit and 1,024 bytes.
+- **Causes.** A recognized cause stays with the line directly before it. It only begins an event if that's the first since its source was opened, or has `Continues` set after a quiet period. Without a quiet period, all the lines that were held end up in one event with the cause.
 - **What's recognized.** A line is a cause if, after any indentation and within its first 1,024 bytes, it begins with `Caused by:`, `caused by:`, `Wrapped by:`, `[cause]:` or one of Python's two chaining sentences, or with `Suppressed: ` or `---> ` and more text. Recognizing PHP's `Next`, or a cause after a color code, is only tested.
-- **The marker.** If a push ends a line that begins with the marker, and holds no other line, all that came before that line has been returned, and the open event is just that line, with no `Continues`. That leaves out a line that the library takes for a cause, and one that has already outgrown both the size limit and 1,024 bytes. Those, a last line with no newline, and passing over color codes are only tested.
+- **The marker.** A line that begins with the marker starts a new event with no `Continues`, and all that came before it is returned, unless the library takes that line for a cause. Passing over color codes is only tested.
 - **`Continues`** is only set directly after an event that a quiet period ended, and names the first event of that one's entry.
 - **Quiet periods.** A tick returns every finished line of each quiet source, and nothing of any other. A push ends an event as quiet only if its source was. Neither a tick nor an empty push puts a quiet period off.
 - **What's held** of a source is at most the size limit, plus the larger of that and 1,024 bytes, plus 16 KiB, and at most 64 lines wait. It also remembers the marker, and 2 KiB of earlier lines and 64 openings at most. That counts bytes of the log, and the memory that they take is only tested.
 - No index or sum in the library's own code can fail, unless a count of events, pieces or lines overflows.
 
-So a cause is proved to stay with the line directly before it, which is usually a frame or a blank line. That those and the error's message stay with the error, so that the cause does too, is only tested.
+The marker's rule, and the last sentence on causes, are proved only for a push that ends that line and holds no other. They're only tested for a push of several lines, as when you read a file in chunks, for a last line with no newline, and for a line that has already outgrown both the size limit and 1,024 bytes.
+
+The line before a cause is usually a frame or a blank line. That those and the error's message stay with the error, so that the cause does too, is only tested.
 
 Of a source with a wrapping:
 - **No text is lost, and streams don't mix.** A stream's events, end to end, followed by what it still holds, are exactly the text that the log's lines give it, however the bytes were cut into pushes. That's the text of its records, or for the empty stream, the lines that are overlong or don't fit. Only an unfinished line of up to 128 KiB hasn't been read yet, and a close returns all that's left. Whether one line fits, and which stream and text it has, is only tested.
 - **Other sources, ids, indexes and sums** are as above. No event or piece is empty or over the size limit, and each ends with a newline unless its `Ending` is `SizeLimit` or `Closed`.
-- **A tick** returns every finished line of each quiet stream, leaves the other streams as they were, and puts no quiet period off.
+- **A tick** returns every finished line of each quiet stream, leaves the other streams as they were, and puts no quiet period off. That a stream's quiet period runs from its own latest text, however busy the others are, is only tested.
 - **What's held** is at most 128 KiB of an unfinished line, and 256 streams, each within the bound above. That leaves out their names and stamps.
-- **A wrapping is accepted** just when it's one of the three and the source has had no bytes since it was last closed. A refusal changes nothing, and a close forgets it.
+- **A wrapping is accepted** just when it's one of the three and the source has had no bytes since it was last closed. A refusal changes nothing, and a close forgets the wrapping.
+
+The other rules for a plain source, such as those on causes, the marker and numbered pieces, are only tested for a stream.
 
 ## What's only tested
 - Which lines without the marker start an entry and which others are joined, frames among them. A library that joined all of those until a quiet period would meet all the claims.
