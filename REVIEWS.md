@@ -81,3 +81,98 @@ README.md or NOTES.md allows each of these, and each was seen.
   /app/server, the second line of a Python traceback's last message, and Python's `Exception in thread`
   line if the exception's cause has no traceback.
 - **A cri line of over 128 KiB** comes out with its header, and with no stream or stamp.
+
+## 2027-01-07, second review, at 6f0c85d
+The code hasn't changed since the review above, so its bugs stand. This one looked elsewhere:
+- 20,000 logs made from parts of real crashes, with ten markers, size limits from 4 bytes up, lines at
+  the edges of 1,024 bytes and 16 KiB, and pauses inside lines. Each went in as plain, and as cri and
+  syslog beside a second stream, with times from 1970 to avoid bug 1 above. No byte was lost, no
+  character was cut, and neither cuts, ticks, wrappings nor the size limit changed what was joined.
+- About 75 more real failures of Node, Python, Java, Rust and Go, each alone and under four habits,
+  and a few samples of .NET and PHP, written by hand.
+- The extremes of Go's options and times, and docker records with 13,000 keys or 60,000 levels. All fine.
+- `joinlogs` with 10,000 files, two pipes of one writer, and a rotation between two of its inputs.
+
+### Bugs, worst first
+**5. Node's crash for a failed file operation is split from its error,** with or without a habit. Node 22
+prints this (shortened) for `fs.readFile("/nope", (err) => { if (err) throw err; })`:
+
+    /app/a.js:2
+      if (err) throw err;
+               ^
+
+    [Error: ENOENT: no such file or directory, open '/nope'] {
+      code: 'ENOENT'
+    }
+
+It should be one event, by README.md and by NOTES.md's rule for a Node crash, and it is one with
+`[TypeError:`. It comes out as two: the place and the code with no error, and the error with no place.
+So does a rejected `util.promisify(fs.readFile)`. Unlike in bug 3, no quoted text is involved: this is
+how Node prints an `Error` that has no frames.
+
+**6. An indented line of a message that begins with `at ` parts the error from its frames and its cause.**
+
+    java.lang.RuntimeException: bad query
+      at line 3
+    select 1
+        at M.main(M.java:1)
+    Caused by: java.io.IOException: closed
+
+It should be one event, by rule 4 and NOTES.md's "An indented line is only quoted, whatever it says", and
+it is one with `on line 3`. With no habit, a second event starts at `select 1`, and takes the frame and
+the cause. Real Java, Python and Rust crashes with that message are split there too, as is a message in
+the form of Jackson's ` at [Source: …`, with JSON of several lines. Even with a habit, `ERROR bad query`
+followed by `  at line 3` loses the exception below it, which it keeps with `on line 3`.
+
+**7. A Python exception group is split at each message of several lines,** if the source has no habit.
+Run this with Python 3.11.7, and give its standard error to `joinlogs`:
+
+    import asyncio
+    async def save():
+        try: raise ValueError("bad query\nselect 1")
+        except ValueError as e: raise RuntimeError("not saved") from e
+    async def main():
+        async with asyncio.TaskGroup() as g: g.create_task(save())
+    asyncio.run(main())
+
+It should be one event, since NOTES.md says that a group is a traceback, and a chaining sentence and
+frames follow the message. It is one without `\nselect 1`. A second event starts at `select 1`, which
+Python doesn't indent, and has the sentence and all of the `RuntimeError`. A pydantic `ValidationError`
+does the same. Two tasks that each raise such a message make three events.
+
+**8. `joinlogs` takes minutes if one large file is named with many small ones.** Make a log of 1 GB, and
+10,000 logs of two lines each. `joinlogs big.log` takes 11.7 s, and `joinlogs job*.log` 0.6 s, so both
+together should take about 12 s. `joinlogs big.log job*.log` took 170 s. With 500 MB and 5,000 files, it
+was 49 s against 6.7 s.
+
+**9. A Rust backtrace falls apart from its frame 1000.** Run this with `RUST_BACKTRACE=full`, built by
+`rustc -g`:
+
+    fn r(n: u32) -> u32 { if n == 0 { panic!("x") } r(n - 1) + 1 }
+    fn main() { r(1200); }
+
+It should be one event, since frames always join, and it is one with `RUST_BACKTRACE=1`, which prints
+fewer. It's 236, as each frame from `1000:` on is an event. After three `INFO` lines it's 172. A printed
+`std::backtrace::Backtrace` of that depth is split too.
+
+**10. An entry with exactly 64 unmarked lines makes the source forget its habit.** Push `INFO a` three
+times, `more` 64 times, `INFO b` and `second line`. The last two belong in one event, as they are with 63,
+since NOTES.md allows 64, and no 65th came. `second line` is an event of its own.
+
+### For the owner to decide
+README.md or NOTES.md allows each of these, or says nothing of it, and each was seen.
+- **Indented headers are buried without limit.** After `CRITICAL disk full`, 1,000 lines of `    INFO served`
+  and `   ERROR failed`, with levels aligned to the right, all make one event. So do 500 entries whose
+  timestamps are indented by two spaces, after one `Starting shop`. No marker can match such lines.
+- **Two pipes of one writer can hang both programs.** Without `-follow`, `joinlogs out.fifo err.fifo` waits
+  on the silent pipe, while `seq 100000 >out.fifo 2>err.fifo` waits on the full one. With it, the run ends.
+- **A run that's stopped looks complete.** Without `-follow`, SIGTERM in the middle of a file gives exit
+  status 0 and no warning, and the half of a line that had been read is an event that ends as `closed`.
+- **Lines come out twice** with `-follow app.log app.log.1`, once under each name, when the first is renamed
+  to the second. Two names that differ only in bytes that aren't UTF-8 are printed as the same `source`.
+- **A rotation cuts a cri line in two** if it falls between a `P` record and its `F`.
+- **A crash can hide in a calm entry.** After three `INFO` lines, all of `Fatal Python error: Segmentation
+  fault` or `PHP Fatal error:  Uncaught …` joins the third, with its frames.
+- **More traces are split.** After a habit of timestamps, a trace in Laravel's form has an event for each
+  frame from `#63` on. With no habit, Node's crash for a lack of memory is 11 events, and asyncio's
+  `Task exception was never retrieved` is parted from its traceback.
