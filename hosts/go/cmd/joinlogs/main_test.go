@@ -412,17 +412,23 @@ func TestMain(m *testing.M) {
 	m.Run()
 }
 
+func newCommand(t *testing.T, ctx context.Context, args ...string) *exec.Cmd {
+	t.Helper()
+	program, err := os.Executable()
+	check(t, err)
+	command := exec.CommandContext(ctx, program, args...)
+	command.Env = append(os.Environ(), "RUN_AS_JOINLOGS=1", "GORACE=atexit_sleep_ms=0")
+	return command
+}
+
 // startCommand returns the pipe to the command's standard input too. Its session is interrupted by
 // the signal, and ends well if the exit status is 0.
 func startCommand(t *testing.T, signal os.Signal, args ...string) (session, io.WriteCloser) {
 	t.Helper()
 	ctx, kill := context.WithTimeout(t.Context(), patience)
 	t.Cleanup(kill)
-	program, err := os.Executable()
-	check(t, err)
 	reader, writer := io.Pipe()
-	command := exec.CommandContext(ctx, program, args...)
-	command.Env = append(os.Environ(), "RUN_AS_JOINLOGS=1", "GORACE=atexit_sleep_ms=0")
+	command := newCommand(t, ctx, args...)
 	command.Stdout, command.Stderr = writer, os.Stderr
 	stdin, err := command.StdinPipe()
 	check(t, err)
