@@ -160,8 +160,10 @@ For a source with a wrapping, rules 1 to 6 and 9 are about each of its streams, 
 - `-wrapping NAME` is for all its inputs, also after a rotation. An unknown one ends the run with an
   error before anything is read. It prints `stream` and `stamp` unless they're empty.
 - `-marker TEXT` gives the marker. A refused one ends the run with an error before anything is read.
-- If a followed path comes to name something that can't be read, the old file is read to its end, what's
-  held is printed, and the run ends with an error.
+- An input that's the same regular file as the standard output, under any name, ends the run with an
+  error that names it, before anything is read. A terminal may be both.
+- If a followed path comes to name that file, or anything else that can't be read, the old file is read
+  to its end, what's held is printed, and the run ends with an error.
 - A file that has never had a size, as in /proc, hasn't become shorter.
 - A named pipe hasn't ended until it has had a writer, and isn't opened again for another. A terminal or
   another character device counts as a pipe. A pipe's path isn't watched for a rotation.

@@ -17,6 +17,8 @@ You need Stet, Go 1.24 and a C compiler. `joinlogs` is a small collector, and wi
     cd hosts/go
     go run ./cmd/joinlogs testdata/api.log testdata/worker.log
 
+It never reads the file that it prints to. If `joinlogs *.log > joined.log` finds joined.log among its inputs, under any name, it ends with an error before anything is read.
+
 With `-marker TEXT`, a line that begins with TEXT starts an entry. A refused marker ends the run with an error before anything is read.
 
 With `-wrapping cri`, `docker` or `syslog`, it unwraps all its inputs, also after a rotation, and prints each event's `stream` and `stamp` unless they're empty.

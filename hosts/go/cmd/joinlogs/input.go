@@ -3,6 +3,7 @@ package main
 import (
 	"cmp"
 	"errors"
+	"fmt"
 	"io"
 	"os"
 	"syscall"
@@ -11,6 +12,8 @@ import (
 // An input is a path that's being read, and so is one source.
 type input struct {
 	path string
+	// The regular file that the events are written to, or nil. Reading that would never end.
+	output os.FileInfo
 	// The files that the path has named and that haven't ended, oldest first.
 	files []*logFile
 }
@@ -60,6 +63,9 @@ func (in *input) open() error {
 		return err
 	}
 	info, err := file.Stat()
+	if err == nil && os.SameFile(info, in.output) {
+		err = fmt.Errorf("%s is also the output", in.path)
+	}
 	if err != nil {
 		file.Close()
 		return err

@@ -56,12 +56,17 @@ func main() {
 }
 
 func run(ctx context.Context, paths []string, options joiner.Options, wrapping joiner.Wrapping, follow bool, output io.Writer) error {
+	outputFile, err := regularFile(output)
+	if err != nil {
+		return err
+	}
+
 	var inputs []*input
 	for index, path := range paths {
 		if slices.Contains(paths[:index], path) {
 			return fmt.Errorf("%s is named twice", path)
 		}
-		in := &input{path: path}
+		in := &input{path: path, output: outputFile}
 		if err := in.open(); err != nil {
 			return err
 		}
@@ -79,6 +84,19 @@ func run(ctx context.Context, paths []string, options joiner.Options, wrapping j
 
 	// However the reading ended, what has been read is still printed.
 	return errors.Join(err, c.print(j.Close()))
+}
+
+// regularFile returns nil if the output is anything else, such as a terminal.
+func regularFile(output io.Writer) (os.FileInfo, error) {
+	file, isFile := output.(*os.File)
+	if !isFile {
+		return nil, nil
+	}
+	info, err := file.Stat()
+	if err != nil || !info.Mode().IsRegular() {
+		return nil, err
+	}
+	return info, nil
 }
 
 type collector struct {
