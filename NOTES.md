@@ -89,6 +89,11 @@ For a source with a wrapping, rules 1 to 6 and 9 are about each of its streams, 
   Logback's `Wrapped by:` is a cause in every way that `Caused by:` is.
 - So does a line that's indented deeper than the entry's first. A header, which is a timestamp, a level
   or a JSON or logfmt record, has to be more than one space deeper.
+- An indented line that begins with `at ` is a frame if the words after that name code before they give a
+  value. A value is a word that begins with a digit or a quotation mark. Any other is code if it stands
+  alone, or has one of `( < . / :` before its last byte, and otherwise a value if it ends with `:`. A
+  function's name may be a number, so a first word that begins as a value is passed over.
+- An unindented one is a frame if its first word has a `(` after a name, and the line ends with `)`.
 - `TRAC`, `DEBU`, `INFO`, `WARN`, `ERRO`, `FATA` or `PANI` at the start of a line, directly before `[`,
   is a level, as logrus writes it. Color codes may come before the word, and between it and the bracket.
   The last four report trouble.

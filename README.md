@@ -5,8 +5,9 @@ It joins indented lines, and the traces and chained causes of Java, .NET, Python
 
 An error's message of several lines stays with the error if a frame or a cause follows it, within 64 lines and 16 KiB. If nothing follows the text, the log can't tell more of the message from a new entry, so it may come out as separate events. That's usual for the last exception of a Python traceback, and for a Rust panic with no note or backtrace.
 
-It has three more limits:
+It has these limits too:
 - A header, or an unindented line that names an exception, ends a message, since the log can't tell a quoted one from a new entry. The frames and causes below then go with that line. So it is with a line that begins a Python traceback, which includes a syntax error's `  File "s.py", line 1`.
+- An indented line that begins with `at ` is a frame if it names code before it gives a value. Code is a word that stands alone, or has one of `( < . / :` before its end, and a value is a number, a quotation or a label such as `[Source:`. So `at line 3 of a.sql` is text, but `at path $.total` and `at EOF` pass for frames, and end a message. A frame such as `at step 2 (a.js:1:1)` passes for text.
 - A habit may hide other entries that only resemble it. After three lines like `[shop] next run at 10:00:00`, each `[shop] ran` joins the entry before, up to 64 of them. If you know how such lines begin, give that as the [marker](#the-marker), here `[`.
 - A Node crash may be split if its script has no suffix and is outside a bin folder.
 

@@ -6,6 +6,8 @@ const digits = ascii_set("0123456789")
 const hex_digits = ascii_set("0123456789abcdef")
 const word_marks = ascii_set(" <>!")
 const line_ends = ascii_set("\r\n")
+const code_marks = ascii_set("(<./:")
+const value_starts = ascii_set("0123456789\"'`")
 const python_frame_prefix = "  File \""
 
 const name_characters =
@@ -200,7 +202,10 @@ fn is_script(name: [u8]) -> Bool {
 
 // Whether the line can only be from the body of a trace.
 pub fn is_frame(text: [u8], is_indented: Bool) -> Bool {
-  if text.strip_prefix("at ") is some(place) { return is_indented or is_call(place) }
+  if text.strip_prefix("at ") is some(place) {
+    return if is_indented { names_code(place) } else { is_call(place) }
+  }
+
   if text.strip_prefix("... ") is some(rest) {
     return starts_with_digit(rest) and (rest.ends_with(" more") or rest.ends_with(" omitted"))
   }
@@ -210,6 +215,20 @@ pub fn is_frame(text: [u8], is_indented: Bool) -> Bool {
   }
 
   (is_indented and text.starts_with("File \"")) or starts_with_any(text, frame_prefixes)
+}
+
+// A frame names code before it gives any value, unlike "line 3 of a.sql" or "[Source: a.json]".
+fn names_code(place: [u8]) -> Bool {
+  for index, word in place.words() {
+    is_value = word.first() is some(first) and value_starts.has(first)
+    has_mark = word.find_in(code_marks) is some(at) and at < word.size - 1
+    if not is_value and (has_mark or word.size == place.size) { return true }
+
+    // A bundler may give a function a number for its name.
+    if word.ends_with(":") or (is_value and index > 0) { return false }
+  }
+
+  false
 }
 
 // Whether the line is a frame if a trace is under way. Other programs print such lines too.

@@ -108,3 +108,8 @@ test "wherever a message's text comes, it's grouped the same with 'at' as with '
 ) {
   expect sizes(lines, "at") == sizes(lines, "on")
 }
+
+test "text that's like code passes for a frame, and a frame with a value in its name for text" {
+  expect_marked("> Error: bad\n|   at {each("path $.total", "EOF")}\n> more\n|   at f (a.js:1:1)")
+  expect_marked("> Error: bad\n> more\n|   at step 2 (a.js:1:1)")
+}
