@@ -32,6 +32,23 @@ test "a crash in JSON.parse keeps the text that it quotes" {
     """)
 }
 
+test "a crash keeps an error that has no frames" {
+  expect_marked(
+    each("", "> INFO one\n> INFO two\n> INFO three\n") + """
+      > /app/a.js:2
+      |   if (err) throw err;
+      |            ^
+      |
+      | [Error: ENOENT: no such file or directory, open '/nope'] \{
+      |   code: 'ENOENT'
+      | }
+      |
+      | Node.js v22.23.2
+      > [Error: not part of the crash]
+      """
+  )
+}
+
 // What Node calls the code that threw.
 table Script  | name: Str {
   file        | "/app/a.js"
