@@ -1,5 +1,6 @@
 // Checks what Node prints for an error that nothing caught.
 
+import /joiner { Joiner }
 import ./helpers { events_of, expect_marked, whole_texts }
 
 test "an 'error' event that nothing handles keeps its cause" {
@@ -76,6 +77,11 @@ table Thrown | text: Str {
   plain      | "TypeError: x is null\n    at f (/app/a.js:1:1)"
   two_lines  | "Error: not saved\nsecond line\n    at f (/app/a.js:1:1)"
   unusual    | "NotFound: no order\n    at f (/app/a.js:1:1)"
+  // An error that has no frames is in brackets, and so may look like a header or a habit.
+  frameless  | "[Error: ENOENT: no such file or directory, open '/nope']"
+  typed      | "[TypeError: x is null]"
+  coded      | "[Error [ERR_CLOSED]: not saved\nsecond line]"
+  timed      | "[RangeError: 25:00:00 is no time]"
 }
 
 table Emitter | text: Str {
@@ -91,8 +97,32 @@ fn Crash.text(self) -> Text {
   "{@script.name}:12\n{@excerpt.text}\n{@thrown.text}{@emitter.text}{properties}\n\nNode.js v22.23.2\n"
 }
 
-test "each crash that Node prints is exactly one event" (has_habit: Bool, crashes: List<Crash>) {
-  entry = if has_habit { "10:00:00 working\n" } else { "working\n" }
-  written = List.filled(3, "{entry}") + crashes.map(crash => crash.text()) + ["{entry}"]
+test "each crash that Node prints is exactly one event" (crashes: List<Crash>) {
+  entry = each("working\n", "10:00:00 working\n", "INFO working\n", "[shop] working\n")
+  written = List.filled(4, "{entry}") + crashes.map(crash => crash.text()) + ["{entry}"]
   expect whole_texts(events_of(written.join(""), 100_000, 100_000)) == written
+}
+
+test "where a crash's error isn't due, a level in brackets starts an entry" {
+  before = each(
+    "> ERROR failed",
+    "> java.io.IOException: closed",
+    "> /app/a.js:1\n> INFO ran",
+    "> /app/a.js:1\n| Error: not saved",
+    "> /app/a.js:1\n| [TypeError: x is null]",
+  )
+  expect_marked("{before}\n> [Error: gone]")
+  expect_marked("> /app/a.js:1\n> [Error] gone")
+}
+
+test "a crash's error is no longer due after a quiet period" {
+  var joiner = Joiner.new(10_000, 1s)
+  events = joiner.push("app", "/app/a.js:1\n", Moment.epoch())
+    + joiner.push("app", "[Error: gone]\n", Moment.epoch() + 1s)
+    + joiner.close("app")
+  expect events.map(event => event.continues) == [none, none]
+}
+
+test "the text that a crash quotes may look like an error in brackets" {
+  expect_marked("> <anonymous_script>:1\n| [TypeError: x]\n|  ^\n|\n| SyntaxError: bad")
 }
