@@ -110,6 +110,8 @@ For a source with a wrapping, rules 1 to 6 and 9 are about each of its streams, 
   source has been given that wrapping.
 - A Node crash starts with a place such as `/app/a.js:12` or `[eval]:1`, and has the code that it quotes.
   The place of a script with no suffix outside a bin folder is unmarked text, so that crash may be split.
+- Node puts an error that has no frames in brackets, as in `[Error: ENOENT…]`. The first such line of a
+  crash that has had no exception or frame joins it, even if it looks like a header or the source's habit.
 - Go's crashes include its dump for a signal, such as `SIGQUIT: quit`. One for a stack overflow, a bad
   address or a lack of memory starts with the details, and the `fatal error:` line joins those.
 - An exception or a traceback joins an entry that has no trace yet, if its first line reports trouble,

@@ -23,8 +23,9 @@ pub data Reading { verdict: Verdict, outcome: Outcome }
 // - chained: Python has said that another exception follows.
 // - remote: Python is about to quote another process's traceback.
 // - excerpt: Node is quoting the code that threw, and will then name the exception.
+// - thrown: Node has printed an error in brackets, unless that was still the text that it quotes.
 // - frames: it has a trace, and nothing in particular is due.
-type Stage = plain | message | last_line | chained | remote | excerpt | frames
+type Stage = plain | message | last_line | chained | remote | excerpt | thrown | frames
 
 // A guess that's wrong would otherwise swallow the rest of a busy log.
 const max_guesses = 64
@@ -244,6 +245,7 @@ fn Reader.is_error_line(self, line: Line) -> Bool {
 
 fn Reader.judge(self, line: Line) -> Verdict {
   if @is_indented(line) or @is_level_line(line) or @is_panic_message(line) { return :continues }
+  if @is_thrown_error(line) { return :continues }
 
   continues = match line.kind {
     :filler | :cause(_) | :chain_link | :frame => true
@@ -276,6 +278,14 @@ fn Reader.is_panic_message(self, line: Line) -> Bool {
   @is_after_panic_line and not @is_after_pause and line.kind is not :rust_panic
 }
 
+// The brackets around a Node crash's error may look like a level's, or like the source's habit.
+fn Reader.is_thrown_error(self, line: Line) -> Bool {
+  @stage is :excerpt
+    and not @is_after_pause
+    and @guesses < max_guesses
+    and trace.is_frameless_error(line.text)
+}
+
 fn Reader.reports_trouble(self) -> Bool {
   trace.reports_trouble(@headline) or trace.reports_trouble(@level_line)
 }
@@ -295,7 +305,7 @@ fn Reader.expects_traceback(self) -> Bool {
 
 // Java and .NET announce a crash, so an exception of theirs below any header was logged with it.
 fn Reader.expects_exception(self, name: Name) -> Bool {
-  if @stage is :last_line | :chained | :excerpt { return true }
+  if @stage is :last_line | :chained | :excerpt | :thrown { return true }
   @awaits_trace() and ((@has_header and name is :qualified) or @reports_trouble())
 }
 
@@ -306,7 +316,7 @@ fn Reader.expects_text(self, line: Line) -> Bool {
   if @guesses >= max_guesses { return false }
 
   opening = opening_of(line.text)
-  if @stage is :message | :excerpt {
+  if @stage is :message | :excerpt | :thrown {
     not @habits.is_usual(opening)
   } else {
     @habits.rules_out(opening) and not @may_be_usual_record(line)
@@ -361,7 +371,7 @@ fn Reader.continue_entry(edit self, line: Line) {
 
   is_unmarked = line.kind is :text or (line.kind is :possible_frame and @stage is :plain)
   if is_unmarked and not @is_line_due() { @guesses += 1 }
-  @stage = stage_after(@stage, line.kind)
+  @stage = if @is_thrown_error(line) { :thrown } else { stage_after(@stage, line.kind) }
 }
 
 fn normal_opening(line: Line) -> Opening? {

@@ -152,6 +152,11 @@ pub fn exception_name(text: [u8]) -> [u8]? {
   if ends_name { name } else { none }
 }
 
+// Node puts an error in brackets if it has no frames, as in "[Error: ENOENT: no such file]".
+pub fn is_frameless_error(text: [u8]) -> Bool {
+  text.strip_prefix("[") is some(error) and exception_name(error) is not none
+}
+
 // Whether an exception is named anywhere in the line, as in "request failed: Error: not saved".
 pub fn names_exception(text: [u8]) -> Bool {
   first = text.find_in(suffix_initials) else return false
