@@ -219,6 +219,8 @@ table Past   | text: Str        | entries: Size {
   prose      | "working\n"      | 5
   timestamps | "10:00:00 ran\n" | 3
   brackets   | "(shop) ran\n"   | 5
+  labels     | "shop: ran\n"    | 5
+  names      | "[shop] ran\n"   | 5
 }
 
 // The start of an error, up to its error line.
@@ -239,6 +241,8 @@ table ErrorHead | text: Str {
 table MessageLine  | text: Str {
   prose            | "second line\r\n"
   label            | "name: required\n"
+  bracketed        | "[name] is missing\n"
+  remark           | "(see above)\n"
   item             | "- /app/server.js\n"
   call             | "expect(total)\n"
   trouble          | "the upload failed:\n"

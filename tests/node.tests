@@ -98,7 +98,8 @@ fn Crash.text(self) -> Text {
 }
 
 test "each crash that Node prints is exactly one event" (crashes: List<Crash>) {
-  entry = each("working\n", "10:00:00 working\n", "INFO working\n", "[shop] working\n")
+  entry =
+    each("working\n", "10:00:00 working\n", "INFO working\n", "[shop] working\n", "shop: working\n")
   written = List.filled(4, "{entry}") + crashes.map(crash => crash.text()) + ["{entry}"]
   expect whole_texts(events_of(written.join(""), 100_000, 100_000)) == written
 }
