@@ -141,6 +141,13 @@ For a source with a wrapping, rules 1 to 6 and 9 are about each of its streams, 
 - It doesn't hold if a header, a crash, another exception or traceback, the source's usual opening, a
   quiet period or the close comes first. The lines are then grouped by the other rules, and keep their
   arrival times. Until it's known which, they wait, and so does the error's event.
+- If the habit is a word with a mark, such as `shop:`, or a name in `[]`, `()` or `<>`, the usual opening
+  only ends a message with a word or a name that began one of the source's last 16 entries, crashes among
+  them. A line with any other is unmarked text. Any other habit ends it at every line that has its form.
+- A word or a name has a letter, and its case counts. A habit is one of those if over half of its
+  16 entries have one, so `12:` and `[12.5]` are numbers.
+- For such a habit, the first line of a crash that names no exception, such as `panic:` or Node's place,
+  counts as an error line until one comes.
 - A header, or an unindented line that names an exception, even after other words, ends a message, since
   the log can't tell a quoted one from a new entry. The frames and causes below go with that line.
 - An indented line is only quoted, whatever it says. But if it names an exception, and the message has no

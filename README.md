@@ -7,6 +7,7 @@ An error's message of several lines stays with the error if a frame or a cause f
 
 It has these limits too:
 - A header, or an unindented line that names an exception, ends a message, since the log can't tell a quoted one from a new entry. The frames and causes below then go with that line. So it is with a line that begins a Python traceback, which includes a syntax error's `  File "s.py", line 1`.
+- A line with the source's habit may end a message too. For a habit such as `shop:` or `[shop]`, that takes a word or a name that began one of the source's last 16 entries, so `Query: select 1` is more of the message. Any other habit, such as a number, ends it at every line of that form, as at `7 rows` in a log whose entries begin with `1800000000.25`.
 - An indented line that begins with `at ` is a frame if it names code before it gives a value. Code is a word that stands alone, or has one of `( < . / :` before its end, and a value is a number, a quotation or a label such as `[Source:`. So `at line 3 of a.sql` is text, but `at path $.total` and `at EOF` pass for frames, and end a message. A frame such as `at step 2 (a.js:1:1)` passes for text.
 - A habit may hide other entries that only resemble it. After three lines like `[shop] next run at 10:00:00`, each `[shop] ran` joins the entry before, up to 64 of them. If you know how such lines begin, give that as the [marker](#the-marker), here `[`.
 - A Node crash may be split if its script has no suffix and is outside a bin folder.
@@ -121,7 +122,7 @@ Of a source with no wrapping:
 - **The marker.** A line that begins with the marker starts a new event with no `Continues`, and all that came before it is returned, unless the library takes that line for a cause. Passing over color codes is only tested.
 - **`Continues`** is only set directly after an event that a quiet period ended, and names the first event of that one's entry.
 - **Quiet periods.** A tick returns every finished line of each quiet source, and nothing of any other. A push ends an event as quiet only if its source was. Neither a tick nor an empty push puts a quiet period off.
-- **What's held** of a source is at most the size limit, plus the larger of that and 1,024 bytes, plus 16 KiB, and at most 64 lines wait. It also remembers the marker, and 2 KiB of earlier lines and 64 openings at most. That counts bytes of the log, and the memory that they take is only tested.
+- **What's held** of a source is at most the size limit, plus the larger of that and 1,024 bytes, plus 16 KiB, and at most 64 lines wait. It also remembers the marker, and 2 KiB of earlier lines, 64 openings and the hashes of 32 names at most. That counts bytes of the log, and the memory that they take is only tested.
 - No index or sum in the library's own code can fail, unless a count of events, pieces or lines overflows.
 
 The marker's rule, and the last sentence on causes, are proved only for a push that ends that line and holds no other. They're only tested for a push of several lines, as when you read a file in chunks, for a last line with no newline, and for a line that has already outgrown both the size limit and 1,024 bytes.

@@ -35,17 +35,23 @@ const max_guesses = 64
 const max_message_lines = 64
 const max_message_size = 16 * 1024
 
-// The lines since an error line, while they could all be more of its message.
+// The line that a message comes after:
+// - error_line: it's known to be one.
+// - headline: it began an entry, and is an error line if it names an exception. Most headlines are
+//   followed by another, so one isn't searched until it matters.
+// - crash: it began a crash, and names no exception. Text joins that anyway, so this message only
+//   matters for a line that's like the source's habit.
+type Origin = error_line | headline | crash
+
+// The lines since an error line or a crash, while they could all be more of its message.
 type Message {
+  origin: Origin = :error_line,
   lines: Size = 0,
   // How many more bytes it may have.
   room: Size = max_message_size,
   // Lines wait from the first that would start an entry. They're judged and learned from as usual,
   // so this keeps the habits from before them.
   habits: Habits? = none,
-  // Whether it only counts if the headline names an exception. Most headlines are followed by
-  // another, so one isn't searched until it matters.
-  depends_on_headline: Bool = false,
   // Whether its latest line would be an error line, if that turned out to be no part of it.
   ends_with_error: Bool = false,
 }
@@ -209,8 +215,11 @@ fn Reader.follow_message(edit self, line: Line, size: Size, verdict: Verdict) ->
   }
 
   if is_trace and @message?.habits is some(earlier) { @habits = earlier }
-  @message = if verdict is :starts or is_error {
-    Message { depends_on_headline: verdict is :starts }
+  @message = if verdict is :starts {
+    is_crash = line.kind is :crash | :script_place and not trace.names_exception(line.text)
+    Message { origin: if is_crash { :crash } else { :headline } }
+  } else if is_error {
+    Message {}
   } else {
     none
   }
@@ -227,13 +236,16 @@ fn Reader.may_be_message(self, line: Line) -> Bool {
     return false
   }
 
-  if message.lines == 0 and message.depends_on_headline and not trace.names_exception(@headline) {
+  if message.lines == 0 and message.origin is :headline and not trace.names_exception(@headline) {
     return false
   }
 
-  is_marked
-    or not (trace.names_exception(line.text)
-      or (message.habits else @habits).is_usual(opening_of(line.text)))
+  // An error only quotes an indented exception, but a crash has had no error line yet.
+  if is_marked {
+    return message.origin is not :crash or not trace.names_exception(line.text)
+  }
+
+  not (trace.names_exception(line.text) or (message.habits else @habits).ends_message(line.text))
 }
 
 // Whether a line that continues the entry has the start of an error's message.
@@ -343,7 +355,7 @@ fn Reader.start_entry(edit self, line: Line) {
 
   // A crash isn't how a source normally starts an entry.
   opening = normal_opening(line)
-  if opening is some(normal) { @habits.learn(normal, @is_after_pause) }
+  @habits.learn(line.text, opening, @is_after_pause)
   @has_header = line.kind is :header(_) or (opening is some(normal) and @habits.is_usual(normal))
 }
 
