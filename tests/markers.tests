@@ -74,6 +74,30 @@ test "the marker applies to a stream's text, and not to the records" {
   }
 }
 
+test "the marker gives way in a message that a frame follows" {
+  lines: List<Text> = [
+    "java.lang.IllegalStateException: 2 fields are bad\n",
+    "[name] is missing\n",
+    "[age] is below 0\n",
+  ]
+  trace = "    at a.B.c(B.java:1)\nCaused by: java.io.IOException: closed\n"
+  expect_events("[", [lines.join("") + trace, "[shop] ran\n"])
+  expect_events("[", lines)
+}
+
+test "the marker gives way to a Go panic's signal" {
+  crash = """
+    panic: runtime error: invalid memory address or nil pointer dereference
+    [signal SIGSEGV: segmentation violation code=0x1 addr=0x0 pc=0x47a750]
+
+    goroutine 1 [running]:
+    main.main()
+        /app/n.go:2 +0x10
+
+    """
+  expect_events("[", [crash, "[shop] started\n"])
+}
+
 test "a line with the marker doesn't wait as a message, and nor do those before it" {
   var joiner = Joiner.new(10_000, 1s, "[")
   expect joiner.push("app", "Error: not saved\nmore\n", at(0)) == []
