@@ -13,8 +13,8 @@ pub fn whole_texts(events: [Event]) -> List<Text> {
 }
 
 // Pushes a log to a new source, all at one time, and closes it.
-pub fn events_of(log: Str, size_limit: Int, chunk_size: Int) -> List<Event> {
-  var joiner = Joiner.new(size_limit, 1s), events = List<Event>()
+pub fn events_of(log: Str, size_limit: Int, chunk_size: Int, marker: Str = "") -> List<Event> {
+  var joiner = Joiner.new(size_limit, 1s, marker), events = List<Event>()
   for chunk in log.bytes.chunks(chunk_size) { events += joiner.push("app", chunk, Moment.epoch()) }
   events + joiner.close("app")
 }

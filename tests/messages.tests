@@ -263,6 +263,17 @@ table Follower | text: Str {
   chain_link   | "During handling of the above exception, another exception occurred:\n"
 }
 
+// Each of these begins a line of a message, or a cause.
+table Marker | text: Str {
+  nothing    | ""
+  prose      | "second"
+  label      | "name:"
+  bracket    | "["
+  call       | "expect("
+  closer     | "}"
+  cause      | "Caused"
+}
+
 type MessageLines = List<MessageLine> where it.size <= 64
 
 // The rest of a message, and the frame or cause that follows it.
@@ -284,15 +295,20 @@ test "an error is one event with its causes, whatever their messages" (
 
   // A habit may join the error to the entry before it too.
   log = past.text.repeat(past.entries) + error + "10:00:02 next\n"
-  events = whole_texts(events_of(log, size_limit, chunk_size))
+  events = whole_texts(events_of(log, size_limit, chunk_size, each(Marker.all).text))
   expect events[events.size - 2].ends_with(error)
 }
 
 type Interruption = header | crash | quiet | close
 
 // Pushes each line at its own time, and gives all that a collector sees but the bytes themselves.
-fn shapes(lines: [Text], interruption: Interruption, size_limit: Small) -> List<(Int, Event)> {
-  var joiner = Joiner.new(size_limit, 1s), events = List<Event>()
+fn shapes(
+  lines: [Text],
+  interruption: Interruption,
+  size_limit: Small,
+  marker: Marker,
+) -> List<(Int, Event)> {
+  var joiner = Joiner.new(size_limit, 1s, marker.text), events = List<Event>()
   for index, line in lines { events += joiner.push("app", line, at(index)) }
   events += match interruption {
     :header => joiner.push("app", "10:00:00 ran\n", at(100))
@@ -315,7 +331,9 @@ test "text that's cut off from the frame is grouped and dated as if no error cam
     + ["request failed: Error: not saved\n"]
     + message.map(line => "{line.text}")
   calm = lines.map(line => line.replace("Error", "error"))
-  expect shapes(lines, interruption, size_limit) == shapes(calm, interruption, size_limit)
+  marker = each(Marker.all)
+  expect shapes(lines, interruption, size_limit, marker)
+    == shapes(calm, interruption, size_limit, marker)
 }
 
 test "an indented error line that's too long to be more of a message begins its own" {
@@ -360,7 +378,9 @@ test "long lines around a message's limit are joined the same, however they arri
   chunk_size: Small,
 ) {
   log = head.text + lines.map(line => line.text()).join("") + "more\nCaused by: gone\n"
-  sizes = whole_texts(events_of(log, 1_000_000, log.size)).map(text => text.size)
-  expect whole_texts(events_of(log, 50 * size_limit, 50 * chunk_size)).map(text => text.size)
+  marker = each("", "x")
+  sizes = whole_texts(events_of(log, 1_000_000, log.size, marker)).map(text => text.size)
+  expect whole_texts(events_of(log, 50 * size_limit, 50 * chunk_size, marker))
+      .map(text => text.size)
     == sizes
 }

@@ -24,6 +24,7 @@ var crashes = map[string]func(){
 	"overflow":     func() { debug.SetMaxStack(1 << 16); panicBelow(1 << 20) },
 	"fatal error":  func() { new(sync.Mutex).Unlock() },
 	"nil pointer":  func() { *(*int)(nil) = 1 },
+	"nil in defer": func() { defer func() { *(*int)(nil) = 1 }(); panic("gone") },
 	"fault":        writeToReadOnlyMemory,
 	"SIGABRT":      raise(syscall.SIGABRT),
 	"SIGBUS":       raise(syscall.SIGBUS),
@@ -74,10 +75,16 @@ func TestEachCrashOfGoIsOneEvent(t *testing.T) {
 					t.Fatalf("it didn't crash, and printed %q", dump)
 				}
 
+				// A panic's signal has this marker, and stays with the panic all the same.
+				marker := ""
+				if bytes.HasPrefix(dump, []byte("panic: ")) && setting == "GOTRACEBACK=single" {
+					marker = "["
+				}
+
 				// Only the second of these sources has a habit.
 				for _, entry := range []string{"working\n", "2027/01/06 10:00:00 working\n"} {
 					want := []string{entry, entry, entry, string(dump), entry}
-					j := must(New(Options{}))
+					j := must(New(Options{Marker: marker}))
 					var got []string
 					for _, event := range append(must(j.Push("app", []byte(strings.Join(want, "")), start)), must(j.Close())...) {
 						got = append(got, string(event.Bytes))
