@@ -1,12 +1,10 @@
 # Notes
 
 ## Open questions
-1. Should the marker outrank a cause? Its ticket says that a line with the marker always starts an entry,
-   but rule 4 says that a cause stays with its error, and with the marker `[`, a line `[cause]: …` is both.
-   Rule 4 is kept, so such a line starts no entry.
-2. Should a line with the marker end an error's message or trace, even if a cause comes further down? It
-   does, as a header does, and that cause goes with it. So with the marker `[`, a message whose second
-   line is `[name] is missing` is split there, and so is a Go panic at its `[signal SIGSEGV…` line.
+1. Should the marker also give way in a crash's text before its first error line? It doesn't, since only
+   an error line begins "an error's message" below. So with the marker `[`, a Go panic whose second line
+   is `[name] is missing` is split there. So is a Rust panic whose message begins that way, and a Node
+   crash at `[Error: ENOENT…]`.
 
 ## Rules that must always hold
 For a source with a wrapping, rules 1 to 6 and 9 are about each of its streams, and that stream's text.
@@ -75,13 +73,18 @@ For a source with a wrapping, rules 1 to 6 and 9 are about each of its streams, 
 - A joiner may be made with one marker, of 1 to 64 bytes. It can't begin with a space, or have a byte
   below 0x20 or the byte 0x7F, and needn't be UTF-8. An empty one means none. Any other is refused, and
   no joiner is made.
-- A line that begins with the marker starts an entry, whatever the sections below say, unless it's a
-  cause or one of Python's chaining sentences (rule 4). That holds for every source and stream.
+- A line that begins with the marker starts an entry, whatever the sections below say, and even if it's
+  a frame. That holds for every source and stream. It gives way in three places:
+  - A cause or one of Python's chaining sentences stays with its error (rule 4).
+  - After an error line, it joins if a frame or a cause follows, and it would have joined as part of that
+    message with no marker. Until that's known, it waits. Otherwise it starts an entry, ends the message
+    and keeps its arrival time.
+  - A line that begins with `[signal ` stays with a `panic:` line directly before it, even an indented one.
 - The match is byte for byte, after any color codes at the line's start, and within its first 1,024
   bytes. So an indented line never matches. The marker stays in the text.
-- Such a line ends a message, as a header does, and never waits. Later lines join it, and the source
-  learns from it, as with any entry. If it looks like a frame or only closes brackets, it counts as
-  unmarked text for that. The marker doesn't make it a header.
+- Where such a line starts an entry, later lines join it, and the source learns from it, as with any
+  other. If it looks like a frame or only closes brackets, it counts as unmarked text for that. The marker
+  doesn't make it a header.
 - Below, *unmarked text* is a line with no sign of a header or a trace, and has nothing to do with the marker.
 
 **What joins the entry before it**
@@ -146,8 +149,8 @@ For a source with a wrapping, rules 1 to 6 and 9 are about each of its streams, 
   them. A line with any other is unmarked text. Any other habit ends it at every line that has its form.
 - A word or a name has a letter, and its case counts. A habit is one of those if over half of its
   16 entries have one, so `12:` and `[12.5]` are numbers.
-- For such a habit, the first line of a crash that names no exception, such as `panic:` or Node's place,
-  counts as an error line until one comes.
+- For such a habit, though not for the marker, the first line of a crash that names no exception, such as
+  `panic:` or Node's place, counts as an error line until one comes.
 - A header, or an unindented line that names an exception, even after other words, ends a message, since
   the log can't tell a quoted one from a new entry. The frames and causes below go with that line.
 - An indented line is only quoted, whatever it says. But if it names an exception, and the message has no

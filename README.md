@@ -21,7 +21,7 @@ You need Stet, Go 1.24 and a C compiler. `joinlogs` is a small collector, and wi
 
 It never reads the file that it prints to. If `joinlogs *.log > joined.log` finds joined.log among its inputs, under any name, it ends with an error before anything is read.
 
-With `-marker TEXT`, a line that begins with TEXT starts an entry. A refused marker ends the run with an error before anything is read.
+With `-marker TEXT`, a line that begins with TEXT starts an entry, as [below](#the-marker). A refused marker ends the run with an error before anything is read.
 
 With `-wrapping cri`, `docker` or `syslog`, it unwraps all its inputs, also after a rotation, and prints each event's `stream` and `stamp` unless they're empty.
 
@@ -83,12 +83,14 @@ func ship(events []joiner.Event, err error) {
 A source holds at most twice the size limit, plus up to 64 lines and 16 KiB that may be an error's message, plus a few kilobytes, however long its lines are. Those lines, and the error before them, wait until a later line settles it, and no longer than the quiet period or the close. The memory that they're kept in may be twice that. A joiner also keeps some of the memory that its largest call's events took, to use again, so push a large file in chunks.
 
 ## The marker
-With `joiner.Options{Marker: "audit:"}`, a line that begins with `audit:` starts an entry, whatever its source's habits are and whatever came before it. From there it's an entry like any other, and the marker stays in its text. It applies to every source, also after a close, and to the text of each stream.
+With `joiner.Options{Marker: "audit:"}`, a line that begins with `audit:` starts an entry, whatever its source's habits are, unless it's part of an error in one of the three ways below. From there it's an entry like any other, and the marker stays in its text. It applies to every source, also after a close, and to the text of each stream.
 
 - **A marker is 1 to 64 bytes,** doesn't begin with a space, and has no byte below 0x20 and no 0x7F. An empty one means none. For any other, `New` returns `ErrMarker`.
 - **The match is byte for byte,** after any color codes at the line's start, and within its first 1,024 bytes. An indented line never matches. Other lines may still start entries.
 - **A cause still stays with its error,** even if it begins with the marker, as `[cause]:` does with `[`.
-- **Any other line with the marker ends a message or a trace,** as a header does, and the frames and causes below go with that line. So choose a marker that your traces don't have. `[` splits a Go panic at its `[signal SIGSEGV…` line, and `[shop]` doesn't.
+- **So does a line of an error's message,** such as `[name] is missing`, if a frame or a cause follows and it would have joined as message text with no marker. Until that's known, it waits. Otherwise it starts an entry, with its own arrival time.
+- **A `[signal …` line stays with a `panic:` line directly before it.**
+- **Any other line with the marker starts an entry, even a frame,** and the frames and causes below go with that line. So choose a marker that your traces don't have. `[` splits Go's `fatal error:` at its `[signal …` line, a Node crash at `[Error: ENOENT…]`, and a Go panic at a line of its message. It also splits a Rust panic at its message's first line. `[shop]` does none of those.
 
 ## Containers and syslog
 Call `j.SetWrapping("api", joiner.CRI)` before a source's first bytes, and again after `CloseSource`, which forgets it. It returns `ErrUnknownWrapping` or `ErrAfterBytes` if it's refused, and then changes nothing.
@@ -119,7 +121,7 @@ Of a source with no wrapping:
 - **Ids.** No two events of a joiner have the same id, and none has 0.
 - **Causes.** A recognized cause stays with the line directly before it. It only begins an event if that's the first since its source was opened, or has `Continues` set after a quiet period. Without a quiet period, all the lines that were held end up in one event with the cause.
 - **What's recognized.** A line is a cause if, after any indentation and within its first 1,024 bytes, it begins with `Caused by:`, `caused by:`, `Wrapped by:`, `[cause]:` or one of Python's two chaining sentences, or with `Suppressed: ` or `---> ` and more text. Recognizing PHP's `Next`, or a cause after a color code, is only tested.
-- **The marker.** A line that begins with the marker starts a new event with no `Continues`, and all that came before it is returned, unless the library takes that line for a cause. Passing over color codes is only tested.
+- **The marker.** A line that begins with the marker starts a new event with no `Continues`, and all that came before it is returned, unless the library takes that line for a cause, or it begins with `[signal ` directly after a `panic:` line. A line that the library takes for text of an error's message may wait to start its entry instead. That's never a header, a frame or a crash, but the rest of which lines those are is only tested. So is passing over color codes.
 - **`Continues`** is only set directly after an event that a quiet period ended, and names the first event of that one's entry.
 - **Quiet periods.** A tick returns every finished line of each quiet source, and nothing of any other. A push ends an event as quiet only if its source was. Neither a tick nor an empty push puts a quiet period off.
 - **What's held** of a source is at most the size limit, plus the larger of that and 1,024 bytes, plus 16 KiB, and at most 64 lines wait. It also remembers the marker, and 2 KiB of earlier lines, 64 openings and the hashes of 32 names at most. That counts bytes of the log, and the memory that they take is only tested.

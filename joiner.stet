@@ -103,7 +103,8 @@ spec fn Joiner.leaves_others_alone(self, before: Joiner, name: [u8], events: [Ev
   }
 }
 
-// A line that begins with the marker starts an entry, unless it's a cause. An empty one means none.
+// A line that begins with the marker starts an entry, unless it's a cause, a Go panic's signal or
+// text of an error's message that a frame or a cause follows. An empty one means none.
 export fn Joiner.new(size_limit: SizeLimit, quiet_period: QuietPeriod, marker: [u8] = []) -> Joiner
     fails BadOption {
   claim succeeds
@@ -165,9 +166,10 @@ export fn Joiner.push(edit self, name: [u8], bytes: [u8], arrived: Moment) -> Li
       and after.waiting_lines() == 0
   }
 
-  // A line with the marker starts an entry, whatever came before it, unless it's a cause.
+  // A line with the marker starts an entry, unless it's a cause or a Go panic's signal. If it may
+  // be text of an error's message, it can wait to do so.
   claim if old @sources.get(name) is some(:plain(before)) and before.ends_marker_line(bytes) {
-    @sources.get(name) is some(:plain(after)) and after.has_started_entry(before, bytes)
+    @sources.get(name) is some(:plain(after)) and after.has_heeded_marker(before, bytes)
   }
 
   // Only a pause ends an event as quiet, and only bytes put the next pause off.

@@ -36,6 +36,11 @@ pub spec fn Backlog.is_settled(self) -> Bool {
   every line in @lines { is_settled(line.bytes) }
 }
 
+// Whether these bytes are the last line, and start an entry unless they turn out to be a message.
+pub spec fn Backlog.ends_with_start(self, bytes: [u8]) -> Bool {
+  @lines.last() is some(line) and line.bytes == bytes and line.starts
+}
+
 pub fn Backlog.new() -> Backlog { Backlog {} }
 
 pub fn Backlog.ends_mid_line(self) -> Bool {
@@ -49,6 +54,7 @@ pub fn Backlog.add(edit self, bytes: [u8], dating: Dating, starts: Bool) {
   claim @bytes() == (old self).bytes() + bytes
   claim @line_count() == (old self).line_count() + if (old self).ends_mid_line() { 0 } else { 1 }
   claim if is_settled(bytes) or (old self).ends_mid_line() { @is_settled() }
+  claim if starts and not (old self).ends_mid_line() { @ends_with_start(bytes) }
 
   if @ends_mid_line() {
     proof stays_settled(@lines[@lines.size - 1].bytes, bytes)

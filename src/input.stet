@@ -145,7 +145,7 @@ pub fn Input.push(
   }
 
   claim if old self is :plain(before) and before.ends_marker_line(bytes) {
-    self is :plain(after) and after.has_started_entry(before, bytes)
+    self is :plain(after) and after.has_heeded_marker(before, bytes)
   }
 
   // This makes the events the same whether or not the collector called tick during a pause.

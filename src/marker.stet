@@ -11,7 +11,8 @@ pub fn is_marker(bytes: [u8]) -> Bool {
   bytes.size <= max_size and bytes.first() != ' ' and not bytes.any(c => c < 0x20 or c == 0x7F)
 }
 
-// Whether a line has to start an entry. A match after a color code is left to the code's own word.
+// Whether a line has the marker, and is no cause. A match after a color code is left to the code's
+// own word.
 pub spec fn starts_by(marker: [u8], line: [u8]) -> Bool {
   opaque
   start = line.first_items(1024)

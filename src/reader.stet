@@ -69,6 +69,8 @@ pub type Reader {
   is_after_date_line: Bool = false,
   // Whether the last line began a Rust panic.
   is_after_panic_line: Bool = false,
+  // Whether it was a Go panic's, which is indented if it came during another.
+  is_after_go_panic: Bool = false,
   // Whether a Python traceback is under way, even one whose first line wasn't seen.
   is_in_traceback: Bool = false,
   // Whether the entry has a common logger's header, or the source's usual opening.
@@ -99,9 +101,37 @@ pub spec fn Reader.waiting_size(self) -> Int {
   }
 }
 
+pub spec fn Reader.has_message(self) -> Bool { @message is not none }
+
 spec fn Reader.has_counted(self, before: Reader, lines: Int, size: Int) -> Bool {
   @waiting_lines() >= before.waiting_lines() + lines
     and @waiting_size() >= before.waiting_size() + size
+}
+
+// The marker gives way to a Go panic's signal.
+pub spec fn Reader.takes_for_signal(self, bytes: [u8]) -> Bool {
+  opaque
+  @is_after_go_panic and examine(bytes.first_items(1024)).plain.starts_with("[signal ")
+}
+
+// It may also give way to a line that would be more of an error's message if there were no marker.
+pub spec fn Reader.takes_for_message(self, bytes: [u8]) -> Bool {
+  opaque
+  line = examine(bytes.first_items(1024))
+  line.kind is :text | :possible_frame | :filler
+    and @message is some(message)
+    and message.origin is not :crash
+    and message.lines < 64
+    and bytes.size <= message.room
+    and @may_be_message(line)
+}
+
+// Whether the marker gives way to no line that it didn't before.
+pub spec fn Reader.is_as_strict_as(self, before: Reader) -> Bool {
+  every bytes: [u8] {
+    (before.takes_for_signal(bytes) or not @takes_for_signal(bytes))
+      and (before.takes_for_message(bytes) or not @takes_for_message(bytes))
+  }
 }
 
 pub fn Reader.new(marker: Marker) -> Reader { Reader { marker } }
@@ -109,6 +139,8 @@ pub fn Reader.new(marker: Marker) -> Reader { Reader { marker } }
 // Notes a quiet period between two lines. A logger writes an entry all at once, so after that only
 // a line that's plainly marked can continue it.
 pub fn Reader.pause(edit self) {
+  claim if not (old self).has_message() { @is_as_strict_as(old self) }
+
   @is_after_pause = true
 
   // Frames alone may have been a dump of the stack, which has no last line to wait for.
@@ -117,6 +149,8 @@ pub fn Reader.pause(edit self) {
 
 // Notes a quiet period anywhere, which ends a message unless it falls inside the error line itself.
 pub fn Reader.end_message(edit self, is_mid_line: Bool) {
+  claim is_mid_line or (@is_as_strict_as(old self) and not @has_message())
+
   if is_mid_line { @end_message_mid_line() } else { @message = none }
 }
 
@@ -132,14 +166,20 @@ fn Reader.end_message_mid_line(edit self) {
 // Takes a line, or the start of a long one.
 pub fn Reader.read(edit self, bytes: [u8]) -> Reading {
   claim if is_cause(bytes) { result.verdict is :continues and result.outcome is :joins }
-  claim if starts_by(@marker, bytes) { result.verdict is :starts and result.outcome is :parts }
+  claim if starts_by(@marker, bytes) and not (old self).takes_for_signal(bytes) {
+    result.verdict is :starts
+      and (result.outcome is :parts
+        or (result.outcome is :waits and (old self).takes_for_message(bytes)))
+  }
+
+  claim @is_after_go_panic == examine(bytes).text.starts_with("panic:")
   claim if result.outcome is :waits { @has_counted(old self, 1, bytes.size) }
 
   var line = in_context(examine(bytes), @is_in_traceback)
   starts_by_marker = @starts_by_marker(line)
   if starts_by_marker {
-    // Whatever it looks like, it's no part of the message or the trace before it.
-    @message = none
+    // It's no part of the trace before it, though it may turn out to be in an error's message.
+    if line.kind is :frame or @message?.origin is some(:crash) { @message = none }
     if line.kind is :filler | :frame { line.kind = :text }
   }
 
@@ -157,14 +197,16 @@ pub fn Reader.read(edit self, bytes: [u8]) -> Reading {
 
   @is_after_date_line = is_java_date_line(line.plain)
   @is_after_panic_line = line.kind is :rust_panic and verdict is :starts
+  @is_after_go_panic = line.text.starts_with("panic:")
   Reading { verdict, outcome }
 }
 
-// A cause stays with its error, even if it begins with the marker.
+// A cause stays with its error, and a signal with its panic, even if it begins with the marker.
 fn Reader.starts_by_marker(self, line: Line) -> Bool {
   not @marker.is_empty()
     and line.plain.starts_with(@marker)
     and line.kind is not (:cause(_) | :chain_link)
+    and not (@is_after_go_panic and line.plain.starts_with("[signal "))
 }
 
 // A syntax error in Python's main script has no "Traceback" line, so its place stands for one.

@@ -442,8 +442,8 @@ test "the marker starts an entry where another line was due" {
   expect_entries("{before}\n> INFO: saved\n|   detail", marker: "INFO:")
 }
 
-test "the marker ends a message, and the trace below goes with its line" {
-  line = each("[shop] ran", "[signal received]")
+test "the marker ends a message at a line that's no text of it, even a frame" {
+  line = each("[INFO] ran", "[shop] Error: not sent", "[eval]:1", "[signal received]")
   expect_entries(
     """
       > Error: not saved
@@ -454,6 +454,32 @@ test "the marker ends a message, and the trace below goes with its line" {
       """,
     marker: "[",
   )
+}
+
+test "the marker ends a message at the source's own name, or past the 64 lines" {
+  rest = "[shop] ran\n| \tat f (a.js:1:1)"
+  expect_entries("> [shop] ran\n".repeat(4) + "> Error: not saved\n> {rest}", marker: "[")
+  expect_entries("> Error: not saved\n" + "|\n".repeat(63) + "| {rest}", marker: "[")
+  expect_entries("> Error: not saved\n" + "|\n".repeat(64) + "> {rest}", marker: "[")
+}
+
+test "the marker doesn't give way where no error line has come" {
+  before =
+    each("ERROR failed", "panic: gone", "/app/a.js:1", "thread 'main' panicked at r.rs:1:63:")
+  expect_entries("> {before}\n> [name] is missing\n| \tat f (a.js:1:1)", marker: "[")
+}
+
+test "a signal with the marker only stays with a panic that's directly before it" {
+  signal = each("[signal SIGSEGV]", "\u{1B}[31m[signal SIGSEGV]")
+  for between in ["", "~\n", "| \tpanic: again\n"] {
+    expect_entries("> panic: gone\n{between}| {signal}\n> {signal}", marker: "[")
+  }
+
+  for before in ["panic: gone\n|", "panic: gone\n| more", "fatal error: fault"] {
+    expect_entries("> {before}\n> {signal}", marker: "[")
+  }
+
+  expect_entries("> panic: gone\n> [signals] are off", marker: "[")
 }
 
 test "a line with the marker may begin a message of its own" {

@@ -70,9 +70,11 @@ pub spec fn Source.is_bounded(self, size_limit: Int) -> Bool {
 // Whether there's an unfinished line that's so long that the reader has seen it already.
 spec fn Source.is_line_seen(self) -> Bool { @draft.ends_mid_line() or @backlog.ends_mid_line() }
 
-// Whether its unfinished line, if there's one, is as it was.
+// Whether its unfinished line, if there's one, is as it was, and the marker has no less hold on it.
 pub spec fn Source.has_line_of(self, before: Source) -> Bool {
-  @partial == before.partial and @is_line_seen() == before.is_line_seen()
+  @partial == before.partial
+    and @is_line_seen() == before.is_line_seen()
+    and (@is_line_seen() or @reader.is_as_strict_as(before.reader))
 }
 
 // Whether the bytes are a cause's line, or the rest of one that the reader hasn't seen yet.
@@ -83,18 +85,24 @@ pub spec fn Source.ends_cause(self, bytes: [u8]) -> Bool {
     and begins_with_cause(@partial + bytes)
 }
 
-// The same for a line that has the marker, and is no cause.
+// The same for a line that has the marker, and is neither a cause nor a Go panic's signal.
 pub spec fn Source.ends_marker_line(self, bytes: [u8]) -> Bool {
   not @is_line_seen()
     and is_one_line(bytes)
     and bytes.last() == '\n'
     and starts_by(@marker(), @partial + bytes)
+    and not @reader.takes_for_signal(@partial + bytes)
 }
 
 // Whether the line that the bytes ended is all of the open event, which continues no other, and
-// nothing waits behind it.
-pub spec fn Source.has_started_entry(self, before: Source, bytes: [u8]) -> Bool {
-  @draft.is_new_entry(before.partial + bytes) and @backlog.is_empty() and @partial.is_empty()
+// nothing waits behind it. Only text of an error's message may wait to start its entry instead.
+pub spec fn Source.has_heeded_marker(self, before: Source, bytes: [u8]) -> Bool {
+  @partial.is_empty() and heeds_marker(before.partial + bytes, before.reader, @draft, @backlog)
+}
+
+spec fn heeds_marker(line: [u8], old_reader: Reader, draft: Draft, backlog: Backlog) -> Bool {
+  (draft.is_new_entry(line) and backlog.is_empty())
+    or (old_reader.takes_for_message(line) and backlog.ends_with_start(line))
 }
 
 // Whether what was held and what was added are now, in order, in the outbox or still held, and
@@ -181,7 +189,7 @@ pub fn Source.push(edit self, bytes: [u8], dating: Dating, edit outbox: Outbox) 
     @waiting_lines() == 0 and completes_none(old outbox.events, outbox.events)
   }
 
-  claim if (old self).ends_marker_line(bytes) { @has_started_entry(old self, bytes) }
+  claim if (old self).ends_marker_line(bytes) { @has_heeded_marker(old self, bytes) }
 
   @last_arrived = dating.arrived
   var at = 0
@@ -198,9 +206,9 @@ pub fn Source.push(edit self, bytes: [u8], dating: Dating, edit outbox: Outbox) 
 
     invariant if (old self).ends_marker_line(bytes) {
       if at == 0 {
-        @ends_marker_line(bytes) and @partial == old @partial
+        @ends_marker_line(bytes) and @partial == old @partial and identical(@reader, old @reader)
       } else {
-        at == bytes.size and @has_started_entry(old self, bytes)
+        at == bytes.size and @has_heeded_marker(old self, bytes)
       }
     }
 
@@ -275,7 +283,7 @@ fn Source.add_fragment(edit self, fragment: [u8], dating: Dating, edit outbox: O
     @waiting_lines() == 0 and completes_none(old outbox.events, outbox.events)
   }
 
-  claim if (old self).ends_marker_line(fragment) { @has_started_entry(old self, fragment) }
+  claim if (old self).ends_marker_line(fragment) { @has_heeded_marker(old self, fragment) }
 
   if @draft.ends_mid_line() or @backlog.ends_mid_line() {
     if @reader.read_rest(fragment.size) is :waits and @backlog.ends_mid_line() {
@@ -342,7 +350,9 @@ fn add_line(
   }
 
   claim reader.marker == old reader.marker
-  claim if starts_by(reader.marker, line) { backlog.is_empty() and draft.is_new_entry(line) }
+  claim if starts_by(reader.marker, line) and not (old reader).takes_for_signal(line) {
+    heeds_marker(line, old reader, draft, backlog)
+  }
 
   proof is_its_first_line(line)
   Reading { verdict, outcome } = reader.read(line)

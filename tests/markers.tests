@@ -98,10 +98,18 @@ test "the marker gives way to a Go panic's signal" {
   expect_events("[", [crash, "[shop] started\n"])
 }
 
-test "a line with the marker doesn't wait as a message, and nor do those before it" {
+test "a line with the marker waits in a message, and keeps its time if no frame follows" {
+  var joiner = Joiner.new(10_000, 1s, "[")
+  expect joiner.push("app", "java.io.IOException: closed\n", at(0)) == []
+  expect joiner.push("app", "[shop] ran\n", at(10)) == []
+  expect joiner.tick(at(1010)).map(event => (event.arrived, event.ending, event.continues))
+    == [(at(0), :next_entry, none), (at(10), :quiet, none)]
+}
+
+test "a header with the marker doesn't wait as a message, and nor do the lines before it" {
   var joiner = Joiner.new(10_000, 1s, "[")
   expect joiner.push("app", "Error: not saved\nmore\n", at(0)) == []
-  expect whole_texts(joiner.push("app", "[shop] ran\n", at(0))) == ["Error: not saved\n", "more\n"]
+  expect whole_texts(joiner.push("app", "[INFO] ran\n", at(0))) == ["Error: not saved\n", "more\n"]
 }
 
 test "after a quiet period, only a cause with the marker continues the entry" {

@@ -2,7 +2,8 @@
 
 import /joiner { Joiner }
 import /src/event { Event }
-import /src/line { examine, examined_size }
+import /src/line { Line, examine, examined_size }
+import /src/trace { names_exception }
 
 const quiet_period = 1s
 const names: List<Text> = ["a", "b"]
@@ -22,6 +23,7 @@ table Phrase | text: Str {
   rust_panic | "thread 'main' panicked at r.rs:1:63:\n"
   rust_note  | "note: run with `RUST_BACKTRACE=1` to display a backtrace\n"
   crash      | "panic: gone\n"
+  signal     | "[signal SIGSEGV]\n"
   script     | "/app/a.js:1\n"
   date_line  | "Jan 06, 2027 6:11:57 AM shop.Orders save\n"
   level_line | "SEVERE: not saved\n"
@@ -202,17 +204,41 @@ fn Marker.text(self) -> Text {
   if printable.is_empty() { "x" } else { printable.first_bytes(@size) }
 }
 
-test "each line with the marker starts an entry, unless it's a cause" (
+fn is_trace(line: Line) -> Bool { line.kind is :frame | :cause(_) | :chain_link }
+
+// Whether a line of an event is unmarked text that has an error before it, and only more of a
+// message between it and a frame or a cause.
+fn is_in_message(lines: [Line], at: Int) -> Bool {
+  size = lines[at..].find_where(is_trace) else return false
+  has_error = lines[..at].any(
+    line => names_exception(line.text)
+      or line.kind is :cause(_) | :chain_link | :traceback | :rust_panic
+  )
+  has_error
+    and size > 0
+    and lines[at..at + size].all(
+      line => line.indent > 0
+        or (line.kind is :text | :possible_frame | :filler and not names_exception(line.text))
+    )
+}
+
+test "each line with the marker starts an entry, unless it's a cause, a signal or in a message" (
   steps: List<Step>,
   marker: Marker,
 ) {
   said = steps.flat_map(step => [step, :say(0, marker.phrase)])
   events =
     Run { size_limit: 1_000_000, marker: marker.text() }.events(each(steps, of_one_source(said)))
-  for event in events {
-    for index, line in event.bytes.split('\n').map(bytes => examine(bytes)) {
-      if line.plain.starts_with(marker.text()) and line.kind is not (:cause(_) | :chain_link) {
-        expect index == 0 and event.continues is none
+
+  // An entry has more than one event if it goes on after a quiet period.
+  for _, parts in events.group_by(event => event.continues else event.id) {
+    entry = parts.flat_map(event => event.bytes)
+    lines = entry.split('\n').map(bytes => examine(bytes))
+    for index, line in lines {
+      if index > 0 and line.plain.starts_with(marker.text()) {
+        expect line.kind is :cause(_) | :chain_link
+          or (line.plain.starts_with("[signal ") and lines[index - 1].text.starts_with("panic:"))
+          or is_in_message(lines, index)
       }
     }
   }

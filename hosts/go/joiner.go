@@ -38,8 +38,9 @@ type Options struct {
 	// QuietPeriod is how long a source has to push nothing for its event to be complete. It's rounded
 	// up to a microsecond. The default is one second.
 	QuietPeriod time.Duration
-	// A line that begins with Marker, after any color codes, starts an entry unless it's a cause. It's
-	// up to 64 bytes, with no space at its start and no control character. The default is none.
+	// A line that begins with Marker, after any color codes, starts an entry. It doesn't if it's a
+	// cause, a Go panic's signal, or text of an error's message that a frame or a cause follows. Marker
+	// is up to 64 bytes, with no space at its start and no control character. The default is none.
 	Marker string
 }
 

@@ -37,7 +37,7 @@ func main() {
 	var options joiner.Options
 	follow := flag.Bool("follow", false, "keep reading as the files grow or are rotated, until interrupted")
 	wrapping := flag.String("wrapping", "", "what wraps each line of every file: cri, docker or syslog")
-	flag.StringVar(&options.Marker, "marker", "", "a line that begins with this `text` starts an entry, unless it's a cause")
+	flag.StringVar(&options.Marker, "marker", "", "a line that begins with this `text` starts an entry, unless it's a cause, a panic's signal or in an error's message")
 	flag.DurationVar(&options.QuietPeriod, "quiet", 0, "the quiet period (default 1s)")
 	flag.IntVar(&options.SizeLimit, "size-limit", 0, "the most bytes in one piece (default 262144)")
 	flag.Parse()
