@@ -1,7 +1,10 @@
 // The lines that wait until it's known whether they're more of an error's message.
 
 import ./draft { Draft }
-import ./event { Dating, are_well_cut, bytes_from, completes_none, only_adds_to, only_end_by }
+import ./event {
+  Dating, Event, are_well_cut, bytes_from, completes_none, has_entry_after, keeps_entries,
+  only_adds_to, only_end_by,
+}
 import ./line { begins_with_cause, is_settled, stays_settled }
 import ./outbox { Outbox }
 
@@ -39,6 +42,37 @@ pub spec fn Backlog.is_settled(self) -> Bool {
 // Whether these bytes are the last line, and start an entry unless they turn out to be a message.
 pub spec fn Backlog.ends_with_start(self, bytes: [u8]) -> Bool {
   @lines.last() is some(line) and line.bytes == bytes and line.starts
+}
+
+// Whether each line that would start an entry has begun an event, if they came after this draft.
+pub spec fn Backlog.has_parted(self, draft: Draft, before: [Event], after: [Event]) -> Bool {
+  have_parted(@lines, draft, before, after)
+}
+
+spec fn have_parted(lines: [Waiting], draft: Draft, before: [Event], after: [Event]) -> Bool {
+  line = lines.last() else return true
+  earlier = lines[..lines.size - 1]
+  ahead = draft.bytes.size + bytes_of(earlier).size
+  have_parted(earlier, draft, before, after)
+    and if line.starts and ahead > 0 {
+      has_entry_after(after, draft.source, bytes_from(before, draft.source).size + ahead)
+    }
+}
+
+proof fn stay_parted(
+  lines: [Waiting],
+  draft: Draft,
+  before: [Event],
+  events: [Event],
+  after: [Event],
+) {
+  require events.is_prefix_of(after)
+  claim if have_parted(lines, draft, before, events) { have_parted(lines, draft, before, after) }
+
+  keeps_entries(draft.source, events, after)
+  if not lines.is_empty() {
+    stay_parted(lines[..lines.size - 1], draft, before, events, after)
+  }
 }
 
 pub fn Backlog.new() -> Backlog { Backlog {} }
@@ -91,6 +125,9 @@ pub fn Backlog.release(edit self, is_message: Bool, edit draft: Draft, edit outb
 
   claim if (old self).is_settled() and (old draft).can_go_on() { draft.can_go_on() }
 
+  // Lines that are no message start their entries after all.
+  claim is_message or (old self).has_parted(old draft, old outbox.events, outbox.events)
+
   // A message stays in the event that's open.
   claim if is_message {
     draft.whole_event() == (old draft).whole_event() + (old self).bytes()
@@ -108,8 +145,29 @@ pub fn Backlog.release(edit self, is_message: Bool, edit draft: Draft, edit outb
   if @lines.is_empty() { return }
 
   lines = replace(edit @lines, [])
-  for line in lines {
+  for at, line in lines {
+    invariant is_message or have_parted(lines[..at], old draft, old outbox.events, outbox.events)
+
+    invariant at == 0 or not draft.bytes.is_empty()
+
+    spec events = outbox.events
     if line.starts and not is_message { draft.finish(:next_entry, edit outbox) }
+    prove bytes_from(outbox.events, draft.source).size + draft.bytes.size
+      == bytes_from(old outbox.events, draft.source).size
+        + (old draft.bytes).size
+        + bytes_of(lines[..at]).size
+    prove if line.starts
+        and not is_message
+        and (old draft.bytes).size + bytes_of(lines[..at]).size > 0 {
+      has_entry_after(outbox.events, draft.source, bytes_from(outbox.events, draft.source).size)
+    }
+
+    prove lines[..at + 1][..at] == lines[..at]
+    proof stay_parted(lines[..at], old draft, old outbox.events, events, outbox.events)
+    prove is_message or have_parted(lines[..at + 1], old draft, old outbox.events, outbox.events)
+
+    spec finished = outbox.events
     draft.add(line.bytes, line.dating, edit outbox)
+    proof stay_parted(lines[..at + 1], old draft, old outbox.events, finished, outbox.events)
   }
 }

@@ -166,6 +166,10 @@ pub fn Draft.finish(edit self, ending: Ending, edit outbox: Outbox) {
   claim only_end_by(ending, old outbox.events, outbox.events)
   claim @bytes.is_empty()
   claim if ending is :next_entry { @is_new_entry([]) }
+  claim if not (old @bytes).is_empty() {
+    outbox.events.last() is some(last) and last.ending == ending
+  }
+
   claim if ending is :quiet and (old self).can_go_on() { @can_go_on() }
 
   if not @bytes.is_empty() {

@@ -116,6 +116,22 @@ pub spec fn only_end_by(ending: Ending, before: [Event], after: [Event]) -> Bool
   }
 }
 
+// Whether an event was ended by the next entry just after a source's first so many bytes.
+pub spec fn has_entry_after(events: [Event], source: [u8], size: Int) -> Bool {
+  last = events.last() else return false
+  (last.ending is :next_entry and bytes_from(events, source).size == size)
+    or has_entry_after(events[..events.size - 1], source, size)
+}
+
+pub proof fn keeps_entries(source: [u8], before: [Event], after: [Event]) {
+  require before.is_prefix_of(after)
+  claim every size: Int {
+    if has_entry_after(before, source, size) { has_entry_after(after, source, size) }
+  }
+
+  if after.size > before.size { keeps_entries(source, before, after[..after.size - 1]) }
+}
+
 // Whether no two events begin with the same id. None has 0, which stands for no event in Go.
 pub spec fn have_own_ids(events: [Event]) -> Bool {
   every at, event in events {

@@ -49,6 +49,11 @@ pub spec fn is_cause(bytes: [u8]) -> Bool {
   is_plain_cause(bytes) or examine(bytes).kind is :cause(_) | :chain_link
 }
 
+pub spec fn is_frame_or_cause(bytes: [u8]) -> Bool {
+  opaque
+  examine(bytes.first_items(1024)).kind is :frame | :cause(_) | :chain_link
+}
+
 spec fn is_plain_cause(bytes: [u8]) -> Bool {
   text = bytes.first_items(1024).trim()
   bytes.starts_with("Caused by:") or trace.has_cause_prefix(text) or trace.has_chain_prefix(text)

@@ -2,7 +2,7 @@
 
 import ./habits { Habits, Opening, opening_of }
 import ./header { is_java_date_line, is_java_level_line, is_json_object }
-import ./line { Kind, Line, Name, examine, examined_size, is_cause }
+import ./line { Kind, Line, Name, examine, examined_size, is_cause, is_frame_or_cause }
 import ./marker { Marker, starts_by }
 import ./trace
 
@@ -166,6 +166,7 @@ fn Reader.end_message_mid_line(edit self) {
 // Takes a line, or the start of a long one.
 pub fn Reader.read(edit self, bytes: [u8]) -> Reading {
   claim if is_cause(bytes) { result.verdict is :continues and result.outcome is :joins }
+  claim if result.outcome is :joins { is_frame_or_cause(bytes) }
   claim if starts_by(@marker, bytes) and not (old self).takes_for_signal(bytes) {
     result.verdict is :starts
       and (result.outcome is :parts

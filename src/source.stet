@@ -9,7 +9,8 @@ import ./event {
 }
 import ./history { is_complete, is_open, keeps_rules }
 import ./line {
-  begins_with_cause, examined_size, is_cause, is_its_first_line, is_one_line, is_settled,
+  begins_with_cause, examined_size, is_cause, is_frame_or_cause, is_its_first_line, is_one_line,
+  is_settled,
 }
 import ./marker { Marker, starts_by }
 import ./outbox { Outbox }
@@ -233,6 +234,7 @@ pub fn Source.tick(edit self, now: Moment, quiet_period: Duration, edit outbox: 
 
   claim @is_ready(outbox) and @last_arrived == old @last_arrived
   claim @has_line_of(old self)
+  claim Backlog.release(is_message: true) never called
   claim if now - old @last_arrived >= quiet_period {
     not @held().has('\n')
   } else {
@@ -284,6 +286,9 @@ fn Source.add_fragment(edit self, fragment: [u8], dating: Dating, edit outbox: O
   }
 
   claim if (old self).ends_marker_line(fragment) { @has_heeded_marker(old self, fragment) }
+  claim before Backlog.release(_, is_message, _, _) {
+    not is_message or is_frame_or_cause(old @partial + fragment)
+  }
 
   if @draft.ends_mid_line() or @backlog.ends_mid_line() {
     if @reader.read_rest(fragment.size) is :waits and @backlog.ends_mid_line() {
@@ -348,6 +353,9 @@ fn add_line(
   claim if is_cause(line) and (old draft).entry_id() is not none {
     draft.entry_id() == (old draft).entry_id()
   }
+
+  // Only a frame or a cause keeps the lines that were waiting from starting their entries.
+  claim before Backlog.release(_, is_message, _, _) { not is_message or is_frame_or_cause(line) }
 
   claim reader.marker == old reader.marker
   claim if starts_by(reader.marker, line) and not (old reader).takes_for_signal(line) {
