@@ -201,3 +201,21 @@ test "a close forgets a wrapping that has had no bytes" {
   events = joiner.push("app", dated("T1 stdout F one\n"), at(0)) + joiner.close("app")
   expect_seen(events, [("", "", "T1 stdout F one\n", :closed)])
 }
+
+test "a source's first line doesn't come after a quiet period, with or without a wrapping" {
+  (wrapping, header) = each(("", ""), ("cri", "T1 stdout F "), ("syslog", "T1 web1 shop: "))
+  first = ["Starting shop\n", "INFO one\n", "INFO two\n", "INFO three\n"]
+  later = ["Cache warmed\n", "INFO four\n", "Shutting down\n"]
+  today = Moment.from_seconds(1_799_316_000)  // 2027-01-07 10:00:00 UTC
+
+  // The second time comes after a close.
+  var joiner = Joiner.new(256 * 1024, 1s)
+  for start in [today, today + 1m] {
+    if not wrapping.is_empty() { joiner.set_wrapping("app", wrapping) }
+    events = first.flat_map(line => joiner.push("app", dated(header) + line, start))
+      + later.flat_map(line => joiner.push("app", dated(header) + line, start + 5s))
+      + joiner.close("app")
+    expect events.map(event => event.bytes.utf8_lossy()).join("|")
+      == "Starting shop\n|INFO one\n|INFO two\n|INFO three\n|Cache warmed\n|INFO four\nShutting down\n"
+  }
+}
