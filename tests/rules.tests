@@ -58,12 +58,18 @@ fn Step.bytes(self) -> List<u8> {
   }
 }
 
-data Run { size_limit: Int, chunk_size: Int = 10_000, ticks: Bool = true, marker: Text = "" }
+data Run {
+  size_limit: Int,
+  chunk_size: Int = 10_000,
+  ticks: Bool = true,
+  marker: Text = "",
+  start: Moment = Moment.epoch(),
+}
 
 // Plays the steps and closes everything. On the way, it checks that no line is lost or held back.
 fn Run.events(self, steps: [Step]) -> List<Event> {
   var joiner = Joiner.new(@size_limit, quiet_period, @marker)
-  var now = Moment.epoch()
+  var now = @start
   var events = List<Event>()
   var pushed = names.map(_ => List<u8>())
   for step in steps {
@@ -194,6 +200,24 @@ test "the size limit doesn't change which lines are joined" (steps: List<Step>, 
     each((examined_size, steps), (1_000_000, steps.filter(step => step is not :wait(_))))
   expected = whole_events(Run { size_limit: larger }.events(kept), "a")
   expect whole_events(Run { size_limit }.events(kept), "a") == expected
+}
+
+type FewSteps = List<Step> where it.size <= 40
+
+test "moving every call's time by the same amount changes only the arrival times" (
+  first: Phrase,
+  steps: FewSteps,
+  seconds: i32,
+  size_limit: Small,
+) {
+  // A habit makes it matter which lines came after a quiet period.
+  said = [Step.say(0, first)]
+    + List.filled(3, Step.say(0, :entry))
+    + steps.flat_map(step => [step, :say(0, first)])
+  shift = Duration.from_seconds(seconds)
+  moved = Run { size_limit, start: Moment.epoch() + shift }.events(said)
+  expect moved.map(event => Event { ..event, arrived: event.arrived - shift })
+    == Run { size_limit }.events(said)
 }
 
 // The start of a phrase, so that the marker meets every kind of line.

@@ -14,6 +14,7 @@ table Phrase | text: Str {
   cause_head | "Caused"
   cause_tail | " by: gone\n"
   traceback  | "Traceback (most recent call last):\n"
+  habit      | "10:00:00 ran\n10:00:01 ran\n10:00:02 ran\n"
   several    | "Error: not saved\nmore\nINFO ne"
   newline    | "\n"
   nothing    | ""
@@ -127,7 +128,7 @@ type Run {
   chunk_size: Int,
   joiner: Joiner,
   model: Model,
-  now: Moment = Moment.epoch(),
+  now: Moment,
   events: List<Event> = [],
 }
 
@@ -218,8 +219,9 @@ test "a stream's events are those of a plain source, however the bytes are cut" 
   wrapping: Wrapping,
   limit: Limit,
   chunk_size: ChunkSize,
+  start: i32,
 ) {
-  expect_as_plain(steps, wrapping, Joiner.new(limit.size, 1s), chunk_size)
+  expect_as_plain(steps, wrapping, Joiner.new(limit.size, 1s), chunk_size, start)
 }
 
 type FewSteps = List<Step> where it.size <= 40
@@ -230,13 +232,21 @@ test "so they are with a marker" (
   wrapping: Wrapping,
   limit: Limit,
   chunk_size: ChunkSize,
+  start: i32,
 ) {
   marker = each("SELECT", "2027-")
-  expect_as_plain(steps, wrapping, Joiner.new(limit.size, 1s, marker), chunk_size)
+  expect_as_plain(steps, wrapping, Joiner.new(limit.size, 1s, marker), chunk_size, start)
 }
 
-fn expect_as_plain(steps: [Step], wrapping: Wrapping, joiner: Joiner, chunk_size: Int) {
-  var run = Run { wrapping, chunk_size, joiner, model: Model { joiner } }
+fn expect_as_plain(steps: [Step], wrapping: Wrapping, joiner: Joiner, chunk_size: Int, start: i32) {
+  var run = Run {
+    wrapping,
+    chunk_size,
+    joiner,
+    model: Model { joiner },
+    now: Moment.from_seconds(start),
+  }
+
   run.joiner.set_wrapping("app", wrapping.name)
   for number, step in steps + [:close(false)] {
     run.play(step, number)
