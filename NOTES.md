@@ -11,16 +11,20 @@ For a source with a wrapping, rules 1 to 6 and 9 are about each of its streams, 
 1. Nothing is lost, repeated or reordered: a source's events, end to end, are the bytes it pushed.
 2. Every line is in exactly one event.
 3. Sources never mix: what one source pushes has no effect on another's lines.
-4. A recognized cause stays with the error before it, even if that error's message has several lines.
+4. A recognized cause stays with the error before it, even if that error's message has several lines,
+   apart from the limits that README.md gives.
 5. Nothing over the size limit comes out. A larger event comes out as pieces numbered 1, 2, 3 and so on.
    They share an id, which no other event has.
 6. No finished line is kept waiting once its source has been quiet for the quiet period, or has closed.
-7. How the collector happens to cut the bytes into pushes doesn't change the events.
+7. How the collector happens to cut the bytes into pushes doesn't change the events. Nor does the size
+   limit change which lines are joined, unless a quiet period falls inside a line that has outgrown it
+   and 1,024 bytes. Such a line has been judged already, and a shorter one hasn't.
 8. What a source holds is bounded, as README.md says, whatever it's sent.
 9. Every line that `joinlogs` reads is in exactly one event, in its source's order, and no event has
    bytes from both sides of a rotation that it noticed.
 10. Apart from ids and labels, a stream's events are exactly those that its text would give as a plain
     source, pushed and closed at the same times. So no text is lost, and streams never mix.
+11. Moving every call's time by the same amount changes only the arrival times.
 
 ## Other rules
 **Lines and times**
@@ -38,6 +42,7 @@ For a source with a wrapping, rules 1 to 6 and 9 are about each of its streams, 
 - Times are taken as given, even if they go backward. An empty push does nothing.
 - A push that comes a quiet period after the last acts as if there had been a tick. A close has no
   time, so it doesn't.
+- A source's first line, also after a close, doesn't come after a quiet period.
 - Closing a source forgets what was learned of it. Ids are never used again.
 
 **Wrappings**

@@ -147,7 +147,8 @@ The other rules for a plain source, such as those on causes, the marker and numb
 - That a message may use all of its 64 lines and 16 KiB, the learning, arrival times, and that a piece ends between characters.
 - Which `Ending` a source's last event has, when it's closed.
 - That `Continues` is set on late lines other than causes, and not on a new entry.
-- That the events don't depend on how the bytes were cut into pushes, or on whether a tick came during a pause.
+- That the events don't depend on how the bytes were cut into pushes, or on whether a tick came during a pause, and that the size limit doesn't change which lines are joined. It can if a quiet period falls inside a line that has outgrown it and 1,024 bytes.
+- That moving every call's time by the same amount changes only the arrival times.
 - That a stream's events are those of a plain source, with the same pieces, endings, arrival times and `Continues`. The same code joins both, and generated logs compare them.
 - How a record is read, which stamp an event gets, which stream is closed first, and that a plain source's events have no stream or stamp.
 - All the Go code, including calls from several goroutines, and the memory that a source takes.

@@ -184,8 +184,10 @@ export fn Joiner.push(edit self, name: [u8], bytes: [u8], arrived: Moment) -> Li
   // A poll that found nothing doesn't put off the quiet period.
   if bytes.is_empty() { return [] }
 
-  edit source =
-    @sources.get_or_insert_by(name, () => :plain(Source.new(name, [], @size_limit, @marker)))
+  edit source = @sources.get_or_insert_by(
+    name,
+    () => :plain(Source.new(name, [], @size_limit, @marker, arrived)),
+  )
   source.push(bytes, arrived, @quiet_period, edit @outbox)
   @outbox.take_events()
 }

@@ -23,7 +23,7 @@ pub type Source {
   // The start of a line that the reader hasn't seen yet, and when it began to arrive.
   partial: List<u8> = [],
   line_dating: Dating = Dating {},
-  pub readonly last_arrived: Moment = Moment.epoch(),
+  pub readonly last_arrived: Moment,
 }
   claim not @partial.has('\n')
   claim if @draft.ends_mid_line() {
@@ -173,8 +173,19 @@ proof fn as_a_stream(
   }
 }
 
-pub fn Source.new(name: [u8], stream: [u8], size_limit: SizeLimit, marker: Marker) -> Source {
-  Source { reader: Reader.new(marker), draft: Draft.new(name, stream, size_limit) }
+// A source is opened as its first bytes arrive, so they don't come after a quiet period.
+pub fn Source.new(
+  name: [u8],
+  stream: [u8],
+  size_limit: SizeLimit,
+  marker: Marker,
+  opened: Moment,
+) -> Source {
+  Source {
+    reader: Reader.new(marker),
+    draft: Draft.new(name, stream, size_limit),
+    last_arrived: opened,
+  }
 }
 
 pub fn Source.push(edit self, bytes: [u8], dating: Dating, edit outbox: Outbox) {

@@ -1,6 +1,6 @@
 // Pushes each text with its number as its stamp, and closes the source.
 fn stamped(texts: [Str], size_limit: SizeLimit = 10_000) -> List<(Text, Text)> {
-  var source = Source.new("app", "stderr", size_limit, []), outbox = Outbox.new()
+  var source = Source.new("app", "stderr", size_limit, [], Moment.epoch()), outbox = Outbox.new()
   for index, text in texts {
     source.push(text, Dating { stamp: concat(["{index}"]) }, edit outbox)
   }

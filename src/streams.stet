@@ -82,13 +82,13 @@ pub fn Streams.push(edit self, name: [u8], text: [u8], dating: Dating, edit outb
 
   if text.is_empty() { return }
 
-  var stream = @take_out(name, edit outbox)
+  var stream = @take_out(name, dating.arrived, edit outbox)
   stream.push(text, dating, edit outbox)
   @open.push(stream)
 }
 
 // Removes a stream from the list, or makes room for a new one.
-fn Streams.take_out(edit self, name: [u8], edit outbox: Outbox) -> Box<Source> {
+fn Streams.take_out(edit self, name: [u8], now: Moment, edit outbox: Outbox) -> Box<Source> {
   proved require @is_ready(outbox)
   claim @source == old @source and @size_limit == old @size_limit and @open.size < 256
   claim result.name() == @source and result.size_limit() == @size_limit and result.stream() == name
@@ -111,7 +111,7 @@ fn Streams.take_out(edit self, name: [u8], edit outbox: Outbox) -> Box<Source> {
     earliest.close(edit outbox)
   }
 
-  Box.of(Source.new(@source, name, @size_limit, @marker))
+  Box.of(Source.new(@source, name, @size_limit, @marker, now))
 }
 
 pub fn Streams.tick(edit self, now: Moment, quiet_period: Duration, edit outbox: Outbox) {
