@@ -11,6 +11,11 @@ const names: List<Text> = ["a", "b"]
 table Phrase | text: Str {
   entry      | "10:00:00 ERROR failed\n"
   label      | "shop: ran\n"
+  habit      | "shop: ran\nshop: ran\nshop: ran\nshop: ran\n"
+  query      | "Query: select 1\n"
+  bracketed  | "[name] is missing\n"
+  frameless  | "[Error: gone]\n"
+  place      | "  at line 3\n"
   prose      | "SELECT é\r\n"
   exception  | "java.io.IOException: reset\n"
   error      | "Error: not saved\n"
@@ -283,6 +288,18 @@ test "with a marker too, the cuts between pushes change nothing" (
 ) {
   run = Run { size_limit, marker: marker.text() }
   expect Run { ..run, chunk_size }.events(steps) == run.events(steps)
+}
+
+test "with a marker too, the size limit doesn't change which lines are joined" (
+  steps: List<Step>,
+  marker: Marker,
+  size_limit: Small,
+) {
+  run = Run { size_limit, marker: marker.text() }
+  (larger, kept) =
+    each((examined_size, steps), (1_000_000, steps.filter(step => step is not :wait(_))))
+  expect whole_events(run.events(kept), "a")
+    == whole_events(Run { ..run, size_limit: larger }.events(kept), "a")
 }
 
 test "a marker that no line has changes nothing" (steps: List<Step>, size_limit: Small) {
