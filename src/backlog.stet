@@ -147,11 +147,12 @@ pub fn Backlog.release(edit self, is_message: Bool, edit draft: Draft, edit outb
   lines = replace(edit @lines, [])
   for at, line in lines {
     invariant is_message or have_parted(lines[..at], old draft, old outbox.events, outbox.events)
-
     invariant at == 0 or not draft.bytes.is_empty()
 
     spec events = outbox.events
     if line.starts and not is_message { draft.finish(:next_entry, edit outbox) }
+
+    // An event that this ended has all that came before the line.
     prove bytes_from(outbox.events, draft.source).size + draft.bytes.size
       == bytes_from(old outbox.events, draft.source).size
         + (old draft.bytes).size
@@ -162,9 +163,7 @@ pub fn Backlog.release(edit self, is_message: Bool, edit draft: Draft, edit outb
       has_entry_after(outbox.events, draft.source, bytes_from(outbox.events, draft.source).size)
     }
 
-    prove lines[..at + 1][..at] == lines[..at]
     proof stay_parted(lines[..at], old draft, old outbox.events, events, outbox.events)
-    prove is_message or have_parted(lines[..at + 1], old draft, old outbox.events, outbox.events)
 
     spec finished = outbox.events
     draft.add(line.bytes, line.dating, edit outbox)
