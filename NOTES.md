@@ -5,6 +5,8 @@
    an error line begins "an error's message" below. So with the marker `[`, a Go panic whose second line
    is `[name] is missing` is split there. So is a Rust panic whose message begins that way, and a Node
    crash at `[Error: ENOENT…]`.
+2. Is the exception in rule 7 acceptable? The ticket gives none, but pieces of such a line are already
+   out, so its event can't end, while rule 6 makes it end under a larger limit.
 
 ## Rules that must always hold
 For a source with a wrapping, rules 1 to 6 and 9 are about each of its streams, and that stream's text.
