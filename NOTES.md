@@ -1,13 +1,5 @@
 # Notes
 
-## Open questions
-1. Should the marker also give way in a crash's text before its first error line? It doesn't, since only
-   an error line begins "an error's message" below. So with the marker `[`, a Go panic whose second line
-   is `[name] is missing` is split there. So is a Rust panic whose message begins that way, and a Node
-   crash at `[Error: ENOENT…]`.
-2. Is the exception in rule 7 acceptable? The ticket gives none, but pieces of such a line are already
-   out, so its event can't end, while rule 6 makes it end under a larger limit.
-
 ## Rules that must always hold
 For a source with a wrapping, rules 1 to 6 and 9 are about each of its streams, and that stream's text.
 1. Nothing is lost, repeated or reordered: a source's events, end to end, are the bytes it pushed.
@@ -85,7 +77,7 @@ For a source with a wrapping, rules 1 to 6 and 9 are about each of its streams, 
   - A cause or one of Python's chaining sentences stays with its error (rule 4).
   - After an error line, it joins if a frame or a cause follows, and it would have joined as part of that
     message with no marker. Until that's known, it waits. Otherwise it starts an entry, ends the message
-    and keeps its arrival time.
+    and keeps its arrival time. It doesn't give way in a crash's text before the first error line.
   - A line that begins with `[signal ` stays with a `panic:` line directly before it, even an indented one.
 - The match is byte for byte, after any color codes at the line's start, and within its first 1,024
   bytes. So an indented line never matches. The marker stays in the text.
