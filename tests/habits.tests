@@ -1,5 +1,6 @@
 // Checks that a source's habit only ends an error's message at one of the source's own entries.
 
+import /joiner { Joiner }
 import ./helpers { Small, events_of, expect_marked, whole_texts }
 
 test "only a word that has begun an entry ends a message" {
@@ -103,4 +104,33 @@ test "any other habit ends a message at every line that has its form" {
     ("shop INFO", "mail INFO"),
   )
   expect_marked("> {entry} ran\n".repeat(4) + "> Error: bad\n> {line} ran\n|   at f (a.js:1:1)")
+}
+
+test "a line that waited, and then started an entry, teaches its name" {
+  expect_marked("""
+    > shop: ready
+    > shop: ready
+    > shop: ready
+    > shop: ready
+    > Error: bad
+    | Query: select 1
+    |     at f (a.js:1:1)
+    > Error: bad
+    > mail: sent
+    > Error: bad
+    > mail: is down
+    |     at f (a.js:1:1)
+    """)
+}
+
+test "an opening that was learned from quiet periods outlasts a habit that's learned afresh" {
+  (gap, count, last) = each((5s, 11, "printed\n"), (0s, 8, "10:00:00 ran\nprinted\n"))
+  habit = "10:00:00 ran\n".repeat(3)
+  rest = "printed\n10:00:00 ran\n" + "[x] more\n".repeat(65) + habit + "printed\n"
+  var joiner = Joiner.new(256 * 1024, 1s)
+  events = joiner.push("app", habit, Moment.epoch())
+    + joiner.push("app", "printed\n", Moment.epoch() + gap)
+    + joiner.push("app", rest, Moment.epoch() + gap * 2)
+    + joiner.close("app")
+  expect events.size == count and events[count - 1].bytes.utf8() == last
 }

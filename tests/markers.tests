@@ -124,3 +124,36 @@ test "a marker that's refused makes no joiner" {
   for good in ["a".repeat(64), "é"] { expect_events(good, habit + ["{good} ran\n"]) }
   expect Joiner.new(100, 1s, each("a".repeat(65), " job", "job\n", "\t")) fails :bad_marker
 }
+
+test "the marker gives way in a panic only after an error line" {
+  rest = "[name] is missing\n    at f (a.js:1:1)\n"
+  expect_events("[", ["panic: gone\n  Error: inner\n{rest}", "panic: gone\n  inner\n", rest])
+}
+
+test "the marker gives way in a stream's message too" {
+  texts: List<Text> = [
+    "java.io.IOException: closed\n",
+    "[name] is missing\n",
+    "    at a.B.c(B.java:1)\n",
+    "Error: gone\n",
+    "[shop] ran\n",
+  ]
+  var log = ""
+  for index, text in texts { log.add("2027-{index + 1} stderr F {text}") }
+
+  var joiner = Joiner.new(256 * 1024, 1s, "[")
+  joiner.set_wrapping("app", "cri")
+  events = play(edit joiner, "app", log, log.size)
+  expect whole_texts(events) == [texts[..3].join(""), texts[3], texts[4]]
+  expect events.map(event => event.stamp.utf8_lossy()) == ["2027-1", "2027-4", "2027-5"]
+}
+
+test "a frame that comes after a quiet period continues the line with the marker" {
+  var joiner = Joiner.new(256 * 1024, 1s, "[")
+  events = joiner.push("app", "java.io.IOException: closed\n", at(0))
+    + joiner.push("app", "[name] is missing\n", at(10))
+    + joiner.push("app", "    at a.B.c(B.java:1)\n", at(5000))
+    + joiner.close("app")
+  expect events.map(event => (event.arrived, event.ending, event.continues))
+    == [(at(0), :next_entry, none), (at(10), :quiet, none), (at(5000), :closed, events[1].id)]
+}
