@@ -27,6 +27,12 @@ pub data Reading { verdict: Verdict, outcome: Outcome }
 // - frames: it has a trace, and nothing in particular is due.
 type Stage = plain | message | last_line | chained | remote | excerpt | thrown | frames
 
+// What the line directly before was, if that matters to the next:
+// - java_date: Java's built-in logger puts the level on the next line.
+// - rust_panic: it began a panic's entry, and the message is next.
+// - go_panic: a signal may be next. It's indented if it came during another panic.
+type Previous = java_date | rust_panic | go_panic | other
+
 // A guess that's wrong would otherwise swallow the rest of a busy log.
 const max_guesses = 64
 
@@ -66,11 +72,7 @@ pub type Reader {
   entry_indent: Size? = none,
   // In a record of Java's built-in logger, the headline is a date line, and this is the next.
   level_line: List<u8> = [],
-  is_after_date_line: Bool = false,
-  // Whether the last line began a Rust panic.
-  is_after_panic_line: Bool = false,
-  // Whether it was a Go panic's, which is indented if it came during another.
-  is_after_go_panic: Bool = false,
+  previous: Previous = :other,
   // Whether a Python traceback is under way, even one whose first line wasn't seen.
   is_in_traceback: Bool = false,
   // Whether the entry has a common logger's header, or the source's usual opening.
@@ -111,7 +113,7 @@ spec fn Reader.has_counted(self, before: Reader, lines: Int, size: Int) -> Bool 
 // The marker gives way to a Go panic's signal.
 pub spec fn Reader.takes_for_signal(self, bytes: [u8]) -> Bool {
   opaque
-  @is_after_go_panic and examine(bytes.first_items(1024)).plain.starts_with("[signal ")
+  @previous is :go_panic and examine(bytes.first_items(1024)).plain.starts_with("[signal ")
 }
 
 // It may also give way to a line that would be more of an error's message if there were no marker.
@@ -173,7 +175,7 @@ pub fn Reader.read(edit self, bytes: [u8]) -> Reading {
         or (result.outcome is :waits and (old self).takes_for_message(bytes)))
   }
 
-  claim @is_after_go_panic == examine(bytes).text.starts_with("panic:")
+  claim (@previous is :go_panic) == examine(bytes).text.starts_with("panic:")
   claim if result.outcome is :waits { @has_counted(old self, 1, bytes.size) }
 
   var line = in_context(examine(bytes), @is_in_traceback)
@@ -196,10 +198,14 @@ pub fn Reader.read(edit self, bytes: [u8]) -> Reading {
     @is_after_pause = false
   }
 
-  @is_after_date_line = is_java_date_line(line.plain)
-  @is_after_panic_line = line.kind is :rust_panic and verdict is :starts
-  @is_after_go_panic = line.text.starts_with("panic:")
+  @previous = as_previous(line, verdict)
   Reading { verdict, outcome }
+}
+
+fn as_previous(line: Line, verdict: Verdict) -> Previous {
+  if line.text.starts_with("panic:") { return :go_panic }
+  if line.kind is :rust_panic and verdict is :starts { return :rust_panic }
+  if is_java_date_line(line.plain) { :java_date } else { :other }
 }
 
 // A cause stays with its error, and a signal with its panic, even if it begins with the marker.
@@ -207,7 +213,7 @@ fn Reader.starts_by_marker(self, line: Line) -> Bool {
   not @marker.is_empty()
     and line.plain.starts_with(@marker)
     and line.kind is not (:cause(_) | :chain_link)
-    and not (@is_after_go_panic and line.plain.starts_with("[signal "))
+    and not (@previous is :go_panic and line.plain.starts_with("[signal "))
 }
 
 // A syntax error in Python's main script has no "Traceback" line, so its place stands for one.
@@ -324,13 +330,13 @@ fn Reader.is_indented(self, line: Line) -> Bool {
 }
 
 fn Reader.is_level_line(self, line: Line) -> Bool {
-  @is_after_date_line and is_java_level_line(line.plain)
+  @previous is :java_date and is_java_level_line(line.plain)
 }
 
 // Rust writes a panic's message with its place, and the message may look like anything. Only
 // another thread's panic can come between them.
 fn Reader.is_panic_message(self, line: Line) -> Bool {
-  @is_after_panic_line and not @is_after_pause and line.kind is not :rust_panic
+  @previous is :rust_panic and not @is_after_pause and line.kind is not :rust_panic
 }
 
 // The brackets around a Node crash's error may look like a level's, or like the source's habit.
