@@ -109,7 +109,8 @@ pub fn Message.follow(
     return @outcome()
   }
 
-  if is_trace and @earlier_habits is some(earlier) { habits = copy earlier }
+  // What the waiting lines taught is undone. A swap saves a copy.
+  if is_trace and edit @earlier_habits is some(earlier) { swap(edit habits, edit earlier) }
   self = Message { origin }
   if is_trace { :joins } else { :parts }
 }

@@ -1,9 +1,10 @@
-// Decides, line by line, where one source's entries start.
+// Decides, line by line, where one source's entries start. The marker has the first say, then the
+// entry so far, and an error's message may overrule both.
 
 import ./entry { Entry, Verdict, in_context }
 import ./habits { Habits }
-import ./line { Line, examine, is_cause, is_frame_or_cause }
-import ./marker { Marker, starts_by }
+import ./line { examine, is_cause, is_frame_or_cause }
+import ./marker { Marker, as_first_line, effect_on, starts_by }
 import ./message { Message, Outcome }
 
 pub data Reading { verdict: Verdict, outcome: Outcome }
@@ -75,26 +76,15 @@ pub fn Reader.read(edit self, bytes: [u8]) -> Reading {
   claim (@entry.previous is :go_panic) == examine(bytes).text.starts_with("panic:")
   claim if result.outcome is :waits { @message.has_counted(old @message, 1, bytes.size) }
 
-  var line = in_context(examine(bytes), @entry.is_in_traceback)
-  starts_by_marker = @starts_by_marker(line)
-  if starts_by_marker {
-    // It's no part of the trace before it, though it may turn out to be in an error's message.
-    if line.kind is :frame or not @message.may_be_of_error() { @message.end() }
-    if line.kind is :filler | :frame { line.kind = :text }
-  }
+  seen = in_context(examine(bytes), @entry.is_in_traceback)
+  effect = effect_on(seen, @marker, @entry.previous, @message)
+  line = if effect is :nothing { seen } else { as_first_line(seen) }
+  verdict: Verdict = if effect is :nothing { @entry.judge(line, @habits) } else { :starts }
 
-  verdict: Verdict = if starts_by_marker { :starts } else { @entry.judge(line, @habits) }
+  if effect is :starts { @message.end() }
   outcome = @message.follow(line, bytes.size, verdict, @entry, edit @habits)
   @entry.follow(line, verdict, edit @habits)
   Reading { verdict, outcome }
-}
-
-// A cause stays with its error, and a signal with its panic, even if it begins with the marker.
-fn Reader.starts_by_marker(self, line: Line) -> Bool {
-  not @marker.is_empty()
-    and line.plain.starts_with(@marker)
-    and line.kind is not (:cause(_) | :chain_link)
-    and not (@entry.previous is :go_panic and line.plain.starts_with("[signal "))
 }
 
 // Takes more of a long line, which only matters for its size.
