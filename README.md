@@ -122,7 +122,7 @@ Of a source with no wrapping:
 - **Causes.** A recognized cause stays with the line directly before it. It only begins an event if that's the first since its source was opened, or has `Continues` set after a quiet period. Without a quiet period, all the lines that were held end up in one event with the cause.
 - **What's recognized.** A line is a cause if, after any indentation and within its first 1,024 bytes, it begins with `Caused by:`, `caused by:`, `Wrapped by:`, `[cause]:` or one of Python's two chaining sentences, or with `Suppressed: ` or `---> ` and more text. Recognizing PHP's `Next`, or a cause after a color code, is only tested.
 - **The marker.** A line that begins with the marker starts a new event with no `Continues`, and all that came before it is returned, unless the library takes that line for a cause, or it begins with `[signal ` directly after a `panic:` line. A line that the library takes for text of an error's message may wait to start its entry instead. That's never a header, a frame or a crash, but the rest of which lines those are is only tested. So is passing over color codes.
-- **A line that waited** to start an entry begins an event once it's let go as no part of a message. A later line only makes it part of one if that's a frame or a cause, and a quiet period never does. That the close doesn't is only tested. These claims are in src/backlog.stet and src/source.stet.
+- **A line that waited** to start an entry begins an event once it's let go as no part of a message. A later line only makes it part of one if that's a frame or a cause, and a quiet period never does. That the close doesn't is only tested. These claims are in src/backlog.stet and src/stream.stet.
 - **`Continues`** is only set directly after an event that a quiet period ended, and names the first event of that one's entry.
 - **Quiet periods.** A tick returns every finished line of each quiet source, and nothing of any other. A push ends an event as quiet only if its source was. Neither a tick nor an empty push puts a quiet period off.
 - **What's held** of a source is at most the size limit, plus the larger of that and 1,024 bytes, plus 16 KiB, and at most 64 lines wait. It also remembers the marker, and 2 KiB of earlier lines, 64 openings and the hashes of 32 names at most. That counts bytes of the log, and the memory that they take is only tested.

@@ -8,7 +8,7 @@ import ./src/history { is_open, keeps_rules }
 import ./src/input { Input }
 import ./src/marker { Marker, is_marker }
 import ./src/outbox { Outbox }
-import ./src/source { Source }
+import ./src/stream { Stream }
 import ./src/wrapped { Wrapped }
 import ./src/wrapping { Wrapping }
 
@@ -40,8 +40,8 @@ pub type Joiner {
   // These are the rules for pieces, for `continues` and for causes. Each call claims that it adds
   // just what it returns to a history, so they're about what the collector receives.
   claim every _, input in @sources {
-    if input is :plain(source) {
-      keeps_rules(source.history(), @size_limit) and is_open(source.history())
+    if input is :plain(stream) {
+      keeps_rules(stream.history(), @size_limit) and is_open(stream.history())
     }
   }
 
@@ -53,7 +53,7 @@ pub type Joiner {
   // A wrapped source holds an unfinished line, and for each stream what a plain source may.
   claim every _, input in @sources {
     match input {
-      :plain(source) => source.is_bounded(@size_limit)
+      :plain(stream) => stream.is_bounded(@size_limit)
       :wrapped(wrapped) => wrapped.partial.size <= 128 * 1024
         and wrapped.streams.open.size <= 256
         and every stream in wrapped.streams.open { stream.is_bounded(@size_limit) }
@@ -74,11 +74,11 @@ spec fn Joiner.has_begun(self, name: [u8]) -> Bool {
 
 // The bytes of a plain source that have been pushed and not yet returned.
 spec fn Joiner.held(self, name: [u8]) -> [u8] {
-  if @sources.get(name) is some(:plain(source)) { source.held() } else { [] }
+  if @sources.get(name) is some(:plain(stream)) { stream.held() } else { [] }
 }
 
 spec fn Joiner.is_quiet(self, name: [u8], now: Moment) -> Bool {
-  @sources.get(name) is some(:plain(source)) and now - source.last_arrived >= @quiet_period
+  @sources.get(name) is some(:plain(stream)) and now - stream.last_arrived >= @quiet_period
 }
 
 // All the events that have been returned, of every source.
@@ -179,14 +179,14 @@ export fn Joiner.push(edit self, name: [u8], bytes: [u8], arrived: Moment) -> Li
   claim if bytes.is_empty() { identical(self, old self) }
   claim bytes.is_empty()
     or @is_wrapped(name)
-    or (@sources.get(name) is some(:plain(source)) and source.last_arrived == arrived)
+    or (@sources.get(name) is some(:plain(stream)) and stream.last_arrived == arrived)
 
   // A poll that found nothing doesn't put off the quiet period.
   if bytes.is_empty() { return [] }
 
   edit source = @sources.get_or_insert_by(
     name,
-    () => :plain(Source.new(name, [], @size_limit, @marker, arrived)),
+    () => :plain(Stream.new(name, [], @size_limit, @marker, arrived)),
   )
   source.push(bytes, arrived, @quiet_period, edit @outbox)
   @outbox.take_events()

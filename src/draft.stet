@@ -1,4 +1,4 @@
-// The event that a source is building, which is cut into pieces if it grows too large.
+// The event that a stream is building, which is cut into pieces if it grows too large.
 
 import ./event {
   Dating, Ending, Event, SizeLimit, are_well_cut, bytes_from, completes_none, only_adds_to,

@@ -5,10 +5,10 @@ import ./event {
 }
 import ./history { is_complete, keeps_rules }
 import ./outbox { Outbox }
-import ./source { Source }
+import ./stream { Stream }
 import ./wrapped { Wrapped }
 
-pub type Input = plain(Source) | wrapped(Wrapped)
+pub type Input = plain(Stream) | wrapped(Wrapped)
 
 // Whether it has been pushed any bytes. Only bytes open a plain source.
 pub fn Input.has_begun(self) -> Bool {
@@ -20,28 +20,28 @@ pub fn Input.has_begun(self) -> Bool {
 
 pub spec fn Input.name(self) -> [u8] {
   match self {
-    :plain(source) => source.name()
+    :plain(stream) => stream.source()
     :wrapped(wrapped) => wrapped.streams.source
   }
 }
 
 pub spec fn Input.size_limit(self) -> Int {
   match self {
-    :plain(source) => source.size_limit()
+    :plain(stream) => stream.size_limit()
     :wrapped(wrapped) => wrapped.streams.size_limit
   }
 }
 
 pub spec fn Input.marker(self) -> [u8] {
   match self {
-    :plain(source) => source.marker()
+    :plain(stream) => stream.marker()
     :wrapped(wrapped) => wrapped.streams.marker
   }
 }
 
 pub spec fn Input.history(self) -> [Event] {
   match self {
-    :plain(source) => source.history()
+    :plain(stream) => stream.history()
     :wrapped(wrapped) => wrapped.history
   }
 }
@@ -50,11 +50,11 @@ pub spec fn Input.history(self) -> [Event] {
 // quiet period off.
 pub spec fn Input.has_ticked(self, before: Input, now: Moment, quiet_period: Duration) -> Bool {
   match before {
-    :plain(was) => self is :plain(source)
+    :plain(was) => self is :plain(stream)
       and if now - was.last_arrived >= quiet_period {
-        not source.held().has('\n') and source.last_arrived == was.last_arrived
+        not stream.held().has('\n') and stream.last_arrived == was.last_arrived
       } else {
-        identical(source, was)
+        identical(stream, was)
       }
     :wrapped(was) => self is :wrapped(wrapped)
       and wrapped.goes_on_from(was, [])
@@ -66,7 +66,7 @@ pub spec fn Input.has_ticked(self, before: Input, now: Moment, quiet_period: Dur
 pub spec fn Input.is_ready(self, outbox: Outbox) -> Bool {
   opaque
   match self {
-    :plain(source) => source.is_ready(outbox)
+    :plain(stream) => stream.is_ready(outbox)
     :wrapped(wrapped) => wrapped.is_ready(outbox)
   }
 }
@@ -85,8 +85,8 @@ pub spec fn Input.moves_on(
     and outbox.follows(old_outbox, @name(), @size_limit())
     and @history() == before.history() + outbox.events[old_outbox.events.size..]
     and match before {
-      :plain(was) => self is :plain(source)
-        and bytes_from(outbox.events, @name()) + source.held()
+      :plain(was) => self is :plain(stream)
+        and bytes_from(outbox.events, @name()) + stream.held()
           == bytes_from(old_outbox.events, @name()) + was.held() + added
       :wrapped(was) => self is :wrapped(wrapped) and wrapped.goes_on_from(was, added)
     }
@@ -97,8 +97,8 @@ pub spec fn Input.moves_on(
 pub spec fn Input.is_finished_by(self, events: [Event]) -> Bool {
   opaque
   match self {
-    :plain(source) => keeps_rules(source.history() + events, source.size_limit())
-      and is_complete(source.history() + events)
+    :plain(stream) => keeps_rules(stream.history() + events, stream.size_limit())
+      and is_complete(stream.history() + events)
     :wrapped(wrapped) => wrapped.is_finished_by(events)
   }
 }
@@ -151,7 +151,7 @@ pub fn Input.push(
   // This makes the events the same whether or not the collector called tick during a pause.
   @tick(arrived, quiet_period, edit outbox)
   match edit self {
-    :plain(source) => source.push(bytes, Dating { arrived }, edit outbox)
+    :plain(stream) => stream.push(bytes, Dating { arrived }, edit outbox)
     :wrapped(wrapped) => wrapped.push(bytes, arrived, edit outbox)
   }
 }
@@ -171,7 +171,7 @@ pub fn Input.tick(edit self, now: Moment, quiet_period: Duration, edit outbox: O
   }
 
   match edit self {
-    :plain(source) => source.tick(now, quiet_period, edit outbox)
+    :plain(stream) => stream.tick(now, quiet_period, edit outbox)
     :wrapped(wrapped) => wrapped.tick(now, quiet_period, edit outbox)
   }
 }
@@ -180,13 +180,13 @@ pub fn Input.close(edit self, edit outbox: Outbox) {
   proved require @is_ready(outbox)
   claim @moves_on(old self, old outbox, [], outbox)
   claim (old self).is_finished_by(outbox.events[old outbox.events.size..])
-  claim if self is :plain(source) { source.held().is_empty() }
+  claim if self is :plain(stream) { stream.held().is_empty() }
   claim only_adds_events_to(@name(), old outbox.events, outbox.events) by {
     added_by_one(@name(), old outbox.events, outbox.events)
   }
 
   match edit self {
-    :plain(source) => source.close(edit outbox)
+    :plain(stream) => stream.close(edit outbox)
     :wrapped(wrapped) => wrapped.close(edit outbox)
   }
 }

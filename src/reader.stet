@@ -1,4 +1,4 @@
-// Decides, line by line, where one source's entries start. The marker has the first say, then the
+// Decides, line by line, where one stream's entries start. The marker has the first say, then the
 // entry so far, and an error's message may overrule both.
 
 import ./entry { Entry, Verdict, in_context }

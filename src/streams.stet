@@ -1,9 +1,9 @@
-// Keeps the writers of one wrapped source apart, by joining each stream as a source of its own.
+// Keeps the writers of one wrapped source apart, by joining each stream on its own.
 
 import ./event { Dating, SizeLimit, text_from }
 import ./marker { Marker }
 import ./outbox { Outbox }
-import ./source { Source }
+import ./stream { Stream }
 
 const max_open = 256
 
@@ -12,23 +12,19 @@ pub type Streams {
   pub readonly size_limit: SizeLimit,
   pub readonly marker: Marker,
   // In the order of their latest text in the log. The boxes make that cheap to keep.
-  pub readonly open: List<Box<Source>> = [],
+  pub readonly open: List<Box<Stream>> = [],
 }
   claim @open.size <= 256
   claim every stream in @open {
-    stream.name() == @source and stream.size_limit() == @size_limit and stream.marker() == @marker
+    stream.source() == @source and stream.size_limit() == @size_limit and stream.marker() == @marker
   }
   claim every at, stream in @open {
-    every other in 0..at { @open[other].stream() != stream.stream() }
+    every other in 0..at { @open[other].name() != stream.name() }
   }
 
 // The text of a stream that has been pushed and not yet returned.
 pub spec fn Streams.held(self, name: [u8]) -> [u8] {
-  if @open.find_where(stream => stream.stream() == name) is some(at) {
-    @open[at].held()
-  } else {
-    []
-  }
+  if @open.find_where(stream => stream.name() == name) is some(at) { @open[at].held() } else { [] }
 }
 
 pub spec fn Streams.is_ready(self, outbox: Outbox) -> Bool {
@@ -63,7 +59,7 @@ pub spec fn Streams.has_ticked(self, before: Streams, now: Moment, quiet_period:
   @open.size == before.open.size and every at, stream in before.open {
     if now - stream.last_arrived >= quiet_period {
       not @open[at].held().has('\n')
-        and @open[at].stream() == stream.stream()
+        and @open[at].name() == stream.name()
         and @open[at].last_arrived == stream.last_arrived
     } else {
       identical(@open[at], stream)
@@ -88,12 +84,12 @@ pub fn Streams.push(edit self, name: [u8], text: [u8], dating: Dating, edit outb
 }
 
 // Removes a stream from the list, or makes room for a new one.
-fn Streams.take_out(edit self, name: [u8], now: Moment, edit outbox: Outbox) -> Box<Source> {
+fn Streams.take_out(edit self, name: [u8], now: Moment, edit outbox: Outbox) -> Box<Stream> {
   proved require @is_ready(outbox)
   claim @source == old @source and @size_limit == old @size_limit and @open.size < 256
-  claim result.name() == @source and result.size_limit() == @size_limit and result.stream() == name
+  claim result.source() == @source and result.size_limit() == @size_limit and result.name() == name
   claim @marker == old @marker and result.marker() == @marker
-  claim every stream in @open { stream.stream() != name }
+  claim every stream in @open { stream.name() != name }
   claim @is_ready(outbox)
     and result.is_ready(outbox)
     and outbox.follows(old outbox, @source, @size_limit)
@@ -102,16 +98,14 @@ fn Streams.take_out(edit self, name: [u8], now: Moment, edit outbox: Outbox) -> 
       == text_from(old outbox.events, each) + (old self).held(each)
   }
 
-  if @open.find_last_where(stream => stream.stream() == name) is some(at) {
-    return @open.remove(at)
-  }
+  if @open.find_last_where(stream => stream.name() == name) is some(at) { return @open.remove(at) }
 
   if @open.size == max_open {
     var earliest = @open.remove(0)
     earliest.close(edit outbox)
   }
 
-  Box.of(Source.new(@source, name, @size_limit, @marker, now))
+  Box.of(Stream.new(@source, name, @size_limit, @marker, now))
 }
 
 pub fn Streams.tick(edit self, now: Moment, quiet_period: Duration, edit outbox: Outbox) {
@@ -135,18 +129,17 @@ pub fn Streams.close(edit self, edit outbox: Outbox) {
   for at, edit stream in @open {
     invariant every index, before in old @open {
       if index < at {
-        text_from(outbox.events, before.stream())
-          == text_from(old outbox.events, before.stream()) + before.held()
+        text_from(outbox.events, before.name())
+          == text_from(old outbox.events, before.name()) + before.held()
       } else {
         identical(@open[index], before)
           and before.is_ready(outbox)
-          and text_from(outbox.events, before.stream())
-            == text_from(old outbox.events, before.stream())
+          and text_from(outbox.events, before.name()) == text_from(old outbox.events, before.name())
       }
     }
 
     invariant every name: [u8] {
-      (old @open).any(each => each.stream() == name)
+      (old @open).any(each => each.name() == name)
         or text_from(outbox.events, name) == text_from(old outbox.events, name)
     }
 

@@ -1,5 +1,5 @@
-// Turns one source's bytes into lines, and its lines into events. If a source has a wrapping,
-// each of its streams is one of these.
+// Turns one stream's bytes into lines, and its lines into events. A wrapped source has a stream for
+// each of its writers, and a plain source has just one, whose name is empty.
 
 import ./backlog { Backlog }
 import ./draft { Draft }
@@ -16,7 +16,7 @@ import ./marker { Marker, starts_by }
 import ./outbox { Outbox }
 import ./reader { Reader, Reading }
 
-pub type Source {
+pub type Stream {
   reader: Reader,
   draft: Draft,
   backlog: Backlog = Backlog.new(),
@@ -38,48 +38,48 @@ spec fn is_counted(backlog: Backlog, reader: Reader) -> Bool {
   backlog.line_count() <= reader.waiting_lines() and backlog.bytes().size <= reader.waiting_size()
 }
 
-pub spec fn Source.name(self) -> [u8] { @draft.source }
+pub spec fn Stream.source(self) -> [u8] { @draft.source }
 
-pub fn Source.stream(self) -> [u8] { @draft.stream }
+pub fn Stream.name(self) -> [u8] { @draft.stream }
 
-pub spec fn Source.size_limit(self) -> Int { @draft.size_limit }
+pub spec fn Stream.size_limit(self) -> Int { @draft.size_limit }
 
-pub spec fn Source.marker(self) -> [u8] { @reader.marker }
+pub spec fn Stream.marker(self) -> [u8] { @reader.marker }
 
 // The bytes that have been pushed and not yet returned.
-pub spec fn Source.held(self) -> [u8] { @draft.bytes + @backlog.bytes() + @partial }
+pub spec fn Stream.held(self) -> [u8] { @draft.bytes + @backlog.bytes() + @partial }
 
-pub spec fn Source.history(self) -> [Event] { @draft.history }
+pub spec fn Stream.history(self) -> [Event] { @draft.history }
 
-// Whether the source hasn't been closed, and can go on adding to this outbox.
-pub spec fn Source.is_ready(self, outbox: Outbox) -> Bool {
+// Whether the stream hasn't been closed, and can go on adding to this outbox.
+pub spec fn Stream.is_ready(self, outbox: Outbox) -> Bool {
   @draft.has_id(outbox) and @draft.can_go_on() and @backlog.is_settled() and is_open(@history())
 }
 
 // How many lines are waiting to learn if they're an error's message.
-pub spec fn Source.waiting_lines(self) -> Int { @backlog.line_count() }
+pub spec fn Stream.waiting_lines(self) -> Int { @backlog.line_count() }
 
-pub spec fn Source.copied_size(self) -> Int { @reader.copied_size() }
+pub spec fn Stream.copied_size(self) -> Int { @reader.copied_size() }
 
-// A source holds an event, an unfinished line and what may be a message, and remembers two lines.
-pub spec fn Source.is_bounded(self, size_limit: Int) -> Bool {
+// A stream holds an event, an unfinished line and what may be a message, and remembers two lines.
+pub spec fn Stream.is_bounded(self, size_limit: Int) -> Bool {
   @held().size <= size_limit + max(size_limit, 1024) + 16 * 1024
     and @waiting_lines() <= 64
     and @copied_size() <= 2 * 1024
 }
 
 // Whether there's an unfinished line that's so long that the reader has seen it already.
-spec fn Source.is_line_seen(self) -> Bool { @draft.ends_mid_line() or @backlog.ends_mid_line() }
+spec fn Stream.is_line_seen(self) -> Bool { @draft.ends_mid_line() or @backlog.ends_mid_line() }
 
 // Whether its unfinished line, if there's one, is as it was, and the marker has no less hold on it.
-pub spec fn Source.has_line_of(self, before: Source) -> Bool {
+pub spec fn Stream.has_line_of(self, before: Stream) -> Bool {
   @partial == before.partial
     and @is_line_seen() == before.is_line_seen()
     and (@is_line_seen() or @reader.is_as_strict_as(before.reader))
 }
 
 // Whether the bytes are a cause's line, or the rest of one that the reader hasn't seen yet.
-pub spec fn Source.ends_cause(self, bytes: [u8]) -> Bool {
+pub spec fn Stream.ends_cause(self, bytes: [u8]) -> Bool {
   not @is_line_seen()
     and is_one_line(bytes)
     and bytes.last() == '\n'
@@ -87,7 +87,7 @@ pub spec fn Source.ends_cause(self, bytes: [u8]) -> Bool {
 }
 
 // The same for a line that has the marker, and is neither a cause nor a Go panic's signal.
-pub spec fn Source.ends_marker_line(self, bytes: [u8]) -> Bool {
+pub spec fn Stream.ends_marker_line(self, bytes: [u8]) -> Bool {
   not @is_line_seen()
     and is_one_line(bytes)
     and bytes.last() == '\n'
@@ -97,7 +97,7 @@ pub spec fn Source.ends_marker_line(self, bytes: [u8]) -> Bool {
 
 // Whether the line that the bytes ended is all of the open event, which continues no other, and
 // nothing waits behind it. Only text of an error's message may wait to start its entry instead.
-pub spec fn Source.has_heeded_marker(self, before: Source, bytes: [u8]) -> Bool {
+pub spec fn Stream.has_heeded_marker(self, before: Stream, bytes: [u8]) -> Bool {
   @partial.is_empty() and heeds_marker(before.partial + bytes, before.reader, @draft, @backlog)
 }
 
@@ -109,86 +109,79 @@ spec fn heeds_marker(line: [u8], old_reader: Reader, draft: Draft, backlog: Back
 // Whether what was held and what was added are now, in order, in the outbox or still held, and
 // the outbox is still well cut.
 spec fn moves_on(
-  before: Source,
+  before: Stream,
   old_outbox: Outbox,
   added: [u8],
-  after: Source,
+  after: Stream,
   outbox: Outbox,
 ) -> Bool {
-  name = before.name()
+  source = before.source()
   limit = before.size_limit()
   after.size_limit() == limit
     and after.marker() == before.marker()
     and (are_well_cut(outbox.events, limit) or not are_well_cut(old_outbox.events, limit))
-    and after.name() == name
+    and after.source() == source
     and after.draft.records(before.draft, old_outbox, outbox)
-    and only_adds_to(name, old_outbox.events, outbox.events)
-    and bytes_from(outbox.events, name) + after.held()
-      == bytes_from(old_outbox.events, name) + before.held() + added
+    and only_adds_to(source, old_outbox.events, outbox.events)
+    and bytes_from(outbox.events, source) + after.held()
+      == bytes_from(old_outbox.events, source) + before.held() + added
 }
 
 // The same, as the other streams of a wrapped source see it.
-pub spec fn Source.moves_stream_on(
+pub spec fn Stream.moves_stream_on(
   self,
-  before: Source,
+  before: Stream,
   old_outbox: Outbox,
   added: [u8],
   outbox: Outbox,
 ) -> Bool {
-  @name() == before.name()
-    and @stream() == before.stream()
+  @source() == before.source()
+    and @name() == before.name()
     and @size_limit() == before.size_limit()
     and @marker() == before.marker()
-    and outbox.follows(old_outbox, @name(), @size_limit())
-    and outbox.keeps_others(old_outbox, @name(), @stream())
-    and text_from(outbox.events, @stream()) + @held()
-      == text_from(old_outbox.events, @stream()) + before.held() + added
+    and outbox.follows(old_outbox, @source(), @size_limit())
+    and outbox.keeps_others(old_outbox, @source(), @name())
+    and text_from(outbox.events, @name()) + @held()
+      == text_from(old_outbox.events, @name()) + before.held() + added
     and every other: [u8] {
-      other == @stream() or text_from(outbox.events, other) == text_from(old_outbox.events, other)
+      other == @name() or text_from(outbox.events, other) == text_from(old_outbox.events, other)
     }
 }
 
 proof fn as_a_stream(
-  before: Source,
+  before: Stream,
   old_outbox: Outbox,
   added: [u8],
-  after: Source,
+  after: Stream,
   outbox: Outbox,
 ) {
   require moves_on(before, old_outbox, added, after, outbox)
   claim after.moves_stream_on(before, old_outbox, added, outbox)
 
-  added_by_one_stream(
-    after.name(),
-    after.stream(),
-    old_outbox.events,
-    outbox.events,
-    after.stream(),
-  )
+  added_by_one_stream(after.source(), after.name(), old_outbox.events, outbox.events, after.name())
   prove every other: [u8] {
-    other == after.stream()
-      or text_from(outbox.events, other) == text_from(old_outbox.events, other)
+    other == after.name() or text_from(outbox.events, other) == text_from(old_outbox.events, other)
   } by {
-    added_by_one_stream(after.name(), after.stream(), old_outbox.events, outbox.events, other)
+    added_by_one_stream(after.source(), after.name(), old_outbox.events, outbox.events, other)
   }
 }
 
-// A source is opened as its first bytes arrive, so they don't come after a quiet period.
-pub fn Source.new(
+// A stream is opened as its first bytes arrive, so they don't come after a quiet period.
+pub fn Stream.new(
+  source: [u8],
   name: [u8],
-  stream: [u8],
   size_limit: SizeLimit,
   marker: Marker,
   opened: Moment,
-) -> Source {
-  Source {
+) -> Stream {
+  Stream {
     reader: Reader.new(marker),
-    draft: Draft.new(name, stream, size_limit),
+    draft: Draft.new(source, name, size_limit),
     last_arrived: opened,
   }
 }
 
-pub fn Source.push(edit self, bytes: [u8], dating: Dating, edit outbox: Outbox) {
+pub fn Stream.push(edit self, bytes: [u8], dating: Dating, edit outbox: Outbox) {
   proved require @is_ready(outbox)
   claim moves_on(old self, old outbox, bytes, self, outbox) and @is_ready(outbox)
   claim @moves_stream_on(old self, old outbox, bytes, outbox) by {
@@ -230,17 +223,17 @@ pub fn Source.push(edit self, bytes: [u8], dating: Dating, edit outbox: Outbox) 
   }
 }
 
-// Completes the event if the source has been quiet for long enough. An unfinished line stays,
+// Completes the event if the stream has been quiet for long enough. An unfinished line stays,
 // since its rest would otherwise be in another event.
-pub fn Source.tick(edit self, now: Moment, quiet_period: Duration, edit outbox: Outbox) {
+pub fn Stream.tick(edit self, now: Moment, quiet_period: Duration, edit outbox: Outbox) {
   proved require @is_ready(outbox)
   claim moves_on(old self, old outbox, [], self, outbox)
   claim @moves_stream_on(old self, old outbox, [], outbox) by {
     as_a_stream(old self, old outbox, [], self, outbox)
   }
 
-  claim only_adds_events_to(@name(), old outbox.events, outbox.events) by {
-    added_by_one(@name(), old outbox.events, outbox.events)
+  claim only_adds_events_to(@source(), old outbox.events, outbox.events) by {
+    added_by_one(@source(), old outbox.events, outbox.events)
   }
 
   claim @is_ready(outbox) and @last_arrived == old @last_arrived
@@ -263,15 +256,15 @@ pub fn Source.tick(edit self, now: Moment, quiet_period: Duration, edit outbox: 
 }
 
 // Returns everything, including a last line that has no newline.
-pub fn Source.close(edit self, edit outbox: Outbox) {
+pub fn Stream.close(edit self, edit outbox: Outbox) {
   proved require @is_ready(outbox)
   claim moves_on(old self, old outbox, [], self, outbox)
   claim @moves_stream_on(old self, old outbox, [], outbox) by {
     as_a_stream(old self, old outbox, [], self, outbox)
   }
 
-  claim only_adds_events_to(@name(), old outbox.events, outbox.events) by {
-    added_by_one(@name(), old outbox.events, outbox.events)
+  claim only_adds_events_to(@source(), old outbox.events, outbox.events) by {
+    added_by_one(@source(), old outbox.events, outbox.events)
   }
 
   claim @held().is_empty()
@@ -287,7 +280,7 @@ pub fn Source.close(edit self, edit outbox: Outbox) {
 }
 
 // Takes a whole line or a part of one.
-fn Source.add_fragment(edit self, fragment: [u8], dating: Dating, edit outbox: Outbox) {
+fn Stream.add_fragment(edit self, fragment: [u8], dating: Dating, edit outbox: Outbox) {
   proved require is_one_line(fragment)
   proved require @is_ready(outbox)
   claim moves_on(old self, old outbox, fragment, self, outbox) and @is_ready(outbox)
@@ -321,7 +314,7 @@ fn Source.add_fragment(edit self, fragment: [u8], dating: Dating, edit outbox: O
 
   if @partial.is_empty() { @line_dating = dating }
 
-  // A line that's too long for one piece goes ahead without its end, so that a source with no
+  // A line that's too long for one piece goes ahead without its end, so that a stream with no
   // newlines can't fill the memory. It still waits for all that the reader looks at.
   @partial.extend(fragment)
   if ends_line or @partial.size > max(@draft.size_limit, examined_size) {

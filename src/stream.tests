@@ -1,11 +1,11 @@
-// Pushes each text with its number as its stamp, and closes the source.
+// Pushes each text with its number as its stamp, and closes the stream.
 fn stamped(texts: [Str], size_limit: SizeLimit = 10_000) -> List<(Text, Text)> {
-  var source = Source.new("app", "stderr", size_limit, [], Moment.epoch()), outbox = Outbox.new()
+  var stream = Stream.new("app", "stderr", size_limit, [], Moment.epoch()), outbox = Outbox.new()
   for index, text in texts {
-    source.push(text, Dating { stamp: concat(["{index}"]) }, edit outbox)
+    stream.push(text, Dating { stamp: concat(["{index}"]) }, edit outbox)
   }
 
-  source.close(edit outbox)
+  stream.close(edit outbox)
 
   events = outbox.take_events()
   expect events.all(event => event.source.utf8() == "app" and event.stream.utf8() == "stderr")
