@@ -5,9 +5,9 @@ must only panic explicitly
 
 import ./src/event { Event, SizeLimit, are_well_cut, bytes_from, events_from, have_own_ids }
 import ./src/history { is_open, keeps_rules }
-import ./src/input { Input }
 import ./src/marker { Marker, is_marker }
 import ./src/outbox { Outbox }
+import ./src/source { Source }
 import ./src/stream { Stream }
 import ./src/wrapped { Wrapped }
 import ./src/wrapping { Wrapping }
@@ -27,7 +27,7 @@ pub type Joiner {
   quiet_period: QuietPeriod,
   marker: Marker,
   // A name is bytes, since a file's path needn't be UTF-8.
-  sources: Map<List<u8>, Input> = Map(),
+  sources: Map<List<u8>, Source> = Map(),
   outbox: Outbox = Outbox.new(),
 }
   claim every name, source in @sources {
@@ -35,24 +35,24 @@ pub type Joiner {
   }
 
   // Every source and every stream has the joiner's marker.
-  claim every _, input in @sources { input.marker() == @marker }
+  claim every _, source in @sources { source.marker() == @marker }
 
   // These are the rules for pieces, for `continues` and for causes. Each call claims that it adds
   // just what it returns to a history, so they're about what the collector receives.
-  claim every _, input in @sources {
-    if input is :plain(stream) {
+  claim every _, source in @sources {
+    if source is :plain(stream) {
       keeps_rules(stream.history(), @size_limit) and is_open(stream.history())
     }
   }
 
   // The history of a wrapped source has each stream's text, once and in order, up to what's held.
-  claim every _, input in @sources {
-    if input is :wrapped(wrapped) { wrapped.has_lost_nothing() }
+  claim every _, source in @sources {
+    if source is :wrapped(wrapped) { wrapped.has_lost_nothing() }
   }
 
   // A wrapped source holds an unfinished line, and for each stream what a plain source may.
-  claim every _, input in @sources {
-    match input {
+  claim every _, source in @sources {
+    match source {
       :plain(stream) => stream.is_bounded(@size_limit)
       :wrapped(wrapped) => wrapped.partial.size <= 128 * 1024
         and wrapped.streams.open.size <= 256
@@ -139,7 +139,7 @@ export fn Joiner.set_wrapping(edit self, name: [u8], wrapping: [u8]) fails Refus
 
   known =
     Wrapping.from_name(wrapping.utf8() else fail :unknown_wrapping) else fail :unknown_wrapping
-  if @sources.get(name) is some(input) and input.has_begun() { fail :after_bytes }
+  if @sources.get(name) is some(source) and source.has_begun() { fail :after_bytes }
   @sources[name] = :wrapped(Wrapped.new(name, known, @size_limit, @marker))
 }
 

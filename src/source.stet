@@ -1,4 +1,4 @@
-// One of a joiner's sources, with or without a wrapping.
+// One of a joiner's sources. A plain one is a single stream, and a wrapped one has several.
 
 import ./event {
   Dating, Event, added_by_one, bytes_from, completes_none, only_adds_events_to, only_end_by,
@@ -8,38 +8,38 @@ import ./outbox { Outbox }
 import ./stream { Stream }
 import ./wrapped { Wrapped }
 
-pub type Input = plain(Stream) | wrapped(Wrapped)
+pub type Source = plain(Stream) | wrapped(Wrapped)
 
 // Whether it has been pushed any bytes. Only bytes open a plain source.
-pub fn Input.has_begun(self) -> Bool {
+pub fn Source.has_begun(self) -> Bool {
   match self {
     :plain(_) => true
     :wrapped(wrapped) => wrapped.last_arrived is not none
   }
 }
 
-pub spec fn Input.name(self) -> [u8] {
+pub spec fn Source.name(self) -> [u8] {
   match self {
     :plain(stream) => stream.source()
     :wrapped(wrapped) => wrapped.streams.source
   }
 }
 
-pub spec fn Input.size_limit(self) -> Int {
+pub spec fn Source.size_limit(self) -> Int {
   match self {
     :plain(stream) => stream.size_limit()
     :wrapped(wrapped) => wrapped.streams.size_limit
   }
 }
 
-pub spec fn Input.marker(self) -> [u8] {
+pub spec fn Source.marker(self) -> [u8] {
   match self {
     :plain(stream) => stream.marker()
     :wrapped(wrapped) => wrapped.streams.marker
   }
 }
 
-pub spec fn Input.history(self) -> [Event] {
+pub spec fn Source.history(self) -> [Event] {
   match self {
     :plain(stream) => stream.history()
     :wrapped(wrapped) => wrapped.history
@@ -48,7 +48,7 @@ pub spec fn Input.history(self) -> [Event] {
 
 // Whether a tick has taken every finished line of what was quiet, and nothing else, and has put no
 // quiet period off.
-pub spec fn Input.has_ticked(self, before: Input, now: Moment, quiet_period: Duration) -> Bool {
+pub spec fn Source.has_ticked(self, before: Source, now: Moment, quiet_period: Duration) -> Bool {
   match before {
     :plain(was) => self is :plain(stream)
       and if now - was.last_arrived >= quiet_period {
@@ -63,7 +63,7 @@ pub spec fn Input.has_ticked(self, before: Input, now: Moment, quiet_period: Dur
   }
 }
 
-pub spec fn Input.is_ready(self, outbox: Outbox) -> Bool {
+pub spec fn Source.is_ready(self, outbox: Outbox) -> Bool {
   opaque
   match self {
     :plain(stream) => stream.is_ready(outbox)
@@ -72,9 +72,9 @@ pub spec fn Input.is_ready(self, outbox: Outbox) -> Bool {
 }
 
 // Whether it has taken the bytes, and the events that it added to the outbox are in its history.
-pub spec fn Input.moves_on(
+pub spec fn Source.moves_on(
   self,
-  before: Input,
+  before: Source,
   old_outbox: Outbox,
   added: [u8],
   outbox: Outbox,
@@ -94,7 +94,7 @@ pub spec fn Input.moves_on(
 
 // Whether the events that a close returns leave it with a whole history. A plain source's keeps the
 // rules, and its last event has all its pieces. A wrapped one's has all of each stream's text.
-pub spec fn Input.is_finished_by(self, events: [Event]) -> Bool {
+pub spec fn Source.is_finished_by(self, events: [Event]) -> Bool {
   opaque
   match self {
     :plain(stream) => keeps_rules(stream.history() + events, stream.size_limit())
@@ -104,7 +104,13 @@ pub spec fn Input.is_finished_by(self, events: [Event]) -> Bool {
 }
 
 // What one source adds to the outbox leaves another ready.
-pub proof fn stays_ready(other: Input, name: [u8], size_limit: Int, before: Outbox, after: Outbox) {
+pub proof fn stays_ready(
+  other: Source,
+  name: [u8],
+  size_limit: Int,
+  before: Outbox,
+  after: Outbox,
+) {
   require other.name() != name
     and other.is_ready(before)
     and after.follows(before, name, size_limit)
@@ -114,14 +120,14 @@ pub proof fn stays_ready(other: Input, name: [u8], size_limit: Int, before: Outb
 }
 
 // So does the end of a call.
-pub proof fn stays_ready_between_calls(input: Input, before: Outbox, after: Outbox) {
-  require input.is_ready(before) and after.has_ids_of(before)
+pub proof fn stays_ready_between_calls(source: Source, before: Outbox, after: Outbox) {
+  require source.is_ready(before) and after.has_ids_of(before)
 
-  about input.is_ready(before), after.has_ids_of(before)
-  claim input.is_ready(after)
+  about source.is_ready(before), after.has_ids_of(before)
+  claim source.is_ready(after)
 }
 
-pub fn Input.push(
+pub fn Source.push(
   edit self,
   bytes: [u8],
   arrived: Moment,
@@ -156,7 +162,7 @@ pub fn Input.push(
   }
 }
 
-pub fn Input.tick(edit self, now: Moment, quiet_period: Duration, edit outbox: Outbox) {
+pub fn Source.tick(edit self, now: Moment, quiet_period: Duration, edit outbox: Outbox) {
   proved require @is_ready(outbox)
   claim @moves_on(old self, old outbox, [], outbox) and @is_ready(outbox)
   claim @has_ticked(old self, now, quiet_period)
@@ -176,7 +182,7 @@ pub fn Input.tick(edit self, now: Moment, quiet_period: Duration, edit outbox: O
   }
 }
 
-pub fn Input.close(edit self, edit outbox: Outbox) {
+pub fn Source.close(edit self, edit outbox: Outbox) {
   proved require @is_ready(outbox)
   claim @moves_on(old self, old outbox, [], outbox)
   claim (old self).is_finished_by(outbox.events[old outbox.events.size..])
