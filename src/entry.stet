@@ -176,7 +176,7 @@ fn Entry.start(edit self, line: Line, edit habits: Habits) {
   proved require line.text.size <= examined_size
 
   // The source has gone so long without its usual opening that its format may have changed.
-  if @guesses >= max_guesses { habits.forget() }
+  if @guesses >= max_guesses { habits.forget_usual_openings() }
 
   @headline.clear()
   @headline.extend(line.text)

@@ -69,7 +69,9 @@ pub fn Habits.learn(edit self, text: [u8], normal: Opening?, is_after_pause: Boo
   if is_after_pause { remember(edit @after_pauses, opening) }
 }
 
-pub fn Habits.forget(edit self) { @recent.clear() }
+// For a source whose format may have changed. The other two lists stay, since neither can hide an
+// entry: an opening that came after pauses only starts entries, and a name only ends messages.
+pub fn Habits.forget_usual_openings(edit self) { @recent.clear() }
 
 pub fn Habits.is_usual(self, opening: Opening) -> Bool {
   is_habit(opening, @recent.count(seen => seen.opening == opening), @recent.size)

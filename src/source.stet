@@ -166,7 +166,10 @@ pub fn Source.tick(edit self, now: Moment, quiet_period: Duration, edit outbox: 
   proved require @is_ready(outbox)
   claim @moves_on(old self, old outbox, [], outbox) and @is_ready(outbox)
   claim @has_ticked(old self, now, quiet_period)
-  claim if old self is :plain(before) { self is :plain(after) and after.has_line_of(before) }
+  claim if old self is :plain(before) {
+    self is :plain(after) and after.has_line_of(before) and after.has_marker_as_strict_as(before)
+  }
+
   claim if old self is :plain(before)
       and (now - before.last_arrived < quiet_period or before.held().is_empty()) {
     outbox.events == old outbox.events

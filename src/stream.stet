@@ -71,11 +71,14 @@ pub spec fn Stream.is_bounded(self, size_limit: Int) -> Bool {
 // Whether there's an unfinished line that's so long that the reader has seen it already.
 spec fn Stream.is_line_seen(self) -> Bool { @draft.ends_mid_line() or @backlog.ends_mid_line() }
 
-// Whether its unfinished line, if there's one, is as it was, and the marker has no less hold on it.
+// Whether its unfinished line, if there's one, is as it was.
 pub spec fn Stream.has_line_of(self, before: Stream) -> Bool {
-  @partial == before.partial
-    and @is_line_seen() == before.is_line_seen()
-    and (@is_line_seen() or @reader.is_as_strict_as(before.reader))
+  @partial == before.partial and @is_line_seen() == before.is_line_seen()
+}
+
+// Whether the marker has no less hold on that line, unless the reader has judged it already.
+pub spec fn Stream.has_marker_as_strict_as(self, before: Stream) -> Bool {
+  @is_line_seen() or @reader.is_as_strict_as(before.reader)
 }
 
 // Whether the bytes are a cause's line, or the rest of one that the reader hasn't seen yet.
@@ -237,7 +240,7 @@ pub fn Stream.tick(edit self, now: Moment, quiet_period: Duration, edit outbox: 
   }
 
   claim @is_ready(outbox) and @last_arrived == old @last_arrived
-  claim @has_line_of(old self)
+  claim @has_line_of(old self) and @has_marker_as_strict_as(old self)
   claim Backlog.release(is_message: true) never called
   claim if now - old @last_arrived >= quiet_period {
     not @held().has('\n')

@@ -86,17 +86,19 @@ type Event struct {
 }
 
 var (
-	// ErrOptions is returned by New.
+	// ErrOptions is returned by New if the size limit or the quiet period is negative.
 	ErrOptions = errors.New("joiner: an option is negative")
-	// ErrMarker is too.
+	// ErrMarker is returned by New if the marker doesn't have the form that Options gives.
 	ErrMarker = errors.New("joiner: the marker is over 64 bytes, begins with a space or has a control character")
 	// ErrClosed is returned by every call after Close.
 	ErrClosed = errors.New("joiner: closed")
 	// ErrTime refuses a call, and leaves the Joiner as it was.
 	ErrTime = errors.New("joiner: the time is outside the years 0 to 9999")
-	// ErrUnknownWrapping refuses a call of SetWrapping, and leaves the Joiner as it was.
+	// ErrUnknownWrapping refuses a call of SetWrapping with any wrapping but CRI, Docker and Syslog,
+	// and leaves the Joiner as it was.
 	ErrUnknownWrapping = errors.New("joiner: the wrapping isn't cri, docker or syslog")
-	// ErrAfterBytes does the same.
+	// ErrAfterBytes refuses a call of SetWrapping for a source that has had bytes since it was last
+	// closed, and leaves the Joiner as it was.
 	ErrAfterBytes = errors.New("joiner: a wrapping has to come before the source's first bytes")
 	// ErrStopped means that the library ran out of memory or met a bug of its own. The lines that
 	// it held are lost, and every later call returns the same error.
