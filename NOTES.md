@@ -90,7 +90,7 @@ For a source with a wrapping, rules 1 to 6 and 9 are about each of its streams, 
 - Causes, frames, blank lines and lines that only close brackets always do. src/trace.stet lists them.
   Logback's `Wrapped by:` is a cause in every way that `Caused by:` is.
 - So does a line that's indented deeper than the entry's first. A header, which is a timestamp, a level
-  or a JSON or logfmt record, has to be more than one space deeper.
+  or a structured line of JSON or logfmt, has to be more than one space deeper.
 - An indented line that begins with `at ` is a frame if the words after that name code before they give a
   value. A value is a word that begins with a digit or a quotation mark. Any other is code if it stands
   alone, or has one of `( < . / :` before its last byte, and otherwise a value if it ends with `:`. A
@@ -160,11 +160,11 @@ For a source with a wrapping, rules 1 to 6 and 9 are about each of its streams, 
   the last of its lines that would have started an entry.
 
 **Learning**
-- A source's habits come from its last 16 entries. Timestamps and records need 3 of them. Levels, and
+- A source's habits come from its last 16 entries. Timestamps and structured lines need 3 of them. Levels, and
   names before a header, need 3 and over half. Other prefixes, such as `shop:`, `[shop]` or a number,
   need 4 and three quarters. Ordinary words are never a habit.
 - Once there's a habit, unmarked text without it joins the entry before. Until then it starts one.
-  If the habit is records, a JSON object of over 1,024 bytes isn't joined for lacking it.
+  If the habit is structured lines, a JSON object of over 1,024 bytes isn't joined for lacking it.
 - A habit may hide other entries that only resemble it. After three lines like `[shop] next run at
   10:00:00`, each `[shop] ran` joins the entry before, unless there's a marker such as `[`.
 - Unmarked text after a quiet period starts an entry. An opening that has done so in 2 of the last 16

@@ -1,7 +1,7 @@
 # Stack Trace Joiner
 A library for log collectors written in Go. You push bytes, labeled with their source and arrival time, and get back whole events, so that a crash is one entry and not sixty.
 
-It joins indented lines, and the traces and chained causes of Java, .NET, Python, Go, Rust, Node and PHP, and the two lines of a record of Java's built-in logger. It also learns how each source starts an entry, and then joins the lines that don't start that way. An event comes out when the next one starts, when its source has been quiet, or when that closes. It can also unwrap the logs of containers and syslog, and keep their writers apart. NOTES.md has the exact rules, and the cases that it can't join.
+It joins indented lines, and the traces and chained causes of Java, .NET, Python, Go, Rust, Node and PHP, and the two lines of an entry of Java's built-in logger. It also learns how each source starts an entry, and then joins the lines that don't start that way. An event comes out when the next one starts, when its source has been quiet, or when that closes. It can also unwrap the logs of containers and syslog, and keep their writers apart. NOTES.md has the exact rules, and the cases that it can't join.
 
 An error's message of several lines stays with the error if a frame or a cause follows it, within 64 lines and 16 KiB. If nothing follows the text, the log can't tell more of the message from a new entry, so it may come out as separate events. That's usual for the last exception of a Python traceback, and for a Rust panic with no note or backtrace.
 

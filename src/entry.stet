@@ -145,13 +145,13 @@ fn Entry.expects_text(self, line: Line, habits: Habits) -> Bool {
   if @stage is :message | :excerpt | :thrown {
     not habits.is_usual(opening)
   } else {
-    habits.rules_out(opening) and not may_be_usual_record(line, habits)
+    habits.rules_out(opening) and not may_be_usual_json(line, habits)
   }
 }
 
-// The fields that mark a record may be past the part of a long line that's looked at.
-fn may_be_usual_record(line: Line, habits: Habits) -> Bool {
-  line.is_long and is_json_object(line.text) and habits.is_usual(:header(:record))
+// The fields that make JSON a header may be past the part of a long line that's looked at.
+fn may_be_usual_json(line: Line, habits: Habits) -> Bool {
+  line.is_long and is_json_object(line.text) and habits.is_usual(:header(:structured))
 }
 
 // Takes a line that has been judged. If that starts an entry, this becomes the new one.

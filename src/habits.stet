@@ -98,7 +98,7 @@ pub fn Habits.rules_out(self, opening: Opening) -> Bool {
 // that are least likely to be there by chance need the smallest share.
 fn is_habit(opening: Opening, count: Size, entries: Size) -> Bool {
   match opening {
-    :header(:timestamp) | :header(:record) => count >= 3
+    :header(:timestamp) | :header(:structured) => count >= 3
     :header(:level) | :named_header => count >= 3 and count * 2 > entries
     :label(_) | :symbol(_) | :code => count >= 4 and count * 4 >= entries * 3
     :prose => false

@@ -2,7 +2,7 @@
 
 import ./color { without_leading_colors }
 
-pub type Header = timestamp | level | record
+pub type Header = timestamp | level | structured
 
 const digits = ascii_set("0123456789")
 const alphanumerics = ascii_set_where(c => c is 'a'..='z' | 'A'..='Z' | '0'..='9' | '_')
@@ -34,8 +34,8 @@ const java_levels: List<Text> = [
   "SEVERE: ", "WARNING: ", "INFO: ", "CONFIG: ", "FINE: ", "FINER: ", "FINEST: ",
 ]
 
-const record_fields: List<Text> = ["time", "timestamp", "@timestamp", "ts", "level", "severity"]
-const json_keys: List<Text> = record_fields.map(field => "\"{field}\":")
+const header_fields: List<Text> = ["time", "timestamp", "@timestamp", "ts", "level", "severity"]
+const json_keys: List<Text> = header_fields.map(field => "\"{field}\":")
 
 // A time may come after a few other fields, such as a priority or a process id.
 const timestamp_reach = 80
@@ -43,7 +43,7 @@ const timestamp_reach = 80
 pub fn header_of(text: [u8]) -> Header? {
   if has_timestamp(text) or is_request(text) { return :timestamp }
   if has_level(text) or logrus_level(text) is not none { return :level }
-  if is_record(text) { return :record }
+  if is_structured(text) { return :structured }
   none
 }
 
@@ -86,12 +86,12 @@ fn has_level(text: [u8]) -> Bool {
   levels.any(level => level.bytes == word)
 }
 
-// Tells a structured log's record, in JSON or logfmt, from data that a message quotes.
-fn is_record(text: [u8]) -> Bool {
+// Tells a structured log's entry, in JSON or logfmt, from data that a message quotes.
+fn is_structured(text: [u8]) -> Bool {
   if is_json_object(text) { return json_keys.any(key => text.contains(key)) }
 
   word = first_word(text)
-  text.get(word.size) == '=' and record_fields.any(field => field.bytes == word)
+  text.get(word.size) == '=' and header_fields.any(field => field.bytes == word)
 }
 
 pub fn is_json_object(text: [u8]) -> Bool { text.starts_with("\{\"") }
@@ -108,7 +108,7 @@ pub fn logrus_level(text: [u8]) -> LogrusLevel? {
   LogrusLevel.all.first_where(level => text.starts_with(level.word))
 }
 
-// Java's built-in logger begins a record with a line such as "Jan 06, 2027 6:11:57 AM shop.Orders".
+// Java's built-in logger begins an entry with a line such as "Jan 06, 2027 6:11:57 AM shop.Orders".
 pub fn is_java_date_line(line: [u8]) -> Bool {
   line.size >= 13
     and has_form(line[3..], " 99, 9999 ")
@@ -116,7 +116,7 @@ pub fn is_java_date_line(line: [u8]) -> Bool {
     and java_times.any(time => has_form(line[13..], time))
 }
 
-// The record's next line has its level and its message.
+// The entry's next line has its level and its message.
 pub fn is_java_level_line(line: [u8]) -> Bool { java_levels.any(level => line.starts_with(level)) }
 
 fn first_word(text: [u8]) -> [u8] { text[..text.skip(0, alphanumerics)] }

@@ -70,10 +70,10 @@ test "a time has to be in a line's first 80 bytes" {
   expect header_of("[" + " ".repeat(73) + "9:05:01] ran") is none
 }
 
-test "a record is known by a time or a level among its fields" {
+test "a structured entry is known by a time or a level among its fields" {
   field = each("time", "timestamp", "ts", "level", "severity")
-  expect header_of("{field}=1 msg=ran") == :record
-  expect header_of("\{\"msg\":\"ran\",\"{field}\":1}") == :record
+  expect header_of("{field}=1 msg=ran") == :structured
+  expect header_of("\{\"msg\":\"ran\",\"{field}\":1}") == :structured
 }
 
-expect header_of(`{"@timestamp":1}`) == :record
+expect header_of(`{"@timestamp":1}`) == :structured

@@ -9,7 +9,7 @@ pub const examined_size = 1024
 
 pub type Kind =
   | filler            // It's blank, or only closes brackets.
-  | header(Header)    // It has a timestamp or a level, or is a structured record.
+  | header(Header)    // It has a timestamp or a level, or is JSON or logfmt with one.
   | crash             // "Exception in thread …"
   | rust_panic        // "thread 'main' panicked at …:", or "… has overflowed its stack"
   | script_place      // "/app/index.js:12"

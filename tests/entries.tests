@@ -11,17 +11,17 @@ test "a request is an entry, even if its client's address doesn't begin with a d
   expect_events(List.filled(3, request("10.0.0.1")) + [request(client)])
 }
 
-// Some loggers, such as logrus, sort a record's fields by name.
-fn sorted_record(error_size: Size) -> Text {
+// Some loggers, such as logrus, sort an entry's fields by name.
+fn sorted_json(error_size: Size) -> Text {
   "\{\"error\":\"" + "x".repeat(error_size) + "\",\"level\":\"error\",\"msg\":\"failed\"}\n"
 }
 
-test "a record is an entry, even if a long field comes before its level" {
-  expect_events(List.filled(3, sorted_record(10)) + [sorted_record(1100)])
+test "a line of JSON is an entry, even if a long field comes before its level" {
+  expect_events(List.filled(3, sorted_json(10)) + [sorted_json(1100)])
 }
 
-test "long JSON still joins an error's message, or an entry of a source that writes no records" {
-  quoted = sorted_record(1100)
+test "long JSON still joins an error's message, or an entry of a source that writes no JSON" {
+  quoted = sorted_json(1100)
   calm = `{"level":"info"}` + "\n"
   expect_events(List.filled(3, calm) + ["Error: refused\n{quoted}Caused by: gone\n"])
   expect_events(List.filled(3, request("::1")) + [request("::1") + quoted])
@@ -50,7 +50,7 @@ fn Entry.text(self, format: Format) -> Text {
   match format {
     :access_log => "{@client.name} - {user} [06/Jan/2027:10:00:00 +0000] \"GET / HTTP/1.1\" 200 5\n"
     :python_server => "{@client.name} - - [06/Jan/2027 10:00:00] \"GET / HTTP/1.1\" 200 -\n"
-    :sorted_json => sorted_record(100 * @padding)
+    :sorted_json => sorted_json(100 * @padding)
   }
 }
 

@@ -32,7 +32,7 @@ table Phrase | text: Str {
   script     | "/app/a.js:1\n"
   date_line  | "Jan 06, 2027 6:11:57 AM shop.Orders save\n"
   level_line | "SEVERE: not saved\n"
-  record     | "Jan 06, 2027 6:11:57 AM shop.Orders save\nINFO: saved\n"
+  java_entry | "Jan 06, 2027 6:11:57 AM shop.Orders save\nINFO: saved\n"
   color      | "\u{1B}[31m"
   newline    | "\n"
 }

@@ -39,7 +39,7 @@ table Message | text: Str {
   indented    | "  no order"
   level       | "ERROR: no database"
   timestamp   | "2027-01-06 is a holiday"
-  record      | `{"level":"error"}`
+  structured  | `{"level":"error"}`
   crash       | "fatal error: no database"
   script      | "/app/a.js:1"
   traceback   | "Traceback (most recent call last):\n  File \"a.py\", line 1\nKeyError: 1"

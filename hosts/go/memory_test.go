@@ -51,8 +51,8 @@ func TestASourcesMemoryIsBounded(t *testing.T) {
 		// This fills the open event, then the waiting lines, and then the unfinished line.
 		fullest := "10:00:00 ran\n" + strings.Repeat(" "+line, max(limit/257-1, 0)) + " Error: big\n" +
 			strings.Repeat(line, 64) + "\tat " + strings.Repeat("x", limit) + "\n"
-		record := "Jan 06, 2027 6:11:57 AM shop.Orders save\nINFO: " + strings.Repeat("x", 2000) + "\n"
-		for _, unit := range []string{"x", "\n", "10:00:00 ran\n", record, fullest} {
+		javaEntry := "Jan 06, 2027 6:11:57 AM shop.Orders save\nINFO: " + strings.Repeat("x", 2000) + "\n"
+		for _, unit := range []string{"x", "\n", "10:00:00 ran\n", javaEntry, fullest} {
 			j := must(New(Options{SizeLimit: limit}))
 			for chunk := range slices.Chunk(bytes.Repeat([]byte(unit), size/len(unit)), 1000) {
 				must(j.Push("app", chunk, start))

@@ -22,7 +22,7 @@ import (
 
 const pollInterval = 50 * time.Millisecond
 
-type record struct {
+type printedEvent struct {
 	Source    string        `json:"source"`
 	Stream    string        `json:"stream,omitempty"`
 	Stamp     string        `json:"stamp,omitempty"`
@@ -207,7 +207,7 @@ func (c collector) print(events []joiner.Event, err error) error {
 	encoder := json.NewEncoder(c.output)
 	encoder.SetEscapeHTML(false)
 	for _, e := range events {
-		if err := encoder.Encode(record{e.Source, e.Stream, e.Stamp, e.ID, e.Piece, e.Ending, e.Continues, string(e.Bytes)}); err != nil {
+		if err := encoder.Encode(printedEvent{e.Source, e.Stream, e.Stamp, e.ID, e.Piece, e.Ending, e.Continues, string(e.Bytes)}); err != nil {
 			return err
 		}
 	}

@@ -161,7 +161,7 @@ func followUntil(t *testing.T, count int, paths []string, quiet time.Duration, s
 
 	texts := map[string][]string{}
 	for decoder := json.NewDecoder(&output); decoder.More(); {
-		var event record
+		var event printedEvent
 		if err := decoder.Decode(&event); err != nil {
 			t.Fatal(err)
 		}
@@ -246,9 +246,9 @@ func startFollowing(t *testing.T, quiet time.Duration, paths ...string) session 
 	return session{t, json.NewDecoder(reader), interrupt}
 }
 
-func (s session) next() record {
+func (s session) next() printedEvent {
 	s.t.Helper()
-	var event record
+	var event printedEvent
 	check(s.t, s.output.Decode(&event))
 	return event
 }
@@ -256,7 +256,7 @@ func (s session) next() record {
 // expect checks that the next event is whole, and continues no other.
 func (s session) expect(source string, id int64, ending joiner.Ending, text string) {
 	s.t.Helper()
-	want := record{Source: source, ID: id, Piece: 1, Ending: ending, Text: text}
+	want := printedEvent{Source: source, ID: id, Piece: 1, Ending: ending, Text: text}
 	if got := s.next(); got != want {
 		s.t.Fatalf("got %#v\nwant %#v", got, want)
 	}
@@ -265,7 +265,7 @@ func (s session) expect(source string, id int64, ending joiner.Ending, text stri
 // expectEnd checks that the run ends well, with nothing more to print.
 func (s session) expectEnd() {
 	s.t.Helper()
-	var event record
+	var event printedEvent
 	if err := s.output.Decode(&event); err != io.EOF {
 		s.t.Fatalf("got %#v (%v), and not the end", event, err)
 	}
@@ -424,7 +424,7 @@ func TestAReplacementThatCannotBeReadIsReported(t *testing.T) {
 		check(t, os.Remove(path))
 		check(t, os.Symlink(target, path))
 		s.expect(path, 2, joiner.Closed, "half")
-		if err := s.output.Decode(new(record)); !errors.Is(err, want) {
+		if err := s.output.Decode(new(printedEvent)); !errors.Is(err, want) {
 			t.Errorf("a link to %s ended the run with %v", target, err)
 		}
 	}

@@ -40,7 +40,7 @@ func TestTheWrappingOutlastsRotations(t *testing.T) {
 	s, _ := startCommand(t, os.Interrupt, "-follow", "-quiet", "10ms", "-wrapping", "syslog", path)
 	expect := func(id int64, stamp, text string) {
 		t.Helper()
-		want := record{Source: path, Stream: "h p", Stamp: stamp, ID: id, Piece: 1, Ending: joiner.Quiet, Text: text}
+		want := printedEvent{Source: path, Stream: "h p", Stamp: stamp, ID: id, Piece: 1, Ending: joiner.Quiet, Text: text}
 		if got := s.next(); got != want {
 			t.Fatalf("got %#v\nwant %#v", got, want)
 		}

@@ -1,9 +1,9 @@
-// Checks the records of Java's built-in logger, which have a date line and then a level line.
+// Checks the entries of Java's built-in logger, which have a date line and then a level line.
 
 import /joiner { Joiner }
 import ./helpers { Small, events_of, expect_marked, whole_texts }
 
-test "a record of Java's built-in logger is one event" {
+test "an entry of Java's built-in logger is one event" {
   expect_marked("""
     > Jan 06, 2027 6:11:57 AM shop.Orders save
     | SEVERE: not saved
@@ -40,11 +40,11 @@ test "only the logger's own levels join its date line" {
   expect_marked("> {date_line}\n> {line}")
 }
 
-test "colors don't hide a record" {
+test "colors don't hide a date line or a level line" {
   expect_marked("> \u{1B}[31m{date_line}\n| \u{1B}[31mSEVERE: not saved")
 }
 
-test "a Python crash doesn't hide in a calm record, even after one that reports trouble" {
+test "a Python crash doesn't hide in a calm entry, even after one that reports trouble" {
   expect_marked("""
     > {date_line}
     | SEVERE: not saved
@@ -54,7 +54,7 @@ test "a Python crash doesn't hide in a calm record, even after one that reports 
     """)
 }
 
-test "a record's trouble isn't held against the entry after it" {
+test "a level line's trouble isn't held against the entry after it" {
   expect_marked(
     "> {date_line}\n| SEVERE: not saved\n> listening\n> Traceback (most recent call last):"
   )
@@ -86,7 +86,7 @@ table Body  | text: Str {
   two_lines | "gave up on java.io.IOException: one\ntwo\n\tat a.B.c(B.java:1)\n"
 }
 
-data Record {
+data Entry {
   month: OneToTwelve,
   day: Day,
   hour: OneToTwelve,
@@ -95,17 +95,17 @@ data Record {
   body: Body,
 }
 
-fn Record.text(self) -> Text {
+fn Entry.text(self) -> Text {
   half = if @is_pm { "PM" } else { "AM" }
   "{months[@month - 1]} {@day.zero_pad(2)}, 2027 {@hour}:11:57 {half} shop.Orders save\n"
     + "{@level.name.upper_ascii()}: {@body.text}"
 }
 
-test "each record that the logger writes is exactly one event" (
-  records: List<Record>,
+test "each entry that the logger writes is exactly one event" (
+  entries: List<Entry>,
   size_limit: Small,
   chunk_size: Small,
 ) {
-  written = records.map(record => record.text())
+  written = entries.map(entry => entry.text())
   expect whole_texts(events_of(written.join(""), size_limit, chunk_size)) == written
 }
