@@ -219,6 +219,12 @@ export fn Joiner.tick(edit self, now: Moment) -> List<Event> {
       @history(name) == (old self).history(name) + events_from(@outbox.events, name)
     }
 
+    // The prover can find this one by itself, but only after a long search.
+    invariant every name: [u8] {
+      (old self).is_wrapped(name)
+        or bytes_from(@outbox.events, name) + @held(name) == (old self).held(name)
+    }
+
     invariant every name, before in old @sources {
       @sources.get(name) is some(after)
         and if _rest.has(name) {

@@ -5,6 +5,7 @@ import ./header { Header, header_of }
 import ./trace
 
 // Only this much of a line is looked at, so that a long one can be placed before its end arrives.
+// Specs spell the number out on purpose, so that a change to it fails a proof.
 pub const examined_size = 1024
 
 pub type Kind =
@@ -44,9 +45,10 @@ const indentation = ascii_set(" \t")
 const closers = ascii_set(")]};,")
 
 // Causes are spelled out, so that a slip in recognizing one can't hide from the claims. That leaves
-// PHP's, and any that follows a color code, to the code's own word.
+// PHP's, and any that follows a color code, to the code's own word. Only a line's start is given
+// to `examine`, since code takes no list as long as a spec's may be.
 pub spec fn is_cause(bytes: [u8]) -> Bool {
-  is_plain_cause(bytes) or examine(bytes).kind is :cause(_) | :chain_link
+  is_plain_cause(bytes) or examine(bytes.first_items(1024)).kind is :cause(_) | :chain_link
 }
 
 pub spec fn is_frame_or_cause(bytes: [u8]) -> Bool {
@@ -56,7 +58,7 @@ pub spec fn is_frame_or_cause(bytes: [u8]) -> Bool {
 
 spec fn is_plain_cause(bytes: [u8]) -> Bool {
   text = bytes.first_items(1024).trim()
-  bytes.starts_with("Caused by:") or trace.has_cause_prefix(text) or trace.has_chain_prefix(text)
+  trace.has_cause_prefix(text) or trace.has_chain_prefix(text)
 }
 
 // Whether the first line of an event is a cause.
@@ -83,7 +85,7 @@ pub spec fn is_one_line(bytes: [u8]) -> Bool {
 }
 
 pub proof fn is_its_first_line(line: [u8]) {
-  require is_one_line(line) and line.size <= 1 << 48
+  require is_one_line(line)
   claim begins_with_cause(line) == is_cause(line)
 }
 
@@ -94,6 +96,8 @@ pub fn examine(bytes: [u8]) -> Line {
 
   plain = without_leading_colors(bytes.first_items(examined_size))
   text = plain.trim()
+
+  // Such a cause has no color code before it, so `text` is the text that its spec looks at.
   prove if is_plain_cause(bytes) { bytes[0] != 0x1B }
   margin = plain[..plain.skip(0, indentation)]
   columns = margin.size + margin.count(c => c == '\t') * (tab_width - 1)

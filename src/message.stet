@@ -13,7 +13,7 @@ import ./trace { names_exception }
 pub type Outcome = waits | joins | parts
 
 // The most that may come between an error line and the frame or cause that shows it to be a
-// message.
+// message. Specs spell the numbers out on purpose, so that raising one fails a proof.
 const max_lines = 64
 const max_size = 16 * 1024
 

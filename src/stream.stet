@@ -326,6 +326,8 @@ fn Stream.add_fragment(edit self, fragment: [u8], dating: Dating, edit outbox: O
   }
 }
 
+// This is no method, since a method has to keep Stream's claims. The close gives it a short line
+// with no newline, which breaks them until the close has finished the event.
 fn add_line(
   edit draft: Draft,
   edit backlog: Backlog,

@@ -7,7 +7,7 @@ import ./outbox { Outbox }
 import ./streams { Streams }
 import ./wrapping { Wrapping, unwrap }
 
-// With its newline.
+// With its newline. Specs spell the number out on purpose, so that a change to it fails a proof.
 const max_line_size = 128 * 1024
 
 pub type Wrapped {
@@ -237,6 +237,8 @@ fn Wrapped.add_fragment(edit self, fragment: [u8], arrived: Moment, edit outbox:
   @history = proof_only(@history + outbox.events[before.size..])
 }
 
+// This is no method, since Wrapped's claims don't hold until its caller has added the line to
+// `passed`, and the events to `history`.
 fn add_line(
   edit streams: Streams,
   wrapping: Wrapping,
