@@ -1,8 +1,6 @@
 package main
 
 import (
-	"cmp"
-	"errors"
 	"fmt"
 	"io"
 	"os"
@@ -16,44 +14,6 @@ type input struct {
 	output os.FileInfo
 	// The files that the path has named and that haven't ended, oldest first.
 	files []*logFile
-}
-
-// follow reads what has been added. It returns io.EOF at a rotation, and then goes on to what was
-// written after it. It also does at a pipe's end, which leaves the input with no files.
-func (in *input) follow(buffer []byte) (int, error) {
-	// This comes before the read, so that an old file's end is one that was reached after the rotation.
-	pathErr := in.openReplacement()
-
-	file := in.files[0]
-	if rewound, err := file.rewindIfShorter(); rewound || err != nil {
-		return 0, cmp.Or(err, io.EOF)
-	}
-	size, err := file.read(buffer)
-	if err != io.EOF {
-		return size, err
-	}
-	if len(in.files) == 1 && !file.isPipe() {
-		return 0, pathErr
-	}
-	file.Close()
-	in.files = in.files[1:]
-	return 0, io.EOF
-}
-
-// openReplacement adds the file that the path names, if there's one and it's new.
-func (in *input) openReplacement() error {
-	newest := in.files[len(in.files)-1]
-	if newest.isPipe() {
-		return nil
-	}
-	info, err := os.Stat(in.path)
-	if err == nil && !os.SameFile(info, newest.info) {
-		err = in.open()
-	}
-	if errors.Is(err, os.ErrNotExist) || errors.Is(err, syscall.ENOTDIR) {
-		return nil
-	}
-	return err
 }
 
 func (in *input) open() error {

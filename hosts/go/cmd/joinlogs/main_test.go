@@ -41,7 +41,7 @@ func TestFilesAreReadToTheirEnds(t *testing.T) {
 	appendTo(t, "b", "no newline")
 
 	var output strings.Builder
-	if err := run(t.Context(), []string{"a", "b"}, joiner.Options{SizeLimit: 16}, "", false, &output); err != nil {
+	if err := run(t.Context(), config{paths: []string{"a", "b"}, options: joiner.Options{SizeLimit: 16}}, &output); err != nil {
 		t.Fatal(err)
 	}
 	want := `{"source":"a","id":1,"piece":1,"ending":"size_limit","text":"failed\n\tat one\n"}
@@ -100,7 +100,7 @@ func TestFollowing(t *testing.T) {
 	defer interrupt()
 	reader, writer := io.Pipe()
 	go func() {
-		writer.CloseWithError(run(ctx, []string{"a"}, joiner.Options{QuietPeriod: time.Millisecond}, "", true, writer))
+		writer.CloseWithError(run(ctx, config{paths: []string{"a"}, options: joiner.Options{QuietPeriod: time.Millisecond}, follow: true}, writer))
 	}()
 	lines := bufio.NewScanner(reader)
 	expect := func(want string) {
@@ -125,7 +125,7 @@ func TestBadFilesAreReported(t *testing.T) {
 	appendTo(t, "a", "kept\n")
 	for second, printed := range map[string]int{"missing": 0, "a": 0, ".": 1} {
 		var output strings.Builder
-		err := run(t.Context(), []string{"a", second}, joiner.Options{}, "", false, &output)
+		err := run(t.Context(), config{paths: []string{"a", second}}, &output)
 		if err == nil || strings.Count(output.String(), "kept") != printed {
 			t.Errorf("%s: printed %q, with error %v", second, &output, err)
 		}
@@ -155,7 +155,7 @@ func followUntil(t *testing.T, count int, paths []string, quiet time.Duration, s
 			interrupt()
 		}
 	}}
-	if err := run(ctx, paths, joiner.Options{QuietPeriod: quiet}, "", true, &output); err != nil {
+	if err := run(ctx, config{paths: paths, options: joiner.Options{QuietPeriod: quiet}, follow: true}, &output); err != nil {
 		t.Fatal(err)
 	}
 
@@ -241,7 +241,7 @@ func startFollowing(t *testing.T, quiet time.Duration, paths ...string) session 
 	reader, writer := io.Pipe()
 	time.AfterFunc(patience, func() { writer.CloseWithError(os.ErrDeadlineExceeded) })
 	go func() {
-		writer.CloseWithError(run(ctx, paths, joiner.Options{QuietPeriod: quiet}, "", true, writer))
+		writer.CloseWithError(run(ctx, config{paths: paths, options: joiner.Options{QuietPeriod: quiet}, follow: true}, writer))
 	}()
 	return session{t, json.NewDecoder(reader), interrupt}
 }

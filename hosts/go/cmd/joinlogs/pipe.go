@@ -36,6 +36,16 @@ func (f *logFile) readPipe(buffer []byte) (int, error) {
 	return size, nil
 }
 
+// awaitNextPoll ends early for a pipe, which holds so little that its writer would be kept waiting.
+func awaitNextPoll(inputs ...*input) error {
+	var files []*logFile
+	for _, in := range inputs {
+		files = append(files, in.files[0])
+	}
+	_, err := awaitPipes(pollInterval, files...)
+	return err
+}
+
 // awaitPipes waits for a pipe among the files to have bytes or to end, and reports whether one did.
 func awaitPipes(limit time.Duration, files ...*logFile) (bool, error) {
 	var pipes []C.struct_pollfd

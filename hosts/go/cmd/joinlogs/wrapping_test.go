@@ -15,7 +15,7 @@ func TestEveryFileIsUnwrapped(t *testing.T) {
 	appendTo(t, "b", "odd\n2027-4 stdout F no newline")
 
 	var output strings.Builder
-	check(t, run(t.Context(), []string{"a", "b"}, joiner.Options{}, joiner.CRI, false, &output))
+	check(t, run(t.Context(), config{paths: []string{"a", "b"}, wrapping: joiner.CRI}, &output))
 	want := `{"source":"a","stream":"stdout","stamp":"2027-2","id":2,"piece":1,"ending":"closed","text":"served\n"}
 {"source":"a","stream":"stderr","stamp":"2027-1","id":1,"piece":1,"ending":"closed","text":"failed\n\tat one\n"}
 {"source":"b","id":3,"piece":1,"ending":"closed","text":"odd\n"}
@@ -28,7 +28,7 @@ func TestEveryFileIsUnwrapped(t *testing.T) {
 
 func TestAnUnknownWrappingIsReported(t *testing.T) {
 	var output strings.Builder
-	err := run(t.Context(), []string{newLog(t, "one\n")}, joiner.Options{}, "xml", false, &output)
+	err := run(t.Context(), config{paths: []string{newLog(t, "one\n")}, wrapping: "xml"}, &output)
 	if !errors.Is(err, joiner.ErrUnknownWrapping) || output.Len() > 0 {
 		t.Fatalf("printed %q, with error %v", &output, err)
 	}
