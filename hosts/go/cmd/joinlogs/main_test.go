@@ -2,7 +2,6 @@ package main
 
 import (
 	"bufio"
-	"bytes"
 	"context"
 	"encoding/json"
 	"errors"
@@ -96,28 +95,13 @@ func TestWhatTheCommandPrintsAndItsStatus(t *testing.T) {
 func TestFollowing(t *testing.T) {
 	t.Chdir(t.TempDir())
 	appendTo(t, "a", "failed\n")
-	ctx, interrupt := context.WithTimeout(t.Context(), time.Minute)
-	defer interrupt()
-	reader, writer := io.Pipe()
-	go func() {
-		writer.CloseWithError(run(ctx, config{paths: []string{"a"}, options: joiner.Options{QuietPeriod: time.Millisecond}, follow: true}, writer))
-	}()
-	lines := bufio.NewScanner(reader)
-	expect := func(want string) {
-		t.Helper()
-		if !lines.Scan() || lines.Text() != want {
-			t.Fatalf("got %s (%v)\nwant %s", lines.Text(), lines.Err(), want)
-		}
-	}
-
-	expect(`{"source":"a","id":1,"piece":1,"ending":"quiet","text":"failed\n"}`)
+	s := startFollowing(t, time.Millisecond, "a")
+	s.expectLine(`{"source":"a","id":1,"piece":1,"ending":"quiet","text":"failed\n"}`)
 	appendTo(t, "a", "Caused by: late\nhalf")
-	expect(`{"source":"a","id":2,"piece":1,"ending":"quiet","continues":1,"text":"Caused by: late\n"}`)
-	interrupt()
-	expect(`{"source":"a","id":3,"piece":1,"ending":"closed","text":"half"}`)
-	if lines.Scan() || lines.Err() != nil {
-		t.Fatalf("then got %s (%v)", lines.Text(), lines.Err())
-	}
+	s.expectLine(`{"source":"a","id":2,"piece":1,"ending":"quiet","continues":1,"text":"Caused by: late\n"}`)
+	s.interrupt()
+	s.expectLine(`{"source":"a","id":3,"piece":1,"ending":"closed","text":"half"}`)
+	s.expectEnd()
 }
 
 func TestBadFilesAreReported(t *testing.T) {
@@ -132,56 +116,6 @@ func TestBadFilesAreReported(t *testing.T) {
 	}
 }
 
-// slowOutput stands for a reader that keeps the collector waiting.
-type slowOutput struct {
-	bytes.Buffer
-	beforeWrite func(data []byte)
-}
-
-func (o *slowOutput) Write(data []byte) (int, error) {
-	o.beforeWrite(data)
-	return o.Buffer.Write(data)
-}
-
-// followUntil follows some files until so many events have been printed, and returns each file's.
-// It calls stall before each write to the output.
-func followUntil(t *testing.T, count int, paths []string, quiet time.Duration, stall func()) map[string][]string {
-	t.Helper()
-	ctx, interrupt := context.WithTimeout(t.Context(), time.Minute)
-	defer interrupt()
-	output := slowOutput{beforeWrite: func(data []byte) {
-		stall()
-		if count -= bytes.Count(data, []byte("\n")); count <= 0 {
-			interrupt()
-		}
-	}}
-	if err := run(ctx, config{paths: paths, options: joiner.Options{QuietPeriod: quiet}, follow: true}, &output); err != nil {
-		t.Fatal(err)
-	}
-
-	texts := map[string][]string{}
-	for decoder := json.NewDecoder(&output); decoder.More(); {
-		var event printedEvent
-		if err := decoder.Decode(&event); err != nil {
-			t.Fatal(err)
-		}
-		texts[event.Source] = append(texts[event.Source], event.Text)
-	}
-	return texts
-}
-
-func expectTexts(t *testing.T, got, want []string) {
-	t.Helper()
-	for index := range min(len(got), len(want)) {
-		if got[index] != want[index] {
-			t.Fatalf("event %d is %.80q, and not %.80q", index, got[index], want[index])
-		}
-	}
-	if len(got) != len(want) {
-		t.Fatalf("got %d events, and not %d", len(got), len(want))
-	}
-}
-
 func TestASlowReaderDoesNotSplitAnError(t *testing.T) {
 	t.Chdir(t.TempDir())
 	const quiet = 200 * time.Millisecond
@@ -190,8 +124,10 @@ func TestASlowReaderDoesNotSplitAnError(t *testing.T) {
 	want := slices.Repeat([]string{"Error: lost\nsecond line\nCaused by: gone\n"}, 2000)
 	appendTo(t, "a", strings.Join(want, ""))
 
-	stall := sync.OnceFunc(func() { time.Sleep(quiet) })
-	expectTexts(t, followUntil(t, len(want), []string{"a"}, quiet, stall)["a"], want)
+	s := startStalling(t, quiet, sync.OnceFunc(func() { time.Sleep(quiet) }), "a")
+	s.expectTexts(map[string][]string{"a": want})
+	s.interrupt()
+	s.expectEnd()
 }
 
 // These files are written before they're followed, so no timing may change what comes out.
@@ -202,26 +138,26 @@ func TestStallsDoNotChangeTheEvents(t *testing.T) {
 			random := rand.New(rand.NewPCG(seed, 0))
 			quiet := time.Duration(10<<random.IntN(12)) * time.Microsecond
 
-			written, count := map[string][]string{}, 0
+			written := map[string][]string{}
 			for range 3 {
 				path := filepath.Join(t.TempDir(), "log")
 				for n := range 1 + random.IntN(2000) {
 					message := strings.Repeat("more\n", random.IntN(20))
 					frames := strings.Repeat("\tat f (a.js:1:1)\n", random.IntN(10))
 					written[path] = append(written[path], fmt.Sprintf("Error: %d\n%s%sCaused by: gone\n", n, message, frames))
-					count++
 				}
 				appendTo(t, path, strings.Join(written[path], ""))
 			}
 
-			got := followUntil(t, count, slices.Sorted(maps.Keys(written)), quiet, func() {
+			stall := func() {
 				if random.IntN(10) == 0 {
 					time.Sleep(2 * quiet)
 				}
-			})
-			for path, want := range written {
-				expectTexts(t, got[path], want)
 			}
+			s := startStalling(t, quiet, stall, slices.Sorted(maps.Keys(written))...)
+			s.expectTexts(written)
+			s.interrupt()
+			s.expectEnd()
 		})
 	}
 }
@@ -229,7 +165,7 @@ func TestStallsDoNotChangeTheEvents(t *testing.T) {
 // A session is a run whose events are read as it prints them.
 type session struct {
 	t         *testing.T
-	output    *json.Decoder
+	output    *bufio.Reader
 	interrupt func()
 }
 
@@ -237,20 +173,75 @@ type session struct {
 const patience = 30 * time.Second
 
 func startFollowing(t *testing.T, quiet time.Duration, paths ...string) session {
+	return startStalling(t, quiet, func() {}, paths...)
+}
+
+// startStalling follows the paths too, and calls stall before each write to the output.
+func startStalling(t *testing.T, quiet time.Duration, stall func(), paths ...string) session {
 	ctx, interrupt := context.WithCancel(t.Context())
 	reader, writer := io.Pipe()
 	time.AfterFunc(patience, func() { writer.CloseWithError(os.ErrDeadlineExceeded) })
-	go func() {
-		writer.CloseWithError(run(ctx, config{paths: paths, options: joiner.Options{QuietPeriod: quiet}, follow: true}, writer))
-	}()
-	return session{t, json.NewDecoder(reader), interrupt}
+	cfg := config{paths: paths, options: joiner.Options{QuietPeriod: quiet}, follow: true}
+	go func() { writer.CloseWithError(run(ctx, cfg, slowOutput{writer, stall})) }()
+	return session{t, bufio.NewReader(reader), interrupt}
+}
+
+// slowOutput stands for a reader that keeps the collector waiting.
+type slowOutput struct {
+	io.Writer
+	stall func()
+}
+
+func (o slowOutput) Write(data []byte) (int, error) {
+	o.stall()
+	return o.Writer.Write(data)
+}
+
+func (s session) nextLine() string {
+	s.t.Helper()
+	line, err := s.output.ReadString('\n')
+	check(s.t, err)
+	return strings.TrimSuffix(line, "\n")
 }
 
 func (s session) next() printedEvent {
 	s.t.Helper()
 	var event printedEvent
-	check(s.t, s.output.Decode(&event))
+	check(s.t, json.Unmarshal([]byte(s.nextLine()), &event))
 	return event
+}
+
+// end checks that the run has nothing more to print, and returns its error.
+func (s session) end() error {
+	s.t.Helper()
+	rest, err := io.ReadAll(s.output)
+	if len(rest) > 0 {
+		s.t.Fatalf("got %.200q (%v), and not the end", rest, err)
+	}
+	return err
+}
+
+func (s session) expectLine(want string) {
+	s.t.Helper()
+	if got := s.nextLine(); got != want {
+		s.t.Fatalf("got %s\nwant %s", got, want)
+	}
+}
+
+// expectTexts checks that the next events have each source's texts in order, however the sources
+// are interleaved.
+func (s session) expectTexts(want map[string][]string) {
+	s.t.Helper()
+	for due := maps.Clone(want); len(due) > 0; {
+		event := s.next()
+		texts := due[event.Source]
+		if len(texts) == 0 || event.Text != texts[0] {
+			s.t.Fatalf("got %#v, where %.80q was due", event, texts[:min(len(texts), 1)])
+		}
+		if due[event.Source] = texts[1:]; len(texts) == 1 {
+			delete(due, event.Source)
+		}
+	}
 }
 
 // expect checks that the next event is whole, and continues no other.
@@ -265,10 +256,7 @@ func (s session) expect(source string, id int64, ending joiner.Ending, text stri
 // expectEnd checks that the run ends well, with nothing more to print.
 func (s session) expectEnd() {
 	s.t.Helper()
-	var event printedEvent
-	if err := s.output.Decode(&event); err != io.EOF {
-		s.t.Fatalf("got %#v (%v), and not the end", event, err)
-	}
+	check(s.t, s.end())
 }
 
 func check(t *testing.T, err error) {
@@ -424,7 +412,7 @@ func TestAReplacementThatCannotBeReadIsReported(t *testing.T) {
 		check(t, os.Remove(path))
 		check(t, os.Symlink(target, path))
 		s.expect(path, 2, joiner.Closed, "half")
-		if err := s.output.Decode(new(printedEvent)); !errors.Is(err, want) {
+		if err := s.end(); !errors.Is(err, want) {
 			t.Errorf("a link to %s ended the run with %v", target, err)
 		}
 	}
@@ -474,7 +462,7 @@ func startCommand(t *testing.T, signal os.Signal, args ...string) (session, io.W
 	check(t, err)
 	check(t, command.Start())
 	go func() { writer.CloseWithError(command.Wait()) }()
-	return session{t, json.NewDecoder(reader), func() { check(t, command.Process.Signal(signal)) }}, stdin
+	return session{t, bufio.NewReader(reader), func() { check(t, command.Process.Signal(signal)) }}, stdin
 }
 
 func write(t *testing.T, pipe io.Writer, text string) {

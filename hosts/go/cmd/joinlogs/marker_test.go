@@ -34,10 +34,9 @@ func TestARefusedMarkerEndsTheRun(t *testing.T) {
 	t.Parallel()
 	for _, marker := range []string{strings.Repeat("a", 65), " job", "job\n", "\t"} {
 		s, _ := startCommand(t, os.Interrupt, "-marker", marker, newLog(t, "one\n"))
-		var event printedEvent
 		var exit *exec.ExitError
-		if err := s.output.Decode(&event); !errors.As(err, &exit) || exit.ExitCode() != 1 {
-			t.Errorf("%q: printed %#v, with error %v", marker, event, err)
+		if err := s.end(); !errors.As(err, &exit) || exit.ExitCode() != 1 {
+			t.Errorf("%q ended the run with %v", marker, err)
 		}
 	}
 }
