@@ -1,7 +1,6 @@
 package main
 
 import (
-	"context"
 	"fmt"
 	"os"
 	"path/filepath"
@@ -10,43 +9,6 @@ import (
 	"testing"
 	"time"
 )
-
-// startInto starts the command as a shell would with `> output`, or with `>>` if the mode is O_APPEND.
-// Its result waits for the exit status and the standard error. A run that writes without end is killed.
-func startInto(t *testing.T, output string, mode int, args ...string) func() (int, string) {
-	t.Helper()
-	file, err := os.OpenFile(output, os.O_WRONLY|os.O_CREATE|mode, 0o600)
-	check(t, err)
-	t.Cleanup(func() { file.Close() })
-
-	ctx, kill := context.WithTimeout(t.Context(), patience)
-	t.Cleanup(kill)
-	go func() {
-		for ctx.Err() == nil {
-			if info, err := file.Stat(); err == nil && info.Size() > 1<<20 {
-				kill()
-			}
-			time.Sleep(time.Millisecond)
-		}
-	}()
-
-	var stderr strings.Builder
-	command := newCommand(t, ctx, args...)
-	command.Stdout, command.Stderr = file, &stderr
-	check(t, command.Start())
-	return func() (int, string) {
-		defer kill()
-		command.Wait()
-		return command.ProcessState.ExitCode(), stderr.String()
-	}
-}
-
-func textOf(t *testing.T, path string) string {
-	t.Helper()
-	text, err := os.ReadFile(path)
-	check(t, err)
-	return string(text)
-}
 
 func TestTheOutputIsRefusedAsAnInput(t *testing.T) {
 	t.Chdir(t.TempDir())
