@@ -1,4 +1,4 @@
-fn at(ms: Int) -> Moment { Moment.from_ms(ms) }
+import ./tests/helpers { at }
 
 fn new_joiner(size_limit: SizeLimit = 10_000) -> Joiner { Joiner.new(size_limit, 1s) }
 

@@ -1,6 +1,6 @@
 // Checks that a source's habit doesn't hide one of its own entries in the one before.
 
-import ./helpers { events_of, expect_events, whole_texts }
+import ./helpers { expect_as_written, expect_events }
 
 fn request(client: Str) -> Text {
   "{client} - - [06/Jan/2027:10:00:00 +0000] \"GET / HTTP/1.1\" 200 5\n"
@@ -56,5 +56,5 @@ fn Entry.text(self, format: Format) -> Text {
 
 test "in a log of one format, each entry is exactly one event" (format: Format, entries: Entries) {
   written = entries.map(entry => entry.text(format))
-  expect whole_texts(events_of(written.join(""), 100_000, 100_000)) == written
+  expect_as_written(written)
 }

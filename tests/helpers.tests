@@ -4,6 +4,9 @@ import /joiner { Joiner }
 import /src/event { Event }
 
 pub type Small = Int where 1 <= it <= 60
+pub type Few<Item> = List<Item> where it.size <= 40
+
+pub fn at(ms: Int) -> Moment { Moment.from_ms(ms) }
 
 // Puts the pieces of each event back together.
 pub fn whole_texts(events: [Event]) -> List<Text> {
@@ -12,18 +15,33 @@ pub fn whole_texts(events: [Event]) -> List<Text> {
     .map(pieces => { pieces.flat_map(piece => piece.bytes).utf8_lossy() })
 }
 
-// Pushes a log to a new source, all at one time, and closes it.
-pub fn events_of(log: Str, size_limit: Int, chunk_size: Int, marker: Str = "") -> List<Event> {
-  var joiner = Joiner.new(size_limit, 1s, marker), events = List<Event>()
-  for chunk in log.bytes.chunks(chunk_size) { events += joiner.push("app", chunk, Moment.epoch()) }
-  events + joiner.close("app")
+// Pushes a log, all at one time, and closes its source.
+pub fn play(edit joiner: Joiner, name: Str, log: Str, chunk_size: Int) -> List<Event> {
+  log.bytes.chunks(chunk_size).list().flat_map(chunk => joiner.push(name, chunk, at(0)))
+    + joiner.close(name)
 }
 
-// Checks that a log comes out as these events, whatever the size limit and the cuts between pushes.
-pub fn expect_events(expected: [Text]) {
+// The same with a new joiner.
+pub fn events_of(log: Str, size_limit: Int, chunk_size: Int, marker: Str = "") -> List<Event> {
+  var joiner = Joiner.new(size_limit, 1s, marker)
+  play(edit joiner, "app", log, chunk_size)
+}
+
+// Checks that each text that was written comes out as one event. A generated test has many logs to
+// try, so this plays each just once.
+pub fn expect_as_written(written: [Text], size_limit: Int = 100_000, chunk_size: Int = 100_000) {
+  expect whole_texts(events_of(written.join(""), size_limit, chunk_size)) == written
+}
+
+// Checks that a log comes out as these events, whatever the size limit and the cuts between pushes,
+// and also after a close and from another source.
+pub fn expect_events(expected: [Text], marker: Str = "") {
   for size_limit in [10, 2000, 100_000] {
-    for chunk_size in [1, 700, 100_000] {
-      expect whole_texts(events_of(expected.join(""), size_limit, chunk_size)) == expected
+    for chunk_size in [1, 7, 700, 100_000] {
+      var joiner = Joiner.new(size_limit, 1s, marker)
+      for name in ["app", "app", "other"] {
+        expect whole_texts(play(edit joiner, name, expected.join(""), chunk_size)) == expected
+      }
     }
   }
 }

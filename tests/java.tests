@@ -1,7 +1,7 @@
 // Checks the entries of Java's built-in logger, which have a date line and then a level line.
 
 import /joiner { Joiner }
-import ./helpers { Small, events_of, expect_marked, whole_texts }
+import ./helpers { Small, expect_as_written, expect_marked }
 
 test "an entry of Java's built-in logger is one event" {
   expect_marked("""
@@ -107,5 +107,5 @@ test "each entry that the logger writes is exactly one event" (
   chunk_size: Small,
 ) {
   written = entries.map(entry => entry.text())
-  expect whole_texts(events_of(written.join(""), size_limit, chunk_size)) == written
+  expect_as_written(written, size_limit, chunk_size)
 }

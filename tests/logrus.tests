@@ -1,6 +1,6 @@
 // Checks the lines that logrus writes to a terminal, whose levels are cut to four letters.
 
-import ./helpers { events_of, expect_marked, whole_texts }
+import ./helpers { expect_as_written, expect_marked }
 
 fn in_color(word: Str) -> Text { "\u{1B}[31m{word}\u{1B}[0m" }
 
@@ -67,5 +67,5 @@ test "each entry is one event, and has the traceback below it only if its level 
     }
   }
 
-  expect whole_texts(events_of(written.join(""), 100_000, 100_000)) == written
+  expect_as_written(written)
 }

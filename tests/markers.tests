@@ -2,57 +2,37 @@
 
 import /joiner { Joiner }
 import /src/event { Event }
-import ./helpers { whole_texts }
+import ./helpers { at, expect_events, play, whole_texts }
 
 const habit: List<Text> = ["INFO one\n", "INFO two\n", "INFO three\n"]
 
-fn at(ms: Int) -> Moment { Moment.from_ms(ms) }
-
-// Pushes a log, all at one time, and closes its source.
-fn play(edit joiner: Joiner, name: Str, log: Str, chunk_size: Int) -> List<Event> {
-  log.bytes.chunks(chunk_size).list().flat_map(chunk => joiner.push(name, chunk, at(0)))
-    + joiner.close(name)
-}
-
-// Checks that a log comes out as these events, also after a close and from another source.
-fn expect_events(marker: Str, expected: [Text]) {
-  for size_limit in [10, 100_000] {
-    for chunk_size in [1, 7, 100_000] {
-      var joiner = Joiner.new(size_limit, 1s, marker)
-      for name in ["app", "app", "other"] {
-        expect whole_texts(play(edit joiner, name, expected.join(""), chunk_size)) == expected
-      }
-    }
-  }
-}
-
 test "the marker shows the entries that a habit of timestamps hides" {
   runs = ["00", "05", "10"].map(minute => "[shop] next run at 10:{minute}:00\n")
-  expect_events("[", runs + ["[shop] ran\n", "[mail] sent 3\n"])
-  expect_events("", [runs[0], runs[1], runs[2] + "[shop] ran\n[mail] sent 3\n"])
+  expect_events(runs + ["[shop] ran\n", "[mail] sent 3\n"], marker: "[")
+  expect_events([runs[0], runs[1], runs[2] + "[shop] ran\n[mail] sent 3\n"])
 }
 
 test "the match is exact, and at the line's start" {
   fourth = "audit: ann signed in\nAudit: off\n  audit: quoted\nsee audit: above\n"
-  expect_events("audit:", habit + [fourth, "audit: bob signed in\n"])
+  expect_events(habit + [fourth, "audit: bob signed in\n"], marker: "audit:")
 }
 
 test "a marker may end with a space, and a trace joins its line" {
   fourth = "job 7 failed\njava.io.IOException: closed\n    at a.B.c(B.java:1)\n"
-  expect_events("job ", habit + [fourth, "job 8 done\n"])
+  expect_events(habit + [fourth, "job 8 done\n"], marker: "job ")
 }
 
 test "colors may come before the marker, and a part of it isn't enough" {
-  expect_events("audit:", habit + ["\u{1B}[32maudit:\u{1B}[0m ann signed in\naudit"])
+  expect_events(habit + ["\u{1B}[32maudit:\u{1B}[0m ann signed in\naudit"], marker: "audit:")
 }
 
 test "a line may be just the marker, or longer than all that's looked at" {
-  expect_events("job ", habit + ["job \n", "job " + "x".repeat(3000) + "\n", "job "])
+  expect_events(habit + ["job \n", "job " + "x".repeat(3000) + "\n", "job "], marker: "job ")
 }
 
 test "the marker has to end within a line's first 1,024 bytes" {
   colors = "\u{1B}[0m".repeat(255)
-  expect_events("job ", habit + [colors + "job 7\n" + colors + "\u{1B}[mjob 8\n"])
+  expect_events(habit + [colors + "job 7\n" + colors + "\u{1B}[mjob 8\n"], marker: "job ")
 }
 
 test "the marker applies to a stream's text, and not to the records" {
@@ -81,8 +61,8 @@ test "the marker gives way in a message that a frame follows" {
     "[age] is below 0\n",
   ]
   trace = "    at a.B.c(B.java:1)\nCaused by: java.io.IOException: closed\n"
-  expect_events("[", [lines.join("") + trace, "[shop] ran\n"])
-  expect_events("[", lines)
+  expect_events([lines.join("") + trace, "[shop] ran\n"], marker: "[")
+  expect_events(lines, marker: "[")
 }
 
 test "the marker gives way to a Go panic's signal" {
@@ -95,7 +75,7 @@ test "the marker gives way to a Go panic's signal" {
         /app/n.go:2 +0x10
 
     """
-  expect_events("[", [crash, "[shop] started\n"])
+  expect_events([crash, "[shop] started\n"], marker: "[")
 }
 
 test "a line with the marker waits in a message, and keeps its time if no frame follows" {
@@ -121,13 +101,16 @@ test "after a quiet period, only a cause with the marker continues the entry" {
 }
 
 test "a marker that's refused makes no joiner" {
-  for good in ["a".repeat(64), "é"] { expect_events(good, habit + ["{good} ran\n"]) }
+  for good in ["a".repeat(64), "é"] { expect_events(habit + ["{good} ran\n"], marker: good) }
   expect Joiner.new(100, 1s, each("a".repeat(65), " job", "job\n", "\t")) fails :bad_marker
 }
 
 test "the marker gives way in a panic only after an error line" {
   rest = "[name] is missing\n    at f (a.js:1:1)\n"
-  expect_events("[", ["panic: gone\n  Error: inner\n{rest}", "panic: gone\n  inner\n", rest])
+  expect_events(
+    ["panic: gone\n  Error: inner\n{rest}", "panic: gone\n  inner\n", rest],
+    marker: "[",
+  )
 }
 
 test "the marker gives way in a stream's message too" {

@@ -2,11 +2,9 @@
 
 import /joiner { Joiner }
 import /src/event { Event }
-import ./helpers { Small, events_of, expect_events, expect_marked, whole_texts }
+import ./helpers { Small, at, events_of, expect_events, expect_marked, whole_texts }
 
 const frame = "    at f (/app/a.js:1:1)\n"
-
-fn at(ms: Int) -> Moment { Moment.from_ms(ms) }
 
 test "Node's crash for a missing module is one event" {
   expect_marked("""

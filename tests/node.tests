@@ -1,7 +1,7 @@
 // Checks what Node prints for an error that nothing caught.
 
 import /joiner { Joiner }
-import ./helpers { events_of, expect_marked, whole_texts }
+import ./helpers { expect_as_written, expect_marked }
 
 test "an 'error' event that nothing handles keeps its cause" {
   expect_marked("""
@@ -101,7 +101,7 @@ test "each crash that Node prints is exactly one event" (crashes: List<Crash>) {
   entry =
     each("working\n", "10:00:00 working\n", "INFO working\n", "[shop] working\n", "shop: working\n")
   written = List.filled(4, "{entry}") + crashes.map(crash => crash.text()) + ["{entry}"]
-  expect whole_texts(events_of(written.join(""), 100_000, 100_000)) == written
+  expect_as_written(written)
 }
 
 test "where a crash's error isn't due, a level in brackets starts an entry" {

@@ -1,6 +1,6 @@
 // Checks the ways that Python prints an exception and those that are chained to it.
 
-import ./helpers { events_of, expect_marked, whole_texts }
+import ./helpers { expect_as_written, expect_marked }
 
 const during = "During handling of the above exception, another exception occurred:"
 
@@ -176,5 +176,5 @@ test "each failure that Python prints is exactly one event" (has_habit: Bool, fa
     if failure.then_works { written.push(entry) }
   }
 
-  expect whole_texts(events_of(written.join(""), 100_000, 100_000)) == written
+  expect_as_written(written)
 }

@@ -4,6 +4,7 @@ import /joiner { Joiner }
 import /src/event { Event }
 import /src/line { Line, examine, examined_size }
 import /src/trace { names_exception }
+import ./helpers { Few, Small }
 
 const quiet_period = 1s
 const names: List<Text> = ["a", "b"]
@@ -38,7 +39,6 @@ table Phrase | text: Str {
 }
 
 type Who = Int where 0 <= it < 2
-type Small = Int where 1 <= it <= 60
 
 type Step =
   | say(Who, Phrase)
@@ -207,11 +207,9 @@ test "the size limit doesn't change which lines are joined" (steps: List<Step>, 
   expect whole_events(Run { size_limit }.events(kept), "a") == expected
 }
 
-type FewSteps = List<Step> where it.size <= 40
-
 test "moving every call's time by the same amount changes only the arrival times" (
   first: Phrase,
-  steps: FewSteps,
+  steps: Few<Step>,
   seconds: i32,
   size_limit: Small,
 ) {

@@ -1,6 +1,6 @@
 // Checks that a Rust panic has its own message, and nothing more.
 
-import ./helpers { events_of, expect_marked, whole_texts }
+import ./helpers { expect_as_written, expect_marked }
 
 const place = "thread 'main' panicked at r.rs:1:63:"
 const note = "note: run with `RUST_BACKTRACE=1` environment variable to display a backtrace"
@@ -59,7 +59,7 @@ fn Panic.text(self) -> Text {
 test "each panic is exactly one event, whatever its message" (panics: List<Panic>) {
   var written = List<Text>()
   for each_panic in panics { written += [each_panic.text(), "restarting\n"] }
-  expect whole_texts(events_of(written.join(""), 100_000, 100_000)) == written
+  expect_as_written(written)
 }
 
 table Thread | text: Str {
@@ -84,5 +84,5 @@ test "each crash is exactly one event, whatever the habit" (crashes: List<(Threa
     if then_works { written.push(entry) }
   }
 
-  expect whole_texts(events_of(written.join(""), 100_000, 100_000)) == written
+  expect_as_written(written)
 }

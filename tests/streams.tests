@@ -4,6 +4,7 @@ import json
 import /joiner { Joiner }
 import /src/event { Event }
 import /src/wrapping { Wrapping }
+import ./helpers { Few }
 
 table Phrase | text: Str {
   entry      | "10:00:00 ERROR failed\n"
@@ -224,11 +225,9 @@ test "a stream's events are those of a plain source, however the bytes are cut" 
   expect_as_plain(steps, wrapping, Joiner.new(limit.size, 1s), chunk_size, start)
 }
 
-type FewSteps = List<Step> where it.size <= 40
-
 // The last marker is how each record of cri and syslog begins.
 test "so they are with a marker" (
-  steps: FewSteps,
+  steps: Few<Step>,
   wrapping: Wrapping,
   limit: Limit,
   chunk_size: ChunkSize,

@@ -2,8 +2,7 @@
 
 import /joiner { Joiner }
 import /src/event { Ending, Event }
-
-fn at(ms: Int) -> Moment { Moment.from_ms(ms) }
+import ./helpers { at, play }
 
 // Writes T1 to T7 out as times.
 fn dated(text: Str) -> Text {
@@ -36,9 +35,8 @@ fn expect_seen(events: [Event], expected: [Seen]) {
 // Pushes a log to a new source, all at one time, and closes it.
 fn expect_log(wrapping: Str, log: Str, expected: [Seen]) {
   for chunk_size in [1, 7, 1_000_000] {
-    var joiner = wrapped(wrapping), events = List<Event>()
-    for chunk in dated(log).bytes.chunks(chunk_size) { events += joiner.push("app", chunk, at(0)) }
-    expect_seen(events + joiner.close("app"), expected)
+    var joiner = wrapped(wrapping)
+    expect_seen(play(edit joiner, "app", dated(log), chunk_size), expected)
   }
 }
 
