@@ -174,19 +174,34 @@ test "a level line is with its date line, or names that line's entry" (steps: Li
   }
 }
 
+// The start of a phrase, so that the marker meets every kind of line.
+data Marker { phrase: Phrase, size: Small }
+
+fn Marker.text(self) -> Text {
+  printable = @phrase.text.lines()[0].trim().trim_prefix("\u{1B}")
+  if printable.is_empty() { "x" } else { printable.first_bytes(@size) }
+}
+
+fn Run.expect_same_if_cut(self, steps: [Step], chunk_size: Small) {
+  expect Run { ..self, chunk_size }.events(steps) == @events(steps)
+}
+
 test "the cuts between pushes change nothing" (
   steps: List<Step>,
   size_limit: Small,
   chunk_size: Small,
 ) {
-  whole = Run { size_limit }.events(steps)
-  chunked = Run { size_limit, chunk_size }.events(steps)
-  for name in names {
-    expect of_source(whole, name)
-        .map(event => (event.bytes, event.piece, event.arrived, event.ending))
-      == of_source(chunked, name)
-        .map(event => (event.bytes, event.piece, event.arrived, event.ending))
-  }
+  Run { size_limit }.expect_same_if_cut(steps, chunk_size)
+}
+
+// A test has only so much time for its inputs, so the marker gets a test of its own.
+test "nor do the cuts with a marker" (
+  steps: List<Step>,
+  marker: Marker,
+  size_limit: Small,
+  chunk_size: Small,
+) {
+  Run { size_limit, marker: marker.text() }.expect_same_if_cut(steps, chunk_size)
 }
 
 test "a source's events don't depend on the others, or on ticks" (
@@ -197,14 +212,26 @@ test "a source's events don't depend on the others, or on ticks" (
   expect whole_events(Run { size_limit }.events(steps), "a") == whole_events(alone, "a")
 }
 
-test "the size limit doesn't change which lines are joined" (steps: List<Step>, size_limit: Small) {
+fn Run.expect_same_under_larger_limit(self, steps: [Step]) {
   // A pause can't end an event inside a line that's already coming out in pieces. Such lines are
   // the same for every limit up to the size that's examined, so a larger limit is tried without
   // pauses.
   (larger, kept) =
     each((examined_size, steps), (1_000_000, steps.filter(step => step is not :wait(_))))
-  expected = whole_events(Run { size_limit: larger }.events(kept), "a")
-  expect whole_events(Run { size_limit }.events(kept), "a") == expected
+  expected = whole_events(Run { ..self, size_limit: larger }.events(kept), "a")
+  expect whole_events(@events(kept), "a") == expected
+}
+
+test "the size limit doesn't change which lines are joined" (steps: List<Step>, size_limit: Small) {
+  Run { size_limit }.expect_same_under_larger_limit(steps)
+}
+
+test "nor does the size limit with a marker" (
+  steps: List<Step>,
+  marker: Marker,
+  size_limit: Small,
+) {
+  Run { size_limit, marker: marker.text() }.expect_same_under_larger_limit(steps)
 }
 
 test "moving every call's time by the same amount changes only the arrival times" (
@@ -221,14 +248,6 @@ test "moving every call's time by the same amount changes only the arrival times
   moved = Run { size_limit, start: Moment.epoch() + shift }.events(said)
   expect moved.map(event => Event { ..event, arrived: event.arrived - shift })
     == Run { size_limit }.events(said)
-}
-
-// The start of a phrase, so that the marker meets every kind of line.
-data Marker { phrase: Phrase, size: Small }
-
-fn Marker.text(self) -> Text {
-  printable = @phrase.text.lines()[0].trim().trim_prefix("\u{1B}")
-  if printable.is_empty() { "x" } else { printable.first_bytes(@size) }
 }
 
 fn is_trace(line: Line) -> Bool { line.kind is :frame | :cause(_) | :chain_link }
@@ -276,28 +295,6 @@ test "no marker parts a cause from the line before it" (steps: List<Step>, marke
   for index in 1..events.size {
     expect not begins_with_cause(events[index]) or events[index].continues is not none
   }
-}
-
-test "with a marker too, the cuts between pushes change nothing" (
-  steps: List<Step>,
-  marker: Marker,
-  size_limit: Small,
-  chunk_size: Small,
-) {
-  run = Run { size_limit, marker: marker.text() }
-  expect Run { ..run, chunk_size }.events(steps) == run.events(steps)
-}
-
-test "with a marker too, the size limit doesn't change which lines are joined" (
-  steps: List<Step>,
-  marker: Marker,
-  size_limit: Small,
-) {
-  run = Run { size_limit, marker: marker.text() }
-  (larger, kept) =
-    each((examined_size, steps), (1_000_000, steps.filter(step => step is not :wait(_))))
-  expect whole_events(run.events(kept), "a")
-    == whole_events(Run { ..run, size_limit: larger }.events(kept), "a")
 }
 
 test "a marker that no line has changes nothing" (steps: List<Step>, size_limit: Small) {
