@@ -1,32 +1,7 @@
-// Checks a log in which each line that starts an entry is marked "> ", and any other "| ".
-// A line of "~" stands for a quiet period.
-fn expect_entries(marked_log: Str, marker: Str = "") {
-  var reader = Reader.new(copy marker.bytes), judged = List<Text>(), waiting = 0
-  for marked in marked_log.lines() {
-    if marked == "~" {
-      reader.end_message(false)
-      reader.pause()
-      waiting = 0
-      judged.push(marked)
-      continue
-    }
-
-    line = marked[min(2, marked.size)..]
-    Reading { verdict, outcome } = reader.read("{line}\n")
-    if outcome is :joins {
-      for at in judged.size - waiting..judged.size { judged[at] = "|" + judged[at][1..] }
-    }
-
-    waiting = if outcome is :waits { waiting + 1 } else { 0 }
-    mark = if verdict is :starts { ">" } else { "|" }
-    judged.push("{mark} {line}".trim_end())
-  }
-
-  expect judged == marked_log.lines().map(line => "{line}")
-}
+import /tests/helpers { expect_marked }
 
 test "blank lines and closing brackets stay with the entry above" {
-  expect_entries("""
+  expect_marked("""
     > settings: \{
     |   port: 80
     | }
@@ -36,7 +11,7 @@ test "blank lines and closing brackets stay with the entry above" {
 }
 
 test "a header that's padded by a space starts an entry, and an indented one doesn't" {
-  expect_entries("""
+  expect_marked("""
     > ERROR failed
     >  INFO retrying
     > ERROR the child printed
@@ -46,7 +21,7 @@ test "a header that's padded by a space starts an entry, and an indented one doe
 }
 
 test "colors don't hide indentation or a header" {
-  expect_entries("""
+  expect_marked("""
     > \u{1B}[31mfailed
     | \u{1B}[0m\u{1B}[1;31m  detail
     >  INFO retrying
@@ -55,7 +30,7 @@ test "colors don't hide indentation or a header" {
 }
 
 test "a Java trace and its causes join the line that they explain" {
-  expect_entries("""
+  expect_marked("""
     > 2027-01-06 10:00:00 ERROR order 7 was not saved
     |
     | java.lang.IllegalStateException: could not execute
@@ -72,7 +47,7 @@ test "a Java trace and its causes join the line that they explain" {
 }
 
 test "a cause stays with its error after a pause, and whatever its indentation" {
-  expect_entries("""
+  expect_marked("""
     >     Error: no config
     ~
     | Caused by: no such file
@@ -82,7 +57,7 @@ test "a cause stays with its error after a pause, and whatever its indentation" 
 }
 
 test "frames join even if they've lost their indentation, or the log begins among them" {
-  expect_entries("""
+  expect_marked("""
     | \tat shop.Orders.save(Orders.java:41)
     | at shop.Main.main(Main.java:3)
     | ... 3 more
@@ -92,7 +67,7 @@ test "frames join even if they've lost their indentation, or the log begins amon
 }
 
 test "an exception that explains nothing before it is an entry of its own" {
-  expect_entries("""
+  expect_marked("""
     > listening on port 80
     > java.io.IOException: first
     | \tat shop.Main.main(Main.java:3)
@@ -120,11 +95,11 @@ test "an exception joins a line that has a header or reports trouble" {
     ("[10:00:00 ERR] no order", "Error"),
     ("W0106 10:00:00.1 1 a.go:1] no order", "Error: gone"),
   )
-  expect_entries("> {headline}\n| {exception}")
+  expect_marked("> {headline}\n| {exception}")
 }
 
 test ".NET's inner exceptions stay with the outer one" {
-  expect_entries("""
+  expect_marked("""
     > Unhandled exception. System.AggregateException: One or more errors occurred.
     |  ---> System.Data.SqlException (0x80131904): timeout
     |    at Shop.Orders.Save() in /app/Orders.cs:line 41
@@ -136,7 +111,7 @@ test ".NET's inner exceptions stay with the outer one" {
 }
 
 test "PHP's numbered frames join, but only in a trace" {
-  expect_entries("""
+  expect_marked("""
     > #1 building
     > #2 building
     > [06-Jan-2027 10:00:00 UTC] PHP Fatal error:  Uncaught PDOException: gone in /app/db.php:3
@@ -152,13 +127,13 @@ test "PHP's numbered frames join, but only in a trace" {
 }
 
 test "a message that no frame follows can't swallow the log" {
-  expect_entries(
+  expect_marked(
     "> java.io.IOException: reset\n" + "| working\n".repeat(64) + "> working\n> working"
   )
 }
 
 test "a Python traceback keeps its last line, and the tracebacks that are chained to it" {
-  expect_entries("""
+  expect_marked("""
     > ERROR:shop:order 7 was not saved
     | Traceback (most recent call last):
     |   File "shop.py", line 3, in save
@@ -182,7 +157,7 @@ test "a Python traceback keeps its last line, and the tracebacks that are chaine
 }
 
 test "a Python crash doesn't hide in the calm line before it" {
-  expect_entries("""
+  expect_marked("""
     > INFO:shop:listening
     > Traceback (most recent call last):
     |   File "shop.py", line 9, in <module>
@@ -197,7 +172,7 @@ test "a Python crash doesn't hide in the calm line before it" {
 }
 
 test "a log that begins inside a traceback keeps the rest of it together" {
-  expect_entries("""
+  expect_marked("""
     |   File "shop.py", line 3, in save
     |     prices[sku]
     |   File "shop.py", line 9, in price
@@ -222,11 +197,11 @@ test "a line that's only like a syntax error's place is a frame" {
     `  File "s.py", row 12`,
     `  File ", line 12`,
   )
-  expect_entries("> ready\n| {line}\n> SyntaxError: bad")
+  expect_marked("> ready\n| {line}\n> SyntaxError: bad")
 }
 
 test "a syntax error's place is a frame in a traceback whose first line wasn't seen" {
-  expect_entries(
+  expect_marked(
     each("", "> INFO:shop:Traceback (most recent call last):\n")
       + "|   File \"m.py\", line 1, in <module>\n|     import s\n| {syntax_place}"
   )
@@ -235,9 +210,9 @@ test "a syntax error's place is a frame in a traceback whose first line wasn't s
 test "a pause doesn't end a traceback, but parts a syntax error from anything else" {
   frame = `  File "m.py", line 1, in <module>`
   error = "{syntax_place}\n~\n| SyntaxError: bad"
-  expect_entries("> Traceback (most recent call last):\n| {frame}\n~\n| {error}")
-  expect_entries("> Stack (most recent call last):\n| {frame}\n~\n> {error}")
-  expect_entries("> ERROR long ago\n~\n> {error}")
+  expect_marked("> Traceback (most recent call last):\n| {frame}\n~\n| {error}")
+  expect_marked("> Stack (most recent call last):\n| {frame}\n~\n> {error}")
+  expect_marked("> ERROR long ago\n~\n> {error}")
 }
 
 test "a syntax error doesn't hide in a trace of another kind, or after a quoted traceback" {
@@ -247,11 +222,11 @@ test "a syntax error doesn't hide in a trace of another kind, or after a quoted 
     "> INFO it said\n|   Traceback (most recent call last):\n|   {syntax_place}\n|   KeyError: 1",
     "> Error: first\n> retrying",
   )
-  expect_entries("{before}\n> {syntax_place}\n| SyntaxError: bad")
+  expect_marked("{before}\n> {syntax_place}\n| SyntaxError: bad")
 }
 
 test "a Go panic keeps every goroutine" {
-  expect_entries("""
+  expect_marked("""
     > 2027/01/06 10:00:00 listening
     > panic: runtime error: invalid memory address or nil pointer dereference
     | [signal SIGSEGV: segmentation violation code=0x1 addr=0x0 pc=0x47]
@@ -272,7 +247,7 @@ test "a Go panic keeps every goroutine" {
 }
 
 test "a Rust panic keeps its message and backtrace" {
-  expect_entries("""
+  expect_marked("""
     > thread 'main' panicked at src/main.rs:2:5:
     | assertion `left == right` failed
     |   left: 1
@@ -292,11 +267,11 @@ test "a Rust panic keeps its message and backtrace" {
 }
 
 test "a header that comes after a pause isn't a panic's message" {
-  expect_entries("> thread 'main' panicked at r.rs:1:63:\n~\n> ERROR: no database")
+  expect_marked("> thread 'main' panicked at r.rs:1:63:\n~\n> ERROR: no database")
 }
 
 test "a Node crash keeps the code that it quotes" {
-  expect_entries("""
+  expect_marked("""
     > /app/index.js:12
     | throw new Error('not saved', \{ cause });
     | ^
@@ -325,32 +300,32 @@ test "once a source has a habit, a line without it is more of the message" {
     ("1800000000.25", 4),
   )
   entry = "> {prefix} ran\n"
-  expect_entries(entry.repeat(needed - 1) + "> SELECT *")
-  expect_entries(entry.repeat(needed) + "| SELECT *\n| FROM orders\n" + entry)
+  expect_marked(entry.repeat(needed - 1) + "> SELECT *")
+  expect_marked(entry.repeat(needed) + "| SELECT *\n| FROM orders\n" + entry)
 }
 
 test "repeated words aren't a habit, and nor are a few warnings among them" {
-  expect_entries("> Copying a file\n".repeat(20) + "> Done")
-  expect_entries("> Copying\n> Copying\n> WARNING: slow\n".repeat(8) + "> Done")
+  expect_marked("> Copying a file\n".repeat(20) + "> Done")
+  expect_marked("> Copying\n> Copying\n> WARNING: slow\n".repeat(8) + "> Done")
 }
 
 test "timestamps are learned even if every message has several lines" {
-  expect_entries(
+  expect_marked(
     "> 10:00:00 ran\n> SELECT *\n> FROM orders\n".repeat(2)
       + "> 10:00:00 ran\n| SELECT *\n| FROM orders\n".repeat(20)
   )
 }
 
 test "a header starts an entry whatever the habit" {
-  expect_entries("> shop: ran\n".repeat(8) + "> 10:00:00 ran\n> WARNING: slow")
+  expect_marked("> shop: ran\n".repeat(8) + "> 10:00:00 ran\n> WARNING: slow")
 }
 
 test "a source's own opening ends an exception's message, and an exception joins it" {
-  expect_entries("> [shop] retrying\n".repeat(4) + "| java.io.IOException: reset\n> [shop] done")
+  expect_marked("> [shop] retrying\n".repeat(4) + "| java.io.IOException: reset\n> [shop] done")
 }
 
 test "a habit keeps an unmarked trace together" {
-  expect_entries(
+  expect_marked(
     "> 10:00:00 ran\n".repeat(3) + """
       | main.save
       | \t/app/main.go:12
@@ -362,40 +337,40 @@ test "a habit keeps an unmarked trace together" {
 
 test "a second way of starting an entry is learned from pauses" {
   habit = "> 10:00:00 ran\n".repeat(3)
-  expect_entries(habit + "~\n> printed\n" + habit + "| printed")
-  expect_entries(habit + "~\n> printed\n~\n|\n> printed\n" + habit + "> printed\n| [1, 2]")
+  expect_marked(habit + "~\n> printed\n" + habit + "| printed")
+  expect_marked(habit + "~\n> printed\n~\n|\n> printed\n" + habit + "> printed\n| [1, 2]")
 }
 
 test "a busy source that changes its format is learned again" {
   line = each("shop: ran", "#1 ran")
-  expect_entries(
+  expect_marked(
     "> 10:00:00 ran\n".repeat(16) + "| {line}\n".repeat(64) + "> {line}\n".repeat(4) + "| SELECT *"
   )
 }
 
 test "an old habit fades" {
-  expect_entries("> shop: ran\n".repeat(4) + "~\n> one\n~\n> two\n> [1, 2]")
-  expect_entries("> 10:00:00 ran\n".repeat(3) + "~\n> printed\n".repeat(14) + "> [1, 2]")
+  expect_marked("> shop: ran\n".repeat(4) + "~\n> one\n~\n> two\n> [1, 2]")
+  expect_marked("> 10:00:00 ran\n".repeat(3) + "~\n> printed\n".repeat(14) + "> [1, 2]")
 }
 
 test "a level needs over half of the entries to be a habit, and a label three quarters" {
-  expect_entries("> printed\n".repeat(2) + "> INFO ran\n".repeat(3) + "| SELECT *")
-  expect_entries("> printed\n".repeat(3) + "> INFO ran\n".repeat(3) + "> SELECT *")
-  expect_entries("> printed\n".repeat(2) + "> shop: ran\n".repeat(6) + "| SELECT *")
-  expect_entries("> printed\n".repeat(2) + "> shop: ran\n".repeat(5) + "> SELECT *")
+  expect_marked("> printed\n".repeat(2) + "> INFO ran\n".repeat(3) + "| SELECT *")
+  expect_marked("> printed\n".repeat(3) + "> INFO ran\n".repeat(3) + "> SELECT *")
+  expect_marked("> printed\n".repeat(2) + "> shop: ran\n".repeat(6) + "| SELECT *")
+  expect_marked("> printed\n".repeat(2) + "> shop: ran\n".repeat(5) + "> SELECT *")
 }
 
 test "a habit is still known after 16 entries" {
-  expect_entries("> 10:00:00 ran\n".repeat(3) + "~\n> printed\n".repeat(13) + "| [1, 2]")
+  expect_marked("> 10:00:00 ran\n".repeat(3) + "~\n> printed\n".repeat(13) + "| [1, 2]")
 }
 
 test "each word for trouble lets a traceback join" {
   word = each("error", "warning", "Fatal", "severe", "critical", "failed", "exception", "panicking")
-  expect_entries("> the job said {word} today\n| Traceback (most recent call last):")
+  expect_marked("> the job said {word} today\n| Traceback (most recent call last):")
 }
 
 test "the frames of a long trace don't count as guesses" {
-  expect_entries(
+  expect_marked(
     "> 10:00:00 ran\n".repeat(3)
       + "> panic: gone\n| goroutine 1 [running]:\n"
       + "| main.work()\n".repeat(64)
@@ -404,13 +379,13 @@ test "the frames of a long trace don't count as guesses" {
 }
 
 test "text that a habit joins is no error line" {
-  expect_entries(
+  expect_marked(
     "> 10:00:00 ran\n".repeat(3) + "| SELECT *\n".repeat(64) + "> more\n|   at f (a.js:1:1)"
   )
 }
 
 test "the marker starts an entry that a habit would hide, and only at a line's start" {
-  expect_entries(
+  expect_marked(
     """
       > INFO one
       > INFO two
@@ -439,12 +414,12 @@ test "the marker starts an entry where another line was due" {
     "> java.io.IOException: closed",
     "> /app/a.js:1",
   )
-  expect_entries("{before}\n> INFO: saved\n|   detail", marker: "INFO:")
+  expect_marked("{before}\n> INFO: saved\n|   detail", marker: "INFO:")
 }
 
 test "the marker ends a message at a line that's no text of it, even a frame" {
   line = each("[INFO] ran", "[shop] Error: not sent", "[eval]:1", "[signal received]")
-  expect_entries(
+  expect_marked(
     """
       > Error: not saved
       > more
@@ -458,32 +433,32 @@ test "the marker ends a message at a line that's no text of it, even a frame" {
 
 test "the marker ends a message at the source's own name, or past the 64 lines" {
   rest = "[shop] ran\n| \tat f (a.js:1:1)"
-  expect_entries("> [shop] ran\n".repeat(4) + "> Error: not saved\n> {rest}", marker: "[")
-  expect_entries("> Error: not saved\n" + "|\n".repeat(63) + "| {rest}", marker: "[")
-  expect_entries("> Error: not saved\n" + "|\n".repeat(64) + "> {rest}", marker: "[")
+  expect_marked("> [shop] ran\n".repeat(4) + "> Error: not saved\n> {rest}", marker: "[")
+  expect_marked("> Error: not saved\n" + "|\n".repeat(63) + "| {rest}", marker: "[")
+  expect_marked("> Error: not saved\n" + "|\n".repeat(64) + "> {rest}", marker: "[")
 }
 
 test "the marker doesn't give way where no error line has come" {
   before =
     each("ERROR failed", "panic: gone", "/app/a.js:1", "thread 'main' panicked at r.rs:1:63:")
-  expect_entries("> {before}\n> [name] is missing\n| \tat f (a.js:1:1)", marker: "[")
+  expect_marked("> {before}\n> [name] is missing\n| \tat f (a.js:1:1)", marker: "[")
 }
 
 test "a signal with the marker only stays with a panic that's directly before it" {
   signal = each("[signal SIGSEGV]", "\u{1B}[31m[signal SIGSEGV]")
   for between in ["", "~\n", "| \tpanic: again\n"] {
-    expect_entries("> panic: gone\n{between}| {signal}\n> {signal}", marker: "[")
+    expect_marked("> panic: gone\n{between}| {signal}\n> {signal}", marker: "[")
   }
 
   for before in ["panic: gone\n|", "panic: gone\n| more", "fatal error: fault"] {
-    expect_entries("> {before}\n> {signal}", marker: "[")
+    expect_marked("> {before}\n> {signal}", marker: "[")
   }
 
-  expect_entries("> panic: gone\n> [signals] are off", marker: "[")
+  expect_marked("> panic: gone\n> [signals] are off", marker: "[")
 }
 
 test "a line with the marker may begin a message of its own" {
-  expect_entries(
+  expect_marked(
     """
       > Error: not saved
       > [shop] Error: not sent
@@ -496,7 +471,7 @@ test "a line with the marker may begin a message of its own" {
 
 test "with the marker, a line that looks like a frame or closes brackets is an entry like any other" {
   (marker, line) = each(("[", "[signal received]"), ("}", "}"), ("-", "--- End of day"))
-  expect_entries(
+  expect_marked(
     """
       >     ERROR failed
       > {line}
@@ -512,8 +487,8 @@ test "with the marker, a line that looks like a frame or closes brackets is an e
 
 test "a source learns from the lines that have the marker" {
   line = each("[shop] ran", "[signal received]")
-  expect_entries("> {line}\n".repeat(3) + "> SELECT *", marker: "[")
-  expect_entries("> {line}\n".repeat(4) + "| SELECT *", marker: "[")
+  expect_marked("> {line}\n".repeat(3) + "> SELECT *", marker: "[")
+  expect_marked("> {line}\n".repeat(4) + "| SELECT *", marker: "[")
 }
 
 test "a cause stays with its error, even if it begins with the marker" {
@@ -525,7 +500,7 @@ test "a cause stays with its error, even if it begins with the marker" {
     "During handling of the above exception, another exception occurred:",
   )
   color = each("", "\u{1B}[31m")
-  expect_entries(
+  expect_marked(
     """
       > Error: not saved
       | more

@@ -1,7 +1,8 @@
-// Checks whole logs from a collector's side.
+// What the tests share, to play whole logs and check what comes of them.
 
 import /joiner { Joiner }
 import /src/event { Event }
+import /src/reader { Reader, Reading }
 
 pub type Small = Int where 1 <= it <= 60
 pub type Few<Item> = List<Item> where it.size <= 40
@@ -46,13 +47,44 @@ pub fn expect_events(expected: [Text], marker: Str = "") {
   }
 }
 
-// The same for a log in which each line that starts an event is marked "> ", and any other "| ".
-pub fn expect_marked(marked_log: Str) {
+// Checks a log in which each line that starts an entry is marked "> ", and any other "| ".
+// A line of "~" stands for a quiet period.
+pub fn expect_marked(marked_log: Str, marker: Str = "") {
+  expect_verdicts(marked_log, marker)
+
+  // With no quiet period, each entry is one event.
+  if marked_log.lines().has("~") { return }
   var expected = List<Text>()
   for marked in marked_log.lines() {
-    if marked.starts_with(">") { expected.push("") }
+    if marked.starts_with(">") or expected.is_empty() { expected.push("") }
     expected[expected.size - 1].add("{marked[min(2, marked.size)..]}\n")
   }
 
-  expect_events(expected)
+  expect_events(expected, marker)
+}
+
+// Asks the reader, since no event shows whether a log's first line starts an entry.
+fn expect_verdicts(marked_log: Str, marker: Str) {
+  var reader = Reader.new(copy marker.bytes), judged = List<Text>(), waiting = 0
+  for marked in marked_log.lines() {
+    if marked == "~" {
+      reader.end_message(false)
+      reader.pause()
+      waiting = 0
+      judged.push(marked)
+      continue
+    }
+
+    line = marked[min(2, marked.size)..]
+    Reading { verdict, outcome } = reader.read("{line}\n")
+    if outcome is :joins {
+      for at in judged.size - waiting..judged.size { judged[at] = "|" + judged[at][1..] }
+    }
+
+    waiting = if outcome is :waits { waiting + 1 } else { 0 }
+    mark = if verdict is :starts { ">" } else { "|" }
+    judged.push(mark + marked[1..])
+  }
+
+  expect judged == marked_log.lines().map(line => "{line}")
 }
