@@ -29,23 +29,6 @@ test "colors don't hide indentation or a header" {
     """)
 }
 
-test "a Java trace and its causes join the line that they explain" {
-  expect_marked("""
-    > 2027-01-06 10:00:00 ERROR order 7 was not saved
-    |
-    | java.lang.IllegalStateException: could not execute
-    | \tat shop.Orders.save(Orders.java:41)
-    | \tSuppressed: java.io.IOException: closed
-    | \t\t... 1 more
-    | Caused by: org.postgresql.util.PSQLException: ERROR: duplicate key
-    |   Detail: id 7 exists.
-    | Hint: use another.
-    | \tat org.postgresql.Query.run(Query.java:2)
-    | \t... 12 common frames omitted
-    > shutting down
-    """)
-}
-
 test "a cause stays with its error after a pause, and whatever its indentation" {
   expect_marked("""
     >     Error: no config
@@ -98,194 +81,10 @@ test "an exception joins a line that has a header or reports trouble" {
   expect_marked("> {headline}\n| {exception}")
 }
 
-test ".NET's inner exceptions stay with the outer one" {
-  expect_marked("""
-    > Unhandled exception. System.AggregateException: One or more errors occurred.
-    |  ---> System.Data.SqlException (0x80131904): timeout
-    |    at Shop.Orders.Save() in /app/Orders.cs:line 41
-    |    --- End of inner exception stack trace ---
-    | --- End of stack trace from previous location ---
-    |    at Shop.Program.Main()
-    > restarting
-    """)
-}
-
-test "PHP's numbered frames join, but only in a trace" {
-  expect_marked("""
-    > #1 building
-    > #2 building
-    > [06-Jan-2027 10:00:00 UTC] PHP Fatal error:  Uncaught PDOException: gone in /app/db.php:3
-    | Stack trace:
-    | #0 \{main}
-    |
-    | Next App\\OrderException: not saved in /app/order.php:9
-    | Stack trace:
-    | #0 /app/index.php(5): save()
-    |   thrown in /app/order.php on line 9
-    > Next order
-    """)
-}
-
 test "a message that no frame follows can't swallow the log" {
   expect_marked(
     "> java.io.IOException: reset\n" + "| working\n".repeat(64) + "> working\n> working"
   )
-}
-
-test "a Python traceback keeps its last line, and the tracebacks that are chained to it" {
-  expect_marked("""
-    > ERROR:shop:order 7 was not saved
-    | Traceback (most recent call last):
-    |   File "shop.py", line 3, in save
-    |     raise TimeoutError
-    | socket.timeout: timed out
-    |
-    | During handling of the above exception, another exception occurred:
-    |
-    | Traceback (most recent call last):
-    |   File "shop.py", line 5, in save
-    |     prices[sku]
-    |     ~~~~~~^^^^^
-    ~
-    | KeyError: 'a'
-    |
-    | The above exception was the direct cause of the following exception:
-    |
-    | shop.OrderError: not saved
-    > INFO:shop:next order
-    """)
-}
-
-test "a Python crash doesn't hide in the calm line before it" {
-  expect_marked("""
-    > INFO:shop:listening
-    > Traceback (most recent call last):
-    |   File "shop.py", line 9, in <module>
-    | KeyboardInterrupt
-    > restarting
-    > Exception in thread Thread-1 (work):
-    | Traceback (most recent call last):
-    |   File "shop.py", line 2, in work
-    | json.decoder.JSONDecodeError: empty
-    > restarting
-    """)
-}
-
-test "a log that begins inside a traceback keeps the rest of it together" {
-  expect_marked("""
-    |   File "shop.py", line 3, in save
-    |     prices[sku]
-    |   File "shop.py", line 9, in price
-    """)
-}
-
-const syntax_place = `  File "s.py", line 12`
-
-test "a syntax error's place may have any path, and may end with CR LF" {
-  place = each(`  File "<string>", line 1`, `  File "a "b", c.py", line 1`, "{syntax_place}\r")
-  expect Reader.new([]).read("{place}\n").verdict == :starts
-}
-
-test "a line that's only like a syntax error's place is a frame" {
-  line = each(
-    ` File "s.py", line 12`,
-    `   File "s.py", line 12`,
-    "\tFile \"s.py\", line 12",
-    `  File "s.py", line 12, in f2`,
-    `  File "s.py", line 12:`,
-    `  File "s.py", line`,
-    `  File "s.py", row 12`,
-    `  File ", line 12`,
-  )
-  expect_marked("> ready\n| {line}\n> SyntaxError: bad")
-}
-
-test "a syntax error's place is a frame in a traceback whose first line wasn't seen" {
-  expect_marked(
-    each("", "> INFO:shop:Traceback (most recent call last):\n")
-      + "|   File \"m.py\", line 1, in <module>\n|     import s\n| {syntax_place}"
-  )
-}
-
-test "a pause doesn't end a traceback, but parts a syntax error from anything else" {
-  frame = `  File "m.py", line 1, in <module>`
-  error = "{syntax_place}\n~\n| SyntaxError: bad"
-  expect_marked("> Traceback (most recent call last):\n| {frame}\n~\n| {error}")
-  expect_marked("> Stack (most recent call last):\n| {frame}\n~\n> {error}")
-  expect_marked("> ERROR long ago\n~\n> {error}")
-}
-
-test "a syntax error doesn't hide in a trace of another kind, or after a quoted traceback" {
-  before = each(
-    "> thread 'main' panicked at r.rs:1:63:\n|",
-    "> java.io.IOException: closed\n| \tat a.B.c(B.java:1)",
-    "> INFO it said\n|   Traceback (most recent call last):\n|   {syntax_place}\n|   KeyError: 1",
-    "> Error: first\n> retrying",
-  )
-  expect_marked("{before}\n> {syntax_place}\n| SyntaxError: bad")
-}
-
-test "a Go panic keeps every goroutine" {
-  expect_marked("""
-    > 2027/01/06 10:00:00 listening
-    > panic: runtime error: invalid memory address or nil pointer dereference
-    | [signal SIGSEGV: segmentation violation code=0x1 addr=0x0 pc=0x47]
-    |
-    | goroutine 1 [running]:
-    | main.(*Shop).save(0x0, \{0x4b, 0x1})
-    | \t/app/main.go:12 +0x1d
-    |
-    | goroutine 6 [chan receive, 2 minutes]:
-    | main.work(...)
-    | \t/app/main.go:20
-    | created by main.main in goroutine 1
-    | \t/app/main.go:7 +0x25
-    | exit status 2
-    > restarting (1 of 3)
-    > main.main()
-    """)
-}
-
-test "a Rust panic keeps its message and backtrace" {
-  expect_marked("""
-    > thread 'main' panicked at src/main.rs:2:5:
-    | assertion `left == right` failed
-    |   left: 1
-    | stack backtrace:
-    |    0: rust_begin_unwind
-    |              at /rustc/library/std/src/panicking.rs:645:5
-    | note: Some details are omitted, run with `RUST_BACKTRACE=full` for a verbose backtrace.
-    > thread 'worker' panicked at src/main.rs:9:5:
-    | no order
-    > restarting
-    > Error: no config
-    |
-    | Caused by:
-    |     no such file
-    > restarting
-    """)
-}
-
-test "a header that comes after a pause isn't a panic's message" {
-  expect_marked("> thread 'main' panicked at r.rs:1:63:\n~\n> ERROR: no database")
-}
-
-test "a Node crash keeps the code that it quotes" {
-  expect_marked("""
-    > /app/index.js:12
-    | throw new Error('not saved', \{ cause });
-    | ^
-    |
-    | Error: not saved
-    |     at save (/app/index.js:12:7) \{
-    |   [cause]: TypeError: x is undefined
-    |       at price (/app/index.js:3:1)
-    | }
-    |
-    | Node.js v22.1.0
-    > /app/notes.txt:12
-    > restarting
-    """)
 }
 
 test "once a source has a habit, a line without it is more of the message" {
@@ -367,15 +166,6 @@ test "a habit is still known after 16 entries" {
 test "each word for trouble lets a traceback join" {
   word = each("error", "warning", "Fatal", "severe", "critical", "failed", "exception", "panicking")
   expect_marked("> the job said {word} today\n| Traceback (most recent call last):")
-}
-
-test "the frames of a long trace don't count as guesses" {
-  expect_marked(
-    "> 10:00:00 ran\n".repeat(3)
-      + "> panic: gone\n| goroutine 1 [running]:\n"
-      + "| main.work()\n".repeat(64)
-      + "| more"
-  )
 }
 
 test "text that a habit joins is no error line" {

@@ -2,6 +2,36 @@
 
 import ./helpers { expect_marked }
 
+test "a Go panic keeps every goroutine" {
+  expect_marked("""
+    > 2027/01/06 10:00:00 listening
+    > panic: runtime error: invalid memory address or nil pointer dereference
+    | [signal SIGSEGV: segmentation violation code=0x1 addr=0x0 pc=0x47]
+    |
+    | goroutine 1 [running]:
+    | main.(*Shop).save(0x0, \{0x4b, 0x1})
+    | \t/app/main.go:12 +0x1d
+    |
+    | goroutine 6 [chan receive, 2 minutes]:
+    | main.work(...)
+    | \t/app/main.go:20
+    | created by main.main in goroutine 1
+    | \t/app/main.go:7 +0x25
+    | exit status 2
+    > restarting (1 of 3)
+    > main.main()
+    """)
+}
+
+test "the frames of a long trace don't count as guesses" {
+  expect_marked(
+    "> 10:00:00 ran\n".repeat(3)
+      + "> panic: gone\n| goroutine 1 [running]:\n"
+      + "| main.work()\n".repeat(64)
+      + "| more"
+  )
+}
+
 test "a deep Go stack is one event, though its middle is left out" {
   expect_marked("""
     > panic: too deep

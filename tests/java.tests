@@ -1,7 +1,43 @@
-// Checks the entries of Java's built-in logger, which have a date line and then a level line.
+// Checks Java's traces, and the entries of its built-in logger, which have a date line and then a
+// level line.
 
 import /joiner { Joiner }
-import ./helpers { Small, expect_as_written, expect_marked }
+import ./helpers { Small, expect_as_written, expect_events, expect_marked, whole_texts }
+
+test "a Java trace and its causes join the line that they explain" {
+  expect_marked("""
+    > 2027-01-06 10:00:00 ERROR order 7 was not saved
+    |
+    | java.lang.IllegalStateException: could not execute
+    | \tat shop.Orders.save(Orders.java:41)
+    | \tSuppressed: java.io.IOException: closed
+    | \t\t... 1 more
+    | Caused by: org.postgresql.util.PSQLException: ERROR: duplicate key
+    |   Detail: id 7 exists.
+    | Hint: use another.
+    | \tat org.postgresql.Query.run(Query.java:2)
+    | \t... 12 common frames omitted
+    > shutting down
+    """)
+}
+
+// Logback may put the root cause first.
+const error =
+  "2027-01-06 10:00:00 ERROR not saved\njava.io.IOException: closed\n    at a.B.c(B.java:1)\n"
+
+const wrapper = "Wrapped by: java.lang.RuntimeException: wrap\n    at a.B.d(B.java:2)\n"
+const next = "2027-01-06 10:00:01 INFO next\n"
+
+test "an exception that wraps an error stays with it" { expect_events([error + wrapper, next]) }
+
+test "after a quiet period, an exception that wraps an error continues it" {
+  var joiner = Joiner.new(10_000, 1s)
+  events = joiner.push("app", error, Moment.epoch())
+    + joiner.push("app", wrapper + next, Moment.epoch() + 1s)
+    + joiner.close("app")
+  expect whole_texts(events) == ["{error}", "{wrapper}", "{next}"]
+  expect events.map(event => event.continues) == [none, 1, none]
+}
 
 test "an entry of Java's built-in logger is one event" {
   expect_marked("""

@@ -6,26 +6,6 @@ import ./helpers { Small, at, events_of, expect_events, expect_marked, whole_tex
 
 const frame = "    at f (/app/a.js:1:1)\n"
 
-test "Node's crash for a missing module is one event" {
-  expect_marked("""
-    > node:internal/modules/cjs/loader:1433
-    |   throw err;
-    |   ^
-    |
-    | Error: Cannot find module 'express'
-    | Require stack:
-    | - /app/server.js
-    |     at Function._resolveFilename (node:internal/modules/cjs/loader:1430:15)
-    |     at Object.<anonymous> (/app/server.js:1:1) \{
-    |   code: 'MODULE_NOT_FOUND',
-    |   requireStack: [ '/app/server.js' ]
-    | }
-    |
-    | Node.js v22.23.2
-    > restarting
-    """)
-}
-
 test "a cause stays with a message of two lines, and an exception may follow other words" {
   expect_marked("""
     > Error: not saved
@@ -37,33 +17,6 @@ test "a cause stays with a message of two lines, and an exception may follow oth
     > request failed: Error: not saved
     | second line
     |     at f (/app/a.js:1:44)
-    """)
-}
-
-test "a Python message of several lines keeps the traceback that's chained to it" {
-  expect_marked("""
-    > Traceback (most recent call last):
-    |   File "a.py", line 5, in f
-    | ValueError: 2 problems
-    | name
-    |   field required
-    |
-    | The above exception was the direct cause of the following exception:
-    |
-    | Traceback (most recent call last):
-    |   File "a.py", line 7, in g
-    | RuntimeError: outer
-    > ready
-    """)
-}
-
-test "a Rust panic keeps a message of several lines" {
-  expect_marked("""
-    > thread 'main' panicked at r.rs:1:63:
-    | one
-    | two
-    | note: run with `RUST_BACKTRACE=1` environment variable to display a backtrace
-    > ready
     """)
 }
 

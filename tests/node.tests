@@ -3,6 +3,44 @@
 import /joiner { Joiner }
 import ./helpers { expect_as_written, expect_marked }
 
+test "a Node crash keeps the code that it quotes" {
+  expect_marked("""
+    > /app/index.js:12
+    | throw new Error('not saved', \{ cause });
+    | ^
+    |
+    | Error: not saved
+    |     at save (/app/index.js:12:7) \{
+    |   [cause]: TypeError: x is undefined
+    |       at price (/app/index.js:3:1)
+    | }
+    |
+    | Node.js v22.1.0
+    > /app/notes.txt:12
+    > restarting
+    """)
+}
+
+test "Node's crash for a missing module is one event" {
+  expect_marked("""
+    > node:internal/modules/cjs/loader:1433
+    |   throw err;
+    |   ^
+    |
+    | Error: Cannot find module 'express'
+    | Require stack:
+    | - /app/server.js
+    |     at Function._resolveFilename (node:internal/modules/cjs/loader:1430:15)
+    |     at Object.<anonymous> (/app/server.js:1:1) \{
+    |   code: 'MODULE_NOT_FOUND',
+    |   requireStack: [ '/app/server.js' ]
+    | }
+    |
+    | Node.js v22.23.2
+    > restarting
+    """)
+}
+
 test "an 'error' event that nothing handles keeps its cause" {
   expect_marked("""
     > node:events:497

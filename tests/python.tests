@@ -1,8 +1,73 @@
 // Checks the ways that Python prints an exception and those that are chained to it.
 
+import /src/reader { Reader }
 import ./helpers { expect_as_written, expect_marked }
 
 const during = "During handling of the above exception, another exception occurred:"
+
+test "a Python traceback keeps its last line, and the tracebacks that are chained to it" {
+  expect_marked("""
+    > ERROR:shop:order 7 was not saved
+    | Traceback (most recent call last):
+    |   File "shop.py", line 3, in save
+    |     raise TimeoutError
+    | socket.timeout: timed out
+    |
+    | During handling of the above exception, another exception occurred:
+    |
+    | Traceback (most recent call last):
+    |   File "shop.py", line 5, in save
+    |     prices[sku]
+    |     ~~~~~~^^^^^
+    ~
+    | KeyError: 'a'
+    |
+    | The above exception was the direct cause of the following exception:
+    |
+    | shop.OrderError: not saved
+    > INFO:shop:next order
+    """)
+}
+
+test "a Python crash doesn't hide in the calm line before it" {
+  expect_marked("""
+    > INFO:shop:listening
+    > Traceback (most recent call last):
+    |   File "shop.py", line 9, in <module>
+    | KeyboardInterrupt
+    > restarting
+    > Exception in thread Thread-1 (work):
+    | Traceback (most recent call last):
+    |   File "shop.py", line 2, in work
+    | json.decoder.JSONDecodeError: empty
+    > restarting
+    """)
+}
+
+test "a log that begins inside a traceback keeps the rest of it together" {
+  expect_marked("""
+    |   File "shop.py", line 3, in save
+    |     prices[sku]
+    |   File "shop.py", line 9, in price
+    """)
+}
+
+test "a Python message of several lines keeps the traceback that's chained to it" {
+  expect_marked("""
+    > Traceback (most recent call last):
+    |   File "a.py", line 5, in f
+    | ValueError: 2 problems
+    | name
+    |   field required
+    |
+    | The above exception was the direct cause of the following exception:
+    |
+    | Traceback (most recent call last):
+    |   File "a.py", line 7, in g
+    | RuntimeError: outer
+    > ready
+    """)
+}
 
 test "an exception group is a traceback, though it's indented" {
   group = """
@@ -82,6 +147,52 @@ test "a syntax error's place is a frame inside a traceback, and begins another a
     | SyntaxError: '(' was never closed
     > ready
     """)
+}
+
+const syntax_place = `  File "s.py", line 12`
+
+test "a syntax error's place may have any path, and may end with CR LF" {
+  place = each(`  File "<string>", line 1`, `  File "a "b", c.py", line 1`, "{syntax_place}\r")
+  expect Reader.new([]).read("{place}\n").verdict == :starts
+}
+
+test "a line that's only like a syntax error's place is a frame" {
+  line = each(
+    ` File "s.py", line 12`,
+    `   File "s.py", line 12`,
+    "\tFile \"s.py\", line 12",
+    `  File "s.py", line 12, in f2`,
+    `  File "s.py", line 12:`,
+    `  File "s.py", line`,
+    `  File "s.py", row 12`,
+    `  File ", line 12`,
+  )
+  expect_marked("> ready\n| {line}\n> SyntaxError: bad")
+}
+
+test "a syntax error's place is a frame in a traceback whose first line wasn't seen" {
+  expect_marked(
+    each("", "> INFO:shop:Traceback (most recent call last):\n")
+      + "|   File \"m.py\", line 1, in <module>\n|     import s\n| {syntax_place}"
+  )
+}
+
+test "a pause doesn't end a traceback, but parts a syntax error from anything else" {
+  frame = `  File "m.py", line 1, in <module>`
+  error = "{syntax_place}\n~\n| SyntaxError: bad"
+  expect_marked("> Traceback (most recent call last):\n| {frame}\n~\n| {error}")
+  expect_marked("> Stack (most recent call last):\n| {frame}\n~\n> {error}")
+  expect_marked("> ERROR long ago\n~\n> {error}")
+}
+
+test "a syntax error doesn't hide in a trace of another kind, or after a quoted traceback" {
+  before = each(
+    "> thread 'main' panicked at r.rs:1:63:\n|",
+    "> java.io.IOException: closed\n| \tat a.B.c(B.java:1)",
+    "> INFO it said\n|   Traceback (most recent call last):\n|   {syntax_place}\n|   KeyError: 1",
+    "> Error: first\n> retrying",
+  )
+  expect_marked("{before}\n> {syntax_place}\n| SyntaxError: bad")
 }
 
 table Link | text: Str {

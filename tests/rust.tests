@@ -5,6 +5,36 @@ import ./helpers { expect_as_written, expect_marked }
 const place = "thread 'main' panicked at r.rs:1:63:"
 const note = "note: run with `RUST_BACKTRACE=1` environment variable to display a backtrace"
 
+test "a Rust panic keeps its message and backtrace" {
+  expect_marked("""
+    > thread 'main' panicked at src/main.rs:2:5:
+    | assertion `left == right` failed
+    |   left: 1
+    | stack backtrace:
+    |    0: rust_begin_unwind
+    |              at /rustc/library/std/src/panicking.rs:645:5
+    | note: Some details are omitted, run with `RUST_BACKTRACE=full` for a verbose backtrace.
+    > thread 'worker' panicked at src/main.rs:9:5:
+    | no order
+    > restarting
+    > Error: no config
+    |
+    | Caused by:
+    |     no such file
+    > restarting
+    """)
+}
+
+test "a Rust panic keeps a message of several lines" {
+  expect_marked("""
+    > thread 'main' panicked at r.rs:1:63:
+    | one
+    | two
+    | note: run with `RUST_BACKTRACE=1` environment variable to display a backtrace
+    > ready
+    """)
+}
+
 test "a panic keeps a message that looks like an entry" {
   message = each("ERROR: no database", "fatal error: no database")
   expect_marked("> {place}\n| {message}\n| {note}\n> restarting")
@@ -12,6 +42,10 @@ test "a panic keeps a message that looks like an entry" {
 
 test "a panic with an empty message doesn't take the next entry for one" {
   expect_marked("> {place}\n|\n| {note}\n> restarting")
+}
+
+test "a header that comes after a pause isn't a panic's message" {
+  expect_marked("> thread 'main' panicked at r.rs:1:63:\n~\n> ERROR: no database")
 }
 
 test "a second panic isn't the first one's message" {
