@@ -1,7 +1,102 @@
-// Checks that a source's habit only ends an error's message at one of the source's own entries.
+// Checks how a source's habit is learned, and that it only ends an error's message at one of the
+// source's own entries.
 
 import /joiner { Joiner }
 import ./helpers { Small, events_of, expect_marked, whole_texts }
+
+test "once a source has a habit, a line without it is more of the message" {
+  (prefix, needed) = each(
+    ("2027-01-06 10:00:00", 3),
+    ("ts=1", 3),
+    ("INFO", 3),
+    ("shop 10:00:00", 3),
+    ("shop:", 4),
+    ("web_1 |", 4),
+    ("[shop]", 4),
+    ("1800000000.25", 4),
+  )
+  entry = "> {prefix} ran\n"
+  expect_marked(entry.repeat(needed - 1) + "> SELECT *")
+  expect_marked(entry.repeat(needed) + "| SELECT *\n| FROM orders\n" + entry)
+}
+
+test "repeated words aren't a habit, and nor are a few warnings among them" {
+  expect_marked("> Copying a file\n".repeat(20) + "> Done")
+  expect_marked("> Copying\n> Copying\n> WARNING: slow\n".repeat(8) + "> Done")
+}
+
+test "timestamps are learned even if every message has several lines" {
+  expect_marked(
+    "> 10:00:00 ran\n> SELECT *\n> FROM orders\n".repeat(2)
+      + "> 10:00:00 ran\n| SELECT *\n| FROM orders\n".repeat(20)
+  )
+}
+
+test "a header starts an entry whatever the habit" {
+  expect_marked("> shop: ran\n".repeat(8) + "> 10:00:00 ran\n> WARNING: slow")
+}
+
+test "a habit keeps an unmarked trace together" {
+  expect_marked(
+    "> 10:00:00 ran\n".repeat(3) + """
+      | main.save
+      | \t/app/main.go:12
+      | app/models/order.rb:3:in 'save'
+      > 10:00:01 ran
+      """
+  )
+}
+
+test "a second way of starting an entry is learned from pauses" {
+  habit = "> 10:00:00 ran\n".repeat(3)
+  expect_marked(habit + "~\n> printed\n" + habit + "| printed")
+  expect_marked(habit + "~\n> printed\n~\n|\n> printed\n" + habit + "> printed\n| [1, 2]")
+}
+
+test "a busy source that changes its format is learned again" {
+  line = each("shop: ran", "#1 ran")
+  expect_marked(
+    "> 10:00:00 ran\n".repeat(16) + "| {line}\n".repeat(64) + "> {line}\n".repeat(4) + "| SELECT *"
+  )
+}
+
+test "an opening that was learned from quiet periods outlasts a habit that's learned afresh" {
+  (gap, count, last) = each((5s, 11, "printed\n"), (0s, 8, "10:00:00 ran\nprinted\n"))
+  habit = "10:00:00 ran\n".repeat(3)
+  rest = "printed\n10:00:00 ran\n" + "[x] more\n".repeat(65) + habit + "printed\n"
+  var joiner = Joiner.new(256 * 1024, 1s)
+  events = joiner.push("app", habit, Moment.epoch())
+    + joiner.push("app", "printed\n", Moment.epoch() + gap)
+    + joiner.push("app", rest, Moment.epoch() + gap * 2)
+    + joiner.close("app")
+  expect events.size == count and events[count - 1].bytes.utf8() == last
+}
+
+test "an old habit fades" {
+  expect_marked("> shop: ran\n".repeat(4) + "~\n> one\n~\n> two\n> [1, 2]")
+  expect_marked("> 10:00:00 ran\n".repeat(3) + "~\n> printed\n".repeat(14) + "> [1, 2]")
+}
+
+test "a level needs over half of the entries to be a habit, and a label three quarters" {
+  expect_marked("> printed\n".repeat(2) + "> INFO ran\n".repeat(3) + "| SELECT *")
+  expect_marked("> printed\n".repeat(3) + "> INFO ran\n".repeat(3) + "> SELECT *")
+  expect_marked("> printed\n".repeat(2) + "> shop: ran\n".repeat(6) + "| SELECT *")
+  expect_marked("> printed\n".repeat(2) + "> shop: ran\n".repeat(5) + "> SELECT *")
+}
+
+test "a habit is still known after 16 entries" {
+  expect_marked("> 10:00:00 ran\n".repeat(3) + "~\n> printed\n".repeat(13) + "| [1, 2]")
+}
+
+test "text that a habit joins is no error line" {
+  expect_marked(
+    "> 10:00:00 ran\n".repeat(3) + "| SELECT *\n".repeat(64) + "> more\n|   at f (a.js:1:1)"
+  )
+}
+
+test "a source's own opening ends an exception's message, and an exception joins it" {
+  expect_marked("> [shop] retrying\n".repeat(4) + "| java.io.IOException: reset\n> [shop] done")
+}
 
 test "only a word that has begun an entry ends a message" {
   expect_marked("""
@@ -121,16 +216,4 @@ test "a line that waited, and then started an entry, teaches its name" {
     > mail: is down
     |     at f (a.js:1:1)
     """)
-}
-
-test "an opening that was learned from quiet periods outlasts a habit that's learned afresh" {
-  (gap, count, last) = each((5s, 11, "printed\n"), (0s, 8, "10:00:00 ran\nprinted\n"))
-  habit = "10:00:00 ran\n".repeat(3)
-  rest = "printed\n10:00:00 ran\n" + "[x] more\n".repeat(65) + habit + "printed\n"
-  var joiner = Joiner.new(256 * 1024, 1s)
-  events = joiner.push("app", habit, Moment.epoch())
-    + joiner.push("app", "printed\n", Moment.epoch() + gap)
-    + joiner.push("app", rest, Moment.epoch() + gap * 2)
-    + joiner.close("app")
-  expect events.size == count and events[count - 1].bytes.utf8() == last
 }
