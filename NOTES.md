@@ -15,7 +15,8 @@ For a source with a wrapping, rules 1 to 6 and 9 are about each of its streams, 
    and 1,024 bytes. Such a line has been judged already, and a shorter one hasn't.
 8. What a source holds is bounded, as README.md says, whatever it's sent.
 9. Every line that `joinlogs` reads is in exactly one event, in its source's order, and no event has
-   bytes from both sides of a rotation that it noticed.
+   bytes from both sides of a rotation that it noticed. Such a rotation, or a signal, ends a line
+   where it falls.
 10. Apart from ids and labels, a stream's events are exactly those that its text would give as a plain
     source, pushed and closed at the same times. So no text is lost, and streams never mix.
 11. Moving every call's time by the same amount changes only the arrival times.
@@ -88,6 +89,8 @@ For a source with a wrapping, rules 1 to 6 and 9 are about each of its streams, 
 
 **What joins the entry before it**
 - Causes, frames, blank lines and lines that only close brackets always do. src/trace.stet lists them.
+  A line such as `#0 …` or `main.save()` is only a frame once the entry has a trace or an exception, and
+  is unmarked text before that. Rust's numbered lines only join by their indentation.
   Logback's `Wrapped by:` is a cause in every way that `Caused by:` is.
 - So does a line that's indented deeper than the entry's first. A header, which is a timestamp, a level
   or a structured line of JSON or logfmt, has to be more than one space deeper.
@@ -110,7 +113,8 @@ For a source with a wrapping, rules 1 to 6 and 9 are about each of its streams, 
 - Otherwise a header or a crash, such as `panic:` or `Exception in thread`, starts an entry. That holds
   even if every line of a trace has its own header, as syslog and container runtimes add, unless the
   source has been given that wrapping.
-- A Node crash starts with a place such as `/app/a.js:12` or `[eval]:1`, and has the code that it quotes.
+- A Node crash starts with a place such as `/app/a.js:12` or `[eval]:1`, and has the code that it quotes,
+  unless that looks like a header.
   The place of a script with no suffix outside a bin folder is unmarked text, so that crash may be split.
 - Node puts an error that has no frames in brackets, as in `[Error: ENOENT…]`. The first such line of a
   crash that has had no exception or frame joins it, even if it looks like a header or the source's habit.
@@ -121,7 +125,8 @@ For a source with a wrapping, rules 1 to 6 and 9 are about each of its streams, 
   package also joins any line that has a header. Neither joins after a quiet period, unless the trace
   so far calls for it.
 - A Python exception group is a traceback, and the two spaces before it aren't indentation. So is a
-  `RemoteTraceback:` from a pool of processes, with the traceback that it quotes.
+  `RemoteTraceback:` from a pool of processes, with the traceback that it quotes. The frames and
+  chaining sentences inside a group begin with `|`, and don't show that text before them is a message.
 - Where no Python traceback is under way, a line `  File "…", line 12` begins one, if it has exactly two
   spaces before it and only its line ending after the number. Those spaces aren't indentation. Inside a
   traceback it's a frame.
@@ -170,7 +175,8 @@ For a source with a wrapping, rules 1 to 6 and 9 are about each of its streams, 
 - Unmarked text after a quiet period starts an entry. An opening that has done so in 2 of the last 16
   such entries starts one at other times too.
 - At most 64 unmarked lines join one entry, apart from those that a trace calls for. The next starts an
-  entry, and the habit is learned afresh.
+  entry. Once 64 have joined, the habit is learned afresh, whichever line starts the next entry. Names,
+  and the openings that came after quiet periods, aren't forgotten with it.
 
 **`joinlogs`**
 - `-wrapping NAME` is for all its inputs, also after a rotation. An unknown one ends the run with an
