@@ -210,7 +210,7 @@ The Go package checks options and times on every call that takes them. If the li
 ### An error may be parted from its message or its cause
 - A message may have 64 more lines and 16 KiB. Past that, the frames and causes go with a later line.
 - If no frame or cause follows a message, the log can't tell its lines from new entries, so they may come out as separate events. That's usual for the last exception of a Python traceback, and for a Rust panic with no note or backtrace.
-- A header, such as a quoted `{"timestamp":1,"status":500}`, or an unindented line that names an exception, ends a message, since the log can't tell a quoted one from a new entry. The frames and causes below then go with that line. So it is with a line that begins a Python traceback, which includes a syntax error's `  File "s.py", line 1`.
+- A header, such as a quoted `{"timestamp":1,"status":500}`, or an unindented line that names an exception, even after other words, ends a message, since the log can't tell a quoted one from a new entry. The frames and causes below then go with that line. So it is with a line that begins a Python traceback, which includes a syntax error's `  File "s.py", line 1`.
 - A line with the source's habit may end a message too. For a habit such as `shop:` or `[shop]`, that takes a word or a name that began one of the source's last 16 entries, so `Query: select 1` is more of the message. Any other habit, such as a number, ends it at every line of that form, as at `7 rows` in a log whose entries begin with `1800000000.25`.
 - Indented text such as `at path $.total` or `at EOF` passes for a frame, and ends a message. A frame such as `at step 2 (a.js:1:1)` passes for text.
 - An exception is only known by how its name ends. With no habit, a two-line message of `feign.FeignException$NotFound` is split, and PHP's `Next App\Denied: …` starts an event.
