@@ -69,6 +69,7 @@ proof fn stay_parted(
   require events.is_prefix_of(after)
   claim if have_parted(lines, draft, before, events) { have_parted(lines, draft, before, after) }
 
+  // Later events take away no entry that earlier ones began.
   keeps_entries(draft.source, events, after)
   if not lines.is_empty() {
     stay_parted(lines[..lines.size - 1], draft, before, events, after)
@@ -147,6 +148,8 @@ pub fn Backlog.release(edit self, is_message: Bool, edit draft: Draft, edit outb
   lines = replace(edit @lines, [])
   for at, line in lines {
     invariant is_message or have_parted(lines[..at], old draft, old outbox.events, outbox.events)
+
+    // So after the first line, there's always an event for the next one to end.
     invariant at == 0 or not draft.bytes.is_empty()
 
     spec events = outbox.events
@@ -163,6 +166,7 @@ pub fn Backlog.release(edit self, is_message: Bool, edit draft: Draft, edit outb
       has_entry_after(outbox.events, draft.source, bytes_from(outbox.events, draft.source).size)
     }
 
+    // The earlier lines still begin their events, after that one and after this line's pieces.
     proof stay_parted(lines[..at], old draft, old outbox.events, events, outbox.events)
 
     spec finished = outbox.events
