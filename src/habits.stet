@@ -74,6 +74,8 @@ pub fn Habits.learn(edit self, text: [u8], normal: Opening?, is_after_pause: Boo
 pub fn Habits.forget_usual_openings(edit self) { @recent.clear() }
 
 pub fn Habits.is_usual(self, opening: Opening) -> Bool {
+  // Prose is common and is never a habit, so this saves counting it.
+  if opening is :prose { return false }
   is_habit(opening, @recent.count(seen => seen.opening == opening), @recent.size)
 }
 
